@@ -1,0 +1,22 @@
+# Notes
+
+## Open questions about the spec
+- **What is digit folding?** We take it to mean that a digit is multiplied and the product's digits
+  are added, as Luhn does with 2 and 1. The multipliers are a variation that is tried, and the
+  weights are then solved for on top of them.
+- **Does a position vary if it only differs in a bad or mistyped example?** We say no, which is the
+  more cautious reading. Its weight stays undetermined, even if bad examples leave it just one value.
+- **What about a length that no example has?** We take the range of lengths to be part of a scheme.
+  So a number that is shorter or longer than every good example is invalid, and not undecided.
+
+## Rules that must always hold
+1. No scheme that I'm given accepts a number that I said was bad.
+2. Every scheme that I'm given accepts each of my good examples, apart from the exceptions that it
+   lists, and it never lists more than I allowed.
+3. I'm never told a certain weight for a position that never varies, or for one whose weight the
+   surviving schemes disagree about.
+4. A number is only called valid if every surviving scheme accepts it, and only called invalid if
+   every one rejects it. Otherwise it's undecided.
+5. If the real formula is among the variations that were tried, it survives. A search that can't
+   finish says so, and never gives me a part of the answer.
+6. The number that I'm asked to look up really does separate two surviving schemes.

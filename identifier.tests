@@ -1,0 +1,8 @@
+test "separators and the case of a letter don't matter" {
+  text = each("080442957X", "0-8044-2957-x", " 0 8044.2957/X\r\n")
+  expect parse(text)?.text() == "080442957X"
+}
+
+test "an identifier is some digits and then a check" {
+  expect parse(each("", "--", "7", "X", "1O23", "12?", "12é", "١٢٣", "+12")) is none
+}

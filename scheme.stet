@@ -1,0 +1,82 @@
+// One check digit formula, which can be used as a validator.
+
+import json { Json }
+import ./identifier { Digit, is_check }
+
+// A check is one of 10 digits and 26 letters, so it can't tell more remainders apart than that.
+pub type Modulus = Int where 2 <= it <= 36
+pub type Remainder = u8 where it < 36
+pub type Multiplier = u8 where 1 <= it <= 9
+
+// The check that is written for each remainder, so its size is the modulus. ISBN-10 has
+// "0123456789X". A "-" marks a remainder whose numbers are never issued.
+pub type CheckTable = Text
+  where 2 <= it.size <= 36 and it.bytes.all(symbol => symbol == never_issued or is_check(symbol))
+
+pub const never_issued: u8 = '-'
+
+// The end from which weights are handed out to the digits. It only matters if lengths differ.
+pub type Direction = from_right | from_left
+
+// What a position adds to the sum: weight × fold(multiplier × digit), where folding a product adds
+// up its digits. A multiplier of 1 leaves the digit as it is.
+pub data Term { weight: Remainder, multiplier: Multiplier = 1 }
+
+// The check is checks[(offset + the sum of the terms) mod checks.size]. The terms are in reading
+// order, and an identifier has from min_digits to terms.size digits before its check.
+pub data Scheme {
+  terms: List<Term>,
+  offset: Remainder = 0,
+  checks: CheckTable,
+  direction: Direction = :from_right,
+  min_digits: Size,
+}
+
+pub Scheme is Json
+
+pub fn Scheme.modulus(self) -> Modulus { @checks.size }
+
+pub fn Scheme.weights(self) -> List<Int> { @terms.map(term => Int(term.weight)) }
+
+// Text that isn't an identifier is rejected.
+pub fn Scheme.accepts(self, text: Str) -> Bool {
+  number = identifier.parse(text) else return false
+  @check_of(number.digits) == number.check
+}
+
+// Returns the check to put after these digits, or none if the scheme issues no such number.
+pub fn Scheme.check_for(self, digits: Str) -> Char? {
+  Char(try @check_of(try identifier.parse_digits(digits)))
+}
+
+internal fn Scheme.check_of(self, digits: [Digit]) -> u8? {
+  first = try @first_term(digits.size)
+  var sum = Int(@offset)
+  for at, digit in digits { sum += @terms[first + at].value(digit) }
+  @check_at(sum % @modulus())
+}
+
+internal fn Scheme.check_at(self, remainder: Int) -> u8? {
+  if @checks[remainder] == never_issued { none } else { @checks[remainder] }
+}
+
+// Returns the term that goes with the first of this many digits, or none for a wrong length.
+internal fn Scheme.first_term(self, digit_count: Int) -> Int? {
+  if not (@min_digits <= digit_count <= @terms.size) { return none }
+  @direction.skipped(@terms.size, digit_count)
+}
+
+// How many of the leading positions are left empty by an identifier that is shorter than the width.
+internal fn Direction.skipped(self, width: Int, digit_count: Int) -> Int {
+  match self {
+    :from_right => width - digit_count
+    :from_left => 0
+  }
+}
+
+internal fn Term.value(self, digit: Digit) -> Int { Int(@weight) * fold(@multiplier, digit) }
+
+internal fn fold(multiplier: Multiplier, digit: Digit) -> u8 {
+  product = multiplier * digit
+  product / 10 + product % 10
+}

@@ -1,0 +1,45 @@
+fn isbn() -> Scheme {
+  terms = List.filled_by(9, at => Term { weight: Remainder(at + 1) })
+  Scheme { terms, checks: "0123456789X", min_digits: 9 }
+}
+
+fn luhn(width: Size) -> Scheme {
+  terms =
+    List.filled_by(width, at => Term { weight: 9, multiplier: Multiplier(1 + (width - at) % 2) })
+  Scheme { terms, checks: "0123456789", min_digits: 1 }
+}
+
+test "ISBN-10 writes a remainder of 10 as X" {
+  expect isbn().accepts("0-306-40615-2") and isbn().accepts("0-8044-2957-x")
+  expect not isbn().accepts(each("0-306-40615-3", "0-306-46015-2", "0-8044-2957-0", "ISBN", ""))
+  expect isbn().check_for("0-8044-2957") == 'X'
+}
+
+test "a remainder that is never issued has no check" {
+  strict = Scheme { ..isbn(), checks: "0123456789-" }
+  expect strict.check_for("080442957") is none
+  expect not strict.accepts(each("080442957X", "0804429570", "080442957-"))
+}
+
+test "Luhn folds every other digit, counting from the right" {
+  expect luhn(15).accepts(each("4111 1111 1111 1111", "378282246310005", "79927398713"))
+  expect not luhn(15).accepts("79927398710")
+}
+
+test "the direction says which weights a short identifier gets" {
+  terms: List<Term> = [Term { weight: 1 }, Term { weight: 3 }]
+  right = Scheme { terms, offset: 1, checks: "0123456789", min_digits: 1 }
+  left = Scheme { ..right, direction: :from_left }
+  expect right.check_for("2") == '7' and left.check_for("2") == '3'
+  expect right.check_for("21") == '6' and left.check_for("21") == '6'
+}
+
+test "digits of the wrong length have no check" {
+  expect isbn().check_for(each("", "30640615", "0030640615", "03064061X")) is none
+}
+
+test "a scheme can be saved as JSON, and a damaged table is refused" {
+  saved = json.encode(isbn())
+  expect json.decode<Scheme>(saved) == isbn()
+  expect json.try_decode<Scheme>(saved.replace("0123456789X", each("", "0", "01?"))) is none
+}

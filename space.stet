@@ -18,6 +18,22 @@ pub fn Remainders.has(self, remainder: Int) -> Bool { ((@bits >> remainder) & 1)
 
 pub fn Remainders.count(self) -> Int { @bits.count_ones() }
 
+pub fn Remainders.list(self) -> List<Int> {
+  var members = List<Int>(), rest = @bits
+  while rest != 0 {
+    members.push(rest.trailing_zeros())
+    rest &= rest - 1
+  }
+
+  members
+}
+
+pub fn Remainders.is_subset(self, other: Remainders) -> Bool { (@bits & ~other.bits) == 0 }
+
+pub fn Remainders.intersection(self, other: Remainders) -> Remainders {
+  Remainders { bits: @bits & other.bits }
+}
+
 pub fn Remainders.complement(self, modulus: Modulus) -> Remainders {
   Remainders { bits: ~@bits & ((u64(1) << modulus) - 1) }
 }
@@ -47,17 +63,17 @@ pub fn dot(row: [u8], vector: [u8], modulus: Modulus) -> Int {
   sum % modulus
 }
 
-// The values that a row takes over a space, which are `first` and those a multiple of `step` above.
-pub data Values { first: Int, step: Int }
-
-pub fn Space.values(self, row: [u8]) -> Values {
+// The values that a row's product takes over the space.
+pub fn Space.values(self, row: [u8]) -> Remainders {
   var step: Int = @modulus
   for generator in @generators {
     step = step.gcd(dot(row, generator, @modulus))
-    if step == 1 { break }
+    if step == 1 { return Remainders { bits: 0 }.complement(@modulus) }
   }
 
-  Values { first: dot(row, @point, @modulus) % step, step }
+  var bits: u64 = 0
+  for value in dot(row, @point, @modulus) % step..@modulus by step { bits |= u64(1) << value }
+  Remainders { bits }
 }
 
 // Whether every vector in the space has the same entry there.

@@ -1,15 +1,7 @@
+import ./vectors { all_vectors, product }
+
 type SmallModulus = Int where 2 <= it <= 12
 type Equations = List<([u8; 3], u8)> where it.size <= 5
-
-fn all_vectors(modulus: Int) -> List<List<u8>> {
-  List.filled_by(modulus.pow(3), number => {
-    [number / modulus / modulus, number / modulus % modulus, number % modulus].map(n => u8(n))
-  })
-}
-
-fn product(row: [u8], vector: [u8], modulus: Int) -> Int {
-  [0, 1, 2].sum(at => Int(row[at]) * Int(vector[at])) % modulus
-}
 
 fn Space.members(self) -> Set<List<u8>> {
   var members = Set.of([@point])
@@ -31,8 +23,7 @@ test "a space has exactly the solutions of its equations" (
   var space = Space.whole(modulus, 3), model = all_vectors(modulus)
   for (row, pick) in equations {
     taken = Set.of(model.map(vector => product(row, vector, modulus))).keys().sorted()
-    values = space.values(row)
-    expect taken == List.filled_by(modulus / values.step, n => values.first + n * values.step)
+    expect space.values(row).list() == taken
 
     value = taken[Int(pick) % taken.size]
     space.restrict(row, value)

@@ -45,6 +45,23 @@ pub fn Problem.solve(self, edit effort: Effort) -> List<u8>? {
   search(@space, @wanted, @required, @spare, edit effort)
 }
 
+// Solves the problem with more required conditions, and another number to spare.
+pub fn Problem.solve_with(self, also: [Condition], spare: Size, edit effort: Effort) -> List<u8>? {
+  search(@space, @wanted, also + @required, spare, edit effort)
+}
+
+pub fn Problem.broken_count(self, vector: [u8]) -> Int {
+  @wanted.count(condition => not condition.holds(vector, @space.modulus))
+}
+
+// Drops the conditions that the space already settles, from a problem that has a solution.
+pub fn Problem.simplify(edit self, edit effort: Effort) {
+  (open, left) = unsettled(@space, @wanted, @spare, edit effort) else panic("it has no solution")
+  @wanted = open
+  @spare = left
+  @required.retain(condition => not @space.values(condition.row.value).is_subset(condition.allowed))
+}
+
 // Groups smaller than this take more branches than trying the conditions one at a time.
 const min_group_size = 3
 

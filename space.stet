@@ -79,6 +79,9 @@ pub fn Space.values(self, row: [u8]) -> Remainders {
 // Whether every vector in the space has the same entry there.
 pub fn Space.is_fixed(self, at: Int) -> Bool { @generators.all(generator => generator[at] == 0) }
 
+// Describes the same space from another of its vectors, which searches will then try first.
+pub fn Space.move_point(edit self, take member: List<u8>) { @point = member }
+
 // Keeps just the vectors whose product with the row is this value, which must be one that it takes.
 pub fn Space.restrict(edit self, row: [u8], value: Int) {
   modulus = @modulus

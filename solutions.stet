@@ -1,0 +1,67 @@
+// Describes all the solutions of a problem, without listing them. A few examples can leave
+// billions.
+
+import ./search { Condition, Effort, Problem }
+import ./space { Remainders, Space, dot }
+
+pub type Solutions {
+  // Has the same solutions as the original, in the smallest space that holds them all. So it only
+  // keeps the conditions that still matter, which are usually few.
+  narrowed: Problem,
+  // Enough solutions to span that space.
+  pub readonly samples: List<List<u8>>,
+}
+
+// Returns none if the problem has no solution.
+pub fn Solutions.of(take problem: Problem, edit effort: Effort) -> Solutions? {
+  first = try problem.solve(edit effort)
+  modulus = problem.space.modulus
+  var solutions = Solutions { narrowed: problem, samples: [first] }
+
+  // These are the rows that have one value on all the samples so far. Each pass either finds a
+  // solution on which such a row has another value, or else narrows the problem by it.
+  var agreed = Space.whole(modulus, first.size)
+  while solutions.first_unsettled(agreed.generators, edit effort) is some(row) {
+    value = dot(row, first, modulus)
+    differs = Condition { row: Frozen.of(row), allowed: Remainders.below(modulus, n => n != value) }
+    if solutions.find(differs, edit effort) is some(other) {
+      agreed.restrict(difference(other, first, modulus), 0)
+      solutions.samples.push(other)
+    } else {
+      solutions.narrowed.space.restrict(row, value)
+    }
+  }
+
+  solutions.narrowed.simplify(edit effort)
+  solutions.narrowed.space.move_point(solutions.fewest_broken(edit effort))
+  solutions
+}
+
+// A solution that breaks as few of the wanted conditions as any does.
+pub fn Solutions.best(self) -> [u8] { @narrowed.space.point }
+
+// Whether every solution has the same entry there.
+pub fn Solutions.is_fixed(self, at: Int) -> Bool { @narrowed.space.is_fixed(at) }
+
+// Returns a solution that also meets this condition, if there is one.
+pub fn Solutions.find(self, condition: Condition, edit effort: Effort) -> List<u8>? {
+  @narrowed.solve_with([condition], @narrowed.spare, edit effort)
+}
+
+fn Solutions.first_unsettled(self, rows: [List<u8>], edit effort: Effort) -> List<u8>? {
+  effort.spend(rows.size, @narrowed.space.point.size)
+  try rows.first_where(row => @narrowed.space.values(row).count() > 1)
+}
+
+fn Solutions.fewest_broken(self, edit effort: Effort) -> List<u8> {
+  var best = @samples[0]
+  while Size.of(@narrowed.broken_count(best) - 1) is some(fewer) {
+    best = @narrowed.solve_with([], fewer, edit effort) else break
+  }
+
+  best
+}
+
+fn difference(a: [u8], b: [u8], modulus: Int) -> List<u8> {
+  List.filled_by(a.size, at => u8((Int(a[at]) - Int(b[at])).floor_mod(modulus)))
+}

@@ -3,15 +3,75 @@
 
 pub module
 
+import ./candidate
+import ./family { Family }
+import ./identifier
+import ./options
 import ./scheme
+import ./search
+import ./variations
 
-pub type Multiplier = scheme.Multiplier
-
-pub type Modulus = scheme.Modulus
-
-pub type Remainder = scheme.Remainder
-
+pub type Options = options.Options
+pub type Fold = variations.Fold
+pub type Candidate = candidate.Candidate
 pub type Scheme = scheme.Scheme
 pub type Term = scheme.Term
 pub type Direction = scheme.Direction
 pub type CheckTable = scheme.CheckTable
+pub type Modulus = scheme.Modulus
+pub type Multiplier = scheme.Multiplier
+pub type Remainder = scheme.Remainder
+pub type TooHard = search.TooHard
+
+// `unreadable` has the index of the first good example that isn't an identifier.
+pub type InferError = too_few_examples | unreadable(Int) | nothing_fits
+
+pub InferError is Shown {
+  fn text(self) -> Text {
+    match self {
+      :too_few_examples => "there must be more good examples than max_mistyped"
+      :unreadable(at) => "good example {at} (counting from 0) isn't digits and then a check"
+      :nothing_fits => "no scheme fits: more examples may be mistyped, or the formula wasn't tried"
+    }
+  }
+}
+
+pub type Findings {
+  // One for each variation that survives, likeliest first.
+  pub readonly candidates: List<Candidate>,
+  families: List<Family>,
+} where candidates.size >= 1
+
+// Finds the schemes that accept the good identifiers and reject the bad ones.
+pub fn infer(good: [Text], bad: [Text] = [], options: Options = Options {}) -> Findings
+    fails InferError | search.TooHard {
+  claim if succeeds {
+    every found in result.candidates { found.fits(good, bad, options.max_mistyped) }
+  }
+
+  if good.size <= options.max_mistyped { fail InferError.too_few_examples }
+
+  // No scheme accepts text that isn't an identifier, so a good example like that is mistyped.
+  readable = good.filter_map(text => identifier.parse(text))
+  spare = Size.of(options.max_mistyped - (good.size - readable.size)) else {
+    at = good.find_where(text => identifier.parse(text) is none) else panic("one is unreadable")
+    fail InferError.unreadable(at)
+  }
+
+  families =
+    family.surviving(readable, bad.filter_map(text => identifier.parse(text)), spare, options)
+  if families.is_empty() { fail InferError.nothing_fits }
+
+  candidates = families.map(each => Candidate.checked(each.best(), good, bad, options.max_mistyped))
+  Findings { candidates: candidates.sorted_by(each => each.rank()), families }
+}
+
+// The likeliest candidate. Others may fit just as well.
+pub fn Findings.best(self) -> read Candidate { @candidates[0] }
+
+// Every cycle of multipliers of this length, for Options.folds. There are 9^period of them.
+pub fn all_folds(period: Size) -> List<Fold> {
+  require period >= 1
+
+  variations.all_folds(period)
+}

@@ -1,0 +1,17 @@
+// What a caller may say about the search.
+
+import ./scheme { CheckTable, Modulus }
+import ./variations { Fold }
+
+pub data Options {
+  // How many of the good examples may be wrong. One that's listed twice counts twice.
+  max_mistyped: Size = 0,
+  // Each is tried with the usual ways to write its remainders.
+  moduli: List<Modulus> = [2, 3, 4, 5, 6, 7, 8, 9, 10, 11, 12, 13],
+  // More ways to write remainders. Each brings its own modulus, which is its size.
+  check_tables: List<CheckTable> = [],
+  // Tried as well as no folding. These two are Luhn's doubling, of odd or of even positions.
+  folds: List<Fold> = [[2, 1], [1, 2]],
+  // Limits the work of one call, which fails with TooHard if it needs more.
+  max_steps: Size = 10_000_000_000,
+}

@@ -1,22 +1,38 @@
 // A scheme that fits the examples, and how well it does.
 
-import ./scheme { Scheme }
+import ./identifier { Digit }
+import ./scheme { Scheme, Term }
 
 pub type Candidate {
   pub readonly scheme: Scheme,
   // The indexes of the good examples that the scheme rejects, in order.
   pub readonly exceptions: List<Int>,
+  // The indexes of the terms whose weights are only a guess, even if this is the right variation.
+  pub readonly undetermined: List<Int>,
+}
+
+// The weight of each position, or none where it's undetermined.
+pub fn Candidate.weights(self) -> List<Int?> {
+  claim every at, weight in result { (weight is none) == @undetermined.has(at) }
+
+  List.filled_by(@scheme.terms.size, at => @certain_term(at).map(term => Int(term.weight)))
+}
+
+internal fn Candidate.certain_term(self, position: Int) -> Term? {
+  if @undetermined.has(position) { none } else { try @scheme.terms.get(position) }
 }
 
 // The solver proposes a scheme, and here the validator itself is run on every example. So a fault
 // in the solver could stop the program, but couldn't give out a scheme that doesn't fit.
 internal fn Candidate.checked(
   take scheme: Scheme,
+  disputed: [Int],
   good: [Text],
   bad: [Text],
   max_mistyped: Size,
 ) -> Candidate {
   claim result.fits(good, bad, max_mistyped)
+  claim result.doubts_constant_positions(good)
 
   var exceptions = List<Int>()
   for at, example in good {
@@ -27,7 +43,44 @@ internal fn Candidate.checked(
     panic("the solver proposed a scheme that doesn't fit")
   }
 
-  Candidate { scheme, exceptions }
+  // Bad examples can leave a constant position just one weight, but that's no evidence that it has
+  // a weight at all. It might be a branch code that the formula treats in some other way.
+  accepted = good.filter(example => scheme.accepts(example))
+  undetermined = List
+    .filled_by(scheme.terms.size, at => at)
+    .filter(at => { disputed.has(at) or not varies(scheme, accepted, at) })
+
+  Candidate { scheme, exceptions, undetermined }
+}
+
+fn varies(scheme: Scheme, examples: [Text], position: Int) -> Bool {
+  var seen: Digit? = none
+  for example in examples {
+    digit = digit_at(scheme, example, position) else continue
+    if seen is some(earlier) and earlier != digit { return true }
+    seen = digit
+  }
+
+  false
+}
+
+fn digit_at(scheme: Scheme, example: Str, position: Int) -> Digit? {
+  scheme.digit_at(try identifier.parse(example), position)
+}
+
+// A weight is only certain if two accepted examples have different digits there.
+pub spec fn Candidate.doubts_constant_positions(self, good: [Text]) -> Bool {
+  every at in 0..@scheme.terms.size {
+    @undetermined.has(at) or any a in good {
+      any b in good {
+        @scheme.accepts(a) and @scheme.accepts(b) and differ_at(@scheme, a, b, at)
+      }
+    }
+  }
+}
+
+spec fn differ_at(scheme: Scheme, a: Str, b: Str, position: Int) -> Bool {
+  digit_at(scheme, a, position) is some(x) and digit_at(scheme, b, position) is some(y) and x != y
 }
 
 pub spec fn Candidate.fits(self, good: [Text], bad: [Text], max_mistyped: Int) -> Bool {

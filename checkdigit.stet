@@ -39,6 +39,9 @@ pub InferError is Shown {
 pub type Findings {
   // One for each variation that survives, likeliest first.
   pub readonly candidates: List<Candidate>,
+  // The positions whose weight isn't certain, counted from 0 at the left of the best candidate's
+  // longest identifiers.
+  pub readonly undetermined: List<Int>,
   families: List<Family>,
 } where candidates.size >= 1
 
@@ -47,6 +50,16 @@ pub fn infer(good: [Text], bad: [Text] = [], options: Options = Options {}) -> F
     fails InferError | search.TooHard {
   claim if succeeds {
     every found in result.candidates { found.fits(good, bad, options.max_mistyped) }
+  }
+
+  claim if succeeds {
+    every found in result.candidates { found.doubts_constant_positions(good) }
+  }
+
+  claim if succeeds {
+    every at in 0..result.best().scheme.terms.size {
+      if result.best().undetermined.has(at) { result.undetermined.has(at) }
+    }
   }
 
   if good.size <= options.max_mistyped { fail InferError.too_few_examples }
@@ -62,8 +75,31 @@ pub fn infer(good: [Text], bad: [Text] = [], options: Options = Options {}) -> F
     family.surviving(readable, bad.filter_map(text => identifier.parse(text)), spare, options)
   if families.is_empty() { fail InferError.nothing_fits }
 
-  candidates = families.map(each => Candidate.checked(each.best(), good, bad, options.max_mistyped))
-  Findings { candidates: candidates.sorted_by(each => each.rank()), families }
+  var candidates = families.map(each => {
+    Candidate.checked(each.best(), each.disputed(), good, bad, options.max_mistyped)
+  })
+
+  candidates.sort_by(each => each.rank())
+  Findings { candidates, undetermined: undetermined_positions(candidates), families }
+}
+
+// A position is determined if every candidate is certain of it, and they all treat it alike.
+fn undetermined_positions(candidates: [Candidate]) -> List<Int> {
+  best = candidates[0].scheme
+  List.filled_by(best.terms.size, at => at).filter(at => {
+    candidates.any(other => {
+      shift = other.scheme.direction.skipped(other.scheme.terms.size, best.terms.size)
+      other.scheme.modulus() != best.modulus() or other.certain_term(at + shift) != best.terms[at]
+    })
+  })
+}
+
+// The weight of each position, or none where it's undetermined.
+pub fn Findings.weights(self) -> List<Int?> {
+  claim every at, weight in result { (weight is none) == @undetermined.has(at) }
+
+  terms = @best().scheme.terms
+  List.filled_by(terms.size, at => if @undetermined.has(at) { none } else { Int(terms[at].weight) })
 }
 
 // The likeliest candidate. Others may fit just as well.

@@ -15,6 +15,11 @@ pub type Family { layout: Layout, checks: CheckTable, solutions: Solutions }
 // One of the schemes with the fewest exceptions.
 pub fn Family.best(self) -> Scheme { @scheme(@solutions.best()) }
 
+// The positions at which the schemes don't all have the same weight.
+pub fn Family.disputed(self) -> List<Int> {
+  List.filled_by(@layout.multipliers.size, at => at).filter(at => not @solutions.is_fixed(1 + at))
+}
+
 fn Family.scheme(self, solution: [u8]) -> Scheme {
   terms = List.filled_by(@layout.multipliers.size, at => {
     Term { weight: Remainder(solution[1 + at]), multiplier: @layout.multipliers[at] }

@@ -1,7 +1,7 @@
 // One check digit formula, which can be used as a validator.
 
 import json { Json }
-import ./identifier { Digit, is_check }
+import ./identifier { Digit, Identifier, is_check }
 
 // A check is one of 10 digits and 26 letters, so it can't tell more remainders apart than that.
 pub type Modulus = Int where 2 <= it <= 36
@@ -36,8 +36,6 @@ pub Scheme is Json
 
 pub fn Scheme.modulus(self) -> Modulus { @checks.size }
 
-pub fn Scheme.weights(self) -> List<Int> { @terms.map(term => Int(term.weight)) }
-
 // Text that isn't an identifier is rejected.
 pub fn Scheme.accepts(self, text: Str) -> Bool {
   number = identifier.parse(text) else return false
@@ -64,6 +62,11 @@ internal fn Scheme.check_at(self, remainder: Int) -> u8? {
 internal fn Scheme.first_term(self, digit_count: Int) -> Int? {
   if not (@min_digits <= digit_count <= @terms.size) { return none }
   @direction.skipped(@terms.size, digit_count)
+}
+
+// Returns the digit that goes with this term, or none if the identifier is too short to reach it.
+internal fn Scheme.digit_at(self, number: Identifier, position: Int) -> Digit? {
+  try number.digits.get(position - @direction.skipped(@terms.size, number.digits.size))
 }
 
 // How many of the leading positions are left empty by an identifier that is shorter than the width.

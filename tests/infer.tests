@@ -17,7 +17,7 @@ test "ISBN-10's weights are found" {
   var rng = random.new(2)
   findings = infer(Issuer.isbn.issue(edit rng, 60))
   expect findings.candidates.size == 1
-  expect findings.best().scheme.weights() == [1, 2, 3, 4, 5, 6, 7, 8, 9]
+  expect findings.weights() == [1, 2, 3, 4, 5, 6, 7, 8, 9]
   expect findings.best().scheme.checks == "0123456789X"
 }
 

@@ -8,7 +8,7 @@ import ./family { Family }
 import ./identifier
 import ./options
 import ./scheme
-import ./search
+import ./search { Effort }
 import ./variations
 
 pub type Options = options.Options
@@ -43,6 +43,7 @@ pub type Findings {
   // longest identifiers.
   pub readonly undetermined: List<Int>,
   families: List<Family>,
+  max_steps: Size,
 } where candidates.size >= 1
 
 // Finds the schemes that accept the good identifiers and reject the bad ones.
@@ -80,7 +81,8 @@ pub fn infer(good: [Text], bad: [Text] = [], options: Options = Options {}) -> F
   })
 
   candidates.sort_by(each => each.rank())
-  Findings { candidates, undetermined: undetermined_positions(candidates), families }
+  undetermined = undetermined_positions(candidates)
+  Findings { candidates, undetermined, families, max_steps: options.max_steps }
 }
 
 // A position is determined if every candidate is certain of it, and they all treat it alike.
@@ -104,6 +106,30 @@ pub fn Findings.weights(self) -> List<Int?> {
 
 // The likeliest candidate. Others may fit just as well.
 pub fn Findings.best(self) -> read Candidate { @candidates[0] }
+
+pub type Verdict = valid | invalid | undecided
+
+// Asks every surviving scheme, including those with other guesses for the undetermined weights.
+pub fn Findings.verdict(self, text: Str) -> Verdict fails TooHard {
+  claim if succeeds and result == :valid {
+    every each in @candidates { each.scheme.accepts(text) }
+  }
+
+  claim if succeeds and result == :invalid {
+    every each in @candidates { not each.scheme.accepts(text) }
+  }
+
+  is_accepted = @best().scheme.accepts(text)
+  if @candidates.any(each => each.scheme.accepts(text) != is_accepted) { return :undecided }
+
+  number = identifier.parse(text) else return :invalid
+  var effort = Effort(@max_steps)
+  for each in @families {
+    if each.can_answer(number, not is_accepted, edit effort) { return :undecided }
+  }
+
+  if is_accepted { :valid } else { :invalid }
+}
 
 // Every cycle of multipliers of this length, for Options.folds. There are 9^period of them.
 pub fn all_folds(period: Size) -> List<Fold> {

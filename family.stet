@@ -20,6 +20,18 @@ pub fn Family.disputed(self) -> List<Int> {
   List.filled_by(@layout.multipliers.size, at => at).filter(at => not @solutions.is_fixed(1 + at))
 }
 
+// Whether any of the schemes gives this answer when it's asked if it accepts the number.
+pub fn Family.can_answer(self, number: Identifier, answer: Bool, edit effort: Effort) -> Bool {
+  row = @layout.row(number.digits) else return not answer
+  accepted = Condition {
+    row: Frozen.of(row),
+    allowed: remainders_written_as(number.check, @checks),
+  }
+
+  condition = if answer { accepted } else { accepted.negated(@checks.size) }
+  @solutions.find(condition, edit effort) is not none
+}
+
 fn Family.scheme(self, solution: [u8]) -> Scheme {
   terms = List.filled_by(@layout.multipliers.size, at => {
     Term { weight: Remainder(solution[1 + at]), multiplier: @layout.multipliers[at] }

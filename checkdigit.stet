@@ -5,8 +5,9 @@ pub module
 
 import ./candidate
 import ./family { Family }
-import ./identifier
+import ./identifier { Identifier }
 import ./options
+import ./question
 import ./scheme
 import ./search { Effort }
 import ./variations
@@ -14,6 +15,7 @@ import ./variations
 pub type Options = options.Options
 pub type Fold = variations.Fold
 pub type Candidate = candidate.Candidate
+pub type Question = question.Question
 pub type Scheme = scheme.Scheme
 pub type Term = scheme.Term
 pub type Direction = scheme.Direction
@@ -42,6 +44,8 @@ pub type Findings {
   // The positions whose weight isn't certain, counted from 0 at the left of the best candidate's
   // longest identifiers.
   pub readonly undetermined: List<Int>,
+  // An identifier on which two surviving schemes disagree, or none if they all agree on every one.
+  pub readonly question: Question?,
   families: List<Family>,
   max_steps: Size,
 } where candidates.size >= 1
@@ -81,8 +85,24 @@ pub fn infer(good: [Text], bad: [Text] = [], options: Options = Options {}) -> F
   })
 
   candidates.sort_by(each => each.rank())
-  undetermined = undetermined_positions(candidates)
-  Findings { candidates, undetermined, families, max_steps: options.max_steps }
+  Findings {
+    candidates,
+    undetermined: undetermined_positions(candidates),
+    question: next_question(candidates, families, readable),
+    families,
+    max_steps: options.max_steps,
+  }
+}
+
+// Sets the best candidate against the others, and then against other guesses for the weights.
+fn next_question(candidates: [Candidate], families: [Family], good: [Identifier]) -> Question? {
+  best = candidates[0].scheme
+  rivals = candidates.map(each => each.scheme) + families.flat_map(each => each.samples())
+  for rival in rivals {
+    if rival != best and question.between(best, rival, good) is some(found) { return found }
+  }
+
+  none
 }
 
 // A position is determined if every candidate is certain of it, and they all treat it alike.

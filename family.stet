@@ -15,6 +15,9 @@ pub type Family { layout: Layout, checks: CheckTable, solutions: Solutions }
 // One of the schemes with the fewest exceptions.
 pub fn Family.best(self) -> Scheme { @scheme(@solutions.best()) }
 
+// If the schemes aren't all alike, then some of these differ.
+pub fn Family.samples(self) -> List<Scheme> { @solutions.samples.map(sample => @scheme(sample)) }
+
 // The positions at which the schemes don't all have the same weight.
 pub fn Family.disputed(self) -> List<Int> {
   List.filled_by(@layout.multipliers.size, at => at).filter(at => not @solutions.is_fixed(1 + at))

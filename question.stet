@@ -1,0 +1,77 @@
+// Finds an identifier that separates two schemes.
+
+import ./identifier { Digit, Identifier }
+import ./scheme { Scheme }
+
+// Find out if the identifier is good or bad, and add it to the examples. If it's bad, it's better
+// still to add the same digits with their real check as a good example.
+pub type Question {
+  pub readonly identifier: Text,
+  pub readonly accepted_by: Scheme,
+  pub readonly rejected_by: Scheme,
+}
+  claim @accepted_by.accepts(@identifier) and not @rejected_by.accepts(@identifier)
+
+// Returns none if the schemes accept the same identifiers. Otherwise it changes as few digits as it
+// can in one of the examples, so that the question is likely to be about a number that could exist.
+internal fn between(first: Scheme, second: Scheme, examples: [Identifier]) -> Question? {
+  shortest = max(1, min(first.min_digits, second.min_digits))
+  for length in reverse shortest..max(first.terms.size, second.terms.size) + 1 {
+    near = examples.filter(example => example.digits.size == length).map(example => example.digits)
+    start = near.first() else List.filled(length, Digit(0))
+    nearest = nearest_dispute(first, second, start) else continue
+
+    // The schemes may differ on whether an example is mistyped, but a new number says more.
+    for digits in near {
+      other = nearest_dispute(first, second, digits) else panic("one of this length was found")
+      if not near.has(other) { return ask(first, second, other) }
+    }
+
+    return ask(first, second, nearest)
+  }
+
+  none
+}
+
+fn ask(first: Scheme, second: Scheme, digits: [Digit]) -> Question {
+  check = first.check_of(digits) else second.check_of(digits) else panic("their checks differ")
+  text = Identifier { digits, check }.text()
+  (accepted_by, rejected_by) = if first.accepts(text) { (first, second) } else { (second, first) }
+  if not accepted_by.accepts(text) or rejected_by.accepts(text) { panic("they don't disagree") }
+  Question { identifier: text, accepted_by, rejected_by }
+}
+
+// Some leading digits, and how many of them differ from the digits that the search started from.
+data Prefix { digits: List<Digit>, changes: Int }
+
+// Returns digits to which the schemes give different checks, with the fewest changes from `start`.
+// All that matters about a prefix is its two remainders, so only the best is kept for each pair.
+fn nearest_dispute(first: Scheme, second: Scheme, start: [Digit]) -> List<Digit>? {
+  length = start.size
+  var prefixes = Map<(Int, Int), Prefix>()
+  prefixes[(Int(first.offset), Int(second.offset))] = Prefix { digits: [], changes: 0 }
+  for at, original in start {
+    var longer = Map<(Int, Int), Prefix>()
+    for (a, b), prefix in prefixes {
+      for value in 0..10 {
+        digit = Digit(value)
+        remainders = (advance(first, a, length, at, digit), advance(second, b, length, at, digit))
+        changes = prefix.changes + if digit == original { 0 } else { 1 }
+        if longer.get(remainders) is some(known) and known.changes <= changes { continue }
+        longer[remainders] = Prefix { digits: prefix.digits + [digit], changes }
+      }
+    }
+
+    prefixes = longer
+  }
+
+  disputed =
+    prefixes.values().filter(each => first.check_of(each.digits) != second.check_of(each.digits))
+  (try disputed.min_by(each => each.changes)).digits
+}
+
+// Adds one digit to a remainder. A scheme that doesn't take this length has nothing to add.
+fn advance(scheme: Scheme, remainder: Int, length: Int, at: Int, digit: Digit) -> Int {
+  first = scheme.first_term(length) else return remainder
+  (remainder + scheme.terms[first + at].value(digit)) % scheme.modulus()
+}

@@ -1,0 +1,47 @@
+import random
+import ./scheme { Remainder, Term }
+
+fn random_scheme(edit rng: random.Rng) -> Scheme {
+  tables = ["01", "0123456789", "0123456789-", "01234567890", "0123456789X", "0000000001"]
+  terms = List.filled_by(rng.between(1, 2), _ => {
+    Term { weight: Remainder(rng.below(2)), multiplier: if rng.chance(0.2) { 2 } else { 1 } }
+  })
+
+  Scheme {
+    terms,
+    offset: Remainder(rng.below(2)),
+    checks: tables[rng.below(tables.size)],
+    direction: if rng.chance(0.5) { :from_left } else { :from_right },
+    min_digits: rng.between(1, terms.size),
+  }
+}
+
+test "there's a question exactly when some digits get different checks" (seed: u32) {
+  var rng = random.new(seed)
+  bodies = List.filled_by(10, n => "{n}") + List.filled_by(100, n => n.zero_pad(2))
+  for _ in 0..20 {
+    first = random_scheme(edit rng)
+    second = random_scheme(edit rng)
+    differ = bodies.any(body => first.check_for(body) != second.check_for(body))
+    expect (between(first, second, []) is not none) == differ
+  }
+}
+
+fn plain(weights: [u8]) -> Scheme {
+  Scheme {
+    terms: weights.map(weight => Term { weight }),
+    checks: "0123456789",
+    min_digits: weights.size,
+  }
+}
+
+fn ask_near(examples: [Str]) -> Text? {
+  numbers = examples.filter_map(text => identifier.parse(text))
+  between(plain([1, 1, 1]), plain([6, 1, 1]), numbers).map(question => question.identifier)
+}
+
+test "the question is a small change to an example" { expect ask_near(["4565"]) == "1562" }
+
+test "the question isn't one of the examples" {
+  expect ask_near(["1562", "4565", "4004"]) == "1001"
+}

@@ -11,6 +11,18 @@ pub type Candidate {
   pub readonly undetermined: List<Int>,
 }
 
+pub Candidate is Shown {
+  fn text(self) -> Text {
+    var text = "{@scheme}"
+    if not @undetermined.is_empty() {
+      text.add("; weights guessed: {@undetermined.map(at => "d{at}").join(", ")}")
+    }
+
+    if not @exceptions.is_empty() { text.add("; exceptions: {@exceptions}") }
+    text
+  }
+}
+
 // The weight of each position, or none where it's undetermined.
 pub fn Candidate.weights(self) -> List<Int?> {
   claim every at, weight in result { (weight is none) == @undetermined.has(at) }

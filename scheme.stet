@@ -47,6 +47,46 @@ pub fn Scheme.check_for(self, digits: Str) -> Char? {
   Char(try @check_of(try identifier.parse_digits(digits)))
 }
 
+// Writes the formula, such as "(-d0 - 3×d1 - d2) mod 10, for 3 digits".
+pub Scheme is Shown {
+  fn text(self) -> Text {
+    var text = "({@sum_text()}) mod {@modulus()}"
+    for remainder, check in @checks.bytes {
+      if check == never_issued {
+        text.add(", {remainder} never issued")
+      } else if "{Char(check)}" != "{remainder}" {
+        text.add(", {remainder} written as {Char(check)}")
+      }
+    }
+
+    if @min_digits == @terms.size {
+      return "{text}, for {@terms.size.with_noun("digit", "digits")}"
+    }
+
+    side = if @direction == :from_right { "right" } else { "left" }
+    "{text}, for {@min_digits} to {@terms.size} digits aligned {side}"
+  }
+}
+
+// Many formulas take the sum away from the modulus, so that EAN's weights of 1 and 3 are found as 9
+// and 7. Subtracting the terms shows the familiar numbers, and is chosen if it makes them smaller.
+fn Scheme.sum_text(self) -> Text {
+  added = @terms.map(term => Int(term.weight) % @modulus())
+  subtracted = added.map(weight => (-weight).floor_mod(@modulus()))
+  is_subtracted = subtracted.sum() < added.sum()
+
+  var parts = List<Text>()
+  for at, weight in if is_subtracted { subtracted } else { added } {
+    multiplier = @terms[at].multiplier
+    digit = if multiplier == 1 { "d{at}" } else { "fold({multiplier}×d{at})" }
+    if weight == 1 { parts.push(digit) } else if weight > 1 { parts.push("{weight}×{digit}") }
+  }
+
+  sign = if is_subtracted { " - " } else { " + " }
+  if @offset != 0 or parts.is_empty() { return (["{@offset}"] + parts).join(sign) }
+  if is_subtracted { "-{parts.join(sign)}" } else { parts.join(sign) }
+}
+
 internal fn Scheme.check_of(self, digits: [Digit]) -> u8? {
   first = try @first_term(digits.size)
   var sum = Int(@offset)

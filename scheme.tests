@@ -43,3 +43,13 @@ test "a scheme can be saved as JSON, and a damaged table is refused" {
   expect json.decode<Scheme>(saved) == isbn()
   expect json.try_decode<Scheme>(saved.replace("0123456789X", each("", "0", "01?"))) is none
 }
+
+test "a scheme is shown as a formula" {
+  expect "{luhn(3)}" == "(-fold(2×d0) - d1 - fold(2×d2)) mod 10, for 1 to 3 digits aligned right"
+
+  terms: List<Term> = [Term { weight: 1 }, Term { weight: 0 }, Term { weight: 4 }]
+  special = Scheme { terms, offset: 2, checks: "5123456789-", min_digits: 3 }
+  expect "{special}" == "(2 + d0 + 4×d2) mod 11, 0 written as 5, 10 never issued, for 3 digits"
+  expect "{Scheme { terms: [Term { weight: 0 }], checks: "01", min_digits: 1 }}"
+    == "(0) mod 2, for 1 digit"
+}

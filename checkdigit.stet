@@ -84,7 +84,7 @@ pub fn infer(good: [Text], bad: [Text] = [], options: Options = Options {}) -> F
     Candidate.checked(each.best(), each.disputed(), good, bad, options.max_mistyped)
   })
 
-  candidates.sort_by(each => each.rank())
+  candidates.sort_by(each => each.rank(good))
   Findings {
     candidates,
     undetermined: undetermined_positions(candidates),

@@ -101,3 +101,19 @@ test "a search that's cut short fails" {
     max_steps: 20_000,
   }
 }
+
+test "slips in a constant prefix don't make the best candidate take their lengths" {
+  var rng = random.new(11), good = Issuer.card.issue(edit rng, 300, "412345")
+  for at in 0..8 { good[at] = "{good[at][..2 * at + 1]}{good[at][2 * at..]}" }
+  findings = infer(good, [], Options { max_mistyped: 10, moduli: [10] })
+  expect findings.best().exceptions == [0, 1, 2, 3, 4, 5, 6, 7]
+  expect findings.undetermined == [0, 1, 2, 3, 4, 5]
+}
+
+test "a rare length whose examples all fit isn't taken for a slip" {
+  var rng = random.new(12)
+  numbers = Issuer.luhn_any_length.issue(edit rng, 1000)
+  good = numbers.filter(each => each.size == 10) + numbers.filter(each => each.size == 9)[..5]
+  best = infer(good, [], Options { max_mistyped: 5 }).best()
+  expect best.exceptions.is_empty() and best.scheme.min_digits == 8
+}

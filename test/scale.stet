@@ -1,0 +1,47 @@
+// Infers a scheme from as many numbers as a company might inherit, with every kind of slip.
+import checkdigit { Options }
+import random
+
+const prefix = "412345"
+const width = 15
+
+// Weights of 2 to 7, taken from 11, with a remainder of 10 written as 0.
+fn issue(edit rng: random.Rng) -> Text {
+  body = "{prefix}{rng.below(1_000_000_000).zero_pad(width - prefix.size)}"
+  sum = List.filled_by(width, at => Int(body[at] - '0') * (2 + at % 6)).sum()
+  "{body}{(11 - sum % 11) % 11 % 10}"
+}
+
+fn mistype(number: Str, edit rng: random.Rng) -> Text {
+  at = rng.below(width)
+  (before, after) = (number[..at], number[at + 1..])
+  match rng.below(4) {
+    0 => "{before}{after}"
+    1 => "{number[..at + 1]}{number[at..]}"
+    2 => "{before}{after[..1]}{number[at..at + 1]}{after[1..]}"
+    else => "{before}{rng.below(10)}{after}"
+  }
+}
+
+fn with_wrong_check(number: Str) -> Text {
+  "{number[..width]}{if number.ends_with("3") { 4 } else { 3 }}"
+}
+
+fn main() {
+  var rng = random.new(1)
+  var good = List.filled_by(20_000, _ => issue(edit rng))
+  for at in 0..good.size by 100 { good[at] = mistype(good[at], edit rng) }
+  bad = List.filled_by(2_000, _ => with_wrong_check(issue(edit rng)))
+
+  start = Clock.monotonic()
+  findings = checkdigit.infer(good, bad, Options { max_mistyped: 250 })
+  Console.print("{good.size} examples took {Clock.monotonic() - start}")
+
+  if findings.undetermined != [0, 1, 2, 3, 4, 5] { panic("just the prefix should be undetermined") }
+  if findings.best().exceptions.any(at => at % 100 != 0) { panic("a good example was blamed") }
+  for _ in 0..20_000 {
+    number = issue(edit rng)
+    if findings.verdict(number) != :valid { panic("{number} should be valid") }
+    if findings.verdict(with_wrong_check(number)) != :invalid { panic("{number} has two checks") }
+  }
+}

@@ -57,23 +57,26 @@ internal fn Candidate.checked(
 
   // Bad examples can leave a constant position just one weight, but that's no evidence that it has
   // a weight at all. It might be a branch code that the formula treats in some other way.
-  accepted = good.filter(example => scheme.accepts(example))
   undetermined = List
     .filled_by(scheme.terms.size, at => at)
-    .filter(at => { disputed.has(at) or not varies(scheme, accepted, at) })
+    .filter(at => { disputed.has(at) or not varies(scheme, good, at) })
 
   Candidate { scheme, exceptions, undetermined }
 }
 
-fn varies(scheme: Scheme, examples: [Text], position: Int) -> Bool {
-  var seen: Digit? = none
-  for example in examples {
-    digit = digit_at(scheme, example, position) else continue
-    if seen is some(earlier) and earlier != digit { return true }
-    seen = digit
-  }
+fn varies(scheme: Scheme, good: [Text], position: Int) -> Bool {
+  claim if result { has_two_digits(scheme, good, position) }
 
-  false
+  first = good.first_where(example => {
+    digit_at(scheme, example, position) is not none and scheme.accepts(example)
+  }) else return false
+
+  digit = digit_at(scheme, first, position)
+  good.any(example => {
+    digit_at(scheme, example, position) is some(other)
+      and other != digit
+      and scheme.accepts(example)
+  })
 }
 
 fn digit_at(scheme: Scheme, example: Str, position: Int) -> Digit? {
@@ -82,11 +85,13 @@ fn digit_at(scheme: Scheme, example: Str, position: Int) -> Digit? {
 
 // A weight is only certain if two accepted examples have different digits there.
 pub spec fn Candidate.doubts_constant_positions(self, good: [Text]) -> Bool {
-  every at in 0..@scheme.terms.size {
-    @undetermined.has(at) or any a in good {
-      any b in good {
-        @scheme.accepts(a) and @scheme.accepts(b) and differ_at(@scheme, a, b, at)
-      }
+  every at in 0..@scheme.terms.size { @undetermined.has(at) or has_two_digits(@scheme, good, at) }
+}
+
+spec fn has_two_digits(scheme: Scheme, good: [Text], position: Int) -> Bool {
+  any a in good {
+    any b in good {
+      scheme.accepts(a) and scheme.accepts(b) and differ_at(scheme, a, b, position)
     }
   }
 }

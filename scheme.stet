@@ -88,9 +88,22 @@ fn Scheme.sum_text(self) -> Text {
 }
 
 internal fn Scheme.check_of(self, digits: [Digit]) -> u8? {
+  claim if @min_digits <= digits.size <= @terms.size {
+    @checks[(@offset + @weighted_sum(digits, digits.size)) % @checks.size]
+        == (result else never_issued)
+      and result != never_issued
+  } else {
+    result is none
+  }
+
   first = try @first_term(digits.size)
   var sum = Int(@offset)
-  for at, digit in digits { sum += @terms[first + at].value(digit) }
+  for at, digit in digits {
+    invariant sum == @offset + @weighted_sum(digits, at)
+
+    sum += @terms[first + at].value(digit)
+  }
+
   @check_at(sum % @modulus())
 }
 
@@ -106,6 +119,12 @@ internal fn Scheme.first_term(self, digit_count: Int) -> Int? {
 
 // Returns the digit that goes with this term, or none if the identifier is too short to reach it.
 internal fn Scheme.digit_at(self, number: Identifier, position: Int) -> Digit? {
+  claim if result is some(digit) {
+    any at, each in number.digits {
+      each == digit and @position_of(at, number.digits.size) == position
+    }
+  }
+
   try number.digits.get(position - @direction.skipped(@terms.size, number.digits.size))
 }
 
@@ -122,4 +141,17 @@ internal fn Term.value(self, digit: Digit) -> Int { Int(@weight) * fold(@multipl
 internal fn fold(multiplier: Multiplier, digit: Digit) -> u8 {
   product = multiplier * digit
   product / 10 + product % 10
+}
+
+// What the first `count` digits add to the sum. It shares nothing with the code that it checks.
+spec fn Scheme.weighted_sum(self, digits: [Digit], count: Int) -> Int {
+  if count <= 0 { return 0 }
+  at = count - 1
+  term = @terms.get(@position_of(at, digits.size)) else return 0
+  product = Int(term.multiplier) * Int(digits.get(at) else 0)
+  @weighted_sum(digits, at) + Int(term.weight) * (product - 9 * (product / 10))
+}
+
+spec fn Scheme.position_of(self, at: Int, digit_count: Int) -> Int {
+  if @direction == :from_left { at } else { @terms.size - (digit_count - at) }
 }

@@ -65,7 +65,8 @@ pub fn Problem.simplify(edit self, edit effort: Effort) {
 // Groups smaller than this take more branches than trying the conditions one at a time.
 const min_group_size = 3
 
-// Every recursive call has a smaller space, so the depth is limited by the length of the vectors.
+// allow(may-not-terminate): Each round of calls at least halves the space, so the depth is at most a
+// few times the length of the vectors.
 fn search(
   space: Space,
   wanted: [Condition],

@@ -25,6 +25,7 @@ pub Candidate is Shown {
 
 // The weight of each position, or none where it's undetermined.
 pub fn Candidate.weights(self) -> List<Int?> {
+  claim result.size == @scheme.terms.size
   claim every at, weight in result { (weight is none) == @undetermined.has(at) }
 
   List.filled_by(@scheme.terms.size, at => @certain_term(at).map(term => Int(term.weight)))
@@ -57,9 +58,8 @@ internal fn Candidate.checked(
 
   // Bad examples can leave a constant position just one weight, but that's no evidence that it has
   // a weight at all. It might be a branch code that the formula treats in some other way.
-  undetermined = List
-    .filled_by(scheme.terms.size, at => at)
-    .filter(at => { disputed.has(at) or not varies(scheme, good, at) })
+  positions = List.filled_by(scheme.terms.size, at => at)
+  undetermined = positions.filter(at => disputed.has(at) or not varies(scheme, good, at))
 
   Candidate { scheme, exceptions, undetermined }
 }

@@ -52,7 +52,7 @@ pub type Findings {
 
 // Finds the schemes that accept the good identifiers and reject the bad ones.
 pub fn infer(good: [Text], bad: [Text] = [], options: Options = Options {}) -> Findings
-    fails InferError | search.TooHard {
+    fails InferError | TooHard {
   claim if succeeds {
     every found in result.candidates { found.fits(good, bad, options.max_mistyped) }
   }
@@ -118,6 +118,7 @@ fn undetermined_positions(candidates: [Candidate]) -> List<Int> {
 
 // The weight of each position, or none where it's undetermined.
 pub fn Findings.weights(self) -> List<Int?> {
+  claim result.size == @best().scheme.terms.size
   claim every at, weight in result { (weight is none) == @undetermined.has(at) }
 
   terms = @best().scheme.terms

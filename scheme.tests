@@ -49,6 +49,8 @@ test "a scheme is shown as a formula" {
 
   terms: List<Term> = [Term { weight: 1 }, Term { weight: 0 }, Term { weight: 4 }]
   special = Scheme { terms, offset: 2, checks: "5123456789-", min_digits: 3 }
+  left = Scheme { terms, checks: "0123456", direction: :from_left, min_digits: 2 }
+  expect "{left}" == "(d0 + 4×d2) mod 7, for 2 to 3 digits aligned left"
   expect "{special}" == "(2 + d0 + 4×d2) mod 11, 0 written as 5, 10 never issued, for 3 digits"
   expect "{Scheme { terms: [Term { weight: 0 }], checks: "01", min_digits: 1 }}"
     == "(0) mod 2, for 1 digit"

@@ -117,3 +117,15 @@ test "a rare length whose examples all fit isn't taken for a slip" {
   best = infer(good, [], Options { max_mistyped: 5 }).best()
   expect best.exceptions.is_empty() and best.scheme.min_digits == 8
 }
+
+fn failure_text(good: [Text], options: Options) -> Text {
+  _ = infer(good, [], options) catch e { return "{e}" }
+  panic("it should have failed")
+}
+
+test "a failure says what to change" {
+  expect failure_text([], Options {}).contains("max_mistyped")
+  expect failure_text(["18", "2?"], Options {}).contains("good example 1 ")
+  expect failure_text(["18"], Options { moduli: [] }).contains("no scheme fits")
+  expect failure_text(["18"], Options { max_steps: 5 }).contains("max_steps (5)")
+}

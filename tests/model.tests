@@ -144,6 +144,10 @@ test "the findings are those of trying every scheme" (seed: u32) {
 
   if findings.question is some(question) {
     expect verdict_of(survivors, question.identifier) == :undecided
+    for scheme in [question.accepted_by, question.rejected_by] {
+      expect world.good.count(number => not scheme.accepts(number)) <= world.max_mistyped
+      expect not world.bad.any(number => scheme.accepts(number))
+    }
   } else {
     for body in List.filled_by(10, n => "{n}") + List.filled_by(100, n => n.zero_pad(2)) {
       expect survivors.all(model => model.check(body) == survivors[0].check(body))

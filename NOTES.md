@@ -20,3 +20,17 @@
 5. If the real formula is among the variations that were tried, it survives. A search that can't
    finish says so, and never gives me a part of the answer.
 6. The number that I'm asked to look up really does separate two surviving schemes.
+
+## Other rules that a user would notice
+- A scheme's shortest and longest lengths are those of good examples. If few enough examples have some
+  length, candidates both with and without it survive.
+- Candidates are ranked by a score: 10 for each exception with a wrong check, 1 for each of a wrong
+  length or unreadable, and 3 for each extra length. Ties go to fewer lengths, then to no folding, and
+  then to the order of the options. The order never affects a verdict.
+- If lengths differ, the findings' positions are those of the best candidate's longest identifiers.
+- A good example that's listed twice counts twice toward `max_mistyped`. One that's also listed as bad
+  is an exception.
+- A bad example that isn't an identifier is ignored, and a verdict on such text is invalid.
+- No folds are tried for moduli 3 and 9, where folding changes nothing.
+- A question changes as few digits as it can in a good example. It only repeats a good example, to ask
+  whether it was mistyped, if no such change gives a new number.

@@ -84,6 +84,8 @@ pub fn Space.move_point(edit self, take member: List<u8>) { @point = member }
 
 // Keeps just the vectors whose product with the row is this value, which must be one that it takes.
 pub fn Space.restrict(edit self, row: [u8], value: Int) {
+  require row.size == @point.size
+
   modulus = @modulus
   missing = (value - dot(row, @point, modulus)).floor_mod(modulus)
 

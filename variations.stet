@@ -77,6 +77,8 @@ const symbols = "0123456789ABCDEFGHIJKLMNOPQRSTUVWXYZ"
 // The usual ways to write the remainders of a modulus, plainest first. The letters are those that
 // end some good example.
 pub fn check_tables(modulus: Modulus, letters: [u8]) -> List<CheckTable> {
+  require letters.all(letter => letter is 'A'..='Z')
+
   digits = symbols[..10]
   if modulus < 10 {
     return [symbols[..modulus], "{modulus}{symbols[1..modulus]}"]

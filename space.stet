@@ -84,7 +84,7 @@ pub fn Space.move_point(edit self, take member: List<u8>) { @point = member }
 
 // Keeps just the vectors whose product with the row is this value, which must be one that it takes.
 pub fn Space.restrict(edit self, row: [u8], value: Int) {
-  require row.size == @point.size
+  require row.size == @point.size, 0 <= value < @modulus, @values(row).has(value)
 
   modulus = @modulus
   missing = (value - dot(row, @point, modulus)).floor_mod(modulus)
@@ -106,11 +106,7 @@ pub fn Space.restrict(edit self, row: [u8], value: Int) {
   }
 
   var times = 0
-  while times * pivot_move % modulus != missing {
-    times += 1
-    if times == modulus { panic("the row doesn't take that value") }
-  }
-
+  while times * pivot_move % modulus != missing { times += 1 }
   add_multiple(edit @point, pivot, times, modulus)
 
   // Some multiples of the pivot may still leave the value alone, as 5 × 2 does modulo 10.

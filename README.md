@@ -67,7 +67,7 @@ Verhoeff's, Damm's and those with two check digits.
 | `moduli` | 2 to 13 | Up to 36. Each is tried with the special remainders below. |
 | `check_tables` | none | More ways to write remainders, such as `"TRWAGMYFPDXBNJZSQVHLCKE"` for modulus 23. A `-` marks one that's never issued. |
 | `folds` | `[[2, 1], [1, 2]]` | Cycles of multipliers, tried as well as no folding. These are Luhn's. `all_folds(3)` is every cycle of three. |
-| `max_steps` | 10 billion | About 5 to 30 seconds of work. |
+| `max_steps` | 10 billion | Limits the search to about 5 to 30 seconds, depending on the machine. |
 
 | Modulus | Special remainders |
 |-|-|

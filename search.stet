@@ -33,9 +33,13 @@ pub TooHard is Shown {
 
 pub fn Effort.new(max_steps: Size) -> Effort { Effort { max_steps, spent: 0 } }
 
+// Whatever its size, a row also takes some divisions and bookkeeping, which are most of the work
+// for a short identifier. This was measured with slow/limit.stet.
+const row_overhead = 12
+
 // Pays for a pass over some rows.
 pub fn Effort.spend(edit self, rows: Size, row_size: Size) {
-  steps = i128(rows) * row_size
+  steps = i128(rows) * (row_size + row_overhead)
   if steps > @max_steps - @spent { fail TooHard { max_steps: @max_steps } }
   @spent += Size(steps)
 }

@@ -19,3 +19,10 @@ test "a search that runs out of steps fails, and doesn't say that there's no sol
   var effort = Effort(10)
   expect problem.solve(edit effort) fails TooHard { max_steps: 10 }
 }
+
+// Counting only the entries let a search of short identifiers run several times too long.
+test "a short row costs more steps than it has entries" {
+  var effort = Effort(2_100)
+  effort.spend(100, 9)
+  expect effort.spend(1, 1) fails TooHard { max_steps: 2_100 }
+}

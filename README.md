@@ -81,8 +81,8 @@ Expect `TooHard` if a tenth of such long numbers may be mistyped, or if a line h
 
 ## What's proved, checked and tested
 Proved:
-- Given an identifier's digits, a scheme works out the check by the formula above, and has none for a
-  wrong length. Reading the digits from text is only tested.
+- A scheme accepts a text exactly when it's an identifier as described above, of a length that the
+  scheme takes, and its check is the formula's. `check_for` returns that same check.
 - A candidate's exceptions are exactly the good examples that its scheme rejects.
 - A candidate's `weights()` has none for a position unless two good examples that it accepts have
   different digits there. The findings' `weights()` has none wherever the best candidate's does.

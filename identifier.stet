@@ -11,6 +11,12 @@ pub fn is_check(symbol: u8) -> Bool { symbol is '0'..='9' | 'A'..='Z' }
 
 // Returns none if the text isn't digits and then a check.
 pub fn parse(text: Str) -> Identifier? {
+  claim never panics
+  claim (result is not none) == is_identifier(text)
+  claim if result is some(number) {
+    number.digits == digits_in(body_of(text)) and number.check == check_in(text)
+  }
+
   var symbols = without_separators(text)
   check = (try symbols.pop()).upper_ascii()
   if not is_check(check) { return none }
@@ -18,15 +24,57 @@ pub fn parse(text: Str) -> Identifier? {
 }
 
 // Reads the part of an identifier that comes before its check.
-pub fn parse_digits(text: Str) -> List<Digit>? { to_digits(without_separators(text)) }
+pub fn parse_digits(text: Str) -> List<Digit>? {
+  claim (result is not none) == are_digits(symbols_in(text))
+  claim if result is some(digits) { digits == digits_in(symbols_in(text)) }
 
-fn without_separators(text: Str) -> List<u8> { text.bytes.filter(byte => not separators.has(byte)) }
+  to_digits(without_separators(text))
+}
+
+fn without_separators(text: Str) -> List<u8> {
+  claim result == symbols_in(text)
+
+  text.bytes.filter(byte => not separators.has(byte))
+}
 
 fn to_digits(symbols: [u8]) -> List<Digit>? {
+  claim (result is not none) == are_digits(symbols)
+  claim if result is some(digits) { digits == digits_in(symbols) }
+
   if symbols.is_empty() or not symbols.all(symbol => symbol.is_digit()) { return none }
   symbols.map(symbol => Digit(symbol - '0'))
 }
 
 pub Identifier is Shown {
   fn text(self) -> Text { @digits.map(digit => "{digit}").join("") + "{Char(@check)}" }
+}
+
+// What follows is README.md's description of an identifier. It shares nothing with the code.
+
+pub spec fn is_identifier(text: [u8]) -> Bool {
+  are_digits(body_of(text)) and check_in(text) is '0'..='9' | 'A'..='Z'
+}
+
+pub spec fn symbols_in(text: [u8]) -> [u8] {
+  text.filter(byte => byte is not ' ' | '\t' | '\r' | '\n' | '-' | '.' | '/')
+}
+
+// All the symbols but the last.
+pub spec fn body_of(text: [u8]) -> [u8] {
+  symbols = symbols_in(text)
+  symbols[..max(symbols.size - 1, 0)]
+}
+
+// The last symbol, as a capital if it's a letter.
+pub spec fn check_in(text: [u8]) -> Int {
+  last = symbols_in(text).last() else return 0
+  if last is 'a'..='z' { last - 'a' + 'A' } else { last }
+}
+
+pub spec fn are_digits(symbols: [u8]) -> Bool {
+  symbols.size >= 1 and every symbol in symbols { symbol is '0'..='9' }
+}
+
+pub spec fn digits_in(symbols: [u8]) -> [Digit] {
+  symbols.map(symbol => if symbol is '0'..='9' { Digit(symbol - '0') } else { Digit(0) })
 }

@@ -1,7 +1,9 @@
 // One check digit formula, which can be used as a validator.
 
 import json { Json }
-import ./identifier { Digit, Identifier, is_check }
+import ./identifier {
+  Digit, Identifier, are_digits, body_of, check_in, digits_in, is_check, is_identifier, symbols_in,
+}
 
 // A check is one of 10 digits and 26 letters, so it can't tell more remainders apart than that.
 pub type Modulus = Int where 2 <= it <= 36
@@ -38,12 +40,20 @@ pub fn Scheme.modulus(self) -> Modulus { @checks.size }
 
 // Text that isn't an identifier is rejected.
 pub fn Scheme.accepts(self, text: Str) -> Bool {
+  claim result == (is_identifier(text) and @gives(digits_in(body_of(text)), check_in(text)))
+
   number = identifier.parse(text) else return false
   @check_of(number.digits) == number.check
 }
 
 // Returns the check to put after these digits, or none if the scheme issues no such number.
 pub fn Scheme.check_for(self, digits: Str) -> Char? {
+  spec symbols = symbols_in(digits)
+
+  claim every check: Char {
+    (result == check) == (are_digits(symbols) and @gives(digits_in(symbols), Int(check)))
+  }
+
   Char(try @check_of(try identifier.parse_digits(digits)))
 }
 
@@ -143,8 +153,17 @@ internal fn fold(multiplier: Multiplier, digit: Digit) -> u8 {
   product / 10 + product % 10
 }
 
+// Whether the formula gives these digits this check.
+internal spec fn Scheme.gives(self, digits: [Digit], check: Int) -> Bool {
+  @min_digits <= digits.size <= @terms.size
+    and @checks[(@offset + @weighted_sum(digits, digits.size)) % @checks.size] == check
+    and check != never_issued
+}
+
 // What the first `count` digits add to the sum. It shares nothing with the code that it checks.
 spec fn Scheme.weighted_sum(self, digits: [Digit], count: Int) -> Int {
+  claim result >= 0
+
   if count <= 0 { return 0 }
   at = count - 1
   term = @terms.get(@position_of(at, digits.size)) else return 0

@@ -1,8 +1,8 @@
 // Compares the package with a model that tries every scheme, one at a time, on short identifiers.
 
-import checkdigit { Candidate, Findings, Options, Scheme, Verdict, infer }
+import checkdigit { Candidate, CheckTable, Findings, Options, Scheme, Verdict, infer }
 import random
-import ./issuers { random_digits }
+import ./issuers { random_digits, weighted }
 
 // Weights and doubling are listed from the end that the scheme starts at.
 data Model {
@@ -20,16 +20,17 @@ fn Doubling.applies(self, at: Int) -> Bool {
   self == if at % 2 == 0 { Doubling.first } else { Doubling.second }
 }
 
-fn Model.check(self, body: Str) -> Text? {
+// What each weight is multiplied by, or none for a wrong length.
+fn Model.values(self, body: Str) -> List<Int>? {
   if body.size < @shortest or body.size > @weights.size { return none }
-  var sum = @offset
-  for at in 0..body.size {
+  List.filled_by(body.size, at => {
     digit = Int(body[if @is_from_left { at } else { body.size - 1 - at }] - '0')
-    sum += @weights[at]
-      * if @doubles.applies(at) { [0, 2, 4, 6, 8, 1, 3, 5, 7, 9][digit] } else { digit }
-  }
+    if @doubles.applies(at) { [0, 2, 4, 6, 8, 1, 3, 5, 7, 9][digit] } else { digit }
+  })
+}
 
-  check = Char(@table[sum % @table.size])
+fn Model.check(self, body: Str) -> Text? {
+  check = Char(@table[(@offset + weighted(try @values(body), @weights)) % @table.size])
   if check == '-' { none } else { "{check}" }
 }
 
@@ -37,25 +38,40 @@ fn Model.accepts(self, number: Str) -> Bool {
   @check(number[..number.size - 1]) is some(check) and number.ends_with(check)
 }
 
-// Every scheme with this table whose shortest and longest lengths are those of some examples.
-fn all_models(table: Str, good: [Text]) -> List<Model> {
-  modulus = table.size
-  lengths = Set.of(good.map(number => number.size - 1)).keys()
+// The special remainders, as README.md lists them.
+fn usual_tables(modulus: Int, good: [Text]) -> List<Text> {
+  digits = "0123456789"
+  if modulus < 10 { return [digits[..modulus], "{modulus}{digits[1..modulus]}"] }
+  if modulus == 10 { return [digits] }
+  if modulus == 11 {
+    endings = good.map(number => number[number.size - 1..]).join("")
+    tens = "-X{digits}{endings}".char_list().map(ten => "{digits}{ten}")
+    return tens + digits.char_list().map(zero => "{zero}1234567890")
+  }
+
+  ["---", "012", "000", "ABC"].map(high => "{digits}{high}"[..modulus])
+}
+
+data World { options: Options, good: List<Text>, bad: List<Text> }
+
+fn World.tables(self) -> List<Text> {
+  usual = @options.moduli.flat_map(modulus => usual_tables(modulus, @good))
+  Set.of(usual + @options.check_tables.map(table => "{table}")).keys()
+}
+
+// Every scheme that fits, out of those whose shortest and longest lengths are those of some
+// examples.
+fn World.survivors(self) -> List<Model> {
+  lengths = Set.of(@good.map(number => number.size - 1)).keys()
   var models = List<Model>()
   for longest in lengths {
     for shortest in lengths.filter(length => length <= longest) {
-      for code in 0..modulus.pow(longest + 1) {
-        weights = List.filled_by(longest, at => code / modulus.pow(at + 1) % modulus)
-        for doubles in Doubling.all {
-          for is_from_left in [false, true] {
-            models.push(Model {
-              table,
-              offset: code % modulus,
-              weights,
-              doubles,
-              is_from_left,
-              shortest,
-            })
+      for doubles in Doubling.all {
+        for is_from_left in [false, true] {
+          weights = List.filled(longest, 0)
+          shape = Model { table: "", offset: 0, weights, doubles, is_from_left, shortest }
+          for modulus, alike in @tables().group_by(table => table.size) {
+            models.append(@fitting(shape, modulus, alike))
           }
         }
       }
@@ -65,37 +81,74 @@ fn all_models(table: Str, good: [Text]) -> List<Model> {
   models
 }
 
-const tables: List<Text> = [
-  "01", "0123", "4123", "01234", "012345", "0120", "012-", "01X00", "0123456",
-]
+// Tries every offset, every list of weights and each of the tables. Only the sums are shared.
+fn World.fitting(self, shape: Model, modulus: Int, alike: [Text]) -> List<Model> {
+  (good, bad) = (examples(shape, @good), examples(shape, @bad))
+  spare = @options.max_mistyped - (@good.size - good.size)
+  var models = List<Model>()
+  if spare < 0 { return models }
 
-data World { tables: List<Text>, good: List<Text>, bad: List<Text>, max_mistyped: Size }
+  for code in 0..modulus.pow(shape.weights.size) {
+    weights = List.filled_by(shape.weights.size, at => code / modulus.pow(at) % modulus)
+    sums = good.map(example => weighted(example.values, weights))
+    for table in alike {
+      for offset in 0..modulus {
+        var left = spare
+        for at, sum in sums {
+          if table[(offset + sum) % modulus] != good[at].check { left -= 1 }
+          if left < 0 { break }
+        }
 
-// The good examples mostly come from one scheme, and often share a first digit.
-fn random_world(edit rng: random.Rng) -> World {
-  chosen = rng.sample(tables, 2)
-  issuers = all_models(chosen[0], ["00", "000"]).filter(model => model.weights.size == 2)
-  issuer = issuers[rng.below(issuers.size)]
+        fits = left >= 0 and bad.all(example => {
+          table[(offset + weighted(example.values, weights)) % modulus] != example.check
+        })
+
+        if fits { models.push(Model { ..shape, table, offset, weights }) }
+      }
+    }
+  }
+
+  models
+}
+
+data Example { values: List<Int>, check: u8 }
+
+// Leaves out the numbers of a wrong length.
+fn examples(shape: Model, numbers: [Text]) -> List<Example> {
+  numbers.filter_map(number => {
+    Example { values: try shape.values(number[..number.size - 1]), check: number[number.size - 1] }
+  })
+}
+
+fn random_issuer(edit rng: random.Rng, table: Str, width: Int) -> Model {
+  Model {
+    table,
+    offset: rng.below(table.size),
+    weights: List.filled_by(width, _ => rng.below(table.size)),
+    doubles: Doubling.all[rng.below(3)],
+    is_from_left: rng.chance(0.5),
+    shortest: rng.between(width - 1, width),
+  }
+}
+
+// Its check is usually one that the issuer writes, and otherwise a letter or any digit.
+fn Model.random_number(self, edit rng: random.Rng) -> Text {
+  checks = if rng.chance(0.9) { @table.replace("-", "0") } else { "0123456789ABKX" }
+  length = @weights.size - Int(rng.chance(0.2))
+  "{random_digits(edit rng, length)}{Char(checks[rng.below(checks.size)])}"
+}
+
+// The good examples mostly come from the issuer, and often share a first digit.
+fn Model.random_world(self, edit rng: random.Rng, count: Int, options: Options) -> World {
   is_prefixed = rng.chance(0.3)
-  good = List.filled_by(rng.between(3, 14), _ => {
-    digits = random_digits(edit rng, rng.between(issuer.shortest, 2))
+  slip_chance = if rng.chance(0.5) { 0.1 } else { 0.0 }
+  good = List.filled_by(count, _ => {
+    digits = random_digits(edit rng, rng.between(@shortest, @weights.size))
     body = if is_prefixed { "7{digits[1..]}" } else { digits }
-    if rng.chance(0.1) { random_number(edit rng) } else { body + (issuer.check(body) else "0") }
+    if rng.chance(slip_chance) { @random_number(edit rng) } else { body + (@check(body) else "0") }
   })
 
-  bad = List.filled_by(rng.below(6), _ => random_number(edit rng))
-  World { tables: chosen, good, bad, max_mistyped: rng.below(3) }
-}
-
-fn random_number(edit rng: random.Rng) -> Text {
-  "{random_digits(edit rng, if rng.chance(0.2) { 1 } else { 2 })}{rng.below(5)}"
-}
-
-fn World.survivors(self) -> List<Model> {
-  @tables.flat_map(table => all_models(table, @good)).filter(model => {
-    @good.count(number => not model.accepts(number)) <= @max_mistyped
-      and not @bad.any(number => model.accepts(number))
-  })
+  World { options, good, bad: List.filled_by(rng.below(6), _ => @random_number(edit rng)) }
 }
 
 fn verdict_of(survivors: [Model], number: Str) -> Verdict {
@@ -190,34 +243,52 @@ fn expect_question(world: World, findings: Findings, survivors: [Model]) {
   if findings.question is some(question) {
     expect verdict_of(survivors, question.identifier) == :undecided
     for scheme in [question.accepted_by, question.rejected_by] {
-      expect world.good.count(number => not scheme.accepts(number)) <= world.max_mistyped
+      expect world.good.count(number => not scheme.accepts(number)) <= world.options.max_mistyped
       expect not world.bad.any(number => scheme.accepts(number))
     }
   } else {
-    for body in List.filled_by(10, n => "{n}") + List.filled_by(100, n => n.zero_pad(2)) {
-      expect survivors.all(model => model.check(body) == survivors[0].check(body))
+    for length in 1..=3 {
+      for body in List.filled_by(10.pow(length), n => n.zero_pad(length)) {
+        expect survivors.all(model => model.check(body) == survivors[0].check(body))
+      }
     }
   }
 }
 
-fn expect_as_in_model(world: World, numbers: [Text]) {
-  survivors = world.survivors()
-  options = Options {
-    max_mistyped: world.max_mistyped,
-    moduli: [],
-    check_tables: world.tables.map(t => t),
+// Asks about the examples, and about numbers that are like the issuer's or that a survivor accepts.
+fn expect_verdicts(
+  world: World,
+  findings: Findings,
+  survivors: [Model],
+  issuer: Model,
+  edit rng: random.Rng,
+) {
+  var numbers = world.good + world.bad
+  for _ in 0..40 {
+    number = issuer.random_number(edit rng)
+    body = number[..number.size - 1]
+    if survivors[rng.below(survivors.size)].check(body) is some(check) {
+      numbers.push(body + check)
+    }
+
+    numbers.push(number)
   }
 
+  for number in numbers {
+    expect findings.verdict(number) == verdict_of(survivors, number)
+  }
+}
+
+fn expect_as_in_model(issuer: Model, count: Int, options: Options, edit rng: random.Rng) {
+  world = issuer.random_world(edit rng, count, options)
+  survivors = world.survivors()
   if survivors.is_empty() {
     expect infer(world.good, world.bad, options) fails :nothing_fits
     return
   }
 
   findings = infer(world.good, world.bad, options)
-  for number in world.good + world.bad + numbers {
-    expect findings.verdict(number) == verdict_of(survivors, number)
-  }
-
+  expect_verdicts(world, findings, survivors, issuer, edit rng)
   expect_question(world, findings, survivors)
 
   // Doubling isn't tried modulo 3 and 9. The verdicts above show that nothing is lost by that.
@@ -226,8 +297,34 @@ fn expect_as_in_model(world: World, numbers: [Text]) {
   expect_weights(world, findings, tried)
 }
 
-test "the findings are those of trying every scheme" (seed: u32) {
+const own_tables: List<CheckTable> = [
+  "01", "0123", "4123", "01234", "012345", "0120", "012-", "01X00", "0123456",
+]
+
+test "the findings are those of trying every scheme with the caller's tables" (seed: u32) {
   var rng = random.new(seed)
-  world = random_world(edit rng)
-  expect_as_in_model(world, List.filled_by(40, _ => random_number(edit rng)))
+  check_tables = rng.sample(own_tables, 2)
+  options = Options { max_mistyped: rng.below(3), moduli: [], check_tables }
+  issuer = random_issuer(edit rng, check_tables[0], rng.between(2, 3))
+  expect_as_in_model(issuer, rng.between(3, 14), options, edit rng)
+}
+
+fn usual_issuer(edit rng: random.Rng, modulus: Int, width: Int) -> Model {
+  tables = usual_tables(modulus, ["1K"])
+  random_issuer(edit rng, tables[rng.below(tables.size)], width)
+}
+
+test "the findings are those of trying every scheme with the default options" (seed: u32) {
+  set_time_limit(120s)
+  var rng = random.new(seed)
+  issuer = usual_issuer(edit rng, rng.between(2, 13), 2)
+  expect_as_in_model(issuer, rng.between(4, 14), Options { max_mistyped: rng.below(3) }, edit rng)
+}
+
+test "the findings are those of trying every scheme of three digits modulo 10 and 11" (seed: u32) {
+  set_time_limit(120s)
+  var rng = random.new(seed)
+  options = Options { max_mistyped: rng.below(3), moduli: [10, 11] }
+  issuer = usual_issuer(edit rng, rng.between(10, 11), 3)
+  expect_as_in_model(issuer, rng.between(5, 20), options, edit rng)
 }

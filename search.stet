@@ -1,22 +1,56 @@
 // Finds a vector that meets some modular conditions, when a few of them may be wrong.
 
+part proofs/search
+
 import ./scheme { Modulus }
-import ./space { Remainders, Space, dot }
+import ./space { Remainders, Space, dot, has_its_point, value_of }
 
 // Holds for a vector if its product with the row is one of the allowed remainders.
 pub data Condition { row: Frozen<List<u8>>, allowed: Remainders }
 
 pub fn Condition.holds(self, vector: [u8], modulus: Modulus) -> Bool {
+  claim result == @is_met(vector, modulus)
+
   @allowed.has(dot(@row.value, vector, modulus))
 }
 
 pub fn Condition.negated(self, modulus: Modulus) -> Condition {
+  claim every vector: List<u8> { result.is_met(vector, modulus) != @is_met(vector, modulus) }
+
   Condition { row: @row, allowed: @allowed.complement(modulus) }
 }
 
 // A solution lies in the space, meets every required condition, and breaks at most `spare` of the
 // wanted ones.
 pub data Problem { space: Space, wanted: List<Condition>, required: List<Condition>, spare: Size }
+
+pub spec fn Problem.has(self, vector: [u8]) -> Bool {
+  solves(vector, @space, @wanted, @required, @spare)
+}
+
+pub spec fn solves(
+  vector: [u8],
+  space: Space,
+  wanted: [Condition],
+  required: [Condition],
+  spare: Int,
+) -> Bool {
+  space.has(vector)
+    and meets_all(vector, required, space.modulus)
+    and broken(vector, wanted, space.modulus) <= spare
+}
+
+pub spec fn meets_all(vector: [u8], conditions: [Condition], modulus: Modulus) -> Bool {
+  every condition in conditions { condition.is_met(vector, modulus) }
+}
+
+pub spec fn broken(vector: [u8], conditions: [Condition], modulus: Modulus) -> Int {
+  conditions.count(condition => not condition.is_met(vector, modulus))
+}
+
+pub spec fn Condition.is_met(self, vector: [u8], modulus: Modulus) -> Bool {
+  @allowed.holds(value_of(@row.value, vector, modulus))
+}
 
 // The search is exhaustive, and some problems take exponential time. So it counts its work, in
 // steps of about one multiplication.
@@ -46,24 +80,64 @@ pub fn Effort.spend(edit self, rows: Size, row_size: Size) {
 
 // Returns none only if there's no solution.
 pub fn Problem.solve(self, edit effort: Effort) -> List<u8>? {
+  claim if succeeds and result is some(found) { @has(found) }
+  claim if succeeds and result is none {
+    every vector: List<u8> { not @has(vector) }
+  }
+
   search(@space, @wanted, @required, @spare, edit effort)
 }
 
 // Solves the problem with more required conditions, and another number to spare.
 pub fn Problem.solve_with(self, also: [Condition], spare: Size, edit effort: Effort) -> List<u8>? {
+  claim if succeeds and result is some(found) {
+    solves(found, @space, @wanted, @required, spare) and meets_all(found, also, @space.modulus)
+  }
+
+  claim if succeeds and result is none {
+    every vector: List<u8> {
+      not (solves(vector, @space, @wanted, @required, spare)
+        and meets_all(vector, also, @space.modulus))
+    }
+  }
+
+  prove every vector: List<u8> {
+    meets_all(vector, also + @required, @space.modulus)
+      == (meets_all(vector, also, @space.modulus) and meets_all(vector, @required, @space.modulus))
+  } by {
+    meets_both(vector, also, @required, @space.modulus)
+  }
+
   search(@space, @wanted, also + @required, spare, edit effort)
 }
 
 pub fn Problem.broken_count(self, vector: [u8]) -> Int {
+  claim result == broken(vector, @wanted, @space.modulus)
+
   @wanted.count(condition => not condition.holds(vector, @space.modulus))
 }
 
 // Drops the conditions that the space already settles, from a problem that has a solution.
 pub fn Problem.simplify(edit self, edit effort: Effort) {
+  claim identical(@space, old @space)
+  claim if succeeds {
+    every vector: List<u8> { @has(vector) == (old self).has(vector) }
+  }
+
   (open, left) = unsettled(@space, @wanted, @spare, edit effort) else panic("it has no solution")
   @wanted = open
   @spare = left
-  @required.retain(condition => not @space.values(condition.row.value).is_subset(condition.allowed))
+  @required = still_required(@space, @required)
+}
+
+fn still_required(space: Space, required: [Condition]) -> List<Condition> {
+  claim every vector: List<u8> {
+    if space.has(vector) {
+      meets_all(vector, result, space.modulus) == meets_all(vector, required, space.modulus)
+    }
+  }
+
+  required.filter(condition => not space.values(condition.row.value).is_subset(condition.allowed))
 }
 
 // Groups smaller than this take more branches than trying the conditions one at a time.
@@ -78,6 +152,11 @@ fn search(
   spare: Int,
   edit effort: Effort,
 ) -> List<u8>? {
+  claim if succeeds and result is some(found) { solves(found, space, wanted, required, spare) }
+  claim if succeeds and result is none {
+    every vector: List<u8> { not solves(vector, space, wanted, required, spare) }
+  }
+
   effort.spend(required.size, space.point.size)
   unmet = required.filter(condition => not condition.holds(space.point, space.modulus))
   tightest = unmet.min_by(condition => choices(space, condition).count())
@@ -85,6 +164,8 @@ fn search(
 
   (open, left) = try unsettled(space, wanted, spare, edit effort)
   if open.count(condition => not condition.holds(space.point, space.modulus)) <= left {
+    proof has_its_point(space)
+    prove broken(space.point, open, space.modulus) <= left
     condition = tightest else return space.point
     return search_given(space, [condition], open, required, left, edit effort)
   }
@@ -93,11 +174,28 @@ fn search(
   group_count = left + 1
   if open.size >= group_count * min_group_size {
     for first in 0..group_count {
-      var group = List<Condition>()
-      for at in first..open.size by group_count { group.push(open[at]) }
+      invariant every vector: List<u8> {
+        if solves(vector, space, open, required, left) {
+          every tried in 0..first {
+            not meets_group(vector, open, tried, group_count, space.modulus)
+          }
+        }
+      }
+
+      group = group_of(open, first, group_count)
+      prove every vector: List<u8> {
+        if meets_group(vector, open, first, group_count, space.modulus) {
+          meets_all(vector, group, space.modulus)
+        }
+      }
+
       if search_given(space, group, open, required, left, edit effort) is some(found) {
         return found
       }
+    }
+
+    prove every vector: List<u8> { not solves(vector, space, open, required, left) } by {
+      some_group_is_met(vector, open, group_count, space.modulus)
     }
 
     return none
@@ -106,12 +204,62 @@ fn search(
   // With groups of one, each that leads nowhere is known to be broken, and uses up a spare.
   var known = copy required
   for at, condition in open[..group_count] {
+    invariant every vector: List<u8> {
+      if meets_all(vector, known, space.modulus) { meets_all(vector, required, space.modulus) }
+    }
+
+    invariant every vector: List<u8> {
+      if solves(vector, space, open, required, left) {
+        meets_all(vector, known, space.modulus) and broken(vector, open[..at], space.modulus) == at
+      }
+    }
+
+    prove every vector: List<u8> { splits_at(vector, open, at, space.modulus) } by {
+      broken_splits(vector, open, at, space.modulus)
+    }
+
     found = search_given(space, [condition], open[at + 1..], known, left - at, edit effort)
     if found is not none { return found }
+    spec before = known
     known.push(condition.negated(space.modulus))
+    prove every vector: List<u8> {
+      meets_all(vector, known, space.modulus)
+        == (meets_all(vector, before, space.modulus)
+          and not condition.is_met(vector, space.modulus))
+    } by {
+      meets_both(vector, before, [condition.negated(space.modulus)], space.modulus)
+    }
+  }
+
+  prove every vector: List<u8> { not solves(vector, space, open, required, left) } by {
+    broken_splits(vector, open, left, space.modulus)
   }
 
   none
+}
+
+// Deals the conditions into groups, and returns one of them.
+fn group_of(conditions: [Condition], first: Int, group_count: Int) -> List<Condition> {
+  require 0 <= first < group_count
+  claim every member in result {
+    any at in 0..conditions.size {
+      at % group_count == first and identical(conditions[at], member)
+    }
+  }
+
+  var group = List<Condition>()
+  for at in first..conditions.size by group_count {
+    invariant every member in group {
+      any i in 0..conditions.size {
+        i % group_count == first and identical(conditions[i], member)
+      }
+    }
+
+    prove at % group_count == first
+    group.push(conditions[at])
+  }
+
+  group
 }
 
 // Searches the part of the space in which all the given conditions hold.
@@ -123,8 +271,37 @@ fn search_given(
   spare: Int,
   edit effort: Effort,
 ) -> List<u8>? {
+  claim if succeeds and result is some(found) { solves(found, old start, wanted, required, spare) }
+  claim if succeeds and result is none {
+    every vector: List<u8> {
+      not (solves(vector, old start, wanted, required, spare)
+        and meets_all(vector, given, old start.modulus))
+    }
+  }
+
+  claim if succeeds and result is some(found) { meets_all(found, given, old start.modulus) }
+
+  spec whole = start
+  spec modulus = start.modulus
   var space = start
   for at, condition in given {
+    invariant space.modulus == modulus
+    invariant every vector: List<u8> {
+      if space.has(vector) {
+        whole.has(vector) and meets_all(vector, given[..at], modulus)
+      }
+    }
+
+    invariant every vector: List<u8> {
+      if solves(vector, whole, wanted, required, spare) and meets_all(vector, given, modulus) {
+        space.has(vector)
+      }
+    }
+
+    prove every vector: List<u8> { splits_at(vector, given, at, modulus) } by {
+      broken_splits(vector, given, at, modulus)
+    }
+
     effort.spend(space.generators.size + 1, space.point.size)
     values = space.values(condition.row.value)
     if values.is_subset(condition.allowed) { continue }
@@ -132,7 +309,13 @@ fn search_given(
     // Special remainders share a check, so an example may leave several values to try.
     options = values.intersection(condition.allowed).list()
     last = try options.last()
-    for value in options[..options.size - 1] {
+    for tried, value in options[..options.size - 1] {
+      invariant every vector: List<u8> {
+        if solves(vector, whole, wanted, required, spare) and meets_all(vector, given, modulus) {
+          every i in 0..tried { value_of(condition.row.value, vector, modulus) != options[i] }
+        }
+      }
+
       var part = copy space
       part.restrict(condition.row.value, value)
       found = search_given(part, given[at + 1..], wanted, required, spare, edit effort)
@@ -147,6 +330,12 @@ fn search_given(
 
 // The values of a condition's row that are both possible and allowed.
 fn choices(space: Space, condition: Condition) -> Remainders {
+  claim every vector: List<u8> {
+    if space.has(vector) and condition.is_met(vector, space.modulus) {
+      result.holds(value_of(condition.row.value, vector, space.modulus))
+    }
+  }
+
   space.values(condition.row.value).intersection(condition.allowed)
 }
 
@@ -158,8 +347,31 @@ fn unsettled(
   spare: Int,
   edit effort: Effort,
 ) -> (List<Condition>, Size)? {
+  claim if succeeds {
+    every vector: List<u8> {
+      if space.has(vector) {
+        match result {
+          some((open, left)) => left - broken(vector, open, space.modulus)
+            == spare - broken(vector, wanted, space.modulus)
+          none => broken(vector, wanted, space.modulus) > spare
+        }
+      }
+    }
+  }
+
   var open = List<Condition>(), left = spare
-  for condition in wanted {
+  for at, condition in wanted {
+    invariant every vector: List<u8> {
+      if space.has(vector) {
+        left - broken(vector, open, space.modulus)
+          == spare - broken(vector, wanted[..at], space.modulus)
+      }
+    }
+
+    prove every vector: List<u8> { splits_at(vector, wanted, at, space.modulus) } by {
+      broken_splits(vector, wanted, at, space.modulus)
+    }
+
     effort.spend(2, space.point.size)
     values = space.values(condition.row.value)
     if values.intersection(condition.allowed).count() == 0 {

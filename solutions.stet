@@ -1,6 +1,7 @@
 // Describes all the solutions of a problem, without listing them. A few examples can leave
 // billions.
 
+import ./scheme { Modulus }
 import ./search { Condition, Effort, Problem }
 import ./space { Remainders, Space, dot }
 
@@ -12,8 +13,28 @@ pub type Solutions {
   pub readonly samples: List<List<u8>>,
 }
 
+pub spec fn Solutions.has(self, vector: [u8]) -> Bool { @narrowed.has(vector) }
+
+pub spec fn Solutions.modulus(self) -> Modulus { @narrowed.space.modulus }
+
+// The best solution and the samples are solutions.
+pub spec fn Solutions.has_its_samples(self) -> Bool {
+  @has(@narrowed.space.point) and every sample in @samples { @has(sample) }
+}
+
 // Returns none if the problem has no solution.
 pub fn Solutions.of(take problem: Problem, edit effort: Effort) -> Solutions? {
+  claim if succeeds and result is some(solutions) {
+    solutions.modulus() == old problem.space.modulus
+      and solutions.has_its_samples()
+      and every vector: List<u8> { solutions.has(vector) == (old problem).has(vector) }
+  }
+
+  claim if succeeds and result is none {
+    every vector: List<u8> { not (old problem).has(vector) }
+  }
+
+  spec original = problem
   first = try problem.solve(edit effort)
   modulus = problem.space.modulus
   var solutions = Solutions { narrowed: problem, samples: [first] }
@@ -22,6 +43,10 @@ pub fn Solutions.of(take problem: Problem, edit effort: Effort) -> Solutions? {
   // solution on which such a row has another value, or else narrows the problem by it.
   var agreed = Space.whole(modulus, first.size)
   while solutions.first_unsettled(agreed.generators, edit effort) is some(row) {
+    invariant solutions.modulus() == modulus
+    invariant every vector: List<u8> { solutions.has(vector) == original.has(vector) }
+    invariant every sample in solutions.samples { original.has(sample) }
+
     value = dot(row, first, modulus)
     differs = Condition { row: Frozen.of(row), allowed: Remainders.below(modulus, n => n != value) }
     if solutions.find(differs, edit effort) is some(other) {
@@ -41,10 +66,26 @@ pub fn Solutions.of(take problem: Problem, edit effort: Effort) -> Solutions? {
 pub fn Solutions.best(self) -> [u8] { @narrowed.space.point }
 
 // Whether every solution has the same entry there.
-pub fn Solutions.is_fixed(self, at: Int) -> Bool { @narrowed.space.is_fixed(at) }
+pub fn Solutions.is_fixed(self, at: Int) -> Bool {
+  claim if result {
+    every vector: List<u8> {
+      if @has(vector) { vector.get(at) == @best().get(at) }
+    }
+  }
+
+  @narrowed.space.is_fixed(at)
+}
 
 // Returns a solution that also meets this condition, if there is one.
 pub fn Solutions.find(self, condition: Condition, edit effort: Effort) -> List<u8>? {
+  claim if succeeds and result is some(found) {
+    @has(found) and condition.is_met(found, @modulus())
+  }
+
+  claim if succeeds and result is none {
+    every vector: List<u8> { not (@has(vector) and condition.is_met(vector, @modulus())) }
+  }
+
   @narrowed.solve_with([condition], @narrowed.spare, edit effort)
 }
 
@@ -54,8 +95,13 @@ fn Solutions.first_unsettled(self, rows: [List<u8>], edit effort: Effort) -> Lis
 }
 
 fn Solutions.fewest_broken(self, edit effort: Effort) -> List<u8> {
+  proved require every sample in @samples { @has(sample) }
+  claim if succeeds { @has(result) }
+
   var best = @samples[0]
   while Size.of(@narrowed.broken_count(best) - 1) is some(fewer) {
+    invariant @has(best)
+
     best = @narrowed.solve_with([], fewer, edit effort) else break
   }
 

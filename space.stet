@@ -248,11 +248,9 @@ pub fn Space.is_fixed(self, at: Int) -> Bool {
 
 // Describes the same space from another of its vectors, which searches will then try first.
 pub fn Space.move_point(edit self, take member: List<u8>) {
-  require member.size == @point.size, member.all(entry => entry < @modulus)
+  proved require @has(member)
   claim @modulus == old @modulus and @point == old member
-  claim if (old self).has(old member) {
-    every vector: List<u8> { @has(vector) == (old self).has(vector) }
-  }
+  claim every vector: List<u8> { @has(vector) == (old self).has(vector) }
 
   @point = member
 }

@@ -40,14 +40,57 @@ pub fn Layout.is_redundant(self, modulus: Modulus) -> Bool {
 // The ranges of lengths that leave out at most `spare` examples, since a slip may add or drop a
 // digit.
 pub fn length_ranges(lengths: [Size], spare: Size) -> List<(Size, Size)> {
+  claim every shortest in lengths {
+    every longest in lengths {
+      if shortest <= longest and outside(lengths, shortest, longest) <= spare {
+        result.has((shortest, longest))
+      }
+    }
+  }
+
   var counts = Map<Size, Int>()
-  for length in lengths { counts.increment(length) }
+  for at, length in lengths {
+    invariant every n: Size {
+      (counts.get(n) else 0) == lengths[..at].count(each => each == n)
+    }
+
+    invariant every i in 0..at { counts.has(lengths[i]) }
+
+    counts.increment(length)
+  }
 
   seen = counts.keys().sorted()
+  prove every length in lengths { seen.has(length) }
+  prove every j in 0..seen.size {
+    every i in 0..j { seen[i] < seen[j] }
+  }
+
   var ranges = List<(Size, Size)>()
   for at, shortest in seen {
+    invariant every i in 0..at {
+      every j in i..seen.size {
+        if outside(lengths, seen[i], seen[j]) <= spare { ranges.has((seen[i], seen[j])) }
+      }
+    }
+
+    spec before = ranges
     var left_out = lengths.size
-    for longest in seen[at..] {
+    for next in at..seen.size {
+      invariant every range in before { ranges.has(range) }
+      invariant every j in at..next {
+        if outside(lengths, shortest, seen[j]) <= spare { ranges.has((shortest, seen[j])) }
+      }
+
+      invariant left_out
+        == if next == at { lengths.size } else { outside(lengths, shortest, seen[next - 1]) }
+
+      longest = seen[next]
+      proof one_more_length(
+        lengths,
+        shortest,
+        if next == at { shortest - 1 } else { seen[next - 1] },
+        longest,
+      )
       left_out -= counts.get(longest) else panic("every length was counted")
       if left_out <= spare { ranges.push((shortest, longest)) }
     }
@@ -56,20 +99,77 @@ pub fn length_ranges(lengths: [Size], spare: Size) -> List<(Size, Size)> {
   ranges
 }
 
+pub spec fn outside(lengths: [Size], shortest: Int, longest: Int) -> Int {
+  lengths.count(length => length < shortest or length > longest)
+}
+
+proof fn one_more_length(lengths: [Size], shortest: Int, last: Int, next: Int) {
+  require shortest - 1 <= last < next, every length in lengths { length <= last or length >= next }
+  claim outside(lengths, shortest, next)
+    == outside(lengths, shortest, last) - lengths.count(each => each == next)
+  claim outside(lengths, shortest, shortest - 1) == lengths.size
+}
+
 // The layout without folding is always among them, and comes first.
 pub fn layouts(min_digits: Size, width: Size, folds: [Fold]) -> List<Layout> {
-  cycles: List<Fold> = [[1]]
+  claim every layout: Layout {
+    if layout.min_digits == min_digits
+        and layout.multipliers.size == width
+        and layout.is_usual(folds) {
+      result.has(layout)
+    }
+  }
+
+  plain: List<Fold> = [[1]]
+  cycles = plain + folds
+  prove cycles[0] == [1] and every i in 0..folds.size { cycles[i + 1] == folds[i] }
   var found = Set<Layout>()
-  for cycle in cycles + folds {
+  for done, cycle in cycles {
+    invariant every layout: Layout {
+      if layout.min_digits == min_digits
+          and layout.multipliers.size == width
+          and any i in 0..done { layout.repeats(cycles[i]) } {
+        found.has(layout)
+      }
+    }
+
     from_left = List.filled_by(width, at => cycle[at % cycle.size])
-    found.add(Layout { multipliers: from_left.reversed(), direction: :from_right, min_digits })
+    right = Layout { multipliers: from_left.reversed(), direction: :from_right, min_digits }
 
     // With just one length, both directions give each digit the same weight.
     direction: Direction = if min_digits == width { :from_right } else { :from_left }
-    found.add(Layout { multipliers: from_left, direction, min_digits })
+    left = Layout { multipliers: from_left, direction, min_digits }
+    prove every layout: Layout {
+      if layout.min_digits == min_digits
+          and layout.multipliers.size == width
+          and layout.repeats(cycle) {
+        layout == right or layout == left
+      }
+    }
+
+    found.add(right)
+    found.add(left)
   }
 
   found.keys()
+}
+
+// It has no folding, or one of these.
+pub spec fn Layout.is_usual(self, folds: [Fold]) -> Bool {
+  @repeats([1]) or any cycle in folds { @repeats(cycle) }
+}
+
+// The cycle starts at the same end as the weights. With one length it may start at either, and the
+// direction is always written as :from_right.
+spec fn Layout.repeats(self, cycle: [Multiplier]) -> Bool {
+  if cycle.size == 0 { return false }
+  width = @multipliers.size
+  is_from_left = every at in 0..width { @multipliers[at] == cycle[at % cycle.size] }
+  is_from_right = every at in 0..width { @multipliers[at] == cycle[(width - 1 - at) % cycle.size] }
+  match @direction {
+    :from_left => is_from_left and @min_digits != width
+    :from_right => is_from_right or (is_from_left and @min_digits == width)
+  }
 }
 
 const symbols = "0123456789ABCDEFGHIJKLMNOPQRSTUVWXYZ"
@@ -78,6 +178,9 @@ const symbols = "0123456789ABCDEFGHIJKLMNOPQRSTUVWXYZ"
 // end some good example.
 pub fn check_tables(modulus: Modulus, letters: [u8]) -> List<CheckTable> {
   require letters.all(letter => letter is 'A'..='Z')
+  claim every table: CheckTable {
+    if table.size == modulus and is_usual_table(table, letters) { result.has(table) }
+  }
 
   digits = symbols[..10]
   if modulus < 10 {
@@ -88,22 +191,93 @@ pub fn check_tables(modulus: Modulus, letters: [u8]) -> List<CheckTable> {
   if modulus == 11 { return tables_for_eleven(letters) }
 
   high_count = modulus - 10
-  [
+  tables: List<CheckTable> = [
     digits + "{Char(never_issued)}".repeat(high_count),
     digits.repeat(4)[..modulus],
     digits + "0".repeat(high_count),
     symbols[..modulus],
   ]
+
+  prove every table in tables {
+    table.size == modulus and every n in 0..10 { table[n] == '0' + n }
+  }
+
+  prove every n in 10..modulus { tables[0][n] == '-' }
+  prove every n in 10..modulus { tables[1][n] == '0' + n % 10 }
+  prove every n in 10..modulus { tables[2][n] == '0' }
+  prove every n in 10..modulus { tables[3][n] == 'A' + n - 10 }
+  prove every table: CheckTable {
+    if table.size == modulus and is_usual_table(table, letters) { tables.has(table) }
+  } by {
+    prove every n in 0..10 { table[n] == '0' + n }
+    prove if every n in 10..modulus { table[n] == '-' } { table == tables[0] }
+    prove if every n in 10..modulus { table[n] == '0' + n % 10 } { table == tables[1] }
+    prove if every n in 10..modulus { table[n] == '0' } { table == tables[2] }
+    prove if every n in 10..modulus { table[n] == 'A' + n - 10 } { table == tables[3] }
+  }
+
+  tables
 }
 
 // Issuers have dealt with a remainder of 10 in every way there is. Some who write it as 0 then give
 // remainder 0 another digit, as postal tracking numbers do.
 fn tables_for_eleven(letters: [u8]) -> List<CheckTable> {
+  claim every table: CheckTable {
+    if table.size == 11 and is_usual_table(table, letters) { result.has(table) }
+  }
+
   var tens = Set.of([never_issued, 'X'])
   tens.extend(letters)
   tens.extend(symbols[..10].bytes)
 
-  var tables = tens.keys().map(ten => CheckTable("0123456789{Char(ten)}"))
-  for zero in 1..=9 { tables.push("{zero}1234567890") }
+  ends = tens.keys().map(ten => (u8('0'), ten)) + symbols[1..10].bytes.map(zero => (zero, u8('0')))
+  tables = ends.map(((zero, ten)) => table_of_eleven(zero, ten))
+  prove every table: CheckTable {
+    if table.size == 11 and is_usual_table(table, letters) { tables.has(table) }
+  } by {
+    prove if table[0] == '0' { tens.has(table[10]) } by {
+      prove if table[10] is '0'..='9' { symbols[..10].bytes[table[10] - '0'] == table[10] }
+    }
+
+    prove if table[0] == '0' { tens.keys().has(table[10]) }
+    prove if table[0] == '0' { ends.has((table[0], table[10])) }
+    prove if table[0] != '0' { ends[tens.size + table[0] - '1'] == (table[0], table[10]) }
+    prove ends.has((table[0], table[10]))
+    prove every i in 0..ends.size {
+      if ends[i] == (table[0], table[10]) { tables[i] == table }
+    }
+  }
+
   tables
+}
+
+fn table_of_eleven(zero: u8, ten: u8) -> CheckTable {
+  require zero < 128, ten < 128
+  claim every table: CheckTable {
+    if table.size == 11
+        and table[0] == zero
+        and table[10] == ten
+        and every n in 1..10 { table[n] == '0' + n } {
+      table == result
+    }
+  }
+
+  "{Char(zero)}123456789{Char(ten)}"
+}
+
+// README.md's special remainders.
+pub spec fn is_usual_table(table: [u8], letters: [u8]) -> Bool {
+  modulus = table.size
+  if modulus < 2 or any n in 1..min(modulus, 10) { table[n] != '0' + n } { return false }
+  if modulus < 10 { return table[0] == '0' or table[0] == '0' + modulus }
+  if modulus == 11 and table[10] == '0' { return table[0] is '0'..='9' }
+  if table[0] != '0' { return false }
+  if modulus == 11 {
+    return table[10] is '-' | 'X' | '0'..='9' or letters.has(table[10])
+  }
+
+  (every n in 10..modulus { table[n] == '-' })
+    or (every n in 10..modulus { table[n] == '0' + n % 10 })
+    or (every n in 10..modulus { table[n] == '0' })
+    or (every n in 10..modulus { table[n] == 'A' + n - 10 })
 }

@@ -1,41 +1,87 @@
 // Solves for the weights under each variation.
 
+part proofs/family
+
 import random
-import ./identifier { Identifier }
+import ./identifier { Check, Digit, Identifier }
 import ./options { Options }
-import ./scheme { CheckTable, Remainder, Scheme, Term }
-import ./search { Condition, Effort, Problem }
+import ./scheme { CheckTable, Modulus, Remainder, Scheme, Term }
+import ./search { Condition, Effort, Problem, broken, meets_all }
 import ./solutions { Solutions }
-import ./space { Remainders, Space }
+import ./space { Remainders, Space, is_vector, sum_of_products, value_of }
 import ./variations { Layout }
 
 // All the surviving schemes of one variation. Each solution is an offset and then the weights.
 pub type Family { layout: Layout, checks: CheckTable, solutions: Solutions }
+  claim @solutions.modulus() == @checks.size and @solutions.has_its_samples()
+  claim every vector: List<u8> {
+    if @solutions.has(vector) {
+      is_vector(vector, 1 + @layout.multipliers.size, @checks.size)
+    }
+  }
+
+pub spec fn Family.has(self, scheme: Scheme) -> Bool {
+  opaque
+  is_of(scheme, @layout, @checks) and @solutions.has(vector_of(scheme))
+}
 
 // One of the schemes with the fewest exceptions.
-pub fn Family.best(self) -> Scheme { @scheme(@solutions.best()) }
+pub fn Family.best(self) -> Scheme {
+  claim @has(result)
+
+  @scheme(@solutions.best())
+}
 
 // If the schemes aren't all alike, then some of these differ.
-pub fn Family.samples(self) -> List<Scheme> { @solutions.samples.map(sample => @scheme(sample)) }
+pub fn Family.samples(self) -> List<Scheme> {
+  claim every scheme in result { @has(scheme) }
+
+  @solutions.samples.map(sample => @scheme(sample))
+}
 
 // The positions at which the schemes don't all have the same weight.
 pub fn Family.disputed(self) -> List<Int> {
+  claim every a: Scheme {
+    every b: Scheme {
+      if @has(a) and @has(b) { a.agrees_with(b, result) }
+    }
+  }
+
   List.filled_by(@layout.multipliers.size, at => at).filter(at => not @solutions.is_fixed(1 + at))
 }
 
 // Whether any of the schemes gives this answer when it's asked if it accepts the number.
 pub fn Family.can_answer(self, number: Identifier, answer: Bool, edit effort: Effort) -> Bool {
+  claim if succeeds {
+    result == any scheme: Scheme { @has(scheme) and scheme.passes(number) == answer }
+  }
+
+  prove @has(@best())
   row = @layout.row(number.digits) else return not answer
   accepted = Condition {
     row: Frozen.of(row),
     allowed: remainders_written_as(number.check, @checks),
   }
 
+  prove every scheme: Scheme {
+    if is_of(scheme, @layout, @checks) {
+      accepted.is_met(vector_of(scheme), @checks.size) == scheme.passes(number)
+    }
+  } by {
+    row_gives_check(scheme, @layout, @checks, accepted.row.value, number)
+  }
+
   condition = if answer { accepted } else { accepted.negated(@checks.size) }
-  @solutions.find(condition, edit effort) is not none
+  found = @solutions.find(condition, edit effort) else return false
+  prove @has(@scheme(found)) and @scheme(found).passes(number) == answer
+  true
 }
 
 fn Family.scheme(self, solution: [u8]) -> Scheme {
+  proved require @solutions.has(solution)
+  claim never panics
+  claim @has(result) and is_of(result, @layout, @checks) and vector_of(result) == solution
+
   terms = List.filled_by(@layout.multipliers.size, at => {
     Term { weight: Remainder(solution[1 + at]), multiplier: @layout.multipliers[at] }
   })
@@ -49,6 +95,48 @@ fn Family.scheme(self, solution: [u8]) -> Scheme {
   }
 }
 
+// Whether the options cover a scheme, by README.md and NOTES.md.
+pub spec fn is_tried(scheme: Scheme, good: [Identifier], options: Options) -> Bool {
+  is_reduced(scheme)
+    and is_table_tried(scheme.checks, good, options)
+    and scheme.min_digits <= scheme.terms.size
+    and (any number in good { number.digits.size == scheme.min_digits })
+    and (any number in good { number.digits.size == scheme.terms.size })
+    and layout_of(scheme).is_usual(options.folds)
+    and not is_folded_in_vain(scheme)
+}
+
+spec fn is_table_tried(table: CheckTable, good: [Identifier], options: Options) -> Bool {
+  options.check_tables.has(table)
+    or (options.moduli.has(table.size)
+      and variations.is_usual_table(table, good.map(number => u8(number.check))))
+}
+
+spec fn is_reduced(scheme: Scheme) -> Bool {
+  scheme.offset < scheme.checks.size
+    and every term in scheme.terms { term.weight < scheme.checks.size }
+}
+
+spec fn is_folded_in_vain(scheme: Scheme) -> Bool {
+  scheme.checks.size is 3 | 9 and any term in scheme.terms { term.multiplier != 1 }
+}
+
+spec fn layout_of(scheme: Scheme) -> Layout {
+  Layout {
+    multipliers: scheme.terms.map(term => term.multiplier),
+    direction: scheme.direction,
+    min_digits: scheme.min_digits,
+  }
+}
+
+pub spec fn all_fit(families: [Family], good: [Identifier], bad: [Identifier], spare: Int) -> Bool {
+  every each in families {
+    every scheme: Scheme {
+      if each.has(scheme) { scheme.passes_all(good, bad, spare) }
+    }
+  }
+}
+
 // Returns a family for each variation under which some scheme accepts all but `spare` of the good
 // identifiers, and none of the bad.
 pub fn surviving(
@@ -57,68 +145,323 @@ pub fn surviving(
   spare: Size,
   options: Options,
 ) -> List<Family> {
+  claim if succeeds {
+    every scheme: Scheme {
+      if is_tried(scheme, old good, options) and scheme.passes_all(old good, bad, spare) {
+        any each in result { each.has(scheme) }
+      }
+    }
+  }
+
+  claim if succeeds { all_fit(result, old good, bad, spare) }
+
   // The search solves groups of examples, and a group of neighboring numbers would say little.
+  spec original = good
   var shuffled = good, rng = random.new(0)
   rng.shuffle(edit shuffled)
+  prove every scheme: Scheme { scheme.misses(shuffled) == scheme.misses(original) } by {
+    permutation_keeps_misses(scheme, shuffled, original)
+  }
 
-  tables = tables_to_try(shuffled, options)
-  var effort = Effort(options.max_steps), families = List<Family>()
-  for (shortest, longest) in variations.length_ranges(
-    shuffled.map(each => each.digits.size),
-    spare,
-  ) {
-    for layout in variations.layouts(shortest, longest, options.folds) {
-      effort.spend(shuffled.size + bad.size, longest)
-      good_rows = examples(layout, shuffled)
-      bad_rows = examples(layout, bad)
-      wrong_length_count = shuffled.size - good_rows.size
-      for checks in tables {
-        if layout.is_redundant(checks.size) { continue }
-        effort.spend(longest + 1, longest + 1)
-        problem = Problem {
-          space: Space.whole(checks.size, longest + 1),
-          wanted: clearest_first(conditions(good_rows, checks)),
-          required: conditions(bad_rows, checks).map(accepted => accepted.negated(checks.size)),
-          spare: spare - wrong_length_count,
-        }
+  prove every scheme: Scheme {
+    if is_tried(scheme, original, options) { is_tried(scheme, shuffled, options) }
+  }
 
-        solutions = Solutions.of(problem, edit effort) else continue
-        families.push(Family { layout, checks, solutions })
+  surviving_in_order(shuffled, bad, spare, options)
+}
+
+fn surviving_in_order(
+  good: [Identifier],
+  bad: [Identifier],
+  spare: Size,
+  options: Options,
+) -> List<Family> {
+  claim if succeeds {
+    every scheme: Scheme {
+      if is_tried(scheme, good, options) and scheme.passes_all(good, bad, spare) {
+        any each in result { each.has(scheme) }
       }
+    }
+  }
+
+  claim if succeeds { all_fit(result, good, bad, spare) }
+
+  tables = tables_to_try(good, options)
+  lengths: List<Size> = good.map(each => each.digits.size)
+  ranges = variations.length_ranges(lengths, spare)
+  prove every scheme: Scheme {
+    if is_tried(scheme, good, options) and scheme.passes_all(good, bad, spare) {
+      ranges.has((scheme.min_digits, scheme.terms.size))
+    }
+  } by {
+    wrong_lengths_are_misses(scheme, good, lengths)
+    prove lengths.has(scheme.min_digits) and lengths.has(scheme.terms.size)
+  }
+
+  var effort = Effort(options.max_steps), families = List<Family>()
+  for at, (shortest, longest) in ranges {
+    invariant all_fit(families, good, bad, spare)
+    invariant every scheme: Scheme {
+      if is_tried(scheme, good, options) and scheme.passes_all(good, bad, spare) {
+        every i in 0..at {
+          if ranges[i] == (scheme.min_digits, scheme.terms.size) {
+            any each in families { each.has(scheme) }
+          }
+        }
+      }
+    }
+
+    layouts = variations.layouts(shortest, longest, options.folds)
+    spec before = families
+    for done, layout in layouts {
+      invariant all_fit(families, good, bad, spare)
+      invariant every scheme: Scheme {
+        if any each in before { each.has(scheme) } {
+          any each in families { each.has(scheme) }
+        }
+      }
+
+      invariant every scheme: Scheme {
+        if is_tried(scheme, good, options) and scheme.passes_all(good, bad, spare) {
+          every i in 0..done {
+            if layouts[i] == layout_of(scheme) {
+              any each in families { each.has(scheme) }
+            }
+          }
+        }
+      }
+
+      add_families(edit families, layout, tables, good, bad, spare, edit effort)
     }
   }
 
   families
 }
 
+// Adds the families that have this layout.
+fn add_families(
+  edit families: List<Family>,
+  layout: Layout,
+  tables: [CheckTable],
+  good: [Identifier],
+  bad: [Identifier],
+  spare: Size,
+  edit effort: Effort,
+) {
+  claim if succeeds and all_fit(old families, good, bad, spare) {
+    all_fit(families, good, bad, spare)
+  }
+
+  claim if succeeds {
+    every scheme: Scheme {
+      if any each in old families { each.has(scheme) } {
+        any each in families { each.has(scheme) }
+      }
+    }
+  }
+
+  claim if succeeds {
+    every scheme: Scheme {
+      if is_of(scheme, layout, scheme.checks)
+          and tables.has(scheme.checks)
+          and not is_folded_in_vain(scheme)
+          and scheme.passes_all(good, bad, spare) {
+        any each in families { each.has(scheme) }
+      }
+    }
+  }
+
+  width = layout.multipliers.size
+  effort.spend(good.size + bad.size, width)
+  good_rows = examples(layout, good)
+  bad_rows = examples(layout, bad)
+  wrong_length_count = good.size - good_rows.size
+  for at, checks in tables {
+    invariant if all_fit(old families, good, bad, spare) { all_fit(families, good, bad, spare) }
+    invariant every scheme: Scheme {
+      if any each in old families { each.has(scheme) } {
+        any each in families { each.has(scheme) }
+      }
+    }
+
+    invariant every scheme: Scheme {
+      if is_of(scheme, layout, scheme.checks)
+          and not is_folded_in_vain(scheme)
+          and scheme.passes_all(good, bad, spare) {
+        every i in 0..at {
+          if tables[i] == scheme.checks {
+            any each in families { each.has(scheme) }
+          }
+        }
+      }
+    }
+
+    if layout.is_redundant(checks.size) { continue }
+    effort.spend(width + 1, width + 1)
+    family = solve(layout, checks, good_rows, bad_rows, spare - wrong_length_count, edit effort)
+      else continue
+    prove every scheme: Scheme {
+      if family.has(scheme) { scheme.passes_all(good, bad, spare) }
+    }
+
+    spec before = families
+    spec added = family
+    families.push(family)
+    prove identical(families[before.size], added)
+      and every i in 0..before.size { identical(families[i], before[i]) }
+  }
+}
+
+// Returns the schemes of one variation that fit the examples, or none if there aren't any.
+fn solve(
+  layout: Layout,
+  checks: CheckTable,
+  good: [Example],
+  bad: [Example],
+  spare: Size,
+  edit effort: Effort,
+) -> Family? {
+  claim if succeeds {
+    every scheme: Scheme {
+      (result is some(family) and family.has(scheme))
+        == (is_of(scheme, layout, checks)
+          and unmet(vector_of(scheme), good, checks) <= spare
+          and unmet(vector_of(scheme), bad, checks) == bad.size)
+    }
+  }
+
+  problem = Problem {
+    space: Space.whole(checks.size, layout.multipliers.size + 1),
+    wanted: clearest_first(conditions(good, checks)),
+    required: negations(conditions(bad, checks), checks.size),
+    spare,
+  }
+
+  prove every scheme: Scheme {
+    if is_of(scheme, layout, checks) {
+      is_vector(vector_of(scheme), layout.multipliers.size + 1, checks.size)
+    }
+  }
+
+  Family { layout, checks, solutions: try Solutions.of(problem, edit effort) }
+}
+
 fn tables_to_try(good: [Identifier], options: Options) -> List<CheckTable> {
-  letters = Set.of(good.map(each => each.check).filter(check => check.is_letter())).keys().sorted()
+  claim every table: CheckTable {
+    if is_table_tried(table, good, options) { result.has(table) }
+  }
+
+  letters =
+    Set.of(good.map(each => u8(each.check)).filter(check => check.is_letter())).keys().sorted()
+  prove every each in good {
+    if each.check is 'A'..='Z' { letters.has(each.check) }
+  }
+
   usual = options.moduli.flat_map(modulus => variations.check_tables(modulus, letters))
+  prove every table: CheckTable {
+    if is_table_tried(table, good, options) and not options.check_tables.has(table) {
+      usual.has(table)
+    }
+  } by {
+    prove variations.is_usual_table(table, letters)
+  }
+
   Set.of(options.check_tables + usual).keys()
 }
 
-data Example { row: Frozen<List<u8>>, check: u8 }
+data Example { row: Frozen<List<u8>>, check: Check }
 
 // Leaves out the identifiers whose length doesn't fit, which every scheme with this layout rejects.
 fn examples(layout: Layout, identifiers: [Identifier]) -> List<Example> {
-  identifiers.filter_map(each => {
-    Example { row: Frozen.of(try layout.row(each.digits)), check: each.check }
-  })
+  claim every scheme: Scheme {
+    if is_of(scheme, layout, scheme.checks) {
+      scheme.misses(identifiers)
+        == identifiers.size - result.size + unmet(vector_of(scheme), result, scheme.checks)
+    }
+  }
+
+  var found = List<Example>()
+  for at, number in identifiers {
+    invariant every scheme: Scheme {
+      if is_of(scheme, layout, scheme.checks) {
+        scheme.misses(identifiers[..at])
+          == at - found.size + unmet(vector_of(scheme), found, scheme.checks)
+      }
+    }
+
+    row = layout.row(number.digits) else continue
+    prove every scheme: Scheme {
+      if is_of(scheme, layout, scheme.checks) {
+        scheme.passes(number)
+          == (scheme.checks[value_of(row, vector_of(scheme), scheme.checks.size)] == number.check)
+      }
+    } by {
+      row_gives_check(scheme, layout, scheme.checks, row, number)
+    }
+
+    found.push(Example { row: Frozen.of(row), check: number.check })
+  }
+
+  found
 }
 
 // For each example, the condition that a scheme accepts it.
 fn conditions(examples: [Example], checks: CheckTable) -> List<Condition> {
+  claim result.size == examples.size
+  claim every vector: List<u8> {
+    broken(vector, result, checks.size) == unmet(vector, examples, checks)
+  }
+
   written_as = List.filled_by('Z' + 1, check => remainders_written_as(u8(check), checks))
-  examples.map(example => Condition { row: example.row, allowed: written_as[example.check] })
+  found =
+    examples.map(example => Condition { row: example.row, allowed: written_as[example.check] })
+  prove every vector: List<u8> {
+    broken(vector, found, checks.size) == unmet(vector, examples, checks)
+  } by {
+    prove every i in 0..examples.size {
+      found[i].is_met(vector, checks.size) == examples[i].is_met(vector, checks)
+    }
+
+    prove every n in 0..examples.size + 1 {
+      broken(vector, found[..n], checks.size) == unmet(vector, examples[..n], checks)
+    }
+  }
+
+  found
+}
+
+fn negations(conditions: [Condition], modulus: Modulus) -> List<Condition> {
+  claim every vector: List<u8> {
+    meets_all(vector, result, modulus) == (broken(vector, conditions, modulus) == conditions.size)
+  }
+
+  found = conditions.map(condition => condition.negated(modulus))
+  prove every vector: List<u8> {
+    meets_all(vector, found, modulus) == (broken(vector, conditions, modulus) == conditions.size)
+  } by {
+    prove every i in 0..conditions.size {
+      found[i].is_met(vector, modulus) != conditions[i].is_met(vector, modulus)
+    }
+  }
+
+  found
 }
 
 fn remainders_written_as(check: u8, checks: CheckTable) -> Remainders {
+  claim every n in 0..checks.size { result.holds(n) == (checks[n] == check) }
+
   Remainders.below(checks.size, remainder => checks[remainder] == check)
 }
 
 // The search branches on a check that stands for several remainders. If those come last, the other
 // examples have usually settled them.
 fn clearest_first(conditions: [Condition]) -> List<Condition> {
+  claim every modulus: Modulus {
+    every vector: List<u8> {
+      broken(vector, result, modulus) == broken(vector, conditions, modulus)
+    }
+  }
+
   conditions.filter(each => each.allowed.count() <= 1)
     + conditions.filter(each => each.allowed.count() > 1)
 }

@@ -2,8 +2,11 @@
 
 pub type Digit = u8 where it <= 9
 
-// The check is an ASCII digit or capital letter. There's at least one digit before it.
-pub data Identifier { digits: List<Digit>, check: u8 }
+// An ASCII digit or capital letter.
+pub type Check = u8 where is_check(it)
+
+// There's at least one digit before the check.
+pub data Identifier { digits: List<Digit>, check: Check }
 
 const separators = ascii_set(" \t\r\n-./")
 

@@ -160,8 +160,33 @@ internal spec fn Scheme.gives(self, digits: [Digit], check: Int) -> Bool {
     and check != never_issued
 }
 
+internal spec fn Scheme.passes(self, number: Identifier) -> Bool {
+  @gives(number.digits, number.check)
+}
+
+internal spec fn Scheme.misses(self, numbers: [Identifier]) -> Int {
+  numbers.count(number => not @passes(number))
+}
+
+internal spec fn Scheme.passes_all(
+  self,
+  good: [Identifier],
+  bad: [Identifier],
+  spare: Int,
+) -> Bool {
+  @misses(good) <= spare and @misses(bad) == bad.size
+}
+
+// They have the same variation, and the same weights apart from those at these positions.
+internal spec fn Scheme.agrees_with(self, other: Scheme, apart_from: [Int]) -> Bool {
+  @checks == other.checks
+    and @direction == other.direction
+    and @terms.size == other.terms.size
+    and every at in 0..@terms.size { apart_from.has(at) or @terms[at] == other.terms[at] }
+}
+
 // What the first `count` digits add to the sum. It shares nothing with the code that it checks.
-spec fn Scheme.weighted_sum(self, digits: [Digit], count: Int) -> Int {
+internal spec fn Scheme.weighted_sum(self, digits: [Digit], count: Int) -> Int {
   claim result >= 0
 
   if count <= 0 { return 0 }

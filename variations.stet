@@ -21,14 +21,43 @@ pub data Layout { multipliers: List<Multiplier>, direction: Direction, min_digit
 
 // Returns what multiplies the offset and then each weight, or none for a length that doesn't fit.
 pub fn Layout.row(self, digits: [Digit]) -> List<u8>? {
+  claim (result is not none) == (@min_digits <= digits.size <= @multipliers.size)
+  claim if result is some(row) { @is_row(row, digits) }
+
   width = @multipliers.size
   if not (@min_digits <= digits.size <= width) { return none }
 
   first = @direction.skipped(width, digits.size)
   var row = List.filled(1 + width, u8(0))
   row[0] = 1
-  for at, digit in digits { row[1 + first + at] = fold(@multipliers[first + at], digit) }
+  for at, digit in digits {
+    invariant row.size == 1 + width and row[0] == 1
+    invariant every position in 0..width {
+      row[1 + position] == if position < first + at { @entry(digits, position) } else { 0 }
+    }
+
+    row[1 + first + at] = fold(@multipliers[first + at], digit)
+  }
+
   row
+}
+
+pub spec fn Layout.is_row(self, row: [u8], digits: [Digit]) -> Bool {
+  row.size == 1 + @multipliers.size
+    and row[0] == 1
+    and every position in 0..@multipliers.size { row[1 + position] == @entry(digits, position) }
+}
+
+// The folded digit at a position, or 0 if the digits don't reach it.
+pub spec fn Layout.entry(self, digits: [Digit], position: Int) -> Int {
+  at = if @direction == :from_left {
+    position
+  } else {
+    position - (@multipliers.size - digits.size)
+  }
+
+  product = Int(@multipliers.get(position) else 0) * Int(digits.get(at) else 0)
+  product - 9 * (product / 10)
 }
 
 // Adding a product's digits doesn't change it modulo 9, so there folding only repeats a plain

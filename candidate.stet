@@ -44,6 +44,7 @@ internal fn Candidate.checked(
   bad: [Text],
   max_mistyped: Size,
 ) -> Candidate {
+  claim result.scheme == old scheme
   claim result.fits(good, bad, max_mistyped)
   claim result.doubts_constant_positions(good)
 

@@ -49,6 +49,19 @@ pub type Findings {
   families: List<Family>,
   max_steps: Size,
 } where candidates.size >= 1
+  claim every each in @candidates { survives(each.scheme, @families) }
+
+// Whether a scheme survives. Each value of the undetermined weights makes another scheme.
+pub spec fn Findings.has(self, scheme: Scheme) -> Bool { survives(scheme, @families) }
+
+spec fn survives(scheme: Scheme, families: [Family]) -> Bool {
+  any each in families { each.has(scheme) }
+}
+
+// Whether the scheme is one of the variations that the options ask for, with any weights.
+pub spec fn is_tried(scheme: Scheme, good: [Text], options: Options) -> Bool {
+  family.is_tried(scheme, good.filter_map(text => identifier.parse(text)), options)
+}
 
 // Finds the schemes that accept the good identifiers and reject the bad ones.
 pub fn infer(good: [Text], bad: [Text] = [], options: Options = Options {}) -> Findings
@@ -67,17 +80,41 @@ pub fn infer(good: [Text], bad: [Text] = [], options: Options = Options {}) -> F
     }
   }
 
+  // No scheme that fits is missed, unless the search says that it couldn't finish.
+  claim every scheme: Scheme {
+    if is_tried(scheme, good, options) and scheme.fits(good, bad, options.max_mistyped) {
+      if succeeds { result.has(scheme) } else { fails TooHard or good.size <= options.max_mistyped }
+    }
+  }
+
+  claim if succeeds {
+    every scheme: Scheme {
+      if result.has(scheme) { scheme.fits(good, bad, options.max_mistyped) }
+    }
+  }
+
   if good.size <= options.max_mistyped { fail InferError.too_few_examples }
 
   // No scheme accepts text that isn't an identifier, so a good example like that is mistyped.
   readable = good.filter_map(text => identifier.parse(text))
+  readable_bad = bad.filter_map(text => identifier.parse(text))
+  prove every scheme: Scheme {
+    scheme.fits(good, bad, options.max_mistyped) == scheme.passes_all(
+      readable,
+      readable_bad,
+      options.max_mistyped - (good.size - readable.size),
+    )
+  } by {
+    rejected_texts(scheme, good)
+    rejected_texts(scheme, bad)
+  }
+
   spare = Size.of(options.max_mistyped - (good.size - readable.size)) else {
     at = good.find_where(text => identifier.parse(text) is none) else panic("one is unreadable")
     fail InferError.unreadable(at)
   }
 
-  families =
-    family.surviving(readable, bad.filter_map(text => identifier.parse(text)), spare, options)
+  families = family.surviving(readable, readable_bad, spare, options)
   if families.is_empty() { fail InferError.nothing_fits }
 
   var candidates = families.map(each => {
@@ -92,6 +129,17 @@ pub fn infer(good: [Text], bad: [Text] = [], options: Options = Options {}) -> F
     families,
     max_steps: options.max_steps,
   }
+}
+
+proof fn rejected_texts(scheme: Scheme, texts: [Text]) {
+  decreases texts.size
+
+  spec numbers = texts.filter_map(text => identifier.parse(text))
+
+  claim texts.count(text => not scheme.is_valid(text))
+    == texts.size - numbers.size + scheme.misses(numbers)
+
+  if texts.size > 0 { rejected_texts(scheme, texts[..texts.size - 1]) }
 }
 
 // Sets the best candidate against the others, and then against other guesses for the weights.
@@ -132,6 +180,19 @@ pub type Verdict = valid | invalid | undecided
 
 // Asks every surviving scheme, including those with other guesses for the undetermined weights.
 pub fn Findings.verdict(self, text: Str) -> Verdict fails TooHard {
+  claim if succeeds {
+    every scheme: Scheme {
+      if @has(scheme) {
+        if scheme.accepts(text) { result != :invalid } else { result != :valid }
+      }
+    }
+  }
+
+  claim if succeeds and result == :undecided {
+    (any scheme: Scheme { @has(scheme) and scheme.is_valid(text) })
+      and any scheme: Scheme { @has(scheme) and not scheme.is_valid(text) }
+  }
+
   claim if succeeds and result == :valid {
     every each in @candidates { each.scheme.accepts(text) }
   }
@@ -145,7 +206,12 @@ pub fn Findings.verdict(self, text: Str) -> Verdict fails TooHard {
 
   number = identifier.parse(text) else return :invalid
   var effort = Effort(@max_steps)
-  for each in @families {
+  prove every scheme: Scheme { scheme.is_valid(text) == scheme.passes(number) }
+  for at, each in @families {
+    invariant every scheme: Scheme {
+      if survives(scheme, @families[..at]) { scheme.passes(number) == is_accepted }
+    }
+
     if each.can_answer(number, not is_accepted, edit effort) { return :undecided }
   }
 

@@ -15,6 +15,7 @@ pub fn is_check(symbol: u8) -> Bool { symbol is '0'..='9' | 'A'..='Z' }
 // Returns none if the text isn't digits and then a check.
 pub fn parse(text: Str) -> Identifier? {
   claim never panics
+  claim terminates
   claim (result is not none) == is_identifier(text)
   claim if result is some(number) {
     number.digits == digits_in(body_of(text)) and number.check == check_in(text)

@@ -40,7 +40,7 @@ pub fn Scheme.modulus(self) -> Modulus { @checks.size }
 
 // Text that isn't an identifier is rejected.
 pub fn Scheme.accepts(self, text: Str) -> Bool {
-  claim result == (is_identifier(text) and @gives(digits_in(body_of(text)), check_in(text)))
+  claim result == @is_valid(text)
 
   number = identifier.parse(text) else return false
   @check_of(number.digits) == number.check
@@ -158,6 +158,16 @@ internal spec fn Scheme.gives(self, digits: [Digit], check: Int) -> Bool {
   @min_digits <= digits.size <= @terms.size
     and @checks[(@offset + @weighted_sum(digits, digits.size)) % @checks.size] == check
     and check != never_issued
+}
+
+internal spec fn Scheme.is_valid(self, text: [u8]) -> Bool {
+  is_identifier(text) and @gives(digits_in(body_of(text)), check_in(text))
+}
+
+// It accepts none of the bad examples, and enough of the good ones.
+pub spec fn Scheme.fits(self, good: [Text], bad: [Text], max_mistyped: Int) -> Bool {
+  good.count(text => not @is_valid(text)) <= max_mistyped
+    and every text in bad { not @is_valid(text) }
 }
 
 internal spec fn Scheme.passes(self, number: Identifier) -> Bool {

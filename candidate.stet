@@ -27,6 +27,9 @@ pub Candidate is Shown {
 pub fn Candidate.weights(self) -> List<Int?> {
   claim result.size == @scheme.terms.size
   claim every at, weight in result { (weight is none) == @undetermined.has(at) }
+  claim every at, weight in result {
+    if weight is some(certain) { certain == @scheme.terms[at].weight }
+  }
 
   List.filled_by(@scheme.terms.size, at => @certain_term(at).map(term => Int(term.weight)))
 }
@@ -45,6 +48,10 @@ internal fn Candidate.checked(
   max_mistyped: Size,
 ) -> Candidate {
   claim result.scheme == old scheme
+  claim every at in 0..result.scheme.terms.size {
+    if disputed.has(at) { result.undetermined.has(at) }
+  }
+
   claim result.fits(good, bad, max_mistyped)
   claim result.doubts_constant_positions(good)
 

@@ -50,6 +50,27 @@ pub type Findings {
   max_steps: Size,
 } where candidates.size >= 1
   claim every each in @candidates { survives(each.scheme, @families) }
+  // Each survivor is a candidate's scheme, with other guesses for its undetermined weights.
+  claim every scheme: Scheme {
+    if survives(scheme, @families) { is_listed(scheme, @candidates) }
+  }
+  claim every scheme: Scheme {
+    if survives(scheme, @families) { shares_terms(scheme, @candidates[0].scheme, @undetermined) }
+  }
+  claim if @question is some(asked) {
+    survives(asked.accepted_by, @families) and survives(asked.rejected_by, @families)
+  }
+
+spec fn is_listed(scheme: Scheme, candidates: [Candidate]) -> Bool {
+  any each in candidates { scheme.agrees_with(each.scheme, each.undetermined) }
+}
+
+spec fn shares_terms(scheme: Scheme, best: Scheme, undetermined: [Int]) -> Bool {
+  every at, term in best.terms {
+    undetermined.has(at)
+      or (scheme.checks.size == best.checks.size and scheme.term_at(at, best.terms.size) == term)
+  }
+}
 
 // Whether a scheme survives. Each value of the undetermined weights makes another scheme.
 pub spec fn Findings.has(self, scheme: Scheme) -> Bool { survives(scheme, @families) }
@@ -117,11 +138,22 @@ pub fn infer(good: [Text], bad: [Text] = [], options: Options = Options {}) -> F
   families = family.surviving(readable, readable_bad, spare, options)
   if families.is_empty() { fail InferError.nothing_fits }
 
-  var candidates = families.map(each => {
-    Candidate.checked(each.best(), each.disputed(), good, bad, options.max_mistyped)
-  })
+  var candidates = families.map(each => candidate_for(each, good, bad, options.max_mistyped))
+  prove every scheme: Scheme {
+    if survives(scheme, families) { is_listed(scheme, candidates) }
+  } by {
+    prove every at, each in families {
+      if each.has(scheme) {
+        scheme.agrees_with(candidates[at].scheme, candidates[at].undetermined)
+      }
+    }
+  }
 
   candidates.sort_by(each => each.rank(good))
+  prove every scheme: Scheme {
+    if survives(scheme, families) { is_listed(scheme, candidates) }
+  }
+
   Findings {
     candidates,
     undetermined: undetermined_positions(candidates),
@@ -129,6 +161,16 @@ pub fn infer(good: [Text], bad: [Text] = [], options: Options = Options {}) -> F
     families,
     max_steps: options.max_steps,
   }
+}
+
+fn candidate_for(schemes: Family, good: [Text], bad: [Text], max_mistyped: Size) -> Candidate {
+  claim schemes.has(result.scheme)
+  claim result.fits(good, bad, max_mistyped) and result.doubts_constant_positions(good)
+  claim every scheme: Scheme {
+    if schemes.has(scheme) { scheme.agrees_with(result.scheme, result.undetermined) }
+  }
+
+  Candidate.checked(schemes.best(), schemes.disputed(), good, bad, max_mistyped)
 }
 
 proof fn rejected_texts(scheme: Scheme, texts: [Text]) {
@@ -144,8 +186,14 @@ proof fn rejected_texts(scheme: Scheme, texts: [Text]) {
 
 // Sets the best candidate against the others, and then against other guesses for the weights.
 fn next_question(candidates: [Candidate], families: [Family], good: [Identifier]) -> Question? {
+  proved require every each in candidates { survives(each.scheme, families) }
+  claim if result is some(asked) {
+    survives(asked.accepted_by, families) and survives(asked.rejected_by, families)
+  }
+
   best = candidates[0].scheme
   rivals = candidates.map(each => each.scheme) + families.flat_map(each => each.samples())
+  prove every rival in rivals { survives(rival, families) }
   for rival in rivals {
     if rival != best and question.between(best, rival, good) is some(found) { return found }
   }
@@ -155,6 +203,14 @@ fn next_question(candidates: [Candidate], families: [Family], good: [Identifier]
 
 // A position is determined if every candidate is certain of it, and they all treat it alike.
 fn undetermined_positions(candidates: [Candidate]) -> List<Int> {
+  claim every scheme: Scheme {
+    if is_listed(scheme, candidates) { shares_terms(scheme, candidates[0].scheme, result) }
+  }
+
+  claim every at in 0..candidates[0].scheme.terms.size {
+    if candidates[0].undetermined.has(at) { result.has(at) }
+  }
+
   best = candidates[0].scheme
   List.filled_by(best.terms.size, at => at).filter(at => {
     candidates.any(other => {
@@ -168,6 +224,17 @@ fn undetermined_positions(candidates: [Candidate]) -> List<Int> {
 pub fn Findings.weights(self) -> List<Int?> {
   claim result.size == @best().scheme.terms.size
   claim every at, weight in result { (weight is none) == @undetermined.has(at) }
+
+  // A certain weight is the one that every surviving scheme has there, with the same modulus.
+  claim every scheme: Scheme {
+    every at, weight in result {
+      if @has(scheme) and weight is some(certain) {
+        scheme.modulus() == @best().scheme.modulus()
+          and scheme.term_at(at, result.size) is some(term)
+          and term.weight == certain
+      }
+    }
+  }
 
   terms = @best().scheme.terms
   List.filled_by(terms.size, at => if @undetermined.has(at) { none } else { Int(terms[at].weight) })

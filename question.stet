@@ -12,9 +12,15 @@ pub type Question {
 }
   claim @accepted_by.accepts(@identifier) and not @rejected_by.accepts(@identifier)
 
+internal spec fn Question.is_about(self, a: Scheme, b: Scheme) -> Bool {
+  (@accepted_by == a and @rejected_by == b) or (@accepted_by == b and @rejected_by == a)
+}
+
 // Returns none if the schemes accept the same identifiers. Otherwise it changes as few digits as it
 // can in one of the examples, so that the question is likely to be about a number that could exist.
 internal fn between(first: Scheme, second: Scheme, examples: [Identifier]) -> Question? {
+  claim if result is some(asked) { asked.is_about(first, second) }
+
   shortest = max(1, min(first.min_digits, second.min_digits))
   for length in reverse shortest..max(first.terms.size, second.terms.size) + 1 {
     near = examples.filter(example => example.digits.size == length).map(example => example.digits)
@@ -34,6 +40,8 @@ internal fn between(first: Scheme, second: Scheme, examples: [Identifier]) -> Qu
 }
 
 fn ask(first: Scheme, second: Scheme, digits: [Digit]) -> Question {
+  claim result.is_about(first, second)
+
   check = first.check_of(digits) else second.check_of(digits) else panic("their checks differ")
   text = Identifier { digits, check }.text()
   (accepted_by, rejected_by) = if first.accepts(text) { (first, second) } else { (second, first) }

@@ -40,6 +40,7 @@ pub fn Scheme.modulus(self) -> Modulus { @checks.size }
 
 // Text that isn't an identifier is rejected.
 pub fn Scheme.accepts(self, text: Str) -> Bool {
+  claim never panics
   claim result == @is_valid(text)
 
   number = identifier.parse(text) else return false
@@ -191,8 +192,17 @@ internal spec fn Scheme.passes_all(
 internal spec fn Scheme.agrees_with(self, other: Scheme, apart_from: [Int]) -> Bool {
   @checks == other.checks
     and @direction == other.direction
+    and @min_digits == other.min_digits
     and @terms.size == other.terms.size
-    and every at in 0..@terms.size { apart_from.has(at) or @terms[at] == other.terms[at] }
+    and every at in 0..@terms.size {
+      @terms[at].multiplier == other.terms[at].multiplier
+        and (apart_from.has(at) or @terms[at].weight == other.terms[at].weight)
+    }
+}
+
+// The term for a position in an identifier of this many digits, if the scheme reaches that far.
+pub spec fn Scheme.term_at(self, position: Int, digit_count: Int) -> Term? {
+  try @terms.get(@position_of(position, digit_count))
 }
 
 // What the first `count` digits add to the sum. It shares nothing with the code that it checks.

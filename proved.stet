@@ -1,0 +1,53 @@
+// What a user who goes by the findings can rely on, whichever formula is the real one.
+
+import ./checkdigit { Options, Scheme, infer, is_tried }
+import ./identifier
+
+// No real number is called invalid, and no wrong one valid.
+pub proof fn verdict_never_contradicts(
+  real: Scheme,
+  good: [Text],
+  bad: [Text],
+  options: Options,
+  text: Str,
+) {
+  require is_tried(real, good, options), real.fits(good, bad, options.max_mistyped)
+  claim if infer(good, bad, options) returns findings {
+    if findings.verdict(text) returns verdict {
+      verdict == :undecided or (verdict == :valid) == real.accepts(text)
+    }
+  }
+}
+
+// A weight that's called certain is the real one.
+pub proof fn certain_weight_is_real(real: Scheme, good: [Text], bad: [Text], options: Options) {
+  require is_tried(real, good, options), real.fits(good, bad, options.max_mistyped)
+  claim if infer(good, bad, options) returns findings {
+    if findings.weights() returns weights {
+      every at, weight in weights {
+        if weight is some(certain) {
+          real.term_at(at, weights.size) is some(term) and term.weight == certain
+        }
+      }
+    }
+  }
+}
+
+// Nobody is sent to look up a number that the examples already settle.
+pub proof fn question_is_undecided(good: [Text], bad: [Text], options: Options) {
+  claim if infer(good, bad, options) returns findings {
+    if findings.question is some(question) {
+      if findings.verdict(question.identifier) returns verdict { verdict == :undecided }
+    }
+  }
+}
+
+// The laws above would be empty if nothing counted as tried, so here is one scheme that does.
+pub proof fn luhn_is_tried(luhn: Scheme, good: [Text], options: Options) {
+  require luhn.checks == "0123456789", luhn.offset == 0, luhn.direction == :from_right
+  require luhn.terms.size == 3, luhn.min_digits == 3
+  require every at, term in luhn.terms { term.weight == 9 and term.multiplier == 2 - at % 2 }
+  require good.size == 1, identifier.parse(good[0]) is some(number) and number.digits.size == 3
+  require options.moduli.has(10), options.folds.has([2, 1])
+  claim is_tried(luhn, good, options)
+}

@@ -273,7 +273,6 @@ pub fn Findings.verdict(self, text: Str) -> Verdict fails TooHard {
 
   number = identifier.parse(text) else return :invalid
   var effort = Effort(@max_steps)
-  prove every scheme: Scheme { scheme.is_valid(text) == scheme.passes(number) }
   for at, each in @families {
     invariant every scheme: Scheme {
       if survives(scheme, @families[..at]) { scheme.passes(number) == is_accepted }

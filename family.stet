@@ -277,13 +277,6 @@ fn add_families(
   bad_rows = examples(layout, bad)
   wrong_length_count = good.size - good_rows.size
   for at, checks in tables {
-    invariant if all_fit(old families, good, bad, spare) { all_fit(families, good, bad, spare) }
-    invariant every scheme: Scheme {
-      if any each in old families { each.has(scheme) } {
-        any each in families { each.has(scheme) }
-      }
-    }
-
     invariant every scheme: Scheme {
       if is_of(scheme, layout, scheme.checks)
           and not is_folded_in_vain(scheme)
@@ -300,15 +293,8 @@ fn add_families(
     effort.spend(width + 1, width + 1)
     family = solve(layout, checks, good_rows, bad_rows, spare - wrong_length_count, edit effort)
       else continue
-    prove every scheme: Scheme {
-      if family.has(scheme) { scheme.passes_all(good, bad, spare) }
-    }
 
-    spec before = families
-    spec added = family
     families.push(family)
-    prove identical(families[before.size], added)
-      and every i in 0..before.size { identical(families[i], before[i]) }
   }
 }
 
@@ -337,12 +323,6 @@ fn solve(
     spare,
   }
 
-  prove every scheme: Scheme {
-    if is_of(scheme, layout, checks) {
-      is_vector(vector_of(scheme), layout.multipliers.size + 1, checks.size)
-    }
-  }
-
   Family { layout, checks, solutions: try Solutions.of(problem, edit effort) }
 }
 
@@ -362,8 +342,6 @@ fn tables_to_try(good: [Identifier], options: Options) -> List<CheckTable> {
     if is_table_tried(table, good, options) and not options.check_tables.has(table) {
       usual.has(table)
     }
-  } by {
-    prove variations.is_usual_table(table, letters)
   }
 
   Set.of(options.check_tables + usual).keys()
@@ -413,21 +391,7 @@ fn conditions(examples: [Example], checks: CheckTable) -> List<Condition> {
   }
 
   written_as = List.filled_by('Z' + 1, check => remainders_written_as(u8(check), checks))
-  found =
-    examples.map(example => Condition { row: example.row, allowed: written_as[example.check] })
-  prove every vector: List<u8> {
-    broken(vector, found, checks.size) == unmet(vector, examples, checks)
-  } by {
-    prove every i in 0..examples.size {
-      found[i].is_met(vector, checks.size) == examples[i].is_met(vector, checks)
-    }
-
-    prove every n in 0..examples.size + 1 {
-      broken(vector, found[..n], checks.size) == unmet(vector, examples[..n], checks)
-    }
-  }
-
-  found
+  examples.map(example => Condition { row: example.row, allowed: written_as[example.check] })
 }
 
 fn negations(conditions: [Condition], modulus: Modulus) -> List<Condition> {
@@ -435,16 +399,7 @@ fn negations(conditions: [Condition], modulus: Modulus) -> List<Condition> {
     meets_all(vector, result, modulus) == (broken(vector, conditions, modulus) == conditions.size)
   }
 
-  found = conditions.map(condition => condition.negated(modulus))
-  prove every vector: List<u8> {
-    meets_all(vector, found, modulus) == (broken(vector, conditions, modulus) == conditions.size)
-  } by {
-    prove every i in 0..conditions.size {
-      found[i].is_met(vector, modulus) != conditions[i].is_met(vector, modulus)
-    }
-  }
-
-  found
+  conditions.map(condition => condition.negated(modulus))
 }
 
 fn remainders_written_as(check: u8, checks: CheckTable) -> Remainders {

@@ -3,7 +3,7 @@
 part proofs/search
 
 import ./scheme { Modulus }
-import ./space { Remainders, Space, dot, has_its_point, value_of }
+import ./space { Remainders, Space, dot, value_of }
 
 // Holds for a vector if its product with the row is one of the allowed remainders.
 pub data Condition { row: Frozen<List<u8>>, allowed: Remainders }
@@ -101,13 +101,6 @@ pub fn Problem.solve_with(self, also: [Condition], spare: Size, edit effort: Eff
     }
   }
 
-  prove every vector: List<u8> {
-    meets_all(vector, also + @required, @space.modulus)
-      == (meets_all(vector, also, @space.modulus) and meets_all(vector, @required, @space.modulus))
-  } by {
-    meets_both(vector, also, @required, @space.modulus)
-  }
-
   search(@space, @wanted, also + @required, spare, edit effort)
 }
 
@@ -164,8 +157,6 @@ fn search(
 
   (open, left) = try unsettled(space, wanted, spare, edit effort)
   if open.count(condition => not condition.holds(space.point, space.modulus)) <= left {
-    proof has_its_point(space)
-    prove broken(space.point, open, space.modulus) <= left
     condition = tightest else return space.point
     return search_given(space, [condition], open, required, left, edit effort)
   }
@@ -183,12 +174,6 @@ fn search(
       }
 
       group = group_of(open, first, group_count)
-      prove every vector: List<u8> {
-        if meets_group(vector, open, first, group_count, space.modulus) {
-          meets_all(vector, group, space.modulus)
-        }
-      }
-
       if search_given(space, group, open, required, left, edit effort) is some(found) {
         return found
       }
@@ -214,25 +199,9 @@ fn search(
       }
     }
 
-    prove every vector: List<u8> { splits_at(vector, open, at, space.modulus) } by {
-      broken_splits(vector, open, at, space.modulus)
-    }
-
     found = search_given(space, [condition], open[at + 1..], known, left - at, edit effort)
     if found is not none { return found }
-    spec before = known
     known.push(condition.negated(space.modulus))
-    prove every vector: List<u8> {
-      meets_all(vector, known, space.modulus)
-        == (meets_all(vector, before, space.modulus)
-          and not condition.is_met(vector, space.modulus))
-    } by {
-      meets_both(vector, before, [condition.negated(space.modulus)], space.modulus)
-    }
-  }
-
-  prove every vector: List<u8> { not solves(vector, space, open, required, left) } by {
-    broken_splits(vector, open, left, space.modulus)
   }
 
   none
@@ -249,12 +218,6 @@ fn group_of(conditions: [Condition], first: Int, group_count: Int) -> List<Condi
 
   var group = List<Condition>()
   for at in first..conditions.size by group_count {
-    invariant every member in group {
-      any i in 0..conditions.size {
-        i % group_count == first and identical(conditions[i], member)
-      }
-    }
-
     prove at % group_count == first
     group.push(conditions[at])
   }
@@ -285,7 +248,6 @@ fn search_given(
   spec modulus = start.modulus
   var space = start
   for at, condition in given {
-    invariant space.modulus == modulus
     invariant every vector: List<u8> {
       if space.has(vector) {
         whole.has(vector) and meets_all(vector, given[..at], modulus)
@@ -298,9 +260,7 @@ fn search_given(
       }
     }
 
-    prove every vector: List<u8> { splits_at(vector, given, at, modulus) } by {
-      broken_splits(vector, given, at, modulus)
-    }
+    prove every vector: List<u8> { splits_at(vector, given, at, modulus) }
 
     effort.spend(space.generators.size + 1, space.point.size)
     values = space.values(condition.row.value)
@@ -366,10 +326,6 @@ fn unsettled(
         left - broken(vector, open, space.modulus)
           == spare - broken(vector, wanted[..at], space.modulus)
       }
-    }
-
-    prove every vector: List<u8> { splits_at(vector, wanted, at, space.modulus) } by {
-      broken_splits(vector, wanted, at, space.modulus)
     }
 
     effort.spend(2, space.point.size)

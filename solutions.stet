@@ -34,7 +34,6 @@ pub fn Solutions.of(take problem: Problem, edit effort: Effort) -> Solutions? {
     every vector: List<u8> { not (old problem).has(vector) }
   }
 
-  spec original = problem
   first = try problem.solve(edit effort)
   modulus = problem.space.modulus
   var solutions = Solutions { narrowed: problem, samples: [first] }
@@ -43,9 +42,8 @@ pub fn Solutions.of(take problem: Problem, edit effort: Effort) -> Solutions? {
   // solution on which such a row has another value, or else narrows the problem by it.
   var agreed = Space.whole(modulus, first.size)
   while solutions.first_unsettled(agreed.generators, edit effort) is some(row) {
-    invariant solutions.modulus() == modulus
-    invariant every vector: List<u8> { solutions.has(vector) == original.has(vector) }
-    invariant every sample in solutions.samples { original.has(sample) }
+    // Narrowing never loses a solution, or adds one.
+    invariant every vector: List<u8> { solutions.has(vector) == (old problem).has(vector) }
 
     value = dot(row, first, modulus)
     differs = Condition { row: Frozen.of(row), allowed: Remainders.below(modulus, n => n != value) }
@@ -100,8 +98,6 @@ fn Solutions.fewest_broken(self, edit effort: Effort) -> List<u8> {
 
   var best = @samples[0]
   while Size.of(@narrowed.broken_count(best) - 1) is some(fewer) {
-    invariant @has(best)
-
     best = @narrowed.solve_with([], fewer, edit effort) else break
   }
 

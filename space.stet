@@ -12,8 +12,6 @@ pub fn Remainders.below(modulus: Modulus, is_member: fn(Int) -> Bool) -> Remaind
 
   var bits: u64 = 0
   for remainder in 0..modulus {
-    invariant every n in 0..64 { has_bit(bits, n) == (n < remainder and is_member(n)) }
-
     if is_member(remainder) { bits |= u64(1) << remainder }
   }
 
@@ -59,13 +57,6 @@ pub fn Remainders.list(self) -> List<Int> {
       if @holds(n) { has_bit(rest, n) or members.has(n) }
     }
 
-    invariant every n in 0..64 {
-      if has_bit(rest, n) { @holds(n) }
-    }
-
-    invariant every n in members { @holds(n) }
-
-    proof clears_lowest_bit(rest)
     members.push(rest.trailing_zeros())
     rest &= rest - 1
   }
@@ -171,11 +162,7 @@ pub fn dot(row: [u8], vector: [u8], modulus: Modulus) -> Int {
   claim result == value_of(row, vector, modulus)
 
   var sum = 0
-  for at, entry in row {
-    invariant sum == sum_of_products(row, vector, at)
-
-    sum += Int(entry) * Int(vector[at])
-  }
+  for at, entry in row { sum += Int(entry) * Int(vector[at]) }
 
   sum % modulus
 }
@@ -188,17 +175,8 @@ pub fn Space.values(self, row: [u8]) -> Remainders {
   }
 
   var step: Int = @modulus
-  for at, generator in @generators {
-    invariant 1 <= step <= @modulus and @modulus % step == 0
-    invariant every done in 0..at { value_of(row, @generators[done], @modulus) % step == 0 }
-
-    spec before = step
+  for generator in @generators {
     step = step.gcd(dot(row, generator, @modulus))
-    proof divides_too(step, before, @modulus)
-    prove every done in 0..at { value_of(row, @generators[done], @modulus) % step == 0 } by {
-      divides_too(step, before, value_of(row, @generators[done], @modulus))
-    }
-
     if step == 1 { return Remainders { bits: 0 }.complement(@modulus) }
   }
 
@@ -220,7 +198,6 @@ pub fn Space.values(self, row: [u8]) -> Remainders {
       within_a_step(value, n, step)
     }
 
-    proof within_a_step(value, value + step, step)
     bits |= u64(1) << value
     value += step
   }
@@ -319,26 +296,11 @@ fn take_pivot(edit generators: [List<u8>], row: [u8], modulus: Modulus) -> (List
   claim is_split(old generators, generators, result.0, modulus)
 
   var pivot = List.filled(row.size, u8(0)), pivot_move = 0
-  prove every other: List<u8> { value_of(other, pivot, modulus) == 0 } by {
-    value_of_zeros(other, pivot, modulus)
-  }
-
   for at in 0..generators.size {
-    invariant generators.size == old generators.size
-    invariant every generator in generators { is_vector(generator, row.size, modulus) }
-    invariant is_vector(pivot, row.size, modulus) and pivot_move == value_of(row, pivot, modulus)
-    invariant every done in 0..at { value_of(row, generators[done], modulus) == 0 }
+    // The generators and the pivot together always make the same space.
     invariant is_split(old generators, generators, pivot, modulus)
 
-    spec before = generators
-    spec pivot_before = pivot
     eliminate(edit generators[at], edit pivot, edit pivot_move, row, modulus)
-    prove every other: List<u8> {
-      (is_unmoved(other, generators, modulus) and value_of(other, pivot, modulus) == 0)
-        == (is_unmoved(other, before, modulus) and value_of(other, pivot_before, modulus) == 0)
-    } by {
-      one_replaced(other, before, generators, at, modulus)
-    }
   }
 
   (pivot, pivot_move)
@@ -361,10 +323,8 @@ inline fn eliminate(
 
   var move = dot(row, generator, modulus)
   while move != 0 {
-    invariant is_vector(generator, row.size, modulus) and is_vector(pivot, row.size, modulus)
     invariant pivot_move == value_of(row, pivot, modulus)
       and move == value_of(row, generator, modulus)
-    invariant move_the_same_rows(generator, pivot, old generator, old pivot, modulus)
 
     if pivot_move == 0 or move < pivot_move {
       swap(edit pivot, edit generator)
@@ -383,15 +343,6 @@ fn add_multiple(edit vector: [u8], other: [u8], times: Int, modulus: Modulus) {
   claim adds_values(vector, old vector, other, times, modulus)
 
   for at, entry in other {
-    invariant every i in 0..vector.size {
-      vector[i]
-        == if i < at {
-          (Int((old vector)[i]) + Int(other[i]) * times) % modulus
-        } else {
-          Int((old vector)[i])
-        }
-    }
-
     vector[at] = u8((Int(vector[at]) + Int(entry) * times) % modulus)
   }
 

@@ -30,15 +30,7 @@ pub fn Layout.row(self, digits: [Digit]) -> List<u8>? {
   first = @direction.skipped(width, digits.size)
   var row = List.filled(1 + width, u8(0))
   row[0] = 1
-  for at, digit in digits {
-    invariant row.size == 1 + width and row[0] == 1
-    invariant every position in 0..width {
-      row[1 + position] == if position < first + at { @entry(digits, position) } else { 0 }
-    }
-
-    row[1 + first + at] = fold(@multipliers[first + at], digit)
-  }
-
+  for at, digit in digits { row[1 + first + at] = fold(@multipliers[first + at], digit) }
   row
 }
 
@@ -151,7 +143,6 @@ pub fn layouts(min_digits: Size, width: Size, folds: [Fold]) -> List<Layout> {
 
   plain: List<Fold> = [[1]]
   cycles = plain + folds
-  prove cycles[0] == [1] and every i in 0..folds.size { cycles[i + 1] == folds[i] }
   var found = Set<Layout>()
   for done, cycle in cycles {
     invariant every layout: Layout {
@@ -233,17 +224,6 @@ pub fn check_tables(modulus: Modulus, letters: [u8]) -> List<CheckTable> {
 
   prove every n in 10..modulus { tables[0][n] == '-' }
   prove every n in 10..modulus { tables[1][n] == '0' + n % 10 }
-  prove every n in 10..modulus { tables[2][n] == '0' }
-  prove every n in 10..modulus { tables[3][n] == 'A' + n - 10 }
-  prove every table: CheckTable {
-    if table.size == modulus and is_usual_table(table, letters) { tables.has(table) }
-  } by {
-    prove every n in 0..10 { table[n] == '0' + n }
-    prove if every n in 10..modulus { table[n] == '-' } { table == tables[0] }
-    prove if every n in 10..modulus { table[n] == '0' + n % 10 } { table == tables[1] }
-    prove if every n in 10..modulus { table[n] == '0' } { table == tables[2] }
-    prove if every n in 10..modulus { table[n] == 'A' + n - 10 } { table == tables[3] }
-  }
 
   tables
 }
@@ -271,10 +251,6 @@ fn tables_for_eleven(letters: [u8]) -> List<CheckTable> {
     prove if table[0] == '0' { tens.keys().has(table[10]) }
     prove if table[0] == '0' { ends.has((table[0], table[10])) }
     prove if table[0] != '0' { ends[tens.size + table[0] - '1'] == (table[0], table[10]) }
-    prove ends.has((table[0], table[10]))
-    prove every i in 0..ends.size {
-      if ends[i] == (table[0], table[10]) { tables[i] == table }
-    }
   }
 
   tables

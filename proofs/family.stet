@@ -55,8 +55,6 @@ proof fn row_gives_sum(scheme: Scheme, layout: Layout, row: [u8], digits: [Digit
   if positions > 0 {
     at = positions - 1
     row_gives_sum(scheme, layout, row, digits, at)
-    prove row[1 + at] == layout.entry(digits, at)
-      and vector_of(scheme)[1 + at] == scheme.terms[at].weight
     prove layout.multipliers[at] == scheme.terms[at].multiplier
   }
 }

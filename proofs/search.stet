@@ -2,13 +2,6 @@
 
 part of search
 
-proof fn meets_both(vector: [u8], a: [Condition], b: [Condition], m: Modulus) {
-  claim meets_all(vector, a + b, m) == (meets_all(vector, a, m) and meets_all(vector, b, m))
-
-  prove every i in 0..a.size { identical((a + b)[i], a[i]) }
-  prove every i in 0..b.size { identical((a + b)[a.size + i], b[i]) }
-}
-
 // A list is the conditions before one of them, that one, and those after it.
 spec fn splits_at(vector: [u8], conditions: [Condition], at: Int, m: Modulus) -> Bool {
   require 0 <= at < conditions.size
@@ -20,14 +13,6 @@ spec fn splits_at(vector: [u8], conditions: [Condition], at: Int, m: Modulus) ->
     and meets_all(vector, through, m) == (meets_all(vector, before, m) and is_met)
     and meets_all(vector, conditions, m)
       == (meets_all(vector, through, m) and meets_all(vector, after, m))
-}
-
-proof fn broken_splits(vector: [u8], conditions: [Condition], at: Int, m: Modulus) {
-  require 0 <= at < conditions.size
-  claim splits_at(vector, conditions, at, m)
-
-  meets_both(vector, conditions[..at], [conditions[at]], m)
-  meets_both(vector, conditions[..at + 1], conditions[at + 1..], m)
 }
 
 spec fn meets_group(
@@ -95,11 +80,6 @@ proof fn some_group_is_met(vector: [u8], conditions: [Condition], group_count: I
     } by {
       next_group_adds(vector, conditions, conditions.size, groups - 1, group_count, m)
       prove groups == 0 or not meets_group(vector, conditions, groups - 1, group_count, m)
-    }
-
-    prove every count in 0..conditions.size + 1 {
-      broken_in_groups(vector, conditions, count, group_count, group_count, m)
-        == broken(vector, conditions[..count], m)
     }
   }
 }

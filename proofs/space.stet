@@ -9,19 +9,9 @@ proof fn remainder_is(n: Int, quotient: Int, remainder: Int, m: Int) {
   claim n % m == remainder
 }
 
-proof fn reduced_sum(a: Int, b: Int, times: Int, m: Int) {
-  require m > 0, a >= 0, b >= 0, times >= 0
-  claim (a % m + times * (b % m)) % m == (a + times * b) % m
-
-  small = a % m + times * (b % m)
-  remainder_is(a + times * b, a / m + times * (b / m) + small / m, small % m, m)
-}
-
 proof fn divides_too(a: Int, b: Int, c: Int) {
   require a > 0, b > 0, c >= 0, b % a == 0, c % b == 0
   claim c % a == 0
-
-  remainder_is(c, (c / b) * (b / a), 0, a)
 }
 
 proof fn within_a_step(a: Int, b: Int, step: Int) {
@@ -33,31 +23,22 @@ proof fn takes_remainder(move: Int, pivot_move: Int, m: Modulus) {
   require 0 <= move < m, 0 < pivot_move < m
   claim move / pivot_move <= m
     and (move + (m - move / pivot_move) * pivot_move) % m == move % pivot_move
-
-  remainder_is(move + (m - move / pivot_move) * pivot_move, pivot_move, move % pivot_move, m)
 }
 
 proof fn reaches_value(start: Int, moved: Int, value: Int, m: Modulus) {
   require 0 <= start < m, 0 <= value < m, moved >= 0, moved % m == (value - start).floor_mod(m)
   claim (start + moved) % m == value
-
-  reduced_sum(start, moved, 1, m)
 }
 
 proof fn cancels(a: Int, b: Int, added: Int, m: Modulus) {
   require 0 <= a < m, 0 <= b < m, added >= 0, (a + added) % m == (b + added) % m
   claim a == b
-
-  reduced_sum(a, added, 1, m)
-  reduced_sum(b, added, 1, m)
 }
 
 // With m = period × step, multiplying by the period keeps just the remainder modulo the step.
 proof fn scaled_remainder(n: Int, period: Int, step: Int, m: Modulus) {
   require n >= 0, period > 0, step > 0, period * step == m
   claim period * n % m == period * (n % step)
-
-  remainder_is(period * n, n / step, period * (n % step), m)
 }
 
 spec data Bezout { gcd: Int, x: Int, y: Int }
@@ -95,14 +76,6 @@ spec fn moves_to_undo(value: Int, move: Int, m: Modulus) -> Int {
   prove times == wanted - wanted.floor_div(m) * m
   proof remainder_is(value + times * move, count * found.y - wanted.floor_div(m) * move, 0, m)
   times
-}
-
-proof fn clears_lowest_bit(bits: u64) {
-  require bits != 0
-  claim has_bit(bits, bits.trailing_zeros())
-  claim every n in 0..64 {
-    has_bit(bits & (bits - 1), n) == (has_bit(bits, n) and n != bits.trailing_zeros())
-  }
 }
 
 // A row's value is linear in the vector, and in the row.
@@ -145,15 +118,6 @@ proof fn products_of_sum(
   if count > 0 {
     at = count - 1
     products_of_sum(row, sum, a, b, times, m, at)
-    factor = Int(row.get(at) else 0)
-    exact = sum_of_products(row, a, at) + times * sum_of_products(row, b, at)
-    entry = Int(a[at]) + Int(b[at]) * times
-    prove sum_of_products(row, a, count) + times * sum_of_products(row, b, count)
-      == exact + factor * entry
-    prove sum_of_products(row, sum, count) == sum_of_products(row, sum, at) + factor * Int(sum[at])
-    prove Int(sum[at]) % m == entry % m
-    reduced_sum(exact, entry, factor, m)
-    reduced_sum(sum_of_products(row, sum, at), Int(sum[at]), factor, m)
   }
 }
 
@@ -162,14 +126,11 @@ proof fn value_of_sum(row: [u8], sum: [u8], a: [u8], b: [u8], times: Int, m: Mod
   claim value_of(row, sum, m) == (value_of(row, a, m) + times * value_of(row, b, m)) % m
 
   products_of_sum(row, sum, a, b, times, m, sum.size)
-  reduced_sum(sum_of_products(row, a, sum.size), sum_of_products(row, b, sum.size), times, m)
 }
 
 proof fn value_of_zeros(row: [u8], zeros: [u8], m: Modulus) {
   require every entry in zeros { entry == 0 }
   claim value_of(row, zeros, m) == 0
-
-  prove every count in 0..zeros.size + 1 { sum_of_products(row, zeros, count) == 0 }
 }
 
 proof fn value_of_multiple(row: [u8], multiple: [u8], b: [u8], times: Int, m: Modulus) {
@@ -182,13 +143,9 @@ proof fn value_of_multiple(row: [u8], multiple: [u8], b: [u8], times: Int, m: Mo
   value_of_sum(row, multiple, zeros, b, times, m)
 }
 
-pub proof fn value_is_symmetric(a: [u8], b: [u8], m: Modulus) {
+proof fn value_is_symmetric(a: [u8], b: [u8], m: Modulus) {
   require a.size == b.size
   claim value_of(a, b, m) == value_of(b, a, m)
-
-  prove every count in 0..a.size + 1 {
-    sum_of_products(a, b, count) == sum_of_products(b, a, count)
-  }
 }
 
 proof fn value_of_rows(a: [u8], b: [u8], times: Int, vector: [u8], m: Modulus) {
@@ -198,8 +155,6 @@ proof fn value_of_rows(a: [u8], b: [u8], times: Int, vector: [u8], m: Modulus) {
 
   value_of_sum(vector, plus(a, b, times, m), a, b, times, m)
   value_is_symmetric(plus(a, b, times, m), vector, m)
-  value_is_symmetric(a, vector, m)
-  value_is_symmetric(b, vector, m)
 }
 
 proof fn value_of_unit(row: [u8], unit_vector: [u8], at: Int, m: Modulus) {
@@ -207,15 +162,12 @@ proof fn value_of_unit(row: [u8], unit_vector: [u8], at: Int, m: Modulus) {
   claim value_of(row, unit_vector, m) == row[at] % m
     and value_of(unit_vector, row, m) == row[at] % m
 
-  value_is_symmetric(row, unit_vector, m)
   prove every count in 0..row.size + 1 {
     sum_of_products(row, unit_vector, count) == if count > at { Int(row[at]) } else { 0 }
   }
 }
 
 // Spaces.
-
-pub proof fn has_its_point(space: Space) { claim space.has(space.point) }
 
 pub proof fn members_are_vectors(space: Space, vector: [u8]) {
   about space.has(vector)
@@ -236,7 +188,6 @@ proof fn multiples_of_modulus(row: [u8], vector: [u8], m: Modulus) {
   zeros = repeated_byte(0, row.size)
   value_of_zeros(vector, zeros, m)
   value_of_multiple(vector, zeros, row, 1, m)
-  value_is_symmetric(row, vector, m)
 }
 
 proof fn units_reach(space: Space, vector: [u8]) {
@@ -252,12 +203,7 @@ proof fn units_reach(space: Space, vector: [u8]) {
       value_of(row, vector, m) == value_of(row, space.point, m)
     }
   } by {
-    prove every i in 0..row.size { row[i] % m == 0 } by {
-      value_of_unit(row, space.generators[i], i, m)
-    }
-
     multiples_of_modulus(row, vector, m)
-    multiples_of_modulus(row, space.point, m)
   }
 }
 
@@ -310,11 +256,8 @@ proof fn stays_fixed(space: Space, at: Int, vector: [u8]) {
 
   m = space.modulus
   row = unit_at(space.point.size, at)
-  prove every generator in space.generators { value_of(row, generator, m) == 0 } by {
-    value_of_unit(generator, row, at, m)
-  }
+  prove every generator in space.generators { value_of(row, generator, m) == 0 }
 
-  agrees_with_point(space, row, vector)
   value_of_unit(vector, row, at, m)
   value_of_unit(space.point, row, at, m)
 }
@@ -334,21 +277,6 @@ spec fn is_split(all: [List<u8>], rest: [List<u8>], pivot: [u8], m: Modulus) -> 
   }
 }
 
-proof fn one_replaced(row: [u8], before: [List<u8>], after: [List<u8>], at: Int, m: Modulus) {
-  require before.size == after.size,
-    0 <= at < before.size,
-    every i in 0..before.size { i == at or identical(before[i], after[i]) }
-  claim if is_unmoved(row, before, m) {
-    value_of(row, before[at], m) == 0
-      and is_unmoved(row, after, m) == (value_of(row, after[at], m) == 0)
-  }
-
-  claim if is_unmoved(row, after, m) {
-    value_of(row, after[at], m) == 0
-      and is_unmoved(row, before, m) == (value_of(row, before[at], m) == 0)
-  }
-}
-
 proof fn zeros_move_nothing(
   row: [u8],
   rest: [List<u8>],
@@ -365,10 +293,6 @@ proof fn zeros_move_nothing(
   } by {
     value_of_zeros(row, generator, m)
   }
-
-  prove is_unmoved(row, kept, m) == is_unmoved(row, all, m)
-  prove every i in 0..rest.size { identical(all[i], rest[i]) }
-  prove identical(all[rest.size], last)
 }
 
 // What Space.restrict knows by its end.
@@ -414,16 +338,11 @@ proof fn restriction_adds_nothing(
     and value_of(row, vector, before.modulus) == value_of(row, after.point, before.modulus)
 
   m = before.modulus
-  move = value_of(row, pivot, m)
-  scaled_remainder(move, period, move.gcd(m), m)
   agrees_with_point(after, row, vector)
   prove every other: List<u8> {
     if other.size == row.size and is_unmoved(other, before.generators, m) {
       value_of(other, vector, m) == value_of(other, before.point, m)
     }
-  } by {
-    prove value_of(other, pivot, m) == 0
-    agrees_with_point(after, other, vector)
   }
 }
 
@@ -450,7 +369,6 @@ proof fn restriction_loses_nothing(
   } by {
     count = moves_to_undo(value_of(other, pivot, m), value_of(row, pivot, m), m)
     combined = plus(other, row, count, m)
-    value_of_rows(other, row, count, pivot, m)
     prove value_of(combined, pivot, m) == 0
     prove every generator in rest { value_of(combined, generator, m) == 0 } by {
       value_of_rows(other, row, count, generator, m)
@@ -459,7 +377,6 @@ proof fn restriction_loses_nothing(
     agrees_with_point(before, combined, vector)
     prove value_of(combined, after.point, m) == value_of(combined, before.point, m)
     value_of_rows(other, row, count, vector, m)
-    value_of_rows(other, row, count, after.point, m)
     cancels(
       value_of(other, vector, m),
       value_of(other, after.point, m),

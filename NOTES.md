@@ -25,8 +25,9 @@
 - A scheme's shortest and longest lengths are those of good examples. If few enough examples have some
   length, candidates both with and without it survive.
 - Candidates are ranked by a score: 10 for each exception with a wrong check, 1 for each of a wrong
-  length or unreadable, and 3 for each extra length. Ties go to fewer lengths, then to no folding, and
-  then to the order of the options. The order never affects a verdict.
+  length or unreadable, and 3 for each extra length. Ties go to fewer lengths, then to no folding, then
+  to shorter identifiers, and then to the order of `folds`, `check_tables` and `moduli`. The order
+  never affects a verdict.
 - If lengths differ, the findings' positions are those of the best candidate's longest identifiers.
 - A good example that's listed twice counts twice toward `max_mistyped`. One that's also listed as bad
   is an exception.

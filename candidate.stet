@@ -118,7 +118,7 @@ pub spec fn Candidate.fits(self, good: [Text], bad: [Text], max_mistyped: Int) -
 // Lower is likelier. A scheme can take on an extra length just to explain away dropped or added
 // digits, and guessed weights often let it accept half of those. So an extra length only pays if
 // there are more than three examples of it, and the scheme accepts nine in ten of them.
-internal fn Candidate.rank(self, good: [Text]) -> (Int, Int) {
+internal fn Candidate.rank(self, good: [Text]) -> (Int, Int, Bool) {
   wrong_check_count = @exceptions.count(at => {
     identifier.parse(good[at]) is some(number)
       and @scheme.first_term(number.digits.size) is not none
@@ -126,5 +126,6 @@ internal fn Candidate.rank(self, good: [Text]) -> (Int, Int) {
 
   wrong_length_count = @exceptions.size - wrong_check_count
   extra_lengths = @scheme.terms.size - @scheme.min_digits
-  (10 * wrong_check_count + wrong_length_count + 3 * extra_lengths, extra_lengths)
+  is_folded = @scheme.terms.any(term => term.multiplier != 1)
+  (10 * wrong_check_count + wrong_length_count + 3 * extra_lengths, extra_lengths, is_folded)
 }

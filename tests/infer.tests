@@ -129,3 +129,19 @@ test "a failure says what to change" {
   expect failure_text(["18"], Options { moduli: [] }).contains("no scheme fits")
   expect failure_text(["18"], Options { max_steps: 5 }).contains("max_steps (5)")
 }
+
+fn tables_found(options: Options) -> List<Text> {
+  infer(["00"], [], options).candidates.map(each => "{each.scheme.checks}")
+}
+
+test "candidates that tie are in the order of the options, with the caller's tables first" {
+  options = Options { moduli: [10, 2], check_tables: ["0X"], folds: [] }
+  expect tables_found(options) == ["0X", "0123456789", "01"]
+  expect tables_found(Options { ..options, moduli: [2, 10] }) == ["0X", "01", "0123456789"]
+}
+
+test "a candidate without folding wins a tie, even against a shorter one" {
+  findings = infer(["00", "000"], [], Options { max_mistyped: 1, moduli: [10] })
+  tied = findings.candidates.filter(each => each.exceptions.size == 1)
+  expect tied[..2].all(each => each.scheme.terms.all(term => term.multiplier == 1))
+}

@@ -230,6 +230,17 @@ fn expect_candidates(world: World, findings: Findings, survivors: [Model]) {
   }
 }
 
+// The ranking in NOTES.md, as far as the order of the options.
+fn rank(candidate: Candidate, good: [Text]) -> (Int, Int, Bool) {
+  scheme = candidate.scheme
+  extra_lengths = scheme.terms.size - scheme.min_digits
+  costs = candidate.exceptions.map(at => {
+    if scheme.min_digits <= good[at].size - 1 <= scheme.terms.size { 10 } else { 1 }
+  })
+
+  (costs.sum() + 3 * extra_lengths, extra_lengths, scheme.terms.any(term => term.multiplier != 1))
+}
+
 fn expect_weights(world: World, findings: Findings, survivors: [Model]) {
   length = findings.best().scheme.terms.size
   for at, weight in findings.weights() {
@@ -290,6 +301,7 @@ fn expect_as_in_model(issuer: Model, count: Int, options: Options, edit rng: ran
   findings = infer(world.good, world.bad, options)
   expect_verdicts(world, findings, survivors, issuer, edit rng)
   expect_question(world, findings, survivors)
+  expect findings.candidates.map(each => rank(each, world.good)).is_sorted()
 
   // Doubling isn't tried modulo 3 and 9. The verdicts above show that nothing is lost by that.
   tried = survivors.filter(model => model.doubles == :neither or model.table.size is not 3 | 9)

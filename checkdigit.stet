@@ -114,6 +114,8 @@ pub fn infer(good: [Text], bad: [Text] = [], options: Options = Options {}) -> F
     }
   }
 
+  claim (fails InferError.too_few_examples) == (good.size <= options.max_mistyped)
+
   if good.size <= options.max_mistyped { fail InferError.too_few_examples }
 
   // No scheme accepts text that isn't an identifier, so a good example like that is mistyped.

@@ -45,3 +45,29 @@ test "the question is a small change to an example" { expect ask_near(["4565"]) 
 test "the question isn't one of the examples" {
   expect ask_near(["1562", "4565", "4004"]) == "1001"
 }
+
+fn differences(a: Str, b: Str) -> Int { [0, 1, 2].count(at => a[at] != b[at]) }
+
+// The schemes are nearly alike, since very different ones disagree about almost every number.
+test "a question changes as few digits as any would, modulo 10 and 11" (seed: u32) {
+  var rng = random.new(seed)
+  tables = ["0123456789", "0123456789-", "01234567890", "0123456789X", "51234567890"]
+  terms = List.filled_by(3, _ => {
+    Term { weight: Remainder(rng.below(10)), multiplier: if rng.chance(0.3) { 2 } else { 1 } }
+  })
+
+  first = Scheme { terms, checks: tables[rng.below(5)], min_digits: 3 }
+  var second = copy first
+  if rng.chance(0.5) { second.checks = tables[rng.below(5)] }
+  if rng.chance(0.5) { second.terms[rng.below(3)].weight = Remainder(rng.below(10)) }
+
+  start = rng.below(1000).zero_pad(3)
+  example = identifier.parse("{start}0") else panic("it's all digits")
+  fewest = List
+    .filled_by(1000, n => n.zero_pad(3))
+    .filter(body => first.check_for(body) != second.check_for(body))
+    .map(body => differences(body, start))
+    .min()
+  expect between(first, second, [example]).map(asked => differences(asked.identifier, start))
+    == fewest
+}

@@ -145,3 +145,9 @@ test "a candidate without folding wins a tie, even against a shorter one" {
   tied = findings.candidates.filter(each => each.exceptions.size == 1)
   expect tied[..2].all(each => each.scheme.terms.all(term => term.multiplier == 1))
 }
+
+test "the first unreadable example is named, once there are too many" {
+  good: List<Text> = ["18", "?", "26", "", "34"]
+  expect infer(good, [], Options { max_mistyped: each(0, 1) }) fails :unreadable(1)
+  expect infer(good, [], Options { max_mistyped: 2 }).best().exceptions == [1, 3]
+}

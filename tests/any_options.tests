@@ -1,0 +1,57 @@
+// The claims are about calls that return, so these tests look for a panic or a hang, with options
+// and lengths that the model can't reach.
+
+import checkdigit { CheckTable, Fold, Modulus, Options, Remainder, Scheme, Term, infer }
+import random
+import ./issuers { random_digits }
+
+fn random_fold(edit rng: random.Rng) -> Fold {
+  Fold(List.filled_by(rng.between(1, 4), _ => checkdigit.Multiplier(rng.between(1, 9))))
+}
+
+// Its checks may repeat, and some may be never issued.
+fn random_table(edit rng: random.Rng) -> CheckTable {
+  symbols = "-0123456789ABCDEFGHIJKLMNOPQRSTUVWXYZ"
+  checks = List.filled_by(rng.between(1, 35), _ => "{Char(symbols[rng.below(symbols.size)])}")
+  "0{checks.join("")}"
+}
+
+test "a scheme with any modulus, table and fold survives its own numbers" (seed: u32) {
+  var rng = random.new(seed)
+  (checks, fold, width) = (random_table(edit rng), random_fold(edit rng), rng.between(2, 10))
+  terms = List.filled_by(width, at => {
+    Term { weight: Remainder(rng.below(checks.size)), multiplier: fold[at % fold.size] }
+  })
+
+  real = Scheme { terms, checks, direction: :from_left, min_digits: width - 1 }
+  var good: List<Text> = ["0".repeat(width), "0".repeat(width + 1)]
+  for _ in 0..rng.below(50) {
+    body = random_digits(edit rng, rng.between(width - 1, width))
+    if real.check_for(body) is some(check) { good.push("{body}{check}") }
+  }
+
+  good.push(random_digits(edit rng, width + 1))
+  options = Options { max_mistyped: 1, moduli: [], check_tables: [checks], folds: [fold] }
+  findings = infer(good, [], options)
+  for _ in 0..10 {
+    body = random_digits(edit rng, width)
+    check = real.check_for(body) else continue
+    expect findings.verdict("{body}{check}") != :invalid
+  }
+}
+
+type Few<T> = List<T> where it.size <= 4
+
+test "any texts and options give findings or a stated failure" (
+  numbers: Few<u16>,
+  texts: Few<Text>,
+  bad: Few<Text>,
+  max_mistyped: Size,
+  moduli: Few<Modulus>,
+  folds: Few<Fold>,
+) {
+  good = numbers.map(number => "{number}") + texts
+  options = Options { max_mistyped, moduli, folds, max_steps: 2_000_000 }
+  findings = infer(good, bad, options) catch _ { return }
+  for text in bad { expect findings.verdict(text) == :invalid }
+}

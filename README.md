@@ -67,7 +67,7 @@ Verhoeff's, Damm's and those with two check digits.
 | `moduli` | 2 to 13 | Up to 36. Each is tried with the special remainders below. |
 | `check_tables` | none | More ways to write remainders, such as `"TRWAGMYFPDXBNJZSQVHLCKE"` for modulus 23. A `-` marks one that's never issued. |
 | `folds` | `[[2, 1], [1, 2]]` | Cycles of multipliers, tried as well as no folding. These are Luhn's. `all_folds(3)` is every cycle of three. |
-| `max_steps` | 10 billion | Limits the search to about 5 to 30 seconds, depending on the machine. |
+| `max_steps` | 10 billion | Ends a search within about 30 seconds. Those that we timed took 2 to 17. Reading the examples and checking the candidates against them are extra. |
 
 | Modulus | Special remainders |
 |-|-|
@@ -80,22 +80,39 @@ if you have that many for each mistyped one. 5,000 card numbers with 50 slips ta
 Expect `TooHard` if a tenth of such long numbers may be mistyped, or if a line has hundreds of digits.
 
 ## What's proved, checked and tested
-Proved:
+A scheme *fits* if it rejects every bad example and at most `max_mistyped` good ones. It's *tried* if
+it's one of the variations above, with any offset and weights, and its shortest and longest lengths are
+those of good examples. `is_tried` in family.stet says that exactly.
+
+Proved, for every call that returns:
 - A scheme accepts a text exactly when it's an identifier as described above, of a length that the
   scheme takes, and its check is the formula's. `check_for` returns that same check.
+- Every tried scheme that fits survives, and every survivor fits. If there's such a scheme, `infer` can
+  only fail with `TooHard` or `:too_few_examples`.
+- A verdict is `:valid` if every survivor accepts the number, `:invalid` if none does, and `:undecided`
+  only if two of them disagree. That covers every value of the undetermined weights.
+- A weight in the findings' `weights()` is the one that every survivor has there, with the same modulus
+  and fold.
+- So if the real formula is tried and fits, no verdict contradicts it, and a certain weight is its
+  weight. proved.stet states those two laws.
+- Each candidate's scheme survives, and each survivor is some candidate's scheme with other guesses for
+  the offset and that candidate's undetermined weights.
 - A candidate's exceptions are exactly the good examples that its scheme rejects.
 - A candidate's `weights()` has none for a position unless two good examples that it accepts have
   different digits there. The findings' `weights()` has none wherever the best candidate's does.
-- A verdict is `:valid` only if every candidate's scheme accepts the number, and `:invalid` only if none
-  does.
+- Both of a question's schemes survive.
 
-Checked on every call, so that a fault in the solver would panic and not give a wrong answer:
-- Each candidate rejects all the bad examples, and has at most `max_mistyped` exceptions.
+Checked on every call, so that a fault would panic and not give a wrong answer:
 - A question's identifier is accepted by one of its schemes and rejected by the other.
+- Each candidate is also run on all the examples, and lists at most `max_mistyped` exceptions.
 
-Only tested, against 14 formulas written out separately and a model that tries every scheme on short
-identifiers:
-- No scheme that fits is missed, and each candidate has the fewest exceptions that its variation allows.
-- Verdicts and undetermined positions cover the other guesses for the weights, and a verdict is only
-  undecided if schemes really disagree.
-- There's a question whenever they do, and both of its schemes fit the examples.
+Only tested, mostly against 14 formulas written out separately and a model that tries every scheme. The
+model covers two digits with the default options, and three with moduli 10 and 11 or small tables.
+- A position is only undetermined if survivors disagree about it, or it doesn't vary in the examples
+  that some candidate accepts.
+- Only tried variations survive. Each has one candidate, which has the fewest exceptions that it allows.
+- Leaving out folds for moduli 3 and 9 changes no verdict.
+- There's a question whenever survivors disagree, and it changes as few digits as it can.
+- The order of the candidates, the printed formula and JSON.
+- `infer` and `verdict` end without a panic, and ordinary examples don't need more than `max_steps`.
+  slow/limit.stet times that limit, and is run by hand.

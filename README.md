@@ -67,7 +67,7 @@ Verhoeff's, Damm's and those with two check digits.
 | `moduli` | 2 to 13 | Up to 36. Each is tried with the special remainders below. |
 | `check_tables` | none | More ways to write remainders, such as `"TRWAGMYFPDXBNJZSQVHLCKE"` for modulus 23. A `-` marks one that's never issued. |
 | `folds` | `[[2, 1], [1, 2]]` | Cycles of multipliers, tried as well as no folding. These are Luhn's. `all_folds(3)` is every cycle of three. |
-| `max_steps` | 10 billion | Ends a search within about 30 seconds. Those that we timed took 2 to 17. Reading the examples and checking the candidates against them are extra. |
+| `max_steps` | 10 billion | Ends a search within about 30 seconds. Those that we timed took 2 to 18. Reading the examples and checking the candidates against them are extra. |
 
 | Modulus | Special remainders |
 |-|-|

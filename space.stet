@@ -194,9 +194,7 @@ pub fn Space.values(self, row: [u8]) -> Remainders {
       if n % step == first { has_bit(bits, n) }
     }
 
-    prove every n in value + 1..value + step { n % step != first } by {
-      within_a_step(value, n, step)
-    }
+    prove every n in value + 1..value + step { n % step != first }
 
     bits |= u64(1) << value
     value += step
@@ -259,8 +257,6 @@ pub fn Space.restrict(edit self, row: [u8], value: Int) {
   prove every other: List<u8> {
     is_unmoved(other, @generators, modulus)
       == (is_unmoved(other, rest, modulus) and value_of(other, kept, modulus) == 0)
-  } by {
-    zeros_move_nothing(other, rest, kept, @generators, modulus)
   }
 
   prove every other: List<u8> {

@@ -159,13 +159,6 @@ pub fn layouts(min_digits: Size, width: Size, folds: [Fold]) -> List<Layout> {
     // With just one length, both directions give each digit the same weight.
     direction: Direction = if min_digits == width { :from_right } else { :from_left }
     left = Layout { multipliers: from_left, direction, min_digits }
-    prove every layout: Layout {
-      if layout.min_digits == min_digits
-          and layout.multipliers.size == width
-          and layout.repeats(cycle) {
-        layout == right or layout == left
-      }
-    }
 
     found.add(right)
     found.add(left)

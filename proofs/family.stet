@@ -55,7 +55,6 @@ proof fn row_gives_sum(scheme: Scheme, layout: Layout, row: [u8], digits: [Digit
   if positions > 0 {
     at = positions - 1
     row_gives_sum(scheme, layout, row, digits, at)
-    prove layout.multipliers[at] == scheme.terms[at].multiplier
   }
 }
 

@@ -14,11 +14,6 @@ proof fn divides_too(a: Int, b: Int, c: Int) {
   claim c % a == 0
 }
 
-proof fn within_a_step(a: Int, b: Int, step: Int) {
-  require step > 0, 0 <= a < b <= a + step
-  claim (a % step == b % step) == (b == a + step)
-}
-
 proof fn takes_remainder(move: Int, pivot_move: Int, m: Modulus) {
   require 0 <= move < m, 0 < pivot_move < m
   claim move / pivot_move <= m
@@ -161,10 +156,6 @@ proof fn value_of_unit(row: [u8], unit_vector: [u8], at: Int, m: Modulus) {
   require row.size == unit_vector.size, 0 <= at < row.size, is_unit(unit_vector, at)
   claim value_of(row, unit_vector, m) == row[at] % m
     and value_of(unit_vector, row, m) == row[at] % m
-
-  prove every count in 0..row.size + 1 {
-    sum_of_products(row, unit_vector, count) == if count > at { Int(row[at]) } else { 0 }
-  }
 }
 
 // Spaces.
@@ -277,24 +268,6 @@ spec fn is_split(all: [List<u8>], rest: [List<u8>], pivot: [u8], m: Modulus) -> 
   }
 }
 
-proof fn zeros_move_nothing(
-  row: [u8],
-  rest: [List<u8>],
-  last: List<u8>,
-  kept: [List<u8>],
-  m: Modulus,
-) {
-  require identical(kept, (rest + [last]).filter(generator => generator.any(entry => entry != 0)))
-  claim is_unmoved(row, kept, m) == (is_unmoved(row, rest, m) and value_of(row, last, m) == 0)
-
-  all = rest + [last]
-  prove every generator in all {
-    if not generator.any(entry => entry != 0) { value_of(row, generator, m) == 0 }
-  } by {
-    value_of_zeros(row, generator, m)
-  }
-}
-
 // What Space.restrict knows by its end.
 spec fn is_restricted(
   before: Space,
@@ -336,14 +309,6 @@ proof fn restriction_adds_nothing(
   require is_restricted(before, after, row, rest, pivot, times, period), after.has(vector)
   claim before.has(vector)
     and value_of(row, vector, before.modulus) == value_of(row, after.point, before.modulus)
-
-  m = before.modulus
-  agrees_with_point(after, row, vector)
-  prove every other: List<u8> {
-    if other.size == row.size and is_unmoved(other, before.generators, m) {
-      value_of(other, vector, m) == value_of(other, before.point, m)
-    }
-  }
 }
 
 // An equation of the new space, plus some multiple of the row, is an equation of the old one.

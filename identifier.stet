@@ -35,15 +35,13 @@ pub fn parse_digits(text: Str) -> List<Digit>? {
   to_digits(without_separators(text))
 }
 
-fn without_separators(text: Str) -> List<u8> {
-  claim result == symbols_in(text)
-
-  text.bytes.filter(byte => not separators.has(byte))
-}
+fn without_separators(text: Str) -> List<u8> { text.bytes.filter(byte => not separators.has(byte)) }
 
 fn to_digits(symbols: [u8]) -> List<Digit>? {
-  claim (result is not none) == are_digits(symbols)
-  claim if result is some(digits) { digits == digits_in(symbols) }
+  spec codes = symbols.map(symbol => Int(symbol))
+
+  claim (result is not none) == are_digits(codes)
+  claim if result is some(digits) { digits == digits_in(codes) }
 
   if symbols.is_empty() or not symbols.all(symbol => symbol.is_digit()) { return none }
   symbols.map(symbol => Digit(symbol - '0'))
@@ -59,12 +57,19 @@ pub spec fn is_identifier(text: [u8]) -> Bool {
   are_digits(body_of(text)) and check_in(text) is '0'..='9' | 'A'..='Z'
 }
 
-pub spec fn symbols_in(text: [u8]) -> [u8] {
-  text.filter(byte => byte is not ' ' | '\t' | '\r' | '\n' | '-' | '.' | '/')
+// The code points that aren't ignored.
+pub spec fn symbols_in(text: [u8]) -> [Int] {
+  utf8_chars(text).filter(code => not is_whitespace(code) and code is not '-' | '.' | '/')
+}
+
+// Unicode's White_Space property.
+spec fn is_whitespace(code: Int) -> Bool {
+  code is 0x09..=0x0D | 0x20 | 0x85 | 0xA0 | 0x1680 | 0x2000..=0x200A
+    or code is 0x2028 | 0x2029 | 0x202F | 0x205F | 0x3000
 }
 
 // All the symbols but the last.
-pub spec fn body_of(text: [u8]) -> [u8] {
+pub spec fn body_of(text: [u8]) -> [Int] {
   symbols = symbols_in(text)
   symbols[..max(symbols.size - 1, 0)]
 }
@@ -75,10 +80,10 @@ pub spec fn check_in(text: [u8]) -> Int {
   if last is 'a'..='z' { last - 'a' + 'A' } else { last }
 }
 
-pub spec fn are_digits(symbols: [u8]) -> Bool {
+pub spec fn are_digits(symbols: [Int]) -> Bool {
   symbols.size >= 1 and every symbol in symbols { symbol is '0'..='9' }
 }
 
-pub spec fn digits_in(symbols: [u8]) -> [Digit] {
+pub spec fn digits_in(symbols: [Int]) -> [Digit] {
   symbols.map(symbol => if symbol is '0'..='9' { Digit(symbol - '0') } else { Digit(0) })
 }

@@ -50,8 +50,8 @@ guess for each undetermined weight,** so use `verdict` for as long as there's a 
 fail with `TooHard` if they need more than `max_steps`.
 
 ## What it tries
-An identifier is digits and then one check, which is a digit or a letter of either case. Whitespace,
-`-`, `.` and `/` are ignored. A scheme works out the check as
+An identifier is digits and then one check, which is a digit or a letter of either case. Whitespace
+of any kind, `-`, `.` and `/` are ignored. A scheme works out the check as
 
     checks[(offset + Σ weight × fold(multiplier × digit)) mod modulus]
 

@@ -8,8 +8,6 @@ pub type Check = u8 where is_check(it)
 // There's at least one digit before the check.
 pub data Identifier { digits: List<Digit>, check: Check }
 
-const separators = ascii_set(" \t\r\n-./")
-
 pub fn is_check(symbol: u8) -> Bool { symbol is '0'..='9' | 'A'..='Z' }
 
 // Returns none if the text isn't digits and then a check.
@@ -22,7 +20,7 @@ pub fn parse(text: Str) -> Identifier? {
   }
 
   var symbols = without_separators(text)
-  check = (try symbols.pop()).upper_ascii()
+  check = try u8.of(Int((try symbols.pop()).upper_ascii()))
   if not is_check(check) { return none }
   Identifier { digits: try to_digits(symbols), check }
 }
@@ -35,16 +33,20 @@ pub fn parse_digits(text: Str) -> List<Digit>? {
   to_digits(without_separators(text))
 }
 
-fn without_separators(text: Str) -> List<u8> { text.bytes.filter(byte => not separators.has(byte)) }
+fn without_separators(text: Str) -> List<Char> {
+  claim result.map(symbol => Int(symbol)) == symbols_in(text)
 
-fn to_digits(symbols: [u8]) -> List<Digit>? {
+  text.char_list().filter(symbol => not symbol.is_space() and symbol is not '-' | '.' | '/')
+}
+
+fn to_digits(symbols: [Char]) -> List<Digit>? {
   spec codes = symbols.map(symbol => Int(symbol))
 
   claim (result is not none) == are_digits(codes)
   claim if result is some(digits) { digits == digits_in(codes) }
 
   if symbols.is_empty() or not symbols.all(symbol => symbol.is_digit()) { return none }
-  symbols.map(symbol => Digit(symbol - '0'))
+  symbols.map(symbol => Digit(Int(symbol) - '0'))
 }
 
 pub Identifier is Shown {

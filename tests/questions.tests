@@ -1,4 +1,4 @@
-import checkdigit { infer }
+import checkdigit { Options, infer }
 import random
 import ./issuers { Issuer }
 
@@ -33,4 +33,11 @@ test "answering the questions leads to the real scheme" {
     if not good.any(example => example.size == body.size + 1) { continue }
     expect findings.best().scheme.check_for(body).map(check => "{check}") == issuer.check(body)
   }
+}
+
+test "there's a question though most remainders share a check" {
+  findings =
+    infer(["00", "10", "20", "30", "70", "80", "90"], [], Options { moduli: [31], folds: [] })
+  expect findings.verdict("40") == :undecided
+  expect findings.question is not none
 }

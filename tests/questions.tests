@@ -1,6 +1,6 @@
-import checkdigit { Options, infer }
+import checkdigit { CheckTable, Options, Remainder, Scheme, Term, infer }
 import random
-import ./issuers { Issuer }
+import ./issuers { Issuer, random_digits }
 
 test "there's no question once the scheme is pinned down" {
   var rng = random.new(1)
@@ -40,4 +40,33 @@ test "there's a question though most remainders share a check" {
     infer(["00", "10", "20", "30", "70", "80", "90"], [], Options { moduli: [31], folds: [] })
   expect findings.verdict("40") == :undecided
   expect findings.question is not none
+}
+
+// Schemes with different weights are likeliest to behave alike if there are few different checks.
+// Some of these tables also repeat, as those of moduli 20 and 30 can.
+fn table_of_few_checks(edit rng: random.Rng) -> CheckTable {
+  symbols = ["01", "01-", "012", "0001"][rng.below(4)]
+  checks = List.filled_by(rng.between(1, 11), _ => "{Char(symbols[rng.below(symbols.size)])}")
+  "0{checks.join("")}".repeat(rng.between(1, 3))
+}
+
+test "there's a question exactly when some number is undecided" (seed: u32) {
+  var rng = random.new(seed)
+  for _ in 0..20 {
+    (checks, width) = (table_of_few_checks(edit rng), rng.between(1, 2))
+    terms = List.filled_by(width, _ => Term { weight: Remainder(rng.below(checks.size)) })
+    real = Scheme { terms, checks, min_digits: width }
+    var good: List<Text> = ["0".repeat(width + 1)], bad = List<Text>()
+    for _ in 0..rng.between(2, 25) {
+      number = "{random_digits(edit rng, width)}{rng.below(3)}"
+      if real.accepts(number) { good.push(number) } else { bad.push(number) }
+    }
+
+    max_mistyped = rng.below(min(good.size, 3))
+    findings =
+      infer(good, bad, Options { max_mistyped, moduli: [], check_tables: [checks], folds: [] })
+    numbers = List.filled_by(10.pow(width + 1), n => n.zero_pad(width + 1))
+    expect (findings.question is not none)
+      == numbers.any(number => findings.verdict(number) == :undecided)
+  }
 }

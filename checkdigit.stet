@@ -137,7 +137,8 @@ pub fn infer(good: [Text], bad: [Text] = [], options: Options = Options {}) -> F
     fail InferError.unreadable(at)
   }
 
-  families = family.surviving(readable, readable_bad, spare, options)
+  var effort = Effort(options.max_steps)
+  families = family.surviving(readable, readable_bad, spare, options, edit effort)
   if families.is_empty() { fail InferError.nothing_fits }
 
   var candidates = families.map(each => candidate_for(each, good, bad, options.max_mistyped))
@@ -159,7 +160,7 @@ pub fn infer(good: [Text], bad: [Text] = [], options: Options = Options {}) -> F
   Findings {
     candidates,
     undetermined: undetermined_positions(candidates),
-    question: next_question(candidates, families, readable),
+    question: next_question(candidates, families, readable, edit effort),
     families,
     max_steps: options.max_steps,
   }
@@ -187,9 +188,14 @@ proof fn rejected_texts(scheme: Scheme, texts: [Text]) {
 }
 
 // Sets the best candidate against the others, and then against other guesses for the weights.
-fn next_question(candidates: [Candidate], families: [Family], good: [Identifier]) -> Question? {
+fn next_question(
+  candidates: [Candidate],
+  families: [Family],
+  good: [Identifier],
+  edit effort: Effort,
+) -> Question? {
   proved require every each in candidates { survives(each.scheme, families) }
-  claim if result is some(asked) {
+  claim if succeeds and result is some(asked) {
     survives(asked.accepted_by, families) and survives(asked.rejected_by, families)
   }
 
@@ -198,6 +204,13 @@ fn next_question(candidates: [Candidate], families: [Family], good: [Identifier]
   prove every rival in rivals { survives(rival, families) }
   for rival in rivals {
     if rival != best and question.between(best, rival, good) is some(found) { return found }
+  }
+
+  // The samples nearly always show a disagreement, but only this search rules one out.
+  for each in families {
+    if each.find_unlike(best, [], edit effort) is some(rival) {
+      return question.between(best, rival, good)
+    }
   }
 
   none

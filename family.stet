@@ -5,10 +5,11 @@ part proofs/family
 import random
 import ./identifier { Check, Digit, Identifier }
 import ./options { Options }
+import ./question
 import ./scheme { CheckTable, Modulus, Remainder, Scheme, Term }
 import ./search { Condition, Effort, Problem, broken, meets_all }
 import ./solutions { Solutions }
-import ./space { Remainders, Space, is_vector, sum_of_products, value_of }
+import ./space { Remainders, Space, is_vector, sum_of_products, unit, value_of }
 import ./variations { Layout }
 
 // All the surviving schemes of one variation. Each solution is an offset and then the weights.
@@ -32,11 +33,50 @@ pub fn Family.best(self) -> Scheme {
   @scheme(@solutions.best())
 }
 
-// If the schemes aren't all alike, then some of these differ.
+// If the schemes aren't all alike, then some of these usually differ. They might not if several
+// remainders share a check.
 pub fn Family.samples(self) -> List<Scheme> {
   claim every scheme in result { @has(scheme) }
 
   @solutions.samples.map(sample => @scheme(sample))
+}
+
+// Returns a scheme that disagrees with `other` about some number, if any does. It tries each value
+// of the offset and then of each weight, and `chosen` has the values that it has picked so far.
+// allow(may-not-terminate): Each call picks one more value, until all are picked.
+pub fn Family.find_unlike(
+  self,
+  other: Scheme,
+  chosen: [Condition],
+  edit effort: Effort,
+) -> Scheme? {
+  claim if succeeds and result is some(found) { @has(found) }
+
+  solution = try @solutions.find(chosen, edit effort)
+  if chosen.size == solution.size {
+    scheme = @scheme(solution)
+    if question.between(other, scheme, []) is none { return none }
+    return scheme
+  }
+
+  // If the table repeats, values that are a whole period apart give the same checks.
+  period = period_of(@checks)
+  row = Frozen.of(unit(solution.size, chosen.size))
+  for value in 0..period {
+    next = Condition { row, allowed: Remainders.below(@checks.size, n => n % period == value) }
+    if @find_unlike(other, chosen + [next], edit effort) is some(found) { return found }
+  }
+
+  none
+}
+
+// The size of the shortest table that makes this one when it's repeated.
+fn period_of(checks: CheckTable) -> Int {
+  for period in 1..checks.size {
+    if checks[..period].repeat(checks.size / period) == checks { return period }
+  }
+
+  checks.size
 }
 
 // The positions at which the schemes don't all have the same weight.
@@ -72,7 +112,7 @@ pub fn Family.can_answer(self, number: Identifier, answer: Bool, edit effort: Ef
   }
 
   condition = if answer { accepted } else { accepted.negated(@checks.size) }
-  found = @solutions.find(condition, edit effort) else return false
+  found = @solutions.find([condition], edit effort) else return false
   prove @has(@scheme(found)) and @scheme(found).passes(number) == answer
   true
 }
@@ -144,6 +184,7 @@ pub fn surviving(
   bad: [Identifier],
   spare: Size,
   options: Options,
+  edit effort: Effort,
 ) -> List<Family> {
   claim if succeeds {
     every scheme: Scheme {
@@ -167,7 +208,7 @@ pub fn surviving(
     if is_tried(scheme, original, options) { is_tried(scheme, shuffled, options) }
   }
 
-  surviving_in_order(shuffled, bad, spare, options)
+  surviving_in_order(shuffled, bad, spare, options, edit effort)
 }
 
 fn surviving_in_order(
@@ -175,6 +216,7 @@ fn surviving_in_order(
   bad: [Identifier],
   spare: Size,
   options: Options,
+  edit effort: Effort,
 ) -> List<Family> {
   claim if succeeds {
     every scheme: Scheme {
@@ -198,7 +240,7 @@ fn surviving_in_order(
     prove lengths.has(scheme.min_digits) and lengths.has(scheme.terms.size)
   }
 
-  var effort = Effort(options.max_steps), families = List<Family>()
+  var families = List<Family>()
   for at, (shortest, longest) in ranges {
     invariant all_fit(families, good, bad, spare)
     invariant every scheme: Scheme {

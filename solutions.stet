@@ -2,7 +2,7 @@
 // billions.
 
 import ./scheme { Modulus }
-import ./search { Condition, Effort, Problem }
+import ./search { Condition, Effort, Problem, meets_all }
 import ./space { Remainders, Space, dot }
 
 pub type Solutions {
@@ -47,7 +47,7 @@ pub fn Solutions.of(take problem: Problem, edit effort: Effort) -> Solutions? {
 
     value = dot(row, first, modulus)
     differs = Condition { row: Frozen.of(row), allowed: Remainders.below(modulus, n => n != value) }
-    if solutions.find(differs, edit effort) is some(other) {
+    if solutions.find([differs], edit effort) is some(other) {
       agreed.restrict(difference(other, first, modulus), 0)
       solutions.samples.push(other)
     } else {
@@ -74,17 +74,19 @@ pub fn Solutions.is_fixed(self, at: Int) -> Bool {
   @narrowed.space.is_fixed(at)
 }
 
-// Returns a solution that also meets this condition, if there is one.
-pub fn Solutions.find(self, condition: Condition, edit effort: Effort) -> List<u8>? {
+// Returns a solution that also meets these conditions, if there is one.
+pub fn Solutions.find(self, conditions: [Condition], edit effort: Effort) -> List<u8>? {
   claim if succeeds and result is some(found) {
-    @has(found) and condition.is_met(found, @modulus())
+    @has(found) and meets_all(found, conditions, @modulus())
   }
 
   claim if succeeds and result is none {
-    every vector: List<u8> { not (@has(vector) and condition.is_met(vector, @modulus())) }
+    every vector: List<u8> {
+      not (@has(vector) and meets_all(vector, conditions, @modulus()))
+    }
   }
 
-  @narrowed.solve_with([condition], @narrowed.spare, edit effort)
+  @narrowed.solve_with(conditions, @narrowed.spare, edit effort)
 }
 
 fn Solutions.first_unsettled(self, rows: [List<u8>], edit effort: Effort) -> List<u8>? {

@@ -23,7 +23,7 @@ test "the summary answers as a list of all the solutions would" (seed: u32) {
     for _ in 0..4 {
       condition = random_condition(edit rng, modulus)
       meeting = all.filter(vector => misses([condition], vector, modulus) == 0)
-      match solutions.find(condition, edit effort) {
+      match solutions.find([condition], edit effort) {
         some(vector) => expect meeting.has(vector)
         none => expect meeting.is_empty()
       }

@@ -70,3 +70,10 @@ test "there's a question exactly when some number is undecided" (seed: u32) {
       == numbers.any(number => findings.verdict(number) == :undecided)
   }
 }
+
+test "the thousands of alike schemes of a table that repeats aren't compared one by one" {
+  var rng = random.new(4)
+  check_tables: List<CheckTable> = ["01234567890123456789"]
+  options = Options { moduli: [], check_tables, folds: [], max_steps: 100_000_000 }
+  expect infer(Issuer.ean.issue(edit rng, 60), [], options).question is none
+}

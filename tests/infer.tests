@@ -1,5 +1,6 @@
 import checkdigit { Options, all_folds, infer }
 import random
+import tasks
 import ./issuers { Issuer, random_digits, with_wrong_check }
 
 test "the best candidate works out real issuers' checks for new numbers" {
@@ -150,4 +151,13 @@ test "the first unreadable example is named, once there are too many" {
   good: List<Text> = ["18", "?", "26", "", "34"]
   expect infer(good, [], Options { max_mistyped: each(0, 1) }) fails :unreadable(1)
   expect infer(good, [], Options { max_mistyped: 2 }).best().exceptions == [1, 3]
+}
+
+test "a whole file that's given as one example fails without filling memory" {
+  var rng = random.new(13)
+  file = Issuer.card.issue(edit rng, 2_000).join("\n")
+  expect tasks.isolated(
+    limits: tasks.Limits { memory: 64 << 20 },
+    () => infer([file]).undetermined,
+  ) fails checkdigit.TooHard { .. }
 }

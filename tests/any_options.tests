@@ -3,6 +3,7 @@
 
 import checkdigit { CheckTable, Fold, Modulus, Options, Remainder, Scheme, Term, infer }
 import random
+import tasks
 import ./issuers { random_digits }
 
 fn random_fold(edit rng: random.Rng) -> Fold {
@@ -54,4 +55,18 @@ test "any texts and options give findings or a stated failure" (
   options = Options { max_mistyped, moduli, folds, max_steps: 2_000_000 }
   findings = infer(good, bad, options) catch _ { return }
   for text in bad { expect findings.verdict(text) == :invalid }
+}
+
+// A step can take a byte, but a search should fail long before it has used them all that way.
+test "examples of any length take little memory" (seed: u32) {
+  var rng = random.new(seed)
+  var good = List.filled_by(rng.below(100), _ => "0000{random_digits(edit rng, 3)}")
+  for _ in 0..rng.between(1, 3) {
+    good.push(random_digits(edit rng, 2 + rng.below(2.pow(rng.between(6, 15)))))
+  }
+
+  options = Options { max_mistyped: rng.below(good.size), moduli: [10], max_steps: 20_000_000 }
+  tasks.isolated(limits: tasks.Limits { memory: 4 << 20 }, () => {
+    _ = infer(good, [], options) catch _ {}
+  })
 }

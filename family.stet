@@ -314,6 +314,7 @@ fn add_families(
   }
 
   width = layout.multipliers.size
+  effort.check_unknowns(width + 1)
   effort.spend(good.size + bad.size, width)
   good_rows = examples(layout, good)
   bad_rows = examples(layout, bad)

@@ -78,6 +78,14 @@ pub fn Effort.spend(edit self, rows: Size, row_size: Size) {
   @spent += Size(steps)
 }
 
+// Solving for n unknowns takes n² bytes at once, and at least n³ / 2 steps if there's a solution.
+// So this fails before that memory is taken, if the steps could never be paid for.
+pub fn Effort.check_unknowns(self, count: Size) {
+  require count >= 1
+
+  if i128(count) * count / 2 > @max_steps / count { fail TooHard { max_steps: @max_steps } }
+}
+
 // Returns none only if there's no solution.
 pub fn Problem.solve(self, edit effort: Effort) -> List<u8>? {
   claim if succeeds and result is some(found) { @has(found) }

@@ -1,15 +1,16 @@
 // Times searches of several shapes that run into the default max_steps, which README.md says is at
 // most 30 seconds of work. It takes about a minute: `stet build slow/limit.stet && tmp/limit`.
-import checkdigit { Options }
+import checkdigit { Modulus, Options }
 import random
 
 // `digits` doesn't count the check.
-table Shape       | digits: Int | count: Int | max_mistyped: Size {
-  routing_numbers | 8           | 200        | 100
-  very_short      | 3           | 20_000     | 17_000
-  many_cards      | 15          | 5_000      | 500
-  long            | 60          | 300        | 10
-  very_long       | 1_000       | 5          | 0
+table Shape       | digits: Int | count: Int | max_mistyped: Size | only_modulus: Modulus? {
+  routing_numbers | 8           | 200        | 100                | none
+  very_short      | 3           | 20_000     | 17_000             | none
+  many_cards      | 15          | 5_000      | 500                | none
+  long            | 60          | 300        | 10                 | none
+  very_long       | 1_000       | 5          | 0                  | none
+  large_modulus   | 15          | 100        | 0                  | 31
 }
 
 // Has the weights of a bank's routing number.
@@ -19,10 +20,8 @@ fn issue(edit rng: random.Rng, digit_count: Int) -> Text {
   "{digits.map(digit => "{digit}").join("")}{(10 - sum % 10) % 10}"
 }
 
-fn is_too_hard(good: [Text], max_mistyped: Size) -> Bool {
-  _ = checkdigit.infer(good, [], Options { max_mistyped }) catch checkdigit.TooHard(_) {
-    return true
-  }
+fn is_too_hard(good: [Text], options: Options) -> Bool {
+  _ = checkdigit.infer(good, [], options) catch checkdigit.TooHard(_) { return true }
 
   false
 }
@@ -31,8 +30,11 @@ fn main() {
   for shape in Shape.all {
     var rng = random.new(1)
     good = List.filled_by(shape.count, _ => issue(edit rng, shape.digits))
+    var options = Options { max_mistyped: shape.max_mistyped }
+    if shape.only_modulus is some(modulus) { options.moduli = [modulus] }
+
     start = Clock.monotonic()
-    if not is_too_hard(good, shape.max_mistyped) { panic("{shape.name} didn't reach the limit") }
+    if not is_too_hard(good, options) { panic("{shape.name} didn't reach the limit") }
 
     time = Clock.monotonic() - start
     Console.print("{shape.name} gave up after {time}")

@@ -1,0 +1,76 @@
+// Times searches of random shapes, to find work that max_steps doesn't count. Each gets a fiftieth
+// of the default limit, so it should end in a fiftieth of README.md's 30 seconds. It takes about
+// three minutes: `stet build slow/step_time.stet && tmp/step_time`.
+import checkdigit { Modulus, Options, all_folds }
+import random
+
+const share = 50
+
+// `digits` doesn't count the check, and the first `constant` of them are the same in every number.
+data Shape {
+  digits: Int,
+  constant: Int,
+  good: Int,
+  bad: Int,
+  max_mistyped: Size,
+  moduli: List<Modulus>,
+  fold_period: Size,
+  is_check_constant: Bool,
+}
+
+fn pick(edit rng: random.Rng, choices: [Int]) -> Int { choices[rng.below(choices.size)] }
+
+fn random_shape(edit rng: random.Rng) -> Shape {
+  digits = pick(edit rng, [3, 6, 9, 12, 15, 30, 60, 150])
+  good = pick(edit rng, [1, 5, 30, 100, 1_000, 10_000])
+  Shape {
+    digits,
+    constant: pick(edit rng, [0, 0, digits / 2, digits - 3]),
+    good,
+    bad: pick(edit rng, [0, 0, 200]),
+    max_mistyped: pick(edit rng, [0, 0, good / 10, good / 3]),
+    moduli: if rng.chance(0.3) { Options {}.moduli } else { [rng.between(10, 36)] },
+    fold_period: pick(edit rng, [1, 2, 3, 5]),
+    is_check_constant: rng.chance(0.2),
+  }
+}
+
+// The check is right if it's off by 0.
+fn Shape.issue(self, edit rng: random.Rng, off_by: Int) -> Text {
+  digits = List.filled_by(@digits, at => if at < @constant { at % 10 } else { rng.below(10) })
+  sum = List.filled_by(@digits, at => digits[at] * [3, 7, 1][at % 3]).sum()
+  check = ((if @is_check_constant { 0 } else { sum }) + off_by) % 10
+  "{digits.map(digit => "{digit}").join("")}{check}"
+}
+
+// Returns none if the search ended before its limit.
+fn Shape.time_to_give_up(self, edit rng: random.Rng) -> Duration? {
+  good = List.filled_by(@good, _ => @issue(edit rng, 0))
+  bad = List.filled_by(@bad, _ => @issue(edit rng, rng.between(1, 9)))
+  options = Options {
+    max_mistyped: @max_mistyped,
+    moduli: @moduli,
+    folds: all_folds(@fold_period),
+    max_steps: Options {}.max_steps / share,
+  }
+
+  start = Clock.monotonic()
+  _ = checkdigit.infer(good, bad, options) catch e {
+    return if e is checkdigit.TooHard(_) { Clock.monotonic() - start } else { none }
+  }
+
+  none
+}
+
+fn main() {
+  var rng = random.new(1), times = List<(Duration, Shape)>()
+  for _ in 0..1_000 {
+    shape = random_shape(edit rng)
+    if shape.time_to_give_up(edit rng) is some(time) { times.push((time * share, shape)) }
+  }
+
+  times.sort_by(((time, _)) => time)
+  Console.print("{times.size} searches gave up. At the default limit, the slowest would take:")
+  for (time, shape) in times.last_items(8) { Console.print("{time} for {shape}") }
+  if times.any(((time, _)) => time > 30s) { panic("that's longer than README.md says") }
+}

@@ -67,7 +67,7 @@ Verhoeff's, Damm's and those with two check digits.
 | `moduli` | 2 to 13 | Up to 36. Each is tried with the special remainders below. |
 | `check_tables` | none | More ways to write remainders, such as `"TRWAGMYFPDXBNJZSQVHLCKE"` for modulus 23. A `-` marks one that's never issued. |
 | `folds` | `[[2, 1], [1, 2]]` | Cycles of multipliers, tried as well as no folding. These are Luhn's. `all_folds(3)` is every cycle of three. |
-| `max_steps` | 10 billion | Ends a search within about 30 seconds. Those that we timed took 2 to 18. Reading the examples and checking the candidates against them are extra. |
+| `max_steps` | 10 billion | Ends a search within about 30 seconds. Most that we timed took under 20, and the slowest 35. Reading the examples, checking the candidates against them and comparing schemes for the question are extra. |
 
 | Modulus | Special remainders |
 |-|-|
@@ -115,4 +115,4 @@ model covers two digits with the default options, and three with moduli 10 and 1
 - There's a question whenever survivors disagree, and it changes as few digits as it can.
 - The order of the candidates, the printed formula and JSON.
 - `infer` and `verdict` end without a panic, and ordinary examples don't need more than `max_steps`.
-  slow/limit.stet times that limit, and is run by hand.
+  The programs in slow/ time that limit, and are run by hand.

@@ -233,6 +233,10 @@ fn group_of(conditions: [Condition], first: Int, group_count: Int) -> List<Condi
   group
 }
 
+// Trying one more value copies and restricts the space. That's a row for each generator, and about
+// this many besides. It was measured with slow/step_time.stet.
+const branch_overhead = 4
+
 // Searches the part of the space in which all the given conditions hold.
 fn search_given(
   take start: Space,
@@ -284,6 +288,7 @@ fn search_given(
         }
       }
 
+      effort.spend(space.generators.size + branch_overhead, space.point.size)
       var part = copy space
       part.restrict(condition.row.value, value)
       found = search_given(part, given[at + 1..], wanted, required, spare, edit effort)

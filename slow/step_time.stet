@@ -1,6 +1,6 @@
 // Times searches of random shapes, to find work that max_steps doesn't count. Each gets a fiftieth
 // of the default limit, so it should end in a fiftieth of README.md's 30 seconds. It takes about
-// three minutes: `stet build slow/step_time.stet && tmp/step_time`.
+// two minutes: `stet build slow/step_time.stet && tmp/step_time`.
 import checkdigit { Modulus, Options, all_folds }
 import random
 

@@ -77,3 +77,10 @@ test "the thousands of alike schemes of a table that repeats aren't compared one
   options = Options { moduli: [], check_tables, folds: [], max_steps: 100_000_000 }
   expect infer(Issuer.ean.issue(edit rng, 60), [], options).question is none
 }
+
+test "the question isn't about a length that no example has, if one that they have will do" {
+  var rng = random.new(5), good = Issuer.card.issue(edit rng, 60)
+  good.push("4222222222222")
+  question = infer(good, [], Options { max_mistyped: 1 }).question else panic("it may be a slip")
+  expect question.identifier == "4222222222222"
+}

@@ -46,7 +46,9 @@ test "the question isn't one of the examples" {
   expect ask_near(["1562", "4565", "4004"]) == "1001"
 }
 
-fn differences(a: Str, b: Str) -> Int { [0, 1, 2].count(at => a[at] != b[at]) }
+fn differences(a: Str, b: Str) -> Int {
+  List.filled_by(b.size, at => at).count(at => a[at] != b[at])
+}
 
 // The schemes are nearly alike, since very different ones disagree about almost every number.
 test "a question changes as few digits as any would, modulo 10 and 11" (seed: u32) {
@@ -70,4 +72,33 @@ test "a question changes as few digits as any would, modulo 10 and 11" (seed: u3
     .min()
   expect between(first, second, [example]).map(asked => differences(asked.identifier, start))
     == fewest
+}
+
+// The bodies that the schemes disagree about, and that differ least from this one.
+fn nearest_disputes(first: Scheme, second: Scheme, body: Str) -> List<Text> {
+  disputed = List
+    .filled_by(10.pow(body.size), n => n.zero_pad(body.size))
+    .filter(other => first.check_for(other) != second.check_for(other))
+  fewest = disputed.map(other => differences(other, body)).min()
+  disputed.filter(other => differences(other, body) == fewest)
+}
+
+test "a question is a smallest change to an example of any length, and is new if it can be" (
+  seed: u32,
+) {
+  var rng = random.new(seed)
+  for _ in 0..20 {
+    (first, second) = (random_scheme(edit rng), random_scheme(edit rng))
+    bodies =
+      List.filled_by(rng.between(1, 3), _ => "{rng.below(if rng.chance(0.5) { 10 } else { 100 })}")
+    choices =
+      bodies.map(body => nearest_disputes(first, second, body)).filter(each => not each.is_empty())
+    if choices.is_empty() { continue }
+
+    examples = bodies.filter_map(body => identifier.parse("{body}0"))
+    question = between(first, second, examples) else panic("they disagree")
+    asked = question.identifier[..question.identifier.size - 1]
+    expect choices.any(each => each.has(asked))
+    if choices.any(each => each.all(body => not bodies.has(body))) { expect not bodies.has(asked) }
+  }
 }

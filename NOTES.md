@@ -33,5 +33,6 @@
   is an exception.
 - A bad example that isn't an identifier is ignored, and a verdict on such text is invalid.
 - No folds are tried for moduli 3 and 9, where folding changes nothing.
-- A question changes as few digits as it can in a good example. It only repeats a good example, to ask
-  whether it was mistyped, if no such change gives a new number.
+- A question takes one good example, and changes as few of its digits as will separate its two schemes.
+  It only repeats a good example, to ask whether it was mistyped, if no such change gives a new number.
+  If the schemes only differ at a length that no good example has, it starts from zeros.

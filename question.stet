@@ -21,19 +21,36 @@ internal spec fn Question.is_about(self, a: Scheme, b: Scheme) -> Bool {
 internal fn between(first: Scheme, second: Scheme, examples: [Identifier]) -> Question? {
   claim if result is some(asked) { asked.is_about(first, second) }
 
+  digits = dispute_near(first, second, examples) else try dispute_from_zeros(first, second)
+  ask(first, second, digits)
+}
+
+// The lengths that either scheme takes and any between them, longest first.
+fn lengths(first: Scheme, second: Scheme) -> List<Int> {
   shortest = max(1, min(first.min_digits, second.min_digits))
-  for length in reverse shortest..max(first.terms.size, second.terms.size) + 1 {
+  longest = max(first.terms.size, second.terms.size)
+  List.filled_by(longest - shortest + 1, at => longest - at)
+}
+
+// Returns none if the schemes agree on every identifier that's as long as some example.
+fn dispute_near(first: Scheme, second: Scheme, examples: [Identifier]) -> List<Digit>? {
+  // The schemes may differ on whether an example is mistyped, but a new number says more.
+  var repeated: List<Digit>? = none
+  for length in lengths(first, second) {
     near = examples.filter(example => example.digits.size == length).map(example => example.digits)
-    start = near.first() else List.filled(length, Digit(0))
-    nearest = nearest_dispute(first, second, start) else continue
-
-    // The schemes may differ on whether an example is mistyped, but a new number says more.
     for digits in near {
-      other = nearest_dispute(first, second, digits) else panic("one of this length was found")
-      if not near.has(other) { return ask(first, second, other) }
+      found = nearest_dispute(first, second, digits) else break
+      if not near.has(found) { return found }
+      if repeated is none { repeated = found }
     }
+  }
 
-    return ask(first, second, nearest)
+  repeated
+}
+
+fn dispute_from_zeros(first: Scheme, second: Scheme) -> List<Digit>? {
+  for length in lengths(first, second) {
+    if nearest_dispute(first, second, List.filled(length, Digit(0))) is some(found) { return found }
   }
 
   none

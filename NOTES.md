@@ -8,6 +8,16 @@
   more cautious reading. Its weight stays undetermined, even if bad examples leave it just one value.
 - **What about a length that no example has?** We take the range of lengths to be part of a scheme.
   So a number that is shorter or longer than every good example is invalid, and not undecided.
+  A length in between is taken: with cards of 13 and 16 digits, one of 15 can be valid, and giving
+  that one as a bad example leaves no scheme that fits. The alternative is a set of lengths.
+- **Can the answer to a question be mistyped?** We treat it like any other good example. So after a
+  yes, the same number may be asked about again, up to `max_mistyped` times. The alternative is a list
+  of confirmed examples, which no scheme may reject.
+- **Should a bad example that isn't an identifier be an error?** We ignore it. But if it's only
+  unreadable for a stray character, such as an en dash or a byte order mark, then schemes may accept
+  the number that was meant, with no warning.
+- **Should repeats of a good example count once?** We count each, and the search pays for each. So
+  20,000 rows of just ten numbers fail with `TooHard`, where the ten alone take a moment.
 
 ## Rules that must always hold
 1. No scheme that I'm given accepts a number that I said was bad.
@@ -31,7 +41,6 @@
 - If lengths differ, the findings' positions are those of the best candidate's longest identifiers.
 - A good example that's listed twice counts twice toward `max_mistyped`. One that's also listed as bad
   is an exception.
-- A bad example that isn't an identifier is ignored, and a verdict on such text is invalid.
 - No folds are tried for moduli 3 and 9, where folding changes nothing.
 - A question takes one good example, and changes as few of its digits as will separate its two schemes.
   It only repeats a good example, to ask whether it was mistyped, if no such change gives a new number.

@@ -61,6 +61,10 @@ are returned as 9 and 7, and printed as `-d0 - 3×d1`. If lengths differ, the we
 both ends. Verdicts are only about the variations that were tried, which leave out schemes such as
 Verhoeff's, Damm's and those with two check digits.
 
+A scheme takes every length from its shortest to its longest, and both are lengths of good examples.
+**So a real number that's shorter or longer than every good example is `:invalid`.** So is any text
+that isn't an identifier, and a bad example like that is ignored.
+
 | Option | Default | |
 |-|-|-|
 | `max_mistyped` | 0 | How many good examples may be wrong, in any way. |
@@ -77,7 +81,12 @@ Verhoeff's, Damm's and those with two check digits.
 
 **How many examples?** Some 15 more than there are digits usually settle the weights, and it's quick
 if you have that many for each mistyped one. 5,000 card numbers with 50 slips take under half a second.
-Expect `TooHard` if a tenth of such long numbers may be mistyped, or if a line has hundreds of digits.
+Expect `TooHard` if:
+- a tenth of such long numbers may be mistyped, or they're tried with moduli of 30 or more
+- a line has hundreds of digits, even if it may be mistyped
+- there are just a few good examples and a hundred bad ones
+- a few numbers are repeated thousands of times, or long numbers all have the same check
+- there are a million examples, and some have a wrong length. A sample of them will do.
 
 ## What's proved, checked and tested
 A scheme *fits* if it rejects every bad example and at most `max_mistyped` good ones. It's *tried* if

@@ -1,0 +1,15 @@
+import checkdigit { Options, infer }
+import ./samples { accounts }
+
+const options = Options { max_mistyped: 2 }
+
+test "an en dash or a byte order mark doesn't make a number invalid" {
+  expect infer(accounts, [], options).verdict(each("4123\u{2013}4567", "\u{feff}41234567"))
+    == :valid
+}
+
+test "a bad example with an en dash counts" {
+  expect infer(accounts, ["4123\u{2013}4567"], options) fails :nothing_fits
+  expect infer(accounts, [], options).verdict("06531597") == :undecided
+  expect infer(accounts, ["0653\u{2013}1597"], options).verdict("06531597") == :invalid
+}

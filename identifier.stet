@@ -61,7 +61,15 @@ pub spec fn is_identifier(text: [u8]) -> Bool {
 
 // The code points that aren't ignored.
 pub spec fn symbols_in(text: [u8]) -> [Int] {
-  utf8_chars(text).filter(code => not is_whitespace(code) and code is not '-' | '.' | '/')
+  utf8_chars(text).filter(code => {
+    not (is_whitespace(code) or is_dash(code) or is_invisible(code) or code is '.' | '/')
+  })
+}
+
+spec fn is_dash(code: Int) -> Bool { code is '-' | 0x2010..=0x2015 | 0x2212 }
+
+spec fn is_invisible(code: Int) -> Bool {
+  code is 0xAD | 0x200B..=0x200F | 0x202A..=0x202E | 0x2060 | 0xFEFF
 }
 
 // Unicode's White_Space property.

@@ -50,8 +50,13 @@ guess for each undetermined weight,** so use `verdict` for as long as there's a 
 fail with `TooHard` if they need more than `max_steps`.
 
 ## What it tries
-An identifier is digits and then one check, which is a digit or a letter of either case. Whitespace
-of any kind, `-`, `.` and `/` are ignored. A scheme works out the check as
+An identifier is digits and then one check, which is a digit or a letter of either case. These
+characters are ignored, and no others:
+- whitespace of any kind, `-`, `.` and `/`
+- the dashes U+2010 to U+2015 and U+2212
+- the invisible U+00AD, U+200B to U+200F, U+202A to U+202E, U+2060 and U+FEFF
+
+A scheme works out the check as
 
     checks[(offset + Σ weight × fold(multiplier × digit)) mod modulus]
 

@@ -36,7 +36,15 @@ pub fn parse_digits(text: Str) -> List<Digit>? {
 fn without_separators(text: Str) -> List<Char> {
   claim result.map(symbol => Int(symbol)) == symbols_in(text)
 
-  text.char_list().filter(symbol => not symbol.is_space() and symbol is not '-' | '.' | '/')
+  text.char_list().filter(symbol => not is_separator(symbol))
+}
+
+// Pasted text brings other dashes, and marks that can't be seen.
+fn is_separator(symbol: Char) -> Bool {
+  symbol.is_space()
+    or symbol is '-' | '.' | '/' | '\u{2010}'..='\u{2015}' | '\u{2212}'
+    or symbol is '\u{ad}' | '\u{200b}'..='\u{200f}' | '\u{202a}'..='\u{202e}'
+    or symbol is '\u{2060}' | '\u{feff}'
 }
 
 fn to_digits(symbols: [Char]) -> List<Digit>? {

@@ -12,7 +12,7 @@ fn luhn(width: Size) -> Scheme {
 test "ISBN-10 writes a remainder of 10 as X" {
   expect isbn().accepts("0-306-40615-2") and isbn().accepts("0-8044-2957-x")
   expect not isbn().accepts(each("0-306-40615-3", "0-306-46015-2", "0-8044-2957-0", "ISBN", ""))
-  expect isbn().check_for("0-8044-2957") == 'X'
+  expect isbn().check_for(each("0-8044-2957", "\u{feff}0\u{2011}8044\u{2011}2957")) == 'X'
 }
 
 test "a remainder that is never issued has no check" {

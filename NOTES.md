@@ -13,9 +13,6 @@
 - **Can the answer to a question be mistyped?** We treat it like any other good example. So after a
   yes, the same number may be asked about again, up to `max_mistyped` times. The alternative is a list
   of confirmed examples, which no scheme may reject.
-- **Should a bad example that isn't an identifier be an error?** We ignore it. But if it's only
-  unreadable for a stray character, such as an en dash or a byte order mark, then schemes may accept
-  the number that was meant, with no warning.
 - **Should repeats of a good example count once?** We count each, and the search pays for each. So
   20,000 rows of just ten numbers fail with `TooHard`, where the ten alone take a moment.
 

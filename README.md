@@ -17,6 +17,7 @@ fn main() {
   Console.print("{findings.best()}")
   Console.print("{findings.verdict("41234567")} {findings.verdict("51234560")}")
   if findings.question is some(question) { Console.print("Is {question.identifier} good?") }
+  for at in findings.unreadable_bad { Console.print("Bad example {at} wasn't read") }
 }
 ```
 It prints:
@@ -39,6 +40,7 @@ does that until no question is left.
 | `undetermined` | The positions, from 0 at the left, that never vary or on whose weight the schemes disagree. |
 | `weights()` | Each position's weight, or none where it's undetermined. |
 | `question` | An `identifier`, a scheme that it's `accepted_by` and one that it's `rejected_by`. It's none once all the schemes agree on everything. |
+| `unreadable_bad` | The indexes of the bad examples that aren't identifiers, in order. |
 
 A `Candidate` has a `scheme`, its `exceptions` (the indexes of the good examples that it rejects), and
 its own `undetermined` and `weights()`. A `Scheme` is a validator, with `accepts(text)` and
@@ -68,7 +70,8 @@ Verhoeff's, Damm's and those with two check digits.
 
 A scheme takes every length from its shortest to its longest, and both are lengths of good examples.
 **So a real number that's shorter or longer than every good example is `:invalid`.** So is any text
-that isn't an identifier, and a bad example like that is ignored.
+that isn't an identifier. **A bad example like that is no error, and rules nothing out,** so the number
+that was meant may still be valid. Look at `unreadable_bad`, and mend those that it lists.
 
 | Option | Default | |
 |-|-|-|
@@ -115,6 +118,7 @@ Proved, for every call that returns:
 - A candidate's `weights()` has none for a position unless two good examples that it accepts have
   different digits there. The findings' `weights()` has none wherever the best candidate's does.
 - Both of a question's schemes survive.
+- `unreadable_bad` lists exactly the bad examples that aren't identifiers, in order.
 
 Checked on every call, so that a fault would panic and not give a wrong answer:
 - A question's identifier is accepted by one of its schemes and rejected by the other.

@@ -46,6 +46,8 @@ pub type Findings {
   pub readonly undetermined: List<Int>,
   // An identifier on which two surviving schemes disagree, or none if they all agree on every one.
   pub readonly question: Question?,
+  // The indexes of the bad examples that aren't identifiers, in order. They ruled nothing out.
+  pub readonly unreadable_bad: List<Int>,
   families: List<Family>,
   max_steps: Size,
 } where candidates.size >= 1
@@ -114,6 +116,7 @@ pub fn infer(good: [Text], bad: [Text] = [], options: Options = Options {}) -> F
     }
   }
 
+  claim if succeeds { lists_unreadable(result.unreadable_bad, bad) }
   claim (fails InferError.too_few_examples) == (good.size <= options.max_mistyped)
 
   if good.size <= options.max_mistyped { fail InferError.too_few_examples }
@@ -161,9 +164,22 @@ pub fn infer(good: [Text], bad: [Text] = [], options: Options = Options {}) -> F
     candidates,
     undetermined: undetermined_positions(candidates),
     question: next_question(candidates, families, readable, edit effort),
+    unreadable_bad: unreadable_indexes(bad),
     families,
     max_steps: options.max_steps,
   }
+}
+
+fn unreadable_indexes(texts: [Text]) -> List<Int> {
+  claim lists_unreadable(result, texts)
+
+  List.filled_by(texts.size, at => at).filter(at => identifier.parse(texts[at]) is none)
+}
+
+spec fn lists_unreadable(indexes: [Int], texts: [Text]) -> Bool {
+  (every at, text in texts { indexes.has(at) != identifier.is_identifier(text) })
+    and (every at in indexes { 0 <= at < texts.size })
+    and every i in 1..indexes.size { indexes[i - 1] < indexes[i] }
 }
 
 fn candidate_for(schemes: Family, good: [Text], bad: [Text], max_mistyped: Size) -> Candidate {

@@ -13,3 +13,9 @@ test "a bad example with an en dash counts" {
   expect infer(accounts, [], options).verdict("06531597") == :undecided
   expect infer(accounts, ["0653\u{2013}1597"], options).verdict("06531597") == :invalid
 }
+
+test "bad examples that still aren't identifiers are listed, and no number is guessed from them" {
+  findings = infer(accounts, ["46531590", "n/a", "4123#4567"], options)
+  expect findings.unreadable_bad == [1, 2]
+  expect findings.verdict("41234567") == :valid
+}

@@ -13,6 +13,7 @@ import ./search { Effort }
 import ./variations
 
 pub type Options = options.Options
+pub type Length = options.Length
 pub type Fold = variations.Fold
 pub type Candidate = candidate.Candidate
 pub type Question = question.Question

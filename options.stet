@@ -3,6 +3,9 @@
 import ./scheme { CheckTable, Modulus }
 import ./variations { Fold }
 
+// How many characters an identifier has, counting its check and none that are ignored.
+pub type Length = Size where it >= 2
+
 pub data Options {
   // How many of the good examples may be wrong. One that's listed twice counts twice.
   max_mistyped: Size = 0,
@@ -14,4 +17,6 @@ pub data Options {
   folds: List<Fold> = [[2, 1], [1, 2]],
   // Limits the work of one call, which fails with TooHard if it needs more.
   max_steps: Size = 10_000_000_000,
+  // The only lengths that exist, in any order. With none, they're worked out from the examples.
+  lengths: List<Length> = [],
 }

@@ -1,3 +1,5 @@
+import ./issuers { Issuer }
+
 // The numbers in the demo. They all begin with 4, and index 9 is mistyped.
 pub const accounts: List<Text> = [
   "4653-1597", "4267-8531", "4777-8209", "4375-9512", "4833-8208", "4723-9858",
@@ -5,3 +7,36 @@ pub const accounts: List<Text> = [
   "4030-4148", "4881-1688", "4488-2406", "4813-6516", "4989-1816", "4261-1505",
   "4680-4992", "4054-3729", "4944-6625", "4164-4706", "4118-7056", "4389-8532",
 ]
+
+// 60 cards of 16 digits, from 7979226629761209 on.
+pub fn long_cards() -> List<Text> { cards_from_powers(7, 20, 15) }
+
+// 60 cards of 13 digits, from 2058911320949 on.
+pub fn short_cards() -> List<Text> { cards_from_powers(3, 30, 12) }
+
+// Each is the leading digits of a power, and then their Luhn check.
+fn cards_from_powers(base: Int, first_exponent: Int, digit_count: Int) -> List<Text> {
+  List.filled_by(60, at => {
+    body = power_digits(base, first_exponent + at)[..digit_count].map(digit => "{digit}").join("")
+    body + (Issuer.card.check(body) else panic("Luhn skips no number"))
+  })
+}
+
+// The powers are too large for an Int, so this does long multiplication.
+fn power_digits(base: Int, exponent: Int) -> List<Int> {
+  var backward: List<Int> = [1]
+  for _ in 0..exponent {
+    var carry = 0
+    for edit digit in backward {
+      product = digit * base + carry
+      digit = product % 10
+      carry = product / 10
+    }
+
+    if carry > 0 { backward.push(carry) }
+  }
+
+  backward.reversed()
+}
+
+expect long_cards()[0] == "7979226629761209" and short_cards()[0] == "2058911320949"

@@ -42,6 +42,22 @@ pub proof fn question_is_undecided(good: [Text], bad: [Text], options: Options) 
   }
 }
 
+// If lengths are stated, no scheme accepts a number of another length.
+pub proof fn other_lengths_are_rejected(
+  scheme: Scheme,
+  good: [Text],
+  bad: [Text],
+  options: Options,
+  text: Str,
+) {
+  require not options.lengths.is_empty()
+  claim if infer(good, bad, options) returns findings {
+    if findings.has(scheme) and scheme.accepts(text) {
+      any length in options.lengths { length == identifier.symbols_in(text).size }
+    }
+  }
+}
+
 // The laws above would be empty if nothing counted as tried, so here is one scheme that does.
 pub proof fn luhn_is_tried(luhn: Scheme, good: [Text], options: Options) {
   require luhn.checks == "0123456789", luhn.offset == 0, luhn.direction == :from_right

@@ -1,5 +1,7 @@
 import checkdigit { Length, Options, Scheme, infer }
 import json
+import random
+import ./issuers { random_digits }
 import ./samples { long_cards, short_cards }
 
 const fifteen_digits = "378282246310005"
@@ -38,4 +40,33 @@ test "a stated length that no example has is undecided, and is asked about" {
 
 test "a length below 2 is refused" {
   expect Length.of(each(-1, 0, 1)) is none and Length.of(2) == 2
+}
+
+fn steps_needed(good: [Text], options: Options) -> Size {
+  var low: Size = 0, high = options.max_steps
+  while low < high {
+    middle = (low + high) / 2
+    _ = infer(good, [], Options { ..options, max_steps: middle }) catch checkdigit.TooHard(_) {
+      low = middle + 1
+      continue
+    }
+
+    high = middle
+  }
+
+  low
+}
+
+test "good examples of other lengths take no steps, however many and long they are" (seed: u32) {
+  var rng = random.new(seed), good = long_cards()
+  options = Options { lengths: [16], moduli: [10], folds: [[2, 1]], max_steps: 1 << 22 }
+  max_steps = steps_needed(good, options)
+  for _ in 0..rng.between(1, 20) {
+    length = if rng.chance(0.5) { rng.between(2, 15) } else { 16 + 2.pow(rng.below(13)) }
+    good.insert(rng.below(good.size + 1), random_digits(edit rng, length))
+  }
+
+  findings = infer(good, [], Options { ..options, max_mistyped: good.size - 60, max_steps })
+  expect findings.best().exceptions
+    == List.filled_by(good.size, at => at).filter(at => good[at].size != 16)
 }

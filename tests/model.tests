@@ -1,6 +1,6 @@
 // Compares the package with a model that tries every scheme, one at a time, on short identifiers.
 
-import checkdigit { Candidate, CheckTable, Findings, Options, Scheme, Verdict, infer }
+import checkdigit { Candidate, CheckTable, Findings, Length, Options, Scheme, Verdict, infer }
 import random
 import ./issuers { random_digits, weighted }
 
@@ -12,6 +12,8 @@ data Model {
   doubles: Doubling,
   is_from_left: Bool,
   shortest: Int,
+  // The lengths that were stated, if any were. These count the check.
+  stated: List<Length> = [],
 }
 
 type Doubling = neither | first | second
@@ -20,9 +22,14 @@ fn Doubling.applies(self, at: Int) -> Bool {
   self == if at % 2 == 0 { Doubling.first } else { Doubling.second }
 }
 
+fn allows(stated: [Length], length: Int) -> Bool {
+  stated.is_empty() or stated.any(each => each == length)
+}
+
 // What each weight is multiplied by, or none for a wrong length.
 fn Model.values(self, body: Str) -> List<Int>? {
   if body.size < @shortest or body.size > @weights.size { return none }
+  if not allows(@stated, body.size + 1) { return none }
   List.filled_by(body.size, at => {
     digit = Int(body[if @is_from_left { at } else { body.size - 1 - at }] - '0')
     if @doubles.applies(at) { [0, 2, 4, 6, 8, 1, 3, 5, 7, 9][digit] } else { digit }
@@ -59,20 +66,29 @@ fn World.tables(self) -> List<Text> {
   Set.of(usual + @options.check_tables.map(table => "{table}")).keys()
 }
 
-// Every scheme that fits, out of those whose shortest and longest lengths are those of some
-// examples.
-fn World.survivors(self) -> List<Model> {
+// The fewest and the most digits of the stated lengths, or else those of any two examples.
+fn World.ranges(self) -> List<(Int, Int)> {
+  if @options.lengths.min() is some(shortest) and @options.lengths.max() is some(longest) {
+    return [(shortest - 1, longest - 1)]
+  }
+
   lengths = Set.of(@good.map(number => number.size - 1)).keys()
+  lengths.flat_map(longest => {
+    lengths.filter(length => length <= longest).map(shortest => (shortest, longest))
+  })
+}
+
+// Every scheme that fits.
+fn World.survivors(self) -> List<Model> {
+  stated = @options.lengths
   var models = List<Model>()
-  for longest in lengths {
-    for shortest in lengths.filter(length => length <= longest) {
-      for doubles in Doubling.all {
-        for is_from_left in [false, true] {
-          weights = List.filled(longest, 0)
-          shape = Model { table: "", offset: 0, weights, doubles, is_from_left, shortest }
-          for modulus, alike in @tables().group_by(table => table.size) {
-            models.append(@fitting(shape, modulus, alike))
-          }
+  for (shortest, longest) in @ranges() {
+    for doubles in Doubling.all {
+      for is_from_left in [false, true] {
+        weights = List.filled(longest, 0)
+        shape = Model { table: "", offset: 0, weights, doubles, is_from_left, shortest, stated }
+        for modulus, alike in @tables().group_by(table => table.size) {
+          models.append(@fitting(shape, modulus, alike))
         }
       }
     }
@@ -231,11 +247,13 @@ fn expect_candidates(world: World, findings: Findings, survivors: [Model]) {
 }
 
 // The ranking in NOTES.md, as far as the order of the options.
-fn rank(candidate: Candidate, good: [Text]) -> (Int, Int, Bool) {
+fn rank(candidate: Candidate, world: World) -> (Int, Int, Bool) {
   scheme = candidate.scheme
   extra_lengths = scheme.terms.size - scheme.min_digits
   costs = candidate.exceptions.map(at => {
-    if scheme.min_digits <= good[at].size - 1 <= scheme.terms.size { 10 } else { 1 }
+    length = world.good[at].size
+    is_in_range = scheme.min_digits <= length - 1 <= scheme.terms.size
+    if is_in_range and allows(world.options.lengths, length) { 10 } else { 1 }
   })
 
   (costs.sum() + 3 * extra_lengths, extra_lengths, scheme.terms.any(term => term.multiplier != 1))
@@ -291,7 +309,11 @@ fn expect_verdicts(
 }
 
 fn expect_as_in_model(issuer: Model, count: Int, options: Options, edit rng: random.Rng) {
-  world = issuer.random_world(edit rng, count, options)
+  expect_world(issuer.random_world(edit rng, count, options), issuer, edit rng)
+}
+
+fn expect_world(world: World, issuer: Model, edit rng: random.Rng) {
+  options = world.options
   survivors = world.survivors()
   if survivors.is_empty() {
     expect infer(world.good, world.bad, options) fails :nothing_fits
@@ -301,7 +323,7 @@ fn expect_as_in_model(issuer: Model, count: Int, options: Options, edit rng: ran
   findings = infer(world.good, world.bad, options)
   expect_verdicts(world, findings, survivors, issuer, edit rng)
   expect_question(world, findings, survivors)
-  expect findings.candidates.map(each => rank(each, world.good)).is_sorted()
+  expect findings.candidates.map(each => rank(each, world)).is_sorted()
 
   // Doubling isn't tried modulo 3 and 9. The verdicts above show that nothing is lost by that.
   tried = survivors.filter(model => model.doubles == :neither or model.table.size is not 3 | 9)
@@ -319,6 +341,26 @@ test "the findings are those of trying every scheme with the caller's tables" (s
   options = Options { max_mistyped: rng.below(3), moduli: [], check_tables }
   issuer = random_issuer(edit rng, check_tables[0], rng.between(2, 3))
   expect_as_in_model(issuer, rng.between(3, 14), options, edit rng)
+}
+
+// The lengths are in any order and may repeat. The examples may lack some of them, and have others.
+fn world_with_lengths(issuer: Model, check_tables: [CheckTable], edit rng: random.Rng) -> World {
+  lengths = List.filled_by(rng.between(1, 4), _ => Length(rng.between(2, 4)))
+  options = Options { max_mistyped: rng.below(3), moduli: [], check_tables, lengths }
+  var world = issuer.random_world(edit rng, rng.between(3, 30), options)
+  world.good.retain(number => allows(lengths, number.size) or rng.chance(0.1))
+  while world.good.size <= options.max_mistyped {
+    world.good.push(random_digits(edit rng, rng.between(2, 5)))
+  }
+
+  world
+}
+
+test "the findings are those of trying every scheme with the stated lengths" (seed: u32) {
+  var rng = random.new(seed)
+  check_tables = rng.sample(own_tables, 2)
+  issuer = Model { ..random_issuer(edit rng, check_tables[0], 3), shortest: 1 }
+  expect_world(world_with_lengths(issuer, check_tables, edit rng), issuer, edit rng)
 }
 
 fn usual_issuer(edit rng: random.Rng, modulus: Int, width: Int) -> Model {

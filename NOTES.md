@@ -6,10 +6,6 @@
   weights are then solved for on top of them.
 - **Does a position vary if it only differs in a bad or mistyped example?** We say no, which is the
   more cautious reading. Its weight stays undetermined, even if bad examples leave it just one value.
-- **What about a length that no example has?** We take the range of lengths to be part of a scheme.
-  So a number that is shorter or longer than every good example is invalid, and not undecided.
-  A length in between is taken: with cards of 13 and 16 digits, one of 15 can be valid, and giving
-  that one as a bad example leaves no scheme that fits. The alternative is a set of lengths.
 - **Can the answer to a question be mistyped?** We treat it like any other good example. So after a
   yes, the same number may be asked about again, up to `max_mistyped` times. The alternative is a list
   of confirmed examples, which no scheme may reject.
@@ -24,13 +20,15 @@
    surviving schemes disagree about.
 4. A number is only called valid if every surviving scheme accepts it, and only called invalid if
    every one rejects it. Otherwise it's undecided.
-5. If the real formula is among the variations that were tried, it survives. A search that can't
+5. If the real formula is among those tried and fits all that I said, it survives. A search that can't
    finish says so, and never gives me a part of the answer.
 6. The number that I'm asked to look up really does separate two surviving schemes.
+7. If I state the lengths, no scheme accepts a number of another length.
 
 ## Other rules that a user would notice
-- A scheme's shortest and longest lengths are those of good examples. If few enough examples have some
-  length, candidates both with and without it survive.
+- With no lengths stated, if few enough good examples have the shortest or the longest length,
+  candidates both with and without it survive.
+- A letter that ends a good example is tried for modulus 11, even if its length wasn't stated.
 - Candidates are ranked by a score: 10 for each exception with a wrong check, 1 for each of a wrong
   length or unreadable, and 3 for each extra length. Ties go to fewer lengths, then to no folding, then
   to shorter identifiers, and then to the order of `folds`, `check_tables` and `moduli`. The order

@@ -68,14 +68,23 @@ are returned as 9 and 7, and printed as `-d0 - 3×d1`. If lengths differ, the we
 both ends. Verdicts are only about the variations that were tried, which leave out schemes such as
 Verhoeff's, Damm's and those with two check digits.
 
-A scheme takes every length from its shortest to its longest, and both are lengths of good examples.
-**So a real number that's shorter or longer than every good example is `:invalid`.** So is any text
-that isn't an identifier. **A bad example like that is no error, and rules nothing out,** so the number
-that was meant may still be valid. Look at `unreadable_bad`, and mend those that it lists.
+**State `lengths` if you know them.** Every scheme then takes exactly those, even one that no example
+has. A number of another length is `:invalid`, and is never the question. A good example of another
+length is an exception, and counts toward `max_mistyped`. The printed formula and a scheme's
+`digit_counts` leave out the check, so lengths 13 and 16 print as `for 12 or 15 digits`.
+
+With none stated, a scheme takes every length from its shortest to its longest, and both are lengths of
+good examples. **So a real number that's shorter or longer than every good example is `:invalid`,** and
+one of a length in between can be `:valid`.
+
+Text that isn't an identifier is `:invalid`. **A bad example like that is no error, and rules nothing
+out,** so the number that was meant may still be valid. Look at `unreadable_bad`, and mend those that it
+lists.
 
 | Option | Default | |
 |-|-|-|
 | `max_mistyped` | 0 | How many good examples may be wrong, in any way. |
+| `lengths` | none | The only lengths that exist, counting the check and no ignored characters. Order and repeats don't matter. Each is a `Length`, which refuses a number below 2. |
 | `moduli` | 2 to 13 | Up to 36. Each is tried with the special remainders below. |
 | `check_tables` | none | More ways to write remainders, such as `"TRWAGMYFPDXBNJZSQVHLCKE"` for modulus 23. A `-` marks one that's never issued. |
 | `folds` | `[[2, 1], [1, 2]]` | Cycles of multipliers, tried as well as no folding. These are Luhn's. `all_folds(3)` is every cycle of three. |
@@ -91,21 +100,23 @@ that was meant may still be valid. Look at `unreadable_bad`, and mend those that
 if you have that many for each mistyped one. 5,000 card numbers with 50 slips take under half a second.
 Expect `TooHard` if:
 - a tenth of such long numbers may be mistyped, or they're tried with moduli of 30 or more
-- a line has hundreds of digits, even if it may be mistyped
+- a stated length is in the hundreds, or none is stated and a line is that long, even if it may be mistyped
 - there are just a few good examples and a hundred bad ones
 - a few numbers are repeated thousands of times, or long numbers all have the same check
-- there are a million examples, and some have a wrong length. A sample of them will do.
+- there are a million examples, some have a wrong length, and none is stated. A sample of them will do.
 
 ## What's proved, checked and tested
 A scheme *fits* if it rejects every bad example and at most `max_mistyped` good ones. It's *tried* if
-it's one of the variations above, with any offset and weights, and its shortest and longest lengths are
-those of good examples. `is_tried` in family.stet says that exactly.
+it's one of the variations above, with any offset and weights, and it takes the stated lengths. With none
+stated, its shortest and longest lengths are those of good examples. `is_tried` in family.stet says that
+exactly.
 
 Proved, for every call that returns:
 - A scheme accepts a text exactly when it's an identifier as described above, of a length that the
   scheme takes, and its check is the formula's. `check_for` returns that same check.
 - Every tried scheme that fits survives, and every survivor fits. If there's such a scheme, `infer` can
   only fail with `TooHard` or `:too_few_examples`.
+- If lengths are stated, every survivor takes each of them, and accepts no number of another length.
 - A verdict is `:valid` if every survivor accepts the number, `:invalid` if none does, and `:undecided`
   only if two of them disagree. That covers every value of the undetermined weights.
 - A weight in the findings' `weights()` is the one that every survivor has there, with the same modulus
@@ -131,6 +142,7 @@ model covers two digits with the default options, and three with moduli 10 and 1
 - Only tried variations survive. Each has one candidate, which has the fewest exceptions that it allows.
 - Leaving out folds for moduli 3 and 9 changes no verdict.
 - There's a question whenever survivors disagree, and it changes as few digits as it can.
+- A good example of a length that wasn't stated takes no steps, however long it is.
 - The order of the candidates, the printed formula and JSON.
 - `infer` and `verdict` end without a panic, and ordinary examples don't need more than `max_steps`.
   The programs in slow/ time that limit, and are run by hand.

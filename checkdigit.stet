@@ -21,6 +21,7 @@ pub type Scheme = scheme.Scheme
 pub type Term = scheme.Term
 pub type Direction = scheme.Direction
 pub type CheckTable = scheme.CheckTable
+pub type DigitCounts = scheme.DigitCounts
 pub type Modulus = scheme.Modulus
 pub type Multiplier = scheme.Multiplier
 pub type Remainder = scheme.Remainder
@@ -113,7 +114,9 @@ pub fn infer(good: [Text], bad: [Text] = [], options: Options = Options {}) -> F
 
   claim if succeeds {
     every scheme: Scheme {
-      if result.has(scheme) { scheme.fits(good, bad, options.max_mistyped) }
+      if result.has(scheme) {
+        scheme.fits(good, bad, options.max_mistyped) and options.has_lengths_of(scheme)
+      }
     }
   }
 

@@ -6,7 +6,7 @@ import random
 import ./identifier { Check, Digit, Identifier }
 import ./options { Options }
 import ./question
-import ./scheme { CheckTable, Modulus, Remainder, Scheme, Term }
+import ./scheme { CheckTable, DigitCounts, Modulus, Remainder, Scheme, Term, is_allowed, is_among }
 import ./search { Condition, Effort, Problem, broken, meets_all }
 import ./solutions { Solutions }
 import ./space { Remainders, Space, is_vector, sum_of_products, unit, value_of }
@@ -132,18 +132,31 @@ fn Family.scheme(self, solution: [u8]) -> Scheme {
     checks: @checks,
     direction: @layout.direction,
     min_digits: @layout.min_digits,
+    digit_counts: @layout.digit_counts,
   }
 }
 
 // Whether the options cover a scheme, by README.md and NOTES.md.
 pub spec fn is_tried(scheme: Scheme, good: [Identifier], options: Options) -> Bool {
+  is_table_tried(scheme.checks, good, options) and is_tried_but_for_table(scheme, good, options)
+}
+
+spec fn is_tried_but_for_table(scheme: Scheme, good: [Identifier], options: Options) -> Bool {
   is_reduced(scheme)
-    and is_table_tried(scheme.checks, good, options)
-    and scheme.min_digits <= scheme.terms.size
-    and (any number in good { number.digits.size == scheme.min_digits })
-    and (any number in good { number.digits.size == scheme.terms.size })
+    and scheme.digit_counts == options.digit_counts()
+    and is_range_tried(scheme, good)
     and layout_of(scheme).is_usual(options.folds)
     and not is_folded_in_vain(scheme)
+}
+
+spec fn is_range_tried(scheme: Scheme, good: [Identifier]) -> Bool {
+  if scheme.digit_counts is some(counts) {
+    return scheme.min_digits == counts[0] and scheme.terms.size == counts[counts.size - 1]
+  }
+
+  scheme.min_digits <= scheme.terms.size
+    and (any number in good { number.digits.size == scheme.min_digits })
+    and (any number in good { number.digits.size == scheme.terms.size })
 }
 
 spec fn is_table_tried(table: CheckTable, good: [Identifier], options: Options) -> Bool {
@@ -166,6 +179,7 @@ spec fn layout_of(scheme: Scheme) -> Layout {
     multipliers: scheme.terms.map(term => term.multiplier),
     direction: scheme.direction,
     min_digits: scheme.min_digits,
+    digit_counts: scheme.digit_counts,
   }
 }
 
@@ -177,41 +191,19 @@ pub spec fn all_fit(families: [Family], good: [Identifier], bad: [Identifier], s
   }
 }
 
-// Returns a family for each variation under which some scheme accepts all but `spare` of the good
-// identifiers, and none of the bad.
-pub fn surviving(
-  take good: List<Identifier>,
-  bad: [Identifier],
-  spare: Size,
-  options: Options,
-  edit effort: Effort,
-) -> List<Family> {
-  claim if succeeds {
+pub spec fn all_have_lengths(families: [Family], options: Options) -> Bool {
+  every each in families {
     every scheme: Scheme {
-      if is_tried(scheme, old good, options) and scheme.passes_all(old good, bad, spare) {
-        any each in result { each.has(scheme) }
+      if each.has(scheme) {
+        scheme.digit_counts == options.digit_counts() and options.has_lengths_of(scheme)
       }
     }
   }
-
-  claim if succeeds { all_fit(result, old good, bad, spare) }
-
-  // The search solves groups of examples, and a group of neighboring numbers would say little.
-  spec original = good
-  var shuffled = good, rng = random.new(0)
-  rng.shuffle(edit shuffled)
-  prove every scheme: Scheme { scheme.misses(shuffled) == scheme.misses(original) } by {
-    permutation_keeps_misses(scheme, shuffled, original)
-  }
-
-  prove every scheme: Scheme {
-    if is_tried(scheme, original, options) { is_tried(scheme, shuffled, options) }
-  }
-
-  surviving_in_order(shuffled, bad, spare, options, edit effort)
 }
 
-fn surviving_in_order(
+// Returns a family for each variation under which some scheme accepts all but `spare` of the good
+// identifiers, and none of the bad.
+pub fn surviving(
   good: [Identifier],
   bad: [Identifier],
   spare: Size,
@@ -226,25 +218,62 @@ fn surviving_in_order(
     }
   }
 
-  claim if succeeds { all_fit(result, good, bad, spare) }
-
-  tables = tables_to_try(good, options)
-  lengths: List<Size> = good.map(each => each.digits.size)
-  ranges = variations.length_ranges(lengths, spare)
-  prove every scheme: Scheme {
-    if is_tried(scheme, good, options) and scheme.passes_all(good, bad, spare) {
-      ranges.has((scheme.min_digits, scheme.terms.size))
-    }
-  } by {
-    wrong_lengths_are_misses(scheme, good, lengths)
-    prove lengths.has(scheme.min_digits) and lengths.has(scheme.terms.size)
+  claim if succeeds {
+    all_fit(result, good, bad, spare) and all_have_lengths(result, options)
   }
 
+  // An example of a length that wasn't stated is an exception to every scheme, and costs no steps.
+  digit_counts = options.digit_counts()
+  var kept = good.filter(number => is_allowed(number.digits.size, digit_counts))
+  prove kept == of_lengths(good, digit_counts)
+  prove every scheme: Scheme {
+    if scheme.digit_counts == digit_counts {
+      scheme.misses(good) == good.size - kept.size + scheme.misses(kept)
+    }
+  } by {
+    other_lengths_are_misses(scheme, good)
+  }
+
+  left = Size.of(spare - (good.size - kept.size)) else return []
+
+  // The search solves groups of examples, and a group of neighboring numbers would say little.
+  spec in_order = kept
+  var rng = random.new(0)
+  rng.shuffle(edit kept)
+  prove every scheme: Scheme { scheme.misses(kept) == scheme.misses(in_order) } by {
+    permutation_keeps_misses(scheme, kept, in_order)
+  }
+
+  surviving_in_order(tables_to_try(good, options), kept, bad, left, options, edit effort)
+}
+
+fn surviving_in_order(
+  tables: [CheckTable],
+  good: [Identifier],
+  bad: [Identifier],
+  spare: Size,
+  options: Options,
+  edit effort: Effort,
+) -> List<Family> {
+  claim if succeeds {
+    every scheme: Scheme {
+      if is_sought(scheme, tables, good, bad, spare, options) {
+        any each in result { each.has(scheme) }
+      }
+    }
+  }
+
+  claim if succeeds {
+    all_fit(result, good, bad, spare) and all_have_lengths(result, options)
+  }
+
+  digit_counts = options.digit_counts()
+  ranges = ranges_to_try(good, spare, digit_counts)
   var families = List<Family>()
   for at, (shortest, longest) in ranges {
-    invariant all_fit(families, good, bad, spare)
+    invariant all_fit(families, good, bad, spare) and all_have_lengths(families, options)
     invariant every scheme: Scheme {
-      if is_tried(scheme, good, options) and scheme.passes_all(good, bad, spare) {
+      if is_sought(scheme, tables, good, bad, spare, options) {
         every i in 0..at {
           if ranges[i] == (scheme.min_digits, scheme.terms.size) {
             any each in families { each.has(scheme) }
@@ -253,10 +282,12 @@ fn surviving_in_order(
       }
     }
 
-    layouts = variations.layouts(shortest, longest, options.folds)
+    // This comes before the layouts, since a stated length may be too long even to hold one.
+    effort.check_unknowns(longest + 1)
+    layouts = variations.layouts(shortest, longest, options.folds, digit_counts)
     spec before = families
     for done, layout in layouts {
-      invariant all_fit(families, good, bad, spare)
+      invariant all_fit(families, good, bad, spare) and all_have_lengths(families, options)
       invariant every scheme: Scheme {
         if any each in before { each.has(scheme) } {
           any each in families { each.has(scheme) }
@@ -264,7 +295,7 @@ fn surviving_in_order(
       }
 
       invariant every scheme: Scheme {
-        if is_tried(scheme, good, options) and scheme.passes_all(good, bad, spare) {
+        if is_sought(scheme, tables, good, bad, spare, options) {
           every i in 0..done {
             if layouts[i] == layout_of(scheme) {
               any each in families { each.has(scheme) }
@@ -280,6 +311,48 @@ fn surviving_in_order(
   families
 }
 
+spec fn is_sought(
+  scheme: Scheme,
+  tables: [CheckTable],
+  good: [Identifier],
+  bad: [Identifier],
+  spare: Int,
+  options: Options,
+) -> Bool {
+  tables.has(scheme.checks)
+    and is_tried_but_for_table(scheme, good, options)
+    and scheme.passes_all(good, bad, spare)
+}
+
+// The fewest and the most digits that a scheme may take.
+fn ranges_to_try(good: [Identifier], spare: Size, stated: DigitCounts?) -> List<(Size, Size)> {
+  claim if stated is some(counts) { result == [(counts[0], counts[counts.size - 1])] }
+  claim every scheme: Scheme {
+    if scheme.digit_counts == stated
+        and is_range_tried(scheme, good)
+        and scheme.misses(good) <= spare {
+      result.has((scheme.min_digits, scheme.terms.size))
+    }
+  }
+
+  if stated is some(counts) { return [(counts[0], counts[counts.size - 1])] }
+
+  lengths: List<Size> = good.map(each => each.digits.size)
+  ranges = variations.length_ranges(lengths, spare)
+  prove every scheme: Scheme {
+    if scheme.digit_counts is none
+        and is_range_tried(scheme, good)
+        and scheme.misses(good) <= spare {
+      ranges.has((scheme.min_digits, scheme.terms.size))
+    }
+  } by {
+    wrong_lengths_are_misses(scheme, good, lengths)
+    prove lengths.has(scheme.min_digits) and lengths.has(scheme.terms.size)
+  }
+
+  ranges
+}
+
 // Adds the families that have this layout.
 fn add_families(
   edit families: List<Family>,
@@ -292,6 +365,12 @@ fn add_families(
 ) {
   claim if succeeds and all_fit(old families, good, bad, spare) {
     all_fit(families, good, bad, spare)
+  }
+
+  claim if succeeds {
+    every each in families {
+      each.layout == layout or any earlier in old families { identical(earlier, each) }
+    }
   }
 
   claim if succeeds {
@@ -314,7 +393,6 @@ fn add_families(
   }
 
   width = layout.multipliers.size
-  effort.check_unknowns(width + 1)
   effort.spend(good.size + bad.size, width)
   good_rows = examples(layout, good)
   bad_rows = examples(layout, bad)

@@ -1,6 +1,6 @@
 // What a caller may say about the search.
 
-import ./scheme { CheckTable, Modulus }
+import ./scheme { CheckTable, DigitCounts, Modulus, Scheme }
 import ./variations { Fold }
 
 // How many characters an identifier has, counting its check and none that are ignored.
@@ -19,4 +19,29 @@ pub data Options {
   max_steps: Size = 10_000_000_000,
   // The only lengths that exist, in any order. With none, they're worked out from the examples.
   lengths: List<Length> = [],
+}
+
+// The stated lengths without their checks, or none if there aren't any.
+internal fn Options.digit_counts(self) -> DigitCounts? {
+  claim (result is none) == @lengths.is_empty()
+  claim if result is some(counts) {
+    (every length in @lengths {
+      any count in counts { count + 1 == length }
+    })
+      and (every count in counts {
+        any length in @lengths { count + 1 == length }
+      })
+      and every j in 0..counts.size {
+        every i in 0..j { counts[i] < counts[j] }
+      }
+  }
+
+  DigitCounts.of(Set.of(@lengths.map(length => Size(length - 1))).keys().sorted())
+}
+
+// If lengths are stated, the scheme takes each of them and no other.
+internal spec fn Options.has_lengths_of(self, scheme: Scheme) -> Bool {
+  @lengths.is_empty() or every digit_count: Int {
+    scheme.takes(digit_count) == any length in @lengths { length == digit_count + 1 }
+  }
 }

@@ -61,9 +61,18 @@ pub proof fn other_lengths_are_rejected(
 // The laws above would be empty if nothing counted as tried, so here is one scheme that does.
 pub proof fn luhn_is_tried(luhn: Scheme, good: [Text], options: Options) {
   require luhn.checks == "0123456789", luhn.offset == 0, luhn.direction == :from_right
-  require luhn.terms.size == 3, luhn.min_digits == 3
+  require luhn.terms.size == 3, luhn.min_digits == 3, luhn.digit_counts is none
   require every at, term in luhn.terms { term.weight == 9 and term.multiplier == 2 - at % 2 }
   require good.size == 1, identifier.parse(good[0]) is some(number) and number.digits.size == 3
-  require options.moduli.has(10), options.folds.has([2, 1])
+  require options.moduli.has(10), options.folds.has([2, 1]), options.lengths.is_empty()
+  claim is_tried(luhn, good, options)
+}
+
+// And here is one with stated lengths, which needs no example of either.
+pub proof fn luhn_is_tried_with_lengths(luhn: Scheme, good: [Text], options: Options) {
+  require luhn.checks == "0123456789", luhn.offset == 0, luhn.direction == :from_right
+  require luhn.terms.size == 3, luhn.min_digits == 1, luhn.digit_counts == [1, 3]
+  require every at, term in luhn.terms { term.weight == 9 and term.multiplier == 2 - at % 2 }
+  require options.moduli.has(10), options.folds.has([2, 1]), options.lengths == [4, 2]
   claim is_tried(luhn, good, options)
 }

@@ -24,6 +24,9 @@ pub type Direction = from_right | from_left
 // up its digits. A multiplier of 1 leaves the digit as it is.
 pub data Term { weight: Remainder, multiplier: Multiplier = 1 }
 
+// The numbers of digits that may come before the check, fewest first.
+pub type DigitCounts = List<Size> where it.size >= 1
+
 // The check is checks[(offset + the sum of the terms) mod checks.size]. The terms are in reading
 // order, and an identifier has from min_digits to terms.size digits before its check.
 pub data Scheme {
@@ -32,6 +35,8 @@ pub data Scheme {
   checks: CheckTable,
   direction: Direction = :from_right,
   min_digits: Size,
+  // If lengths were stated, it takes just these out of that range.
+  digit_counts: DigitCounts? = none,
 }
 
 pub Scheme is Json
@@ -75,8 +80,19 @@ pub Scheme is Shown {
     }
 
     side = if @direction == :from_right { "right" } else { "left" }
-    "{text}, for {@min_digits} to {@terms.size} digits aligned {side}"
+    "{text}, for {@counts_text()} digits aligned {side}"
   }
+}
+
+// Writes "12 to 15" for a range, and "12, 15 or 18" for stated lengths.
+fn Scheme.counts_text(self) -> Text {
+  counts = @digit_counts else return "{@min_digits} to {@terms.size}"
+  var text = "{counts[0]}"
+  for at in 1..counts.size {
+    text.add(if at == counts.size - 1 { " or {counts[at]}" } else { ", {counts[at]}" })
+  }
+
+  text
 }
 
 // Many formulas take the sum away from the modulus, so that EAN's weights of 1 and 3 are found as 9
@@ -99,7 +115,7 @@ fn Scheme.sum_text(self) -> Text {
 }
 
 internal fn Scheme.check_of(self, digits: [Digit]) -> u8? {
-  claim if @min_digits <= digits.size <= @terms.size {
+  claim if @takes(digits.size) {
     @checks[(@offset + @weighted_sum(digits, digits.size)) % @checks.size]
         == (result else never_issued)
       and result != never_issued
@@ -125,7 +141,14 @@ internal fn Scheme.check_at(self, remainder: Int) -> u8? {
 // Returns the term that goes with the first of this many digits, or none for a wrong length.
 internal fn Scheme.first_term(self, digit_count: Int) -> Int? {
   if not (@min_digits <= digit_count <= @terms.size) { return none }
+  if not is_allowed(digit_count, @digit_counts) { return none }
   @direction.skipped(@terms.size, digit_count)
+}
+
+// Any count is allowed if none were stated.
+internal fn is_allowed(digit_count: Int, stated: DigitCounts?) -> Bool {
+  counts = stated else return true
+  counts.any(count => count == digit_count)
 }
 
 // Returns the digit that goes with this term, or none if the identifier is too short to reach it.
@@ -154,9 +177,20 @@ internal fn fold(multiplier: Multiplier, digit: Digit) -> u8 {
   product / 10 + product % 10
 }
 
+internal spec fn Scheme.takes(self, digit_count: Int) -> Bool {
+  @min_digits <= digit_count <= @terms.size and is_among(digit_count, @digit_counts)
+}
+
+internal spec fn is_among(digit_count: Int, stated: DigitCounts?) -> Bool {
+  match stated {
+    some(counts) => any count in counts { count == digit_count }
+    none => true
+  }
+}
+
 // Whether the formula gives these digits this check.
 internal spec fn Scheme.gives(self, digits: [Digit], check: Int) -> Bool {
-  @min_digits <= digits.size <= @terms.size
+  @takes(digits.size)
     and @checks[(@offset + @weighted_sum(digits, digits.size)) % @checks.size] == check
     and check != never_issued
 }
@@ -193,6 +227,7 @@ internal spec fn Scheme.agrees_with(self, other: Scheme, apart_from: [Int]) -> B
   @checks == other.checks
     and @direction == other.direction
     and @min_digits == other.min_digits
+    and @digit_counts == other.digit_counts
     and @terms.size == other.terms.size
     and every at in 0..@terms.size {
       @terms[at].multiplier == other.terms[at].multiplier

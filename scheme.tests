@@ -55,3 +55,21 @@ test "a scheme is shown as a formula" {
   expect "{Scheme { terms: [Term { weight: 0 }], checks: "01", min_digits: 1 }}"
     == "(0) mod 2, for 1 digit"
 }
+
+test "stated lengths are kept in the formula and in JSON" {
+  two = Scheme { ..luhn(3), digit_counts: [1, 3] }
+  expect two.accepts(each("18", "1230")) and not two.accepts("125") and two.check_for("12") is none
+  expect "{two}".ends_with("mod 10, for 1 or 3 digits aligned right")
+  expect "{Scheme { ..luhn(5), digit_counts: [1, 2, 5] }}".ends_with(
+    "1, 2 or 5 digits aligned right"
+  )
+  expect json.decode<Scheme>(json.encode(two)) == two
+}
+
+test "JSON without stated lengths is a range of them, and is written as it always was" {
+  saved = `{"terms":[{"weight":9,"multiplier":2},{"weight":9,"multiplier":1},`
+    + `{"weight":9,"multiplier":2}],"offset":0,"checks":"0123456789","direction":"from_right",`
+    + `"min_digits":1}`
+  expect json.decode<Scheme>(saved).accepts(each("18", "125", "1230"))
+  expect json.encode(luhn(3)) == saved
+}

@@ -2,7 +2,9 @@
 // weights, so those can be solved for.
 
 import ./identifier { Digit }
-import ./scheme { CheckTable, Direction, Modulus, Multiplier, fold, never_issued }
+import ./scheme {
+  CheckTable, DigitCounts, Direction, Modulus, Multiplier, fold, is_allowed, is_among, never_issued,
+}
 
 // A cycle of multipliers, such as Luhn's [2, 1]. It's tried starting from each end of the digits.
 pub type Fold = List<Multiplier> where it.size >= 1
@@ -17,21 +19,31 @@ pub fn all_folds(period: Size) -> List<Fold> {
 }
 
 // How an identifier's digits line up with the weights, and how each is folded.
-pub data Layout { multipliers: List<Multiplier>, direction: Direction, min_digits: Size }
+pub data Layout {
+  multipliers: List<Multiplier>,
+  direction: Direction,
+  min_digits: Size,
+  digit_counts: DigitCounts? = none,
+}
 
 // Returns what multiplies the offset and then each weight, or none for a length that doesn't fit.
 pub fn Layout.row(self, digits: [Digit]) -> List<u8>? {
-  claim (result is not none) == (@min_digits <= digits.size <= @multipliers.size)
+  claim (result is not none) == @takes(digits.size)
   claim if result is some(row) { @is_row(row, digits) }
 
   width = @multipliers.size
   if not (@min_digits <= digits.size <= width) { return none }
+  if not is_allowed(digits.size, @digit_counts) { return none }
 
   first = @direction.skipped(width, digits.size)
   var row = List.filled(1 + width, u8(0))
   row[0] = 1
   for at, digit in digits { row[1 + first + at] = fold(@multipliers[first + at], digit) }
   row
+}
+
+pub spec fn Layout.takes(self, digit_count: Int) -> Bool {
+  @min_digits <= digit_count <= @multipliers.size and is_among(digit_count, @digit_counts)
 }
 
 pub spec fn Layout.is_row(self, row: [u8], digits: [Digit]) -> Bool {
@@ -132,11 +144,15 @@ proof fn one_more_length(lengths: [Size], shortest: Int, last: Int, next: Int) {
 }
 
 // The layout without folding is always among them, and comes first.
-pub fn layouts(min_digits: Size, width: Size, folds: [Fold]) -> List<Layout> {
+pub fn layouts(
+  min_digits: Size,
+  width: Size,
+  folds: [Fold],
+  digit_counts: DigitCounts? = none,
+) -> List<Layout> {
+  claim every layout in result { layout.has_lengths(min_digits, width, digit_counts) }
   claim every layout: Layout {
-    if layout.min_digits == min_digits
-        and layout.multipliers.size == width
-        and layout.is_usual(folds) {
+    if layout.has_lengths(min_digits, width, digit_counts) and layout.is_usual(folds) {
       result.has(layout)
     }
   }
@@ -146,25 +162,38 @@ pub fn layouts(min_digits: Size, width: Size, folds: [Fold]) -> List<Layout> {
   var found = Set<Layout>()
   for done, cycle in cycles {
     invariant every layout: Layout {
-      if layout.min_digits == min_digits
-          and layout.multipliers.size == width
+      if layout.has_lengths(min_digits, width, digit_counts)
           and any i in 0..done { layout.repeats(cycles[i]) } {
         found.has(layout)
       }
     }
 
     from_left = List.filled_by(width, at => cycle[at % cycle.size])
-    right = Layout { multipliers: from_left.reversed(), direction: :from_right, min_digits }
+    right = Layout {
+      multipliers: from_left.reversed(),
+      direction: :from_right,
+      min_digits,
+      digit_counts: copy digit_counts,
+    }
 
     // With just one length, both directions give each digit the same weight.
     direction: Direction = if min_digits == width { :from_right } else { :from_left }
-    left = Layout { multipliers: from_left, direction, min_digits }
+    left = Layout { multipliers: from_left, direction, min_digits, digit_counts: copy digit_counts }
 
     found.add(right)
     found.add(left)
   }
 
   found.keys()
+}
+
+pub spec fn Layout.has_lengths(
+  self,
+  min_digits: Int,
+  width: Int,
+  digit_counts: DigitCounts?,
+) -> Bool {
+  @min_digits == min_digits and @multipliers.size == width and @digit_counts == digit_counts
 }
 
 // It has no folding, or one of these.

@@ -33,7 +33,7 @@ proof fn row_gives_check(
   number: Identifier,
 ) {
   require is_of(scheme, layout, checks), layout.is_row(row, number.digits)
-  require layout.min_digits <= number.digits.size <= layout.multipliers.size
+  require layout.takes(number.digits.size)
   claim scheme.passes(number)
     == (checks[value_of(row, vector_of(scheme), checks.size)] == number.check)
 
@@ -66,4 +66,20 @@ proof fn permutation_keeps_misses(scheme: Scheme, a: [Identifier], b: [Identifie
 proof fn wrong_lengths_are_misses(scheme: Scheme, numbers: [Identifier], lengths: [Size]) {
   require lengths == numbers.map(number => number.digits.size)
   claim variations.outside(lengths, scheme.min_digits, scheme.terms.size) <= scheme.misses(numbers)
+}
+
+spec fn of_lengths(numbers: [Identifier], stated: DigitCounts?) -> [Identifier] {
+  numbers.filter(number => is_among(number.digits.size, stated))
+}
+
+proof fn other_lengths_are_misses(scheme: Scheme, numbers: [Identifier]) {
+  decreases numbers.size
+
+  spec kept = of_lengths(numbers, scheme.digit_counts)
+
+  claim scheme.misses(numbers) == numbers.size - kept.size + scheme.misses(kept)
+
+  if numbers.size > 0 {
+    other_lengths_are_misses(scheme, numbers[..numbers.size - 1])
+  }
 }

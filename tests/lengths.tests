@@ -1,6 +1,7 @@
 import checkdigit { Length, Options, Scheme, infer }
 import json
 import random
+import tasks
 import ./issuers { random_digits }
 import ./samples { long_cards, short_cards }
 
@@ -69,4 +70,20 @@ test "good examples of other lengths take no steps, however many and long they a
   findings = infer(good, [], Options { ..options, max_mistyped: good.size - 60, max_steps })
   expect findings.best().exceptions
     == List.filled_by(good.size, at => at).filter(at => good[at].size != 16)
+}
+
+test "the order of the lengths and any repeats don't matter" {
+  lengths: List<Length> = [16, 13, 16]
+  scheme = infer(long_cards() + short_cards(), [], Options { lengths }).best().scheme
+  expect scheme.digit_counts == [12, 15]
+  expect "{scheme}".ends_with("for 12 or 15 digits aligned right")
+}
+
+test "a stated length that's too long to solve fails without filling memory" {
+  options = Options { lengths: [16, Length(each(100_000, 1 << 56))] }
+  good = long_cards()
+  expect tasks.isolated(
+    limits: tasks.Limits { memory: 4 << 20 },
+    () => infer(good, [], options).undetermined,
+  ) fails checkdigit.TooHard { .. }
 }

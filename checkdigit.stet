@@ -27,14 +27,16 @@ pub type Multiplier = scheme.Multiplier
 pub type Remainder = scheme.Remainder
 pub type TooHard = search.TooHard
 
-// `unreadable` has the index of the first good example that isn't an identifier.
-pub type InferError = too_few_examples | unreadable(Int) | nothing_fits
+// `unreadable` has the index of the first good example that isn't an identifier, and
+// `unreadable_confirmed` that of the first confirmed one.
+pub type InferError = too_few_examples | unreadable(Int) | unreadable_confirmed(Int) | nothing_fits
 
 pub InferError is Shown {
   fn text(self) -> Text {
     match self {
       :too_few_examples => "there must be more good examples than max_mistyped"
       :unreadable(at) => "good example {at} (counting from 0) isn't digits and then a check"
+      :unreadable_confirmed(at) => "confirmed example {at} (counting from 0) isn't an identifier"
       :nothing_fits => "no scheme fits: more examples may be mistyped, or the formula wasn't tried"
     }
   }
@@ -89,7 +91,7 @@ pub spec fn is_tried(scheme: Scheme, good: [Text], options: Options) -> Bool {
 }
 
 // Finds the schemes that accept the good identifiers and reject the bad ones.
-pub fn infer(good: [Text], bad: [Text] = [], options: Options = Options {}) -> Findings
+pub fn infer(good: [Text], bad: [Text] = [], options: Options = Options {}, confirmed: [Text] = []) -> Findings
     fails InferError | TooHard {
   claim if succeeds {
     every found in result.candidates { found.fits(good, bad, options.max_mistyped) }
@@ -123,6 +125,7 @@ pub fn infer(good: [Text], bad: [Text] = [], options: Options = Options {}) -> F
   claim if succeeds { lists_unreadable(result.unreadable_bad, bad) }
   claim (fails InferError.too_few_examples) == (good.size <= options.max_mistyped)
 
+  _ = confirmed
   if good.size <= options.max_mistyped { fail InferError.too_few_examples }
 
   // No scheme accepts text that isn't an identifier, so a good example like that is mistyped.

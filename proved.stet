@@ -42,6 +42,30 @@ pub proof fn question_is_undecided(good: [Text], bad: [Text], options: Options) 
   }
 }
 
+// An answer is final. No scheme goes against it, so that number is never the question again.
+pub proof fn answers_are_final(good: [Text], bad: [Text], options: Options, confirmed: [Text]) {
+  claim if infer(good, bad, options, confirmed) returns findings {
+    every scheme: Scheme {
+      if findings.has(scheme) {
+        (every text in confirmed { scheme.accepts(text) })
+          and every text in bad { not scheme.accepts(text) }
+      }
+    }
+  }
+
+  claim if infer(good, bad, options, confirmed) returns findings {
+    if findings.question is some(question) {
+      (every text in confirmed { not is_same_number(text, question.identifier) })
+        and every text in bad { not is_same_number(text, question.identifier) }
+    }
+  }
+}
+
+// They're alike but for ignored characters and the case of the check.
+spec fn is_same_number(a: [u8], b: [u8]) -> Bool {
+  identifier.body_of(a) == identifier.body_of(b) and identifier.check_in(a) == identifier.check_in(b)
+}
+
 // If lengths are stated, no scheme accepts a number of another length.
 pub proof fn other_lengths_are_rejected(
   scheme: Scheme,

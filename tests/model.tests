@@ -59,10 +59,13 @@ fn usual_tables(modulus: Int, good: [Text]) -> List<Text> {
   ["---", "012", "000", "ABC"].map(high => "{digits}{high}"[..modulus])
 }
 
-data World { options: Options, good: List<Text>, bad: List<Text> }
+data World { options: Options, good: List<Text>, bad: List<Text>, confirmed: List<Text> = [] }
+
+// The examples that say which lengths and letters to try, and which positions vary.
+fn World.seen(self) -> List<Text> { @good + @confirmed }
 
 fn World.tables(self) -> List<Text> {
-  usual = @options.moduli.flat_map(modulus => usual_tables(modulus, @good))
+  usual = @options.moduli.flat_map(modulus => usual_tables(modulus, @seen()))
   Set.of(usual + @options.check_tables.map(table => "{table}")).keys()
 }
 
@@ -72,7 +75,7 @@ fn World.ranges(self) -> List<(Int, Int)> {
     return [(shortest - 1, longest - 1)]
   }
 
-  lengths = Set.of(@good.map(number => number.size - 1)).keys()
+  lengths = Set.of(@seen().map(number => number.size - 1)).keys()
   lengths.flat_map(longest => {
     lengths.filter(length => length <= longest).map(shortest => (shortest, longest))
   })
@@ -94,7 +97,7 @@ fn World.survivors(self) -> List<Model> {
     }
   }
 
-  models
+  models.filter(model => @confirmed.all(number => model.accepts(number)))
 }
 
 // Tries every offset, every list of weights and each of the tables. Only the sums are shared.
@@ -187,18 +190,19 @@ fn agree_at(models: [Model], position: Int, length: Int) -> Bool {
   models.all(model => model.treatment(position, length) == models[0].treatment(position, length))
 }
 
-// Whether the good examples that a candidate accepts have more than one digit there.
-fn varies(candidate: Candidate, good: [Text], position: Int, length: Int) -> Bool {
-  var seen = Set<u8>()
-  for at, number in good {
+// Whether the examples that a candidate accepts have more than one digit there. The good ones come
+// first, so that its exceptions are indexes into them.
+fn varies(candidate: Candidate, seen: [Text], position: Int, length: Int) -> Bool {
+  var digits = Set<u8>()
+  for at, number in seen {
     body = number[..number.size - 1]
     shift = if candidate.scheme.direction == :from_left { 0 } else { body.size - length }
     if not candidate.exceptions.has(at) and body.get(position + shift) is some(digit) {
-      seen.add(digit)
+      digits.add(digit)
     }
   }
 
-  seen.size > 1
+  digits.size > 1
 }
 
 // All of a scheme but its offset and weights. With one length, the direction makes no difference.
@@ -240,7 +244,7 @@ fn expect_candidates(world: World, findings: Findings, survivors: [Model]) {
 
     length = candidate.scheme.terms.size
     for at, weight in candidate.weights() {
-      is_certain = agree_at(models, at, length) and varies(candidate, world.good, at, length)
+      is_certain = agree_at(models, at, length) and varies(candidate, world.seen(), at, length)
       expect weight == if is_certain { models[0].treatment(at, length)?.weight } else { none }
     }
   }
@@ -263,7 +267,7 @@ fn expect_weights(world: World, findings: Findings, survivors: [Model]) {
   length = findings.best().scheme.terms.size
   for at, weight in findings.weights() {
     is_certain = agree_at(survivors, at, length)
-      and findings.candidates.all(each => varies(each, world.good, at, length))
+      and findings.candidates.all(each => varies(each, world.seen(), at, length))
     expect weight == if is_certain { survivors[0].treatment(at, length)?.weight } else { none }
   }
 }
@@ -274,6 +278,7 @@ fn expect_question(world: World, findings: Findings, survivors: [Model]) {
     for scheme in [question.accepted_by, question.rejected_by] {
       expect world.good.count(number => not scheme.accepts(number)) <= world.options.max_mistyped
       expect not world.bad.any(number => scheme.accepts(number))
+      expect world.confirmed.all(number => scheme.accepts(number))
     }
   } else {
     for length in 1..=3 {
@@ -292,7 +297,7 @@ fn expect_verdicts(
   issuer: Model,
   edit rng: random.Rng,
 ) {
-  var numbers = world.good + world.bad
+  var numbers = world.seen() + world.bad
   for _ in 0..40 {
     number = issuer.random_number(edit rng)
     body = number[..number.size - 1]
@@ -313,14 +318,13 @@ fn expect_as_in_model(issuer: Model, count: Int, options: Options, edit rng: ran
 }
 
 fn expect_world(world: World, issuer: Model, edit rng: random.Rng) {
-  options = world.options
   survivors = world.survivors()
   if survivors.is_empty() {
-    expect infer(world.good, world.bad, options) fails :nothing_fits
+    expect infer(world.good, world.bad, world.options, world.confirmed) fails :nothing_fits
     return
   }
 
-  findings = infer(world.good, world.bad, options)
+  findings = infer(world.good, world.bad, world.options, world.confirmed)
   expect_verdicts(world, findings, survivors, issuer, edit rng)
   expect_question(world, findings, survivors)
   expect findings.candidates.map(each => rank(each, world)).is_sorted()
@@ -381,4 +385,41 @@ test "the findings are those of trying every scheme of three digits modulo 10 an
   options = Options { max_mistyped: rng.below(3), moduli: [10, 11] }
   issuer = usual_issuer(edit rng, rng.between(10, 11), 3)
   expect_as_in_model(issuer, rng.between(5, 20), options, edit rng)
+}
+
+// Confirms some of the good examples, which may leave no others. Some also stay among the good.
+fn World.confirm_some(edit self, edit rng: random.Rng) {
+  for _ in 0..rng.between(1, if rng.chance(0.3) { @good.size } else { min(3, @good.size) }) {
+    at = rng.below(@good.size)
+    @confirmed.push(@good[at])
+    if rng.chance(0.9) { _ = @good.remove(at) }
+  }
+}
+
+test "the findings are those of trying every scheme that accepts the confirmed examples" (
+  seed: u32,
+) {
+  var rng = random.new(seed)
+  check_tables = rng.sample(own_tables, 2)
+  issuer = Model { ..random_issuer(edit rng, check_tables[0], 3), shortest: rng.between(1, 3) }
+  options = Options { max_mistyped: rng.below(4), moduli: [], check_tables }
+  var world = if rng.chance(0.4) {
+    world_with_lengths(issuer, check_tables, edit rng)
+  } else {
+    issuer.random_world(edit rng, rng.between(1, 14), options)
+  }
+
+  world.confirm_some(edit rng)
+  expect_world(world, issuer, edit rng)
+}
+
+test "the findings are those of trying every scheme modulo 11, with confirmed letters" (seed: u32) {
+  var rng = random.new(seed)
+  issuer = random_issuer(edit rng, "0123456789K", 2)
+  options = Options { max_mistyped: rng.below(3), moduli: [11] }
+  var world = issuer.random_world(edit rng, rng.between(3, 14), options)
+  world.confirmed = world.good.filter(number => number.ends_with("K"))
+  world.good.retain(number => not number.ends_with("K"))
+  if not world.good.is_empty() { world.confirm_some(edit rng) }
+  expect_world(world, issuer, edit rng)
 }

@@ -6,14 +6,12 @@
   weights are then solved for on top of them.
 - **Does a position vary if it only differs in a bad or mistyped example?** We say no, which is the
   more cautious reading. Its weight stays undetermined, even if bad examples leave it just one value.
-- **Can the answer to a question be mistyped?** We treat it like any other good example. So after a
-  yes, the same number may be asked about again, up to `max_mistyped` times. The alternative is a list
-  of confirmed examples, which no scheme may reject.
 - **Should repeats of a good example count once?** We count each, and the search pays for each. So
   20,000 rows of just ten numbers fail with `TooHard`, where the ten alone take a moment.
 
 ## Rules that must always hold
-1. No scheme that I'm given accepts a number that I said was bad.
+1. No scheme that I'm given accepts a bad example or rejects a confirmed one, so I'm never asked about
+   either.
 2. Every scheme that I'm given accepts each of my good examples, apart from the exceptions that it
    lists, and it never lists more than I allowed.
 3. I'm never told a certain weight for a position that never varies, or for one whose weight the
@@ -37,6 +35,6 @@
 - A good example that's listed twice counts twice toward `max_mistyped`. One that's also listed as bad
   is an exception.
 - No folds are tried for moduli 3 and 9, where folding changes nothing.
-- A question takes one good example, and changes as few of its digits as will separate its two schemes.
-  It only repeats a good example, to ask whether it was mistyped, if no such change gives a new number.
-  If the schemes only differ at a length that no good example has, it starts from zeros.
+- A question takes one good or confirmed example, and changes as few of its digits as will separate its
+  two schemes. It only repeats a good example, to ask whether it was mistyped, if no such change gives a
+  new number. If the schemes only differ at a length that no such example has, it starts from zeros.

@@ -31,7 +31,12 @@ begins with 5. Add the question's answer to `good` or `bad`, and call `infer` ag
 does that until no question is left.
 
 ## What you get
-`infer(good, bad = [], options = Options {})` returns `Findings`.
+`infer(good, bad = [], options = Options {}, confirmed = [])` returns `Findings`.
+
+A confirmed example is one that can't be mistyped, such as a number that you looked up. No scheme rejects
+it, it's never an exception, and it uses none of `max_mistyped`. Otherwise it serves as a good example
+does: for the lengths and letters that are tried, for whether a position varies, and as the start of a
+question.
 
 | | What it is |
 |-|-|
@@ -47,9 +52,13 @@ its own `undetermined` and `weights()`. A `Scheme` is a validator, with `accepts
 `check_for(digits)`. It prints as a formula, and can be saved with `json.encode`. **A scheme has a
 guess for each undetermined weight,** so use `verdict` for as long as there's a question.
 
-`infer` fails with `:nothing_fits`, `:too_few_examples` (no more than `max_mistyped`), or
-`:unreadable(index)` if more good examples aren't identifiers than may be mistyped. It and `verdict`
-fail with `TooHard` if they need more than `max_steps`.
+`infer` fails with the first of these that applies:
+- `:unreadable_confirmed(index)`, for the first confirmed example that isn't an identifier
+- `:too_few_examples`, if none is confirmed and there are no more good ones than `max_mistyped`
+- `:unreadable(index)`, if more good examples aren't identifiers than may be mistyped
+- `:nothing_fits`, as when a confirmed example is also bad, or isn't of a stated length
+
+It and `verdict` fail with `TooHard` if they need more than `max_steps`.
 
 ## What it tries
 An identifier is digits and then one check, which is a digit or a letter of either case. These
@@ -106,10 +115,10 @@ Expect `TooHard` if:
 - there are a million examples, some have a wrong length, and none is stated. A sample of them will do.
 
 ## What's proved, checked and tested
-A scheme *fits* if it rejects every bad example and at most `max_mistyped` good ones. It's *tried* if
-it's one of the variations above, with any offset and weights, and it takes the stated lengths. With none
-stated, its shortest and longest lengths are those of good examples. `is_tried` in family.stet says that
-exactly.
+A scheme *fits* if it accepts every confirmed example, and rejects every bad one and at most
+`max_mistyped` good ones. It's *tried* if it's one of the variations above, with any offset and weights,
+and it takes the stated lengths. With none stated, its shortest and longest lengths are those of good or
+confirmed examples. `is_tried` in family.stet says that exactly.
 
 Proved, for every call that returns:
 - A scheme accepts a text exactly when it's an identifier as described above, of a length that the
@@ -126,10 +135,12 @@ Proved, for every call that returns:
 - Each candidate's scheme survives, and each survivor is some candidate's scheme with other guesses for
   the offset and that candidate's undetermined weights.
 - A candidate's exceptions are exactly the good examples that its scheme rejects.
-- A candidate's `weights()` has none for a position unless two good examples that it accepts have
-  different digits there. The findings' `weights()` has none wherever the best candidate's does.
-- Both of a question's schemes survive.
+- A candidate's `weights()` has none for a position unless two good or confirmed examples that it accepts
+  have different digits there. The findings' `weights()` has none wherever the best candidate's does.
+- Both of a question's schemes survive. So no bad or confirmed example is the question, however it's
+  written.
 - `unreadable_bad` lists exactly the bad examples that aren't identifiers, in order.
+- `:unreadable_confirmed` and `:too_few_examples` are given exactly when it says above.
 
 Checked on every call, so that a fault would panic and not give a wrong answer:
 - A question's identifier is accepted by one of its schemes and rejected by the other.
@@ -143,6 +154,8 @@ model covers two digits with the default options, and three with moduli 10 and 1
 - Leaving out folds for moduli 3 and 9 changes no verdict.
 - There's a question whenever survivors disagree, and it changes as few digits as it can.
 - A good example of a length that wasn't stated takes no steps, however long it is.
+- A confirmed example that's also bad, or isn't of a stated length, gives `:nothing_fits` and never
+  `TooHard`.
 - The order of the candidates, the printed formula and JSON.
 - `infer` and `verdict` end without a panic, and ordinary examples don't need more than `max_steps`.
   The programs in slow/ time that limit, and are run by hand.

@@ -46,45 +46,55 @@ internal fn Candidate.checked(
   good: [Text],
   bad: [Text],
   max_mistyped: Size,
+  confirmed: [Text] = [],
 ) -> Candidate {
   claim result.scheme == old scheme
   claim every at in 0..result.scheme.terms.size {
     if disputed.has(at) { result.undetermined.has(at) }
   }
 
-  claim result.fits(good, bad, max_mistyped)
-  claim result.doubts_constant_positions(good)
+  claim result.fits(good, bad, max_mistyped) and result.scheme.accepts_all(confirmed)
+  claim result.doubts_constant_positions(good + confirmed)
 
-  var exceptions = List<Int>()
+  var exceptions = List<Int>(), accepted = List<Str>()
   for at, example in good {
-    if not scheme.accepts(example) { exceptions.push(at) }
+    invariant are_accepted(scheme, accepted, good + confirmed)
+
+    if scheme.accepts(example) { accepted.push(example) } else { exceptions.push(at) }
   }
 
-  if exceptions.size > max_mistyped or bad.any(example => scheme.accepts(example)) {
+  if exceptions.size > max_mistyped
+      or bad.any(example => scheme.accepts(example))
+      or not confirmed.all(example => scheme.accepts(example)) {
     panic("the solver proposed a scheme that doesn't fit")
+  }
+
+  for at, example in confirmed {
+    invariant are_accepted(scheme, accepted, good + confirmed)
+
+    prove (good + confirmed)[good.size + at] == example
+    accepted.push(example)
   }
 
   // Bad examples can leave a constant position just one weight, but that's no evidence that it has
   // a weight at all. It might be a branch code that the formula treats in some other way.
   positions = List.filled_by(scheme.terms.size, at => at)
-  undetermined = positions.filter(at => disputed.has(at) or not varies(scheme, good, at))
+  undetermined = positions.filter(at => disputed.has(at) or not varies(scheme, accepted, at))
 
   Candidate { scheme, exceptions, undetermined }
 }
 
-fn varies(scheme: Scheme, good: [Text], position: Int) -> Bool {
-  claim if result { has_two_digits(scheme, good, position) }
+fn varies(scheme: Scheme, examples: [Str], position: Int) -> Bool {
+  claim if result {
+    any a in examples {
+      any b in examples { differ_at(scheme, a, b, position) }
+    }
+  }
 
-  first = good.first_where(example => {
-    digit_at(scheme, example, position) is not none and scheme.accepts(example)
-  }) else return false
-
+  first = examples.first_where(example => digit_at(scheme, example, position) is not none)
+    else return false
   digit = digit_at(scheme, first, position)
-  good.any(example => {
-    digit_at(scheme, example, position) is some(other)
-      and other != digit
-      and scheme.accepts(example)
-  })
+  examples.any(example => digit_at(scheme, example, position) is some(other) and other != digit)
 }
 
 fn digit_at(scheme: Scheme, example: Str, position: Int) -> Digit? {
@@ -94,6 +104,12 @@ fn digit_at(scheme: Scheme, example: Str, position: Int) -> Digit? {
 // A weight is only certain if two accepted examples have different digits there.
 pub spec fn Candidate.doubts_constant_positions(self, good: [Text]) -> Bool {
   every at in 0..@scheme.terms.size { @undetermined.has(at) or has_two_digits(@scheme, good, at) }
+}
+
+spec fn are_accepted(scheme: Scheme, chosen: [Str], examples: [Text]) -> Bool {
+  every text in chosen {
+    scheme.is_valid(text) and any example in examples { example == text }
+  }
 }
 
 spec fn has_two_digits(scheme: Scheme, good: [Text], position: Int) -> Bool {

@@ -85,20 +85,30 @@ spec fn survives(scheme: Scheme, families: [Family]) -> Bool {
   any each in families { each.has(scheme) }
 }
 
-// Whether the scheme is one of the variations that the options ask for, with any weights.
+// Whether the scheme is one of the variations that the options ask for, with any weights. Here
+// the confirmed examples count as good ones.
 pub spec fn is_tried(scheme: Scheme, good: [Text], options: Options) -> Bool {
   family.is_tried(scheme, good.filter_map(text => identifier.parse(text)), options)
 }
 
-// Finds the schemes that accept the good identifiers and reject the bad ones.
-pub fn infer(good: [Text], bad: [Text] = [], options: Options = Options {}, confirmed: [Text] = []) -> Findings
-    fails InferError | TooHard {
+// Finds the schemes that accept the good identifiers and reject the bad ones. Some of the good ones
+// may be mistyped, but none that are confirmed.
+pub fn infer(
+  good: [Text],
+  bad: [Text] = [],
+  options: Options = Options {},
+  confirmed: [Text] = [],
+) -> Findings fails InferError | TooHard {
+  spec is_too_few = confirmed.is_empty() and good.size <= options.max_mistyped
+
   claim if succeeds {
-    every found in result.candidates { found.fits(good, bad, options.max_mistyped) }
+    every found in result.candidates {
+      found.fits(good, bad, options.max_mistyped) and found.scheme.accepts_all(confirmed)
+    }
   }
 
   claim if succeeds {
-    every found in result.candidates { found.doubts_constant_positions(good) }
+    every found in result.candidates { found.doubts_constant_positions(good + confirmed) }
   }
 
   claim if succeeds {
@@ -109,34 +119,57 @@ pub fn infer(good: [Text], bad: [Text] = [], options: Options = Options {}, conf
 
   // No scheme that fits is missed, unless the search says that it couldn't finish.
   claim every scheme: Scheme {
-    if is_tried(scheme, good, options) and scheme.fits(good, bad, options.max_mistyped) {
-      if succeeds { result.has(scheme) } else { fails TooHard or good.size <= options.max_mistyped }
+    if is_tried(scheme, good + confirmed, options)
+        and scheme.fits(good, bad, options.max_mistyped)
+        and scheme.accepts_all(confirmed) {
+      if succeeds { result.has(scheme) } else { fails TooHard or is_too_few }
     }
   }
 
   claim if succeeds {
     every scheme: Scheme {
       if result.has(scheme) {
-        scheme.fits(good, bad, options.max_mistyped) and options.has_lengths_of(scheme)
+        scheme.fits(good, bad, options.max_mistyped)
+          and scheme.accepts_all(confirmed)
+          and options.has_lengths_of(scheme)
       }
     }
   }
 
   claim if succeeds { lists_unreadable(result.unreadable_bad, bad) }
-  claim (fails InferError.too_few_examples) == (good.size <= options.max_mistyped)
+  claim (fails InferError.too_few_examples) == is_too_few
+  claim every at, text in confirmed {
+    (fails InferError.unreadable_confirmed(at))
+      == (not identifier.is_identifier(text)
+        and every i in 0..at { identifier.is_identifier(confirmed[i]) })
+  }
 
-  _ = confirmed
-  if good.size <= options.max_mistyped { fail InferError.too_few_examples }
+  if unreadable_indexes(confirmed).first() is some(at) { fail InferError.unreadable_confirmed(at) }
+  if confirmed.is_empty() and good.size <= options.max_mistyped { fail InferError.too_few_examples }
 
   // No scheme accepts text that isn't an identifier, so a good example like that is mistyped.
   readable = good.filter_map(text => identifier.parse(text))
   readable_bad = bad.filter_map(text => identifier.parse(text))
+  readable_confirmed = confirmed.filter_map(text => identifier.parse(text))
+  prove every text in confirmed { identifier.is_identifier(text) }
+  prove readable_confirmed.size == confirmed.size
+  prove (good + confirmed).filter_map(text => identifier.parse(text))
+    == readable + readable_confirmed
   prove every scheme: Scheme {
-    scheme.fits(good, bad, options.max_mistyped) == scheme.passes_all(
-      readable,
-      readable_bad,
-      options.max_mistyped - (good.size - readable.size),
-    )
+    scheme.accepts_all(confirmed) == (scheme.misses(readable_confirmed) == 0)
+  } by {
+    rejected_texts(scheme, confirmed)
+    prove scheme.accepts_all(confirmed) == (confirmed.count(text => not scheme.is_valid(text)) == 0)
+  }
+
+  prove every scheme: Scheme {
+    (scheme.fits(good, bad, options.max_mistyped) and scheme.accepts_all(confirmed))
+      == scheme.passes_all(
+        readable,
+        readable_bad,
+        options.max_mistyped - (good.size - readable.size),
+        readable_confirmed,
+      )
   } by {
     rejected_texts(scheme, good)
     rejected_texts(scheme, bad)
@@ -148,10 +181,12 @@ pub fn infer(good: [Text], bad: [Text] = [], options: Options = Options {}, conf
   }
 
   var effort = Effort(options.max_steps)
-  families = family.surviving(readable, readable_bad, spare, options, edit effort)
+  families =
+    family.surviving(readable, readable_bad, spare, readable_confirmed, options, edit effort)
   if families.is_empty() { fail InferError.nothing_fits }
 
-  var candidates = families.map(each => candidate_for(each, good, bad, options.max_mistyped))
+  var candidates =
+    families.map(each => candidate_for(each, good, bad, options.max_mistyped, confirmed))
   prove every scheme: Scheme {
     if survives(scheme, families) { is_listed(scheme, candidates) }
   } by {
@@ -170,7 +205,7 @@ pub fn infer(good: [Text], bad: [Text] = [], options: Options = Options {}, conf
   Findings {
     candidates,
     undetermined: undetermined_positions(candidates),
-    question: next_question(candidates, families, readable, edit effort),
+    question: next_question(candidates, families, readable + readable_confirmed, edit effort),
     unreadable_bad: unreadable_indexes(bad),
     families,
     max_steps: options.max_steps,
@@ -189,14 +224,21 @@ spec fn lists_unreadable(indexes: [Int], texts: [Text]) -> Bool {
     and every i in 1..indexes.size { indexes[i - 1] < indexes[i] }
 }
 
-fn candidate_for(schemes: Family, good: [Text], bad: [Text], max_mistyped: Size) -> Candidate {
+fn candidate_for(
+  schemes: Family,
+  good: [Text],
+  bad: [Text],
+  max_mistyped: Size,
+  confirmed: [Text],
+) -> Candidate {
   claim schemes.has(result.scheme)
-  claim result.fits(good, bad, max_mistyped) and result.doubts_constant_positions(good)
+  claim result.fits(good, bad, max_mistyped) and result.scheme.accepts_all(confirmed)
+  claim result.doubts_constant_positions(good + confirmed)
   claim every scheme: Scheme {
     if schemes.has(scheme) { scheme.agrees_with(result.scheme, result.undetermined) }
   }
 
-  Candidate.checked(schemes.best(), schemes.disputed(), good, bad, max_mistyped)
+  Candidate.checked(schemes.best(), schemes.disputed(), good, bad, max_mistyped, confirmed)
 }
 
 proof fn rejected_texts(scheme: Scheme, texts: [Text]) {
@@ -214,7 +256,7 @@ proof fn rejected_texts(scheme: Scheme, texts: [Text]) {
 fn next_question(
   candidates: [Candidate],
   families: [Family],
-  good: [Identifier],
+  examples: [Identifier],
   edit effort: Effort,
 ) -> Question? {
   proved require every each in candidates { survives(each.scheme, families) }
@@ -226,13 +268,13 @@ fn next_question(
   rivals = candidates.map(each => each.scheme) + families.flat_map(each => each.samples())
   prove every rival in rivals { survives(rival, families) }
   for rival in rivals {
-    if rival != best and question.between(best, rival, good) is some(found) { return found }
+    if rival != best and question.between(best, rival, examples) is some(found) { return found }
   }
 
   // The samples nearly always show a disagreement, but only this search rules one out.
   for each in families {
     if each.find_unlike(best, [], edit effort) is some(rival) {
-      return question.between(best, rival, good)
+      return question.between(best, rival, examples)
     }
   }
 

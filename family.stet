@@ -183,10 +183,16 @@ spec fn layout_of(scheme: Scheme) -> Layout {
   }
 }
 
-pub spec fn all_fit(families: [Family], good: [Identifier], bad: [Identifier], spare: Int) -> Bool {
+pub spec fn all_fit(
+  families: [Family],
+  good: [Identifier],
+  bad: [Identifier],
+  spare: Int,
+  confirmed: [Identifier],
+) -> Bool {
   every each in families {
     every scheme: Scheme {
-      if each.has(scheme) { scheme.passes_all(good, bad, spare) }
+      if each.has(scheme) { scheme.passes_all(good, bad, spare, confirmed) }
     }
   }
 }
@@ -202,28 +208,32 @@ pub spec fn all_have_lengths(families: [Family], options: Options) -> Bool {
 }
 
 // Returns a family for each variation under which some scheme accepts all but `spare` of the good
-// identifiers, and none of the bad.
+// identifiers, all of the confirmed, and none of the bad.
 pub fn surviving(
   good: [Identifier],
   bad: [Identifier],
   spare: Size,
+  confirmed: [Identifier],
   options: Options,
   edit effort: Effort,
 ) -> List<Family> {
   claim if succeeds {
     every scheme: Scheme {
-      if is_tried(scheme, good, options) and scheme.passes_all(good, bad, spare) {
+      if is_tried(scheme, good + confirmed, options)
+          and scheme.passes_all(good, bad, spare, confirmed) {
         any each in result { each.has(scheme) }
       }
     }
   }
 
   claim if succeeds {
-    all_fit(result, good, bad, spare) and all_have_lengths(result, options)
+    all_fit(result, good, bad, spare, confirmed) and all_have_lengths(result, options)
   }
 
-  // An example of a length that wasn't stated is an exception to every scheme, and costs no steps.
   digit_counts = options.digit_counts()
+  if contradicts(confirmed, bad, digit_counts) { return [] }
+
+  // An example of a length that wasn't stated is an exception to every scheme, and costs no steps.
   var kept = good.filter(number => is_allowed(number.digits.size, digit_counts))
   prove kept == of_lengths(good, digit_counts)
   prove every scheme: Scheme {
@@ -244,7 +254,19 @@ pub fn surviving(
     permutation_keeps_misses(scheme, kept, in_order)
   }
 
-  surviving_in_order(tables_to_try(good, options), kept, bad, left, options, edit effort)
+  tables = tables_to_try(good + confirmed, options)
+  surviving_in_order(tables, kept, bad, left, confirmed, options, edit effort)
+}
+
+// Whether a confirmed identifier is also bad, or of a length that wasn't stated. The search would
+// find that nothing fits, but it might run out of steps first.
+fn contradicts(confirmed: [Identifier], bad: [Identifier], stated: DigitCounts?) -> Bool {
+  claim result
+    == any number in confirmed { bad.has(number) or not is_among(number.digits.size, stated) }
+
+  accepted = Set.of(confirmed)
+  bad.any(number => accepted.has(number))
+    or confirmed.any(number => not is_allowed(number.digits.size, stated))
 }
 
 fn surviving_in_order(
@@ -252,28 +274,29 @@ fn surviving_in_order(
   good: [Identifier],
   bad: [Identifier],
   spare: Size,
+  confirmed: [Identifier],
   options: Options,
   edit effort: Effort,
 ) -> List<Family> {
   claim if succeeds {
     every scheme: Scheme {
-      if is_sought(scheme, tables, good, bad, spare, options) {
+      if is_sought(scheme, tables, good, bad, spare, confirmed, options) {
         any each in result { each.has(scheme) }
       }
     }
   }
 
   claim if succeeds {
-    all_fit(result, good, bad, spare) and all_have_lengths(result, options)
+    all_fit(result, good, bad, spare, confirmed) and all_have_lengths(result, options)
   }
 
   digit_counts = options.digit_counts()
-  ranges = ranges_to_try(good, spare, digit_counts)
+  ranges = ranges_to_try(good + confirmed, spare, digit_counts)
   var families = List<Family>()
   for at, (shortest, longest) in ranges {
-    invariant all_fit(families, good, bad, spare) and all_have_lengths(families, options)
+    invariant all_fit(families, good, bad, spare, confirmed) and all_have_lengths(families, options)
     invariant every scheme: Scheme {
-      if is_sought(scheme, tables, good, bad, spare, options) {
+      if is_sought(scheme, tables, good, bad, spare, confirmed, options) {
         every i in 0..at {
           if ranges[i] == (scheme.min_digits, scheme.terms.size) {
             any each in families { each.has(scheme) }
@@ -287,7 +310,8 @@ fn surviving_in_order(
     layouts = variations.layouts(shortest, longest, options.folds, digit_counts)
     spec before = families
     for done, layout in layouts {
-      invariant all_fit(families, good, bad, spare) and all_have_lengths(families, options)
+      invariant all_fit(families, good, bad, spare, confirmed)
+        and all_have_lengths(families, options)
       invariant every scheme: Scheme {
         if any each in before { each.has(scheme) } {
           any each in families { each.has(scheme) }
@@ -295,7 +319,7 @@ fn surviving_in_order(
       }
 
       invariant every scheme: Scheme {
-        if is_sought(scheme, tables, good, bad, spare, options) {
+        if is_sought(scheme, tables, good, bad, spare, confirmed, options) {
           every i in 0..done {
             if layouts[i] == layout_of(scheme) {
               any each in families { each.has(scheme) }
@@ -304,7 +328,7 @@ fn surviving_in_order(
         }
       }
 
-      add_families(edit families, layout, tables, good, bad, spare, edit effort)
+      add_families(edit families, layout, tables, good, bad, spare, confirmed, edit effort)
     }
   }
 
@@ -317,11 +341,12 @@ spec fn is_sought(
   good: [Identifier],
   bad: [Identifier],
   spare: Int,
+  confirmed: [Identifier],
   options: Options,
 ) -> Bool {
   tables.has(scheme.checks)
-    and is_tried_but_for_table(scheme, good, options)
-    and scheme.passes_all(good, bad, spare)
+    and is_tried_but_for_table(scheme, good + confirmed, options)
+    and scheme.passes_all(good, bad, spare, confirmed)
 }
 
 // The fewest and the most digits that a scheme may take.
@@ -361,10 +386,11 @@ fn add_families(
   good: [Identifier],
   bad: [Identifier],
   spare: Size,
+  confirmed: [Identifier],
   edit effort: Effort,
 ) {
-  claim if succeeds and all_fit(old families, good, bad, spare) {
-    all_fit(families, good, bad, spare)
+  claim if succeeds and all_fit(old families, good, bad, spare, confirmed) {
+    all_fit(families, good, bad, spare, confirmed)
   }
 
   claim if succeeds {
@@ -386,22 +412,26 @@ fn add_families(
       if is_of(scheme, layout, scheme.checks)
           and tables.has(scheme.checks)
           and not is_folded_in_vain(scheme)
-          and scheme.passes_all(good, bad, spare) {
+          and scheme.passes_all(good, bad, spare, confirmed) {
         any each in families { each.has(scheme) }
       }
     }
   }
 
   width = layout.multipliers.size
+  effort.spend(confirmed.size, width)
+  confirmed_rows = examples(layout, confirmed)
+  if confirmed_rows.size < confirmed.size { return }
+
   effort.spend(good.size + bad.size, width)
   good_rows = examples(layout, good)
   bad_rows = examples(layout, bad)
-  wrong_length_count = good.size - good_rows.size
+  left = spare - (good.size - good_rows.size)
   for at, checks in tables {
     invariant every scheme: Scheme {
       if is_of(scheme, layout, scheme.checks)
           and not is_folded_in_vain(scheme)
-          and scheme.passes_all(good, bad, spare) {
+          and scheme.passes_all(good, bad, spare, confirmed) {
         every i in 0..at {
           if tables[i] == scheme.checks {
             any each in families { each.has(scheme) }
@@ -412,8 +442,8 @@ fn add_families(
 
     if layout.is_redundant(checks.size) { continue }
     effort.spend(width + 1, width + 1)
-    family = solve(layout, checks, good_rows, bad_rows, spare - wrong_length_count, edit effort)
-      else continue
+    family =
+      solve(layout, checks, good_rows, bad_rows, left, confirmed_rows, edit effort) else continue
 
     families.push(family)
   }
@@ -426,6 +456,7 @@ fn solve(
   good: [Example],
   bad: [Example],
   spare: Size,
+  confirmed: [Example],
   edit effort: Effort,
 ) -> Family? {
   claim if succeeds {
@@ -433,14 +464,24 @@ fn solve(
       (result is some(family) and family.has(scheme))
         == (is_of(scheme, layout, checks)
           and unmet(vector_of(scheme), good, checks) <= spare
-          and unmet(vector_of(scheme), bad, checks) == bad.size)
+          and unmet(vector_of(scheme), bad, checks) == bad.size
+          and unmet(vector_of(scheme), confirmed, checks) == 0)
     }
   }
 
+  certain = clearest_first(conditions(confirmed, checks))
+  prove every vector: List<u8> {
+    meets_all(vector, certain, checks.size) == (unmet(vector, confirmed, checks) == 0)
+  } by {
+    prove broken(vector, certain, checks.size) == unmet(vector, confirmed, checks)
+  }
+
+  var space = Space.whole(checks.size, layout.multipliers.size + 1)
+  open = try search.narrow(edit space, certain, edit effort)
   problem = Problem {
-    space: Space.whole(checks.size, layout.multipliers.size + 1),
+    space,
     wanted: clearest_first(conditions(good, checks)),
-    required: negations(conditions(bad, checks), checks.size),
+    required: open + negations(conditions(bad, checks), checks.size),
     spare,
   }
 

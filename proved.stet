@@ -9,10 +9,12 @@ pub proof fn verdict_never_contradicts(
   good: [Text],
   bad: [Text],
   options: Options,
+  confirmed: [Text],
   text: Str,
 ) {
-  require is_tried(real, good, options), real.fits(good, bad, options.max_mistyped)
-  claim if infer(good, bad, options) returns findings {
+  require is_tried(real, good + confirmed, options)
+  require real.fits(good, bad, options.max_mistyped), real.accepts_all(confirmed)
+  claim if infer(good, bad, options, confirmed) returns findings {
     if findings.verdict(text) returns verdict {
       verdict == :undecided or (verdict == :valid) == real.accepts(text)
     }
@@ -20,9 +22,16 @@ pub proof fn verdict_never_contradicts(
 }
 
 // A weight that's called certain is the real one.
-pub proof fn certain_weight_is_real(real: Scheme, good: [Text], bad: [Text], options: Options) {
-  require is_tried(real, good, options), real.fits(good, bad, options.max_mistyped)
-  claim if infer(good, bad, options) returns findings {
+pub proof fn certain_weight_is_real(
+  real: Scheme,
+  good: [Text],
+  bad: [Text],
+  options: Options,
+  confirmed: [Text],
+) {
+  require is_tried(real, good + confirmed, options)
+  require real.fits(good, bad, options.max_mistyped), real.accepts_all(confirmed)
+  claim if infer(good, bad, options, confirmed) returns findings {
     if findings.weights() returns weights {
       every at, weight in weights {
         if weight is some(certain) {
@@ -34,8 +43,8 @@ pub proof fn certain_weight_is_real(real: Scheme, good: [Text], bad: [Text], opt
 }
 
 // Nobody is sent to look up a number that the examples already settle.
-pub proof fn question_is_undecided(good: [Text], bad: [Text], options: Options) {
-  claim if infer(good, bad, options) returns findings {
+pub proof fn question_is_undecided(good: [Text], bad: [Text], options: Options, confirmed: [Text]) {
+  claim if infer(good, bad, options, confirmed) returns findings {
     if findings.question is some(question) {
       if findings.verdict(question.identifier) returns verdict { verdict == :undecided }
     }
@@ -63,7 +72,8 @@ pub proof fn answers_are_final(good: [Text], bad: [Text], options: Options, conf
 
 // They're alike but for ignored characters and the case of the check.
 spec fn is_same_number(a: [u8], b: [u8]) -> Bool {
-  identifier.body_of(a) == identifier.body_of(b) and identifier.check_in(a) == identifier.check_in(b)
+  identifier.body_of(a) == identifier.body_of(b)
+    and identifier.check_in(a) == identifier.check_in(b)
 }
 
 // If lengths are stated, no scheme accepts a number of another length.
@@ -72,10 +82,11 @@ pub proof fn other_lengths_are_rejected(
   good: [Text],
   bad: [Text],
   options: Options,
+  confirmed: [Text],
   text: Str,
 ) {
   require not options.lengths.is_empty()
-  claim if infer(good, bad, options) returns findings {
+  claim if infer(good, bad, options, confirmed) returns findings {
     if findings.has(scheme) and scheme.accepts(text) {
       any length in options.lengths { length == identifier.symbols_in(text).size }
     }

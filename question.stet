@@ -3,8 +3,8 @@
 import ./identifier { Digit, Identifier }
 import ./scheme { Scheme }
 
-// Find out if the identifier is good or bad, and add it to the examples. If it's bad, it's better
-// still to add the same digits with their real check as a good example.
+// Find out if the identifier is good, and add it to the confirmed examples or to the bad ones. If
+// it's bad, it's better still to confirm the same digits with their real check.
 pub type Question {
   pub readonly identifier: Text,
   pub readonly accepted_by: Scheme,

@@ -205,6 +205,10 @@ pub spec fn Scheme.fits(self, good: [Text], bad: [Text], max_mistyped: Int) -> B
     and every text in bad { not @is_valid(text) }
 }
 
+pub spec fn Scheme.accepts_all(self, confirmed: [Text]) -> Bool {
+  every text in confirmed { @is_valid(text) }
+}
+
 internal spec fn Scheme.passes(self, number: Identifier) -> Bool {
   @gives(number.digits, number.check)
 }
@@ -218,8 +222,9 @@ internal spec fn Scheme.passes_all(
   good: [Identifier],
   bad: [Identifier],
   spare: Int,
+  confirmed: [Identifier],
 ) -> Bool {
-  @misses(good) <= spare and @misses(bad) == bad.size
+  @misses(good) <= spare and @misses(bad) == bad.size and @misses(confirmed) == 0
 }
 
 // They have the same variation, and the same weights apart from those at these positions.

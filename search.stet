@@ -141,6 +141,42 @@ fn still_required(space: Space, required: [Condition]) -> List<Condition> {
   required.filter(condition => not space.values(condition.row.value).is_subset(condition.allowed))
 }
 
+// Narrows the space by each condition that leaves its row a single value, which makes every later
+// search smaller. Returns the conditions that are still open, or none if one holds nowhere.
+pub fn narrow(edit space: Space, conditions: [Condition], edit effort: Effort) -> List<Condition>? {
+  spec modulus = old space.modulus
+
+  claim space.modulus == modulus and space.point.size == old space.point.size
+  claim if succeeds {
+    every vector: List<u8> {
+      (result is some(open) and space.has(vector) and meets_all(vector, open, modulus))
+        == ((old space).has(vector) and meets_all(vector, conditions, modulus))
+    }
+  }
+
+  // This pays for listing the conditions, even if the first few settle the matter.
+  effort.spend(conditions.size, space.point.size)
+  var open = List<Condition>()
+  for at, condition in conditions {
+    invariant every vector: List<u8> {
+      (space.has(vector) and meets_all(vector, open, modulus))
+        == ((old space).has(vector) and meets_all(vector, conditions[..at], modulus))
+    }
+
+    effort.spend(space.generators.size + 1, space.point.size)
+    values = space.values(condition.row.value)
+    if values.is_subset(condition.allowed) { continue }
+
+    match values.intersection(condition.allowed).list() {
+      [] => return none
+      [value] => space.restrict(condition.row.value, value)
+      else => open.push(condition)
+    }
+  }
+
+  open
+}
+
 // Groups smaller than this take more branches than trying the conditions one at a time.
 const min_group_size = 3
 

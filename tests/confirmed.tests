@@ -38,3 +38,17 @@ test "the first confirmed example that isn't an identifier is named, before any 
   expect "{InferError.unreadable_confirmed(1)}"
     == "confirmed example 1 (counting from 0) isn't an identifier"
 }
+
+test "a contradiction is reported even if there are no steps for a search" {
+  no_steps = Options { max_steps: 0 }
+  expect infer(accounts, ["5123-4560"], no_steps, ["51234560"]) fails :nothing_fits
+  expect infer(accounts, [], Options { ..no_steps, lengths: [8] }, [
+    "1".repeat(3_000),
+  ]) fails :nothing_fits
+}
+
+test "a question can start from a confirmed example" {
+  question =
+    infer([], [], options, accounts[..9] + accounts[10..]).question else panic("d0 is constant")
+  expect question.identifier.starts_with("0653159")
+}

@@ -12,8 +12,10 @@ fn main() {
     "46531597", "42678531", "47778209", "43759512", "48338208", "47239858", "49882302", "48823883",
     "47758399", "46830746", "49671276", "45557879", "40304148", "48811688", "44882406", "48136516",
   ]
+  bad: List<Text> = ["46531590"]
+  confirmed = List<Text>()  // The numbers that you've looked up, and found to be good.
 
-  findings = checkdigit.infer(good, ["46531590"], Options { max_mistyped: 1 })
+  findings = checkdigit.infer(good, bad, Options { max_mistyped: 1 }, confirmed)
   Console.print("{findings.best()}")
   Console.print("{findings.verdict("41234567")} {findings.verdict("51234560")}")
   if findings.question is some(question) { Console.print("Is {question.identifier} good?") }
@@ -27,8 +29,8 @@ valid undecided
 Is 06531597 good?
 ```
 Every example begins with 4, so that digit's weight is unknown, and so is the verdict on a number that
-begins with 5. Add the question's answer to `good` or `bad`, and call `infer` again. demo/main.stet
-does that until no question is left.
+begins with 5. Look the question's number up, add it to `confirmed` for a yes or to `bad` for a no, and
+call `infer` again. demo/main.stet does that until no question is left.
 
 ## What you get
 `infer(good, bad = [], options = Options {}, confirmed = [])` returns `Findings`.

@@ -26,17 +26,17 @@ fn print_findings(findings: Findings) {
 
 fn main() {
   options = Options { max_mistyped: 1 }
-  var good = copy accounts, bad = List<Text>()
-  var findings = checkdigit.infer(good, bad, options)
-  Console.print("From {good.size} account numbers:")
+  var bad = List<Text>(), confirmed = List<Text>()
+  var findings = checkdigit.infer(accounts, bad, options, confirmed)
+  Console.print("From {accounts.size} account numbers:")
   print_findings(findings)
-  for at in findings.best().exceptions { Console.print("  {good[at]} looks mistyped") }
+  for at in findings.best().exceptions { Console.print("  {accounts[at]} looks mistyped") }
 
   while findings.question is some(question) {
     is_good = old_system_accepts(question.identifier)
     Console.print("Is {question.identifier} good? {if is_good { "Yes" } else { "No" }}.")
-    if is_good { good.push(question.identifier) } else { bad.push(question.identifier) }
-    findings = checkdigit.infer(good, bad, options)
+    if is_good { confirmed.push(question.identifier) } else { bad.push(question.identifier) }
+    findings = checkdigit.infer(accounts, bad, options, confirmed)
   }
 
   Console.print("Now no question is left:")

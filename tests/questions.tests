@@ -1,6 +1,6 @@
 import checkdigit { CheckTable, Options, Remainder, Scheme, Term, infer }
 import random
-import ./issuers { Issuer, random_digits }
+import ./issuers { Issuer, random_digits, with_wrong_check }
 
 test "there's no question once the scheme is pinned down" {
   var rng = random.new(1)
@@ -33,6 +33,25 @@ test "answering the questions leads to the real scheme" {
     if not good.any(example => example.size == body.size + 1) { continue }
     expect findings.best().scheme.check_for(body).map(check => "{check}") == issuer.check(body)
   }
+}
+
+test "with each yes confirmed, no number is looked up twice, though slips are allowed" {
+  var rng = random.new(6), good = Issuer.card.issue(edit rng, 200, "412345")
+  for at in [3, 77] { good[at] = with_wrong_check(good[at]) }
+  options = Options { max_mistyped: 5 }
+  var bad = List<Text>(), confirmed = List<Text>()
+  var findings = infer(good, bad, options)
+  while findings.question is some(question) {
+    number = question.identifier
+    expect not confirmed.has(number) and not bad.has(number) and confirmed.size + bad.size < 60
+
+    is_good = Issuer.card.check(number[..15]) == number[15..]
+    if is_good { confirmed.push(number) } else { bad.push(number) }
+    findings = infer(good, bad, options, confirmed)
+  }
+
+  expect not confirmed.is_empty() and findings.best().exceptions == [3, 77]
+  expect findings.verdict("5555555555554444") == :valid
 }
 
 test "there's a question though most remainders share a check" {

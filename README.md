@@ -99,7 +99,7 @@ lists.
 | `moduli` | 2 to 13 | Up to 36. Each is tried with the special remainders below. |
 | `check_tables` | none | More ways to write remainders, such as `"TRWAGMYFPDXBNJZSQVHLCKE"` for modulus 23. A `-` marks one that's never issued. |
 | `folds` | `[[2, 1], [1, 2]]` | Cycles of multipliers, tried as well as no folding. These are Luhn's. `all_folds(3)` is every cycle of three. |
-| `max_steps` | 10 billion | Ends a search within about 30 seconds. Most that we timed took under 20, and the slowest 35. Reading the examples, checking the candidates against them and comparing schemes for the question are extra. |
+| `max_steps` | 10 billion | Ends most searches within about 30 seconds. If the numbers share 15 digits or more, it can take over a minute. Reading the examples, checking the candidates against them and comparing schemes for the question are extra. |
 
 | Modulus | Special remainders |
 |-|-|

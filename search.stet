@@ -194,10 +194,26 @@ fn search(
     every vector: List<u8> { not solves(vector, space, wanted, required, spare) }
   }
 
+  // Of the required conditions that the point breaks, this finds the one with the fewest choices.
   effort.spend(required.size, space.point.size)
-  unmet = required.filter(condition => not condition.holds(space.point, space.modulus))
-  tightest = unmet.min_by(condition => choices(space, condition).count())
-  if tightest is some(condition) and choices(space, condition).count() == 0 { return none }
+  var tightest: read Condition? = none, fewest = Int.max_value()
+  for at, condition in required {
+    invariant if tightest is none {
+      meets_all(space.point, required[..at], space.modulus) and fewest == Int.max_value()
+    }
+
+    invariant if tightest is some(chosen) {
+      any each in required { identical(each, chosen) }
+    }
+
+    if condition.holds(space.point, space.modulus) { continue }
+    count = choices(space, condition).count()
+    if count == 0 { return none }
+    if count < fewest {
+      tightest = condition
+      fewest = count
+    }
+  }
 
   (open, left) = try unsettled(space, wanted, spare, edit effort)
   if open.count(condition => not condition.holds(space.point, space.modulus)) <= left {

@@ -1,6 +1,6 @@
 // Times searches of random shapes, to find work that max_steps doesn't count. Each gets a fiftieth
 // of the default limit, so it should end in a fiftieth of README.md's 30 seconds. It takes about
-// two minutes: `stet build slow/step_time.stet && tmp/step_time`.
+// five minutes: `stet build slow/step_time.stet && tmp/step_time`.
 import checkdigit { Modulus, Options, all_folds }
 import random
 
@@ -12,6 +12,7 @@ data Shape {
   constant: Int,
   good: Int,
   bad: Int,
+  confirmed: Int,
   max_mistyped: Size,
   moduli: List<Modulus>,
   fold_period: Size,
@@ -28,6 +29,7 @@ fn random_shape(edit rng: random.Rng) -> Shape {
     constant: pick(edit rng, [0, 0, digits / 2, digits - 3]),
     good,
     bad: pick(edit rng, [0, 0, 200]),
+    confirmed: pick(edit rng, [0, 0, 0, 10, 100, 10_000]),
     max_mistyped: pick(edit rng, [0, 0, good / 10, good / 3]),
     moduli: if rng.chance(0.3) { Options {}.moduli } else { [rng.between(10, 36)] },
     fold_period: pick(edit rng, [1, 2, 3, 5]),
@@ -47,6 +49,7 @@ fn Shape.issue(self, edit rng: random.Rng, off_by: Int) -> Text {
 fn Shape.time_to_give_up(self, edit rng: random.Rng) -> Duration? {
   good = List.filled_by(@good, _ => @issue(edit rng, 0))
   bad = List.filled_by(@bad, _ => @issue(edit rng, rng.between(1, 9)))
+  confirmed = List.filled_by(@confirmed, _ => @issue(edit rng, 0))
   options = Options {
     max_mistyped: @max_mistyped,
     moduli: @moduli,
@@ -55,7 +58,7 @@ fn Shape.time_to_give_up(self, edit rng: random.Rng) -> Duration? {
   }
 
   start = Clock.monotonic()
-  _ = checkdigit.infer(good, bad, options) catch e {
+  _ = checkdigit.infer(good, bad, options, confirmed) catch e {
     return if e is checkdigit.TooHard(_) { Clock.monotonic() - start } else { none }
   }
 
@@ -64,7 +67,7 @@ fn Shape.time_to_give_up(self, edit rng: random.Rng) -> Duration? {
 
 fn main() {
   var rng = random.new(1), times = List<(Duration, Shape)>()
-  for _ in 0..1_000 {
+  for _ in 0..2_000 {
     shape = random_shape(edit rng)
     if shape.time_to_give_up(edit rng) is some(time) { times.push((time * share, shape)) }
   }

@@ -44,4 +44,22 @@ fn main() {
     if findings.verdict(number) != :valid { panic("{number} should be valid") }
     if findings.verdict(with_wrong_check(number)) != :invalid { panic("{number} has two checks") }
   }
+
+  infer_with_confirmed(good, bad, edit rng)
+}
+
+// Without the confirmed examples, this many possible slips would be too hard. Without the length,
+// so would the file that's given as one line.
+fn infer_with_confirmed(good: [Text], bad: [Text], edit rng: random.Rng) {
+  confirmed = List.filled_by(20_000, _ => issue(edit rng))
+  options = Options { max_mistyped: 5_000, lengths: [width + 1] }
+
+  start = Clock.monotonic()
+  findings = checkdigit.infer(good + [good.join("\n")], bad, options, confirmed)
+  Console.print("With {confirmed.size} confirmed, they took {Clock.monotonic() - start}")
+
+  if findings.undetermined != [0, 1, 2, 3, 4, 5] { panic("just the prefix should be undetermined") }
+  if findings.best().exceptions.any(at => at % 100 != 0) { panic("a good example was blamed") }
+  if findings.best().exceptions.last() != good.size { panic("the long line is an exception") }
+  if findings.verdict(issue(edit rng)) != :valid { panic("a new number should be valid") }
 }

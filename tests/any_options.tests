@@ -1,7 +1,7 @@
 // The claims are about calls that return, so these tests look for a panic or a hang, with options
 // and lengths that the model can't reach.
 
-import checkdigit { CheckTable, Fold, Modulus, Options, Remainder, Scheme, Term, infer }
+import checkdigit { CheckTable, Fold, Length, Modulus, Options, Remainder, Scheme, Term, infer }
 import random
 import tasks
 import ./issuers { random_digits }
@@ -56,6 +56,21 @@ test "any texts and options give findings or a stated failure" (
   findings = infer(good, bad, options) catch _ { return }
   for text in bad { expect findings.verdict(text) == :invalid }
 }
+
+test "any lengths and confirmed examples give findings or a stated failure" (
+  good: Few<u16>,
+  bad: Few<u16>,
+  confirmed: Few<u16>,
+  max_mistyped: Size,
+  lengths: Few<Length>,
+) {
+  options = Options { max_mistyped, lengths, max_steps: 2_000_000 }
+  findings = infer(padded(good), padded(bad), options, padded(confirmed)) catch _ { return }
+  for text in padded(bad) { expect findings.verdict(text) == :invalid }
+  for text in padded(confirmed) { expect findings.verdict(text) == :valid }
+}
+
+fn padded(numbers: [u16]) -> List<Text> { numbers.map(number => Int(number).zero_pad(2)) }
 
 // A step can take a byte, but a search should fail long before it has used them all that way.
 test "examples of any length take little memory" (seed: u32) {

@@ -138,10 +138,8 @@ pub fn infer(
 
   claim if succeeds { lists_unreadable(result.unreadable_bad, bad) }
   claim (fails InferError.too_few_examples) == is_too_few
-  claim every at, text in confirmed {
-    (fails InferError.unreadable_confirmed(at))
-      == (not identifier.is_identifier(text)
-        and every i in 0..at { identifier.is_identifier(confirmed[i]) })
+  claim every at: Int {
+    (fails InferError.unreadable_confirmed(at)) == is_first_unreadable(at, confirmed)
   }
 
   if unreadable_indexes(confirmed).first() is some(at) { fail InferError.unreadable_confirmed(at) }
@@ -216,6 +214,12 @@ fn unreadable_indexes(texts: [Text]) -> List<Int> {
   claim lists_unreadable(result, texts)
 
   List.filled_by(texts.size, at => at).filter(at => identifier.parse(texts[at]) is none)
+}
+
+spec fn is_first_unreadable(at: Int, texts: [Text]) -> Bool {
+  0 <= at < texts.size
+    and not identifier.is_identifier(texts[at])
+    and every text in texts[..at] { identifier.is_identifier(text) }
 }
 
 spec fn lists_unreadable(indexes: [Int], texts: [Text]) -> Bool {

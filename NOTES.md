@@ -1,14 +1,5 @@
 # Notes
 
-## Open questions about the spec
-- **What is digit folding?** We take it to mean that a digit is multiplied and the product's digits
-  are added, as Luhn does with 2 and 1. The multipliers are a variation that is tried, and the
-  weights are then solved for on top of them.
-- **Does a position vary if it only differs in a bad or mistyped example?** We say no, which is the
-  more cautious reading. Its weight stays undetermined, even if bad examples leave it just one value.
-- **Should repeats of a good example count once?** We count each, and the search pays for each. So
-  20,000 rows of just ten numbers fail with `TooHard`, where the ten alone take a moment.
-
 ## Rules that must always hold
 1. No scheme that I'm given accepts a bad example or rejects a confirmed one, so I'm never asked about
    either.
@@ -24,6 +15,8 @@
 7. If I state the lengths, no scheme accepts a number of another length.
 
 ## Other rules that a user would notice
+- A position that differs only in a bad or mistyped example doesn't vary. Its weight stays undetermined,
+  even if bad examples leave it just one value.
 - With no lengths stated, if few enough good examples have the shortest or the longest length,
   candidates both with and without it survive.
 - A letter that ends a good example is tried for modulus 11, even if its length wasn't stated.
@@ -32,8 +25,10 @@
   to shorter identifiers, and then to the order of `folds`, `check_tables` and `moduli`. The order
   never affects a verdict.
 - If lengths differ, the findings' positions are those of the best candidate's longest identifiers.
-- A good example that's listed twice counts twice toward `max_mistyped`. One that's also listed as bad
-  is an exception.
+- Each repeat of a good example counts, toward `max_mistyped` and toward `max_steps`. One that's also
+  listed as bad is an exception.
+- Folding is Luhn's: a digit is multiplied, and the product's digits are added. The multipliers are a
+  variation, and the weights are solved for on top of them.
 - No folds are tried for moduli 3 and 9, where folding changes nothing.
 - A question takes one good or confirmed example, and changes as few of its digits as will separate its
   two schemes. It only repeats a good example, to ask whether it was mistyped, if no such change gives a

@@ -85,8 +85,8 @@ length is an exception, and counts toward `max_mistyped`. The printed formula an
 `digit_counts` leave out the check, so lengths 13 and 16 print as `for 12 or 15 digits`.
 
 With none stated, a scheme takes every length from its shortest to its longest, and both are lengths of
-good examples. **So a real number that's shorter or longer than every good example is `:invalid`,** and
-one of a length in between can be `:valid`.
+good or confirmed examples. **So a real number that's shorter or longer than all of those is
+`:invalid`,** and one of a length in between can be `:valid`.
 
 Text that isn't an identifier is `:invalid`. **A bad example like that is no error, and rules nothing
 out,** so the number that was meant may still be valid. Look at `unreadable_bad`, and mend those that it
@@ -111,10 +111,11 @@ lists.
 if you have that many for each mistyped one. 5,000 card numbers with 50 slips take under half a second.
 Expect `TooHard` if:
 - a tenth of such long numbers may be mistyped, or they're tried with moduli of 30 or more
-- a stated length is in the hundreds, or none is stated and a line is that long, even if it may be mistyped
+- no lengths are stated and a line has hundreds of digits, even if it may be mistyped
+- a stated length is near a thousand
 - there are just a few good examples and a hundred bad ones
 - a few numbers are repeated thousands of times, or long numbers all have the same check
-- there are a million examples, some have a wrong length, and none is stated. A sample of them will do.
+- there are a million examples, some have a wrong length, and no lengths are stated. A sample of them will do.
 
 ## What's proved, checked and tested
 A scheme *fits* if it accepts every confirmed example, and rejects every bad one and at most
@@ -142,14 +143,15 @@ Proved, for every call that returns:
 - Both of a question's schemes survive. So no bad or confirmed example is the question, however it's
   written.
 - `unreadable_bad` lists exactly the bad examples that aren't identifiers, in order.
-- `:unreadable_confirmed` and `:too_few_examples` are given exactly when it says above.
+- `infer` fails with `:unreadable_confirmed` or `:too_few_examples` exactly as described above.
 
 Checked on every call, so that a fault would panic and not give a wrong answer:
 - A question's identifier is accepted by one of its schemes and rejected by the other.
 - Each candidate is also run on all the examples, and lists at most `max_mistyped` exceptions.
 
 Only tested, mostly against 14 formulas written out separately and a model that tries every scheme. The
-model covers two digits with the default options, and three with moduli 10 and 11 or small tables.
+model covers two digits with the default options, and three with moduli 10 and 11 or small tables. With
+small tables it also draws stated lengths and confirmed examples.
 - A position is only undetermined if survivors disagree about it, or it doesn't vary in the examples
   that some candidate accepts.
 - Only tried variations survive. Each has one candidate, which has the fewest exceptions that it allows.

@@ -58,8 +58,6 @@ internal fn Candidate.checked(
 
   var exceptions = List<Int>(), accepted = List<Str>()
   for at, example in good {
-    invariant are_accepted(scheme, accepted, good + confirmed)
-
     if scheme.accepts(example) { accepted.push(example) } else { exceptions.push(at) }
   }
 
@@ -69,10 +67,9 @@ internal fn Candidate.checked(
     panic("the solver proposed a scheme that doesn't fit")
   }
 
-  for at, example in confirmed {
+  for example in confirmed {
     invariant are_accepted(scheme, accepted, good + confirmed)
 
-    prove (good + confirmed)[good.size + at] == example
     accepted.push(example)
   }
 

@@ -312,6 +312,8 @@ fn surviving_in_order(
     for done, layout in layouts {
       invariant all_fit(families, good, bad, spare, confirmed)
         and all_have_lengths(families, options)
+
+      // What was found for the earlier ranges is never lost.
       invariant every scheme: Scheme {
         if any each in before { each.has(scheme) } {
           any each in families { each.has(scheme) }
@@ -372,7 +374,6 @@ fn ranges_to_try(good: [Identifier], spare: Size, stated: DigitCounts?) -> List<
     }
   } by {
     wrong_lengths_are_misses(scheme, good, lengths)
-    prove lengths.has(scheme.min_digits) and lengths.has(scheme.terms.size)
   }
 
   ranges
@@ -472,8 +473,6 @@ fn solve(
   certain = clearest_first(conditions(confirmed, checks))
   prove every vector: List<u8> {
     meets_all(vector, certain, checks.size) == (unmet(vector, confirmed, checks) == 0)
-  } by {
-    prove broken(vector, certain, checks.size) == unmet(vector, confirmed, checks)
   }
 
   var space = Space.whole(checks.size, layout.multipliers.size + 1)

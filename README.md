@@ -35,11 +35,6 @@ call `infer` again. demo/main.stet does that until no question is left.
 ## What you get
 `infer(good, bad = [], options = Options {}, confirmed = [])` returns `Findings`.
 
-A confirmed example is one that can't be mistyped, such as a number that you looked up. No scheme rejects
-it, it's never an exception, and it uses none of `max_mistyped`. Otherwise it serves as a good example
-does: for the lengths and letters that are tried, for whether a position varies, and as the start of a
-question.
-
 | | What it is |
 |-|-|
 | `verdict(text)` | `:valid` or `:invalid` if every surviving scheme says so, and otherwise `:undecided`. It covers every possible value of the undetermined weights. |
@@ -53,6 +48,11 @@ A `Candidate` has a `scheme`, its `exceptions` (the indexes of the good examples
 its own `undetermined` and `weights()`. A `Scheme` is a validator, with `accepts(text)` and
 `check_for(digits)`. It prints as a formula, and can be saved with `json.encode`. **A scheme has a
 guess for each undetermined weight,** so use `verdict` for as long as there's a question.
+
+A confirmed example is one that can't be mistyped, such as a number that you looked up. No scheme rejects
+it, it's never an exception, and it uses none of `max_mistyped`. Otherwise it serves as a good example
+does: for the lengths and letters that are tried, for whether a position varies, and as the start of a
+question.
 
 `infer` fails with the first of these that applies:
 - `:unreadable_confirmed(index)`, for the first confirmed example that isn't an identifier
@@ -140,13 +140,13 @@ Proved, for every call that returns:
 - A candidate's exceptions are exactly the good examples that its scheme rejects.
 - A candidate's `weights()` has none for a position unless two good or confirmed examples that it accepts
   have different digits there. The findings' `weights()` has none wherever the best candidate's does.
-- Both of a question's schemes survive. So no bad or confirmed example is the question, however it's
-  written.
+- Both of a question's schemes survive.
 - `unreadable_bad` lists exactly the bad examples that aren't identifiers, in order.
 - `infer` fails with `:unreadable_confirmed` or `:too_few_examples` exactly as described above.
 
 Checked on every call, so that a fault would panic and not give a wrong answer:
-- A question's identifier is accepted by one of its schemes and rejected by the other.
+- A question's identifier is accepted by one of its schemes and rejected by the other. Since both
+  survive, it's never a bad or a confirmed example, or of a length that wasn't stated.
 - Each candidate is also run on all the examples, and lists at most `max_mistyped` exceptions.
 
 Only tested, mostly against 14 formulas written out separately and a model that tries every scheme. The

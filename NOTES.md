@@ -13,13 +13,16 @@
    finish says so, and never gives me a part of the answer.
 6. The number that I'm asked to look up really does separate two surviving schemes.
 7. If I state the lengths, no scheme accepts a number of another length.
+8. If I state formats, no scheme accepts a number that matches none of them, so I'm never asked about one.
+9. When no question is left, no number is undecided.
 
 ## Other rules that a user would notice
 - A position that differs only in a bad or mistyped example doesn't vary. Its weight stays undetermined,
   even if bad examples leave it just one value.
 - With no lengths stated, if few enough good examples have the shortest or the longest length,
   candidates both with and without it survive.
-- A letter that ends a good example is tried for modulus 11, even if its length wasn't stated.
+- A letter that ends a good example is tried for modulus 11, even if its length wasn't stated or it
+  matches no format.
 - Candidates are ranked by a score: 10 for each exception with a wrong check, 1 for each of a wrong
   length or unreadable, and 3 for each extra length. Ties go to fewer lengths, then to no folding, then
   to shorter identifiers, and then to the order of `folds`, `check_tables` and `moduli`. The order
@@ -33,3 +36,7 @@
 - A question takes one good or confirmed example, and changes as few of its digits as will separate its
   two schemes. It only repeats a good example, to ask whether it was mistyped, if no such change gives a
   new number. If the schemes only differ at a length that no such example has, it starts from zeros.
+  With formats, it's the fewest changes that give a number that matches, though the example needn't.
+- Inside a format's brackets nothing is ignored, and a range is written with a plain `-`.
+- A scheme prints and saves each format once, in the order stated and in one spelling: with no ignored
+  characters, and with each choice in rising order, so `4 [6540]#?` becomes `4[04-6]#?`.

@@ -5,6 +5,7 @@ pub module
 
 import ./candidate
 import ./family { Family }
+import ./formats
 import ./identifier { Identifier }
 import ./options
 import ./question
@@ -14,6 +15,8 @@ import ./variations
 
 pub type Options = options.Options
 pub type Length = options.Length
+pub type Format = formats.Format
+pub type FormatError = formats.FormatError
 pub type Fold = variations.Fold
 pub type Candidate = candidate.Candidate
 pub type Question = question.Question

@@ -33,7 +33,7 @@ pub fn parse_digits(text: Str) -> List<Digit>? {
   to_digits(without_separators(text))
 }
 
-fn without_separators(text: Str) -> List<Char> {
+pub fn without_separators(text: Str) -> List<Char> {
   claim result.map(symbol => Int(symbol)) == symbols_in(text)
 
   text.char_list().filter(symbol => not is_separator(symbol))

@@ -16,6 +16,7 @@ import ./variations
 pub type Options = options.Options
 pub type Length = options.Length
 pub type Format = formats.Format
+pub type Formats = formats.Formats
 pub type FormatError = formats.FormatError
 pub type Fold = variations.Fold
 pub type Candidate = candidate.Candidate

@@ -14,6 +14,9 @@ pub type Format {
 } where places.size >= 1
   claim is_prefix(@prefix, @places)
 
+// Every scheme of a search shares the one list.
+pub type Formats = Frozen<List<Format>>
+
 pub type FormatError = no_check | no_place | unexpected(Char) | unclosed | empty_choice | backward
 
 pub FormatError is Shown {
@@ -139,6 +142,22 @@ internal fn Format.matches(self, digits: [Digit]) -> Bool {
   }
 
   true
+}
+
+// Any digits will do if no formats were stated.
+internal fn matches_any(digits: [Digit], stated: Formats?) -> Bool {
+  claim never panics
+  claim result == is_matched(digits, stated)
+
+  formats = stated else return true
+  formats.value.any(format => format.matches(digits))
+}
+
+internal spec fn is_matched(digits: [Digit], stated: Formats?) -> Bool {
+  match stated {
+    some(formats) => any format in formats.value { format.allows(digits) }
+    none => true
+  }
 }
 
 // It has as many places as there are digits, and each allows its digit.

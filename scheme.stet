@@ -1,6 +1,7 @@
 // One check digit formula, which can be used as a validator.
 
 import json { Json }
+import ./formats { Formats, is_matched, matches_any }
 import ./identifier {
   Digit, Identifier, are_digits, body_of, check_in, digits_in, is_check, is_identifier, symbols_in,
 }
@@ -37,6 +38,8 @@ pub data Scheme {
   min_digits: Size,
   // If lengths were stated, it takes just these out of that range.
   digit_counts: DigitCounts? = none,
+  // If formats were stated, it takes just the numbers that match one of them.
+  formats: Formats? = none,
 }
 
 pub Scheme is Json
@@ -76,11 +79,14 @@ pub Scheme is Shown {
     }
 
     if @min_digits == @terms.size {
-      return "{text}, for {@terms.size.with_noun("digit", "digits")}"
+      text.add(", for {@terms.size.with_noun("digit", "digits")}")
+    } else {
+      side = if @direction == :from_right { "right" } else { "left" }
+      text.add(", for {@counts_text()} digits aligned {side}")
     }
 
-    side = if @direction == :from_right { "right" } else { "left" }
-    "{text}, for {@counts_text()} digits aligned {side}"
+    stated = @formats else return text
+    "{text}, matching {stated.value.map(format => "{format}").join(" or ")}"
   }
 }
 
@@ -115,7 +121,7 @@ fn Scheme.sum_text(self) -> Text {
 }
 
 internal fn Scheme.check_of(self, digits: [Digit]) -> u8? {
-  claim if @takes(digits.size) {
+  claim if @takes(digits.size) and is_matched(digits, @formats) {
     @checks[(@offset + @weighted_sum(digits, digits.size)) % @checks.size]
         == (result else never_issued)
       and result != never_issued
@@ -124,6 +130,8 @@ internal fn Scheme.check_of(self, digits: [Digit]) -> u8? {
   }
 
   first = try @first_term(digits.size)
+  if not matches_any(digits, @formats) { return none }
+
   var sum = Int(@offset)
   for at, digit in digits {
     invariant sum == @offset + @weighted_sum(digits, at)
@@ -191,6 +199,7 @@ internal spec fn is_among(digit_count: Int, stated: DigitCounts?) -> Bool {
 // Whether the formula gives these digits this check.
 internal spec fn Scheme.gives(self, digits: [Digit], check: Int) -> Bool {
   @takes(digits.size)
+    and is_matched(digits, @formats)
     and @checks[(@offset + @weighted_sum(digits, digits.size)) % @checks.size] == check
     and check != never_issued
 }
@@ -233,6 +242,7 @@ internal spec fn Scheme.agrees_with(self, other: Scheme, apart_from: [Int]) -> B
     and @direction == other.direction
     and @min_digits == other.min_digits
     and @digit_counts == other.digit_counts
+    and @formats == other.formats
     and @terms.size == other.terms.size
     and every at in 0..@terms.size {
       @terms[at].multiplier == other.terms[at].multiplier

@@ -1,3 +1,5 @@
+import ./formats { Format }
+
 fn isbn() -> Scheme {
   terms = List.filled_by(9, at => Term { weight: Remainder(at + 1) })
   Scheme { terms, checks: "0123456789X", min_digits: 9 }
@@ -72,4 +74,26 @@ test "JSON without stated lengths is a range of them, and is written as it alway
     + `"min_digits":1}`
   expect json.decode<Scheme>(saved).accepts(each("18", "125", "1230"))
   expect json.encode(luhn(3)) == saved
+}
+
+fn luhn_with_formats() -> Scheme {
+  Scheme { ..luhn(3), formats: Frozen.of([Format("1-#-[3-5]?"), Format("1?")]) }
+}
+
+test "with formats, a scheme takes just the numbers that match one of them" {
+  scheme = luhn_with_formats()
+  expect scheme.accepts(each("18", "1230")) and not scheme.accepts("1231")
+  for number in ["26", "125", "1222", "2238"] {
+    expect luhn(3).accepts(number) and not scheme.accepts(number)
+    expect scheme.check_for(number[..number.size - 1]) is none
+  }
+}
+
+test "formats are kept in the formula and in JSON, and a damaged one is refused" {
+  scheme = luhn_with_formats()
+  expect "{scheme}".ends_with("for 1 to 3 digits aligned right, matching 1#[3-5]? or 1?")
+
+  saved = json.encode(scheme)
+  expect saved.ends_with(`"formats":["1#[3-5]?","1?"]}`) and json.decode<Scheme>(saved) == scheme
+  expect json.try_decode<Scheme>(saved.replace("[3-5]", "[5-3]")) is none
 }

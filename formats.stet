@@ -54,6 +54,11 @@ pub fn Format.new(text: Str) -> Format fails FormatError {
   Format { prefix: prefix_of(places), places }
 }
 
+// The format that any digits of this length match.
+internal fn Format.of_length(digit_count: Size) -> Format {
+  Format { places: List.filled(digit_count, Place([true; 10])), prefix: [] }
+}
+
 // Reads what's outside brackets.
 fn plain_places(text: Str) -> List<Place> {
   identifier.without_separators(text).map(symbol => {
@@ -142,6 +147,16 @@ internal fn Format.matches(self, digits: [Digit]) -> Bool {
   }
 
   true
+}
+
+// How many of the digits would have to change for them to match. There's one for each place.
+internal fn Format.distance(self, digits: [Digit]) -> Int {
+  var count = 0
+  for at, digit in digits {
+    if not @places[at][digit] { count += 1 }
+  }
+
+  count
 }
 
 // Any digits will do if no formats were stated.

@@ -1,5 +1,6 @@
 // Finds an identifier that separates two schemes.
 
+import ./formats { Format }
 import ./identifier { Digit, Identifier }
 import ./scheme { Scheme }
 
@@ -18,6 +19,7 @@ internal spec fn Question.is_about(self, a: Scheme, b: Scheme) -> Bool {
 
 // Returns none if the schemes accept the same identifiers. Otherwise it changes as few digits as it
 // can in one of the examples, so that the question is likely to be about a number that could exist.
+// The schemes must have the same formats, as those of one search do.
 internal fn between(first: Scheme, second: Scheme, examples: [Identifier]) -> Question? {
   claim if result is some(asked) { asked.is_about(first, second) }
 
@@ -32,14 +34,20 @@ fn lengths(first: Scheme, second: Scheme) -> List<Int> {
   List.filled_by(longest - shortest + 1, at => longest - at)
 }
 
+fn formats_of(scheme: Scheme, length: Int) -> List<Format> {
+  stated = scheme.formats else return [Format.of_length(length)]
+  stated.value.filter(format => format.places.size == length)
+}
+
 // Returns none if the schemes agree on every identifier that's as long as some example.
 fn dispute_near(first: Scheme, second: Scheme, examples: [Identifier]) -> List<Digit>? {
   // The schemes may differ on whether an example is mistyped, but a new number says more.
   var repeated: List<Digit>? = none
   for length in lengths(first, second) {
     near = examples.filter(example => example.digits.size == length).map(example => example.digits)
+    var formats = formats_of(first, length)
     for digits in near {
-      found = nearest_dispute(first, second, digits) else break
+      found = nearest_dispute(first, second, digits, edit formats) else break
       if not near.has(found) { return found }
       if repeated is none { repeated = found }
     }
@@ -50,7 +58,9 @@ fn dispute_near(first: Scheme, second: Scheme, examples: [Identifier]) -> List<D
 
 fn dispute_from_zeros(first: Scheme, second: Scheme) -> List<Digit>? {
   for length in lengths(first, second) {
-    if nearest_dispute(first, second, List.filled(length, Digit(0))) is some(found) { return found }
+    var formats = formats_of(first, length)
+    zeros = List.filled(length, Digit(0))
+    if nearest_dispute(first, second, zeros, edit formats) is some(found) { return found }
   }
 
   none
@@ -66,22 +76,50 @@ fn ask(first: Scheme, second: Scheme, digits: [Digit]) -> Question {
   Question { identifier: text, accepted_by, rejected_by }
 }
 
+// Returns matching digits to which the schemes give different checks, with the fewest changes from
+// `start`. It drops each format in which they turn out to agree, so that none is searched twice.
+fn nearest_dispute(
+  first: Scheme,
+  second: Scheme,
+  start: [Digit],
+  edit formats: List<Format>,
+) -> List<Digit>? {
+  var best: Prefix? = none
+  formats.sort_by_int(format => format.distance(start))
+  formats.retain(format => {
+    if best is some(known) and known.changes <= format.distance(start) { return true }
+    found = dispute_in(first, second, start, format) else return false
+    if best is not some(known) or found.changes < known.changes { best = found }
+    true
+  })
+
+  best?.digits
+}
+
 // Some leading digits, and how many of them differ from the digits that the search started from.
 data Prefix { digits: List<Digit>, changes: Int }
 
-// Returns digits to which the schemes give different checks, with the fewest changes from `start`.
-// All that matters about a prefix is its two remainders, so only the best is kept for each pair.
-fn nearest_dispute(first: Scheme, second: Scheme, start: [Digit]) -> List<Digit>? {
+// Finds the nearest dispute in one format. All that matters about a prefix is its two remainders,
+// so only the best is kept for each pair.
+fn dispute_in(first: Scheme, second: Scheme, start: [Digit], format: Format) -> Prefix? {
   length = start.size
+  var fixed = Prefix { digits: format.prefix, changes: 0 }
+  var sums = (Int(first.offset), Int(second.offset))
+  for at, digit in format.prefix {
+    sums = (advance(first, sums.0, length, at, digit), advance(second, sums.1, length, at, digit))
+    if digit != start[at] { fixed.changes += 1 }
+  }
+
   var prefixes = Map<(Int, Int), Prefix>()
-  prefixes[(Int(first.offset), Int(second.offset))] = Prefix { digits: [], changes: 0 }
-  for at, original in start {
+  prefixes[sums] = fixed
+  for at in format.prefix.size..length {
     var longer = Map<(Int, Int), Prefix>()
     for (a, b), prefix in prefixes {
-      for value in 0..10 {
+      for value, is_allowed in format.places[at] {
+        if not is_allowed { continue }
         digit = Digit(value)
         remainders = (advance(first, a, length, at, digit), advance(second, b, length, at, digit))
-        changes = prefix.changes + if digit == original { 0 } else { 1 }
+        changes = prefix.changes + if digit == start[at] { 0 } else { 1 }
         if longer.get(remainders) is some(known) and known.changes <= changes { continue }
         longer[remainders] = Prefix { digits: prefix.digits + [digit], changes }
       }
@@ -90,9 +128,12 @@ fn nearest_dispute(first: Scheme, second: Scheme, start: [Digit]) -> List<Digit>
     prefixes = longer
   }
 
-  disputed =
-    prefixes.values().filter(each => first.check_of(each.digits) != second.check_of(each.digits))
-  (try disputed.min_by(each => each.changes)).digits
+  prefixes.retain(((a, b), _) => check_at(first, a, length) != check_at(second, b, length))
+  try prefixes.values().min_by(each => each.changes)
+}
+
+fn check_at(scheme: Scheme, remainder: Int, length: Int) -> u8? {
+  if scheme.first_term(length) is none { none } else { scheme.check_at(remainder) }
 }
 
 // Adds one digit to a remainder. A scheme that doesn't take this length has nothing to add.

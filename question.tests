@@ -1,4 +1,5 @@
 import random
+import ./formats { Format, Formats }
 import ./scheme { Remainder, Term }
 
 fn random_scheme(edit rng: random.Rng) -> Scheme {
@@ -101,4 +102,33 @@ test "a question is a smallest change to an example of any length, and is new if
     expect choices.any(each => each.has(asked))
     if choices.any(each => each.all(body => not bodies.has(body))) { expect not bodies.has(asked) }
   }
+}
+
+fn random_format(edit rng: random.Rng, width: Int) -> Format {
+  places = ["#", "#", "0", "3", "8", "[05]", "[1-3]", "[468]"]
+  Format(List.filled_by(width, _ => "{places[rng.below(places.size)]}").join("") + "?")
+}
+
+test "with formats, a question is a smallest change that matches one of them" (seed: u32) {
+  var rng = random.new(seed)
+  terms = List.filled_by(3, _ => Term { weight: Remainder(rng.below(10)) })
+  formats = Frozen.of(List.filled_by(rng.between(1, 6), _ => random_format(edit rng, 3)))
+  first = Scheme { terms, checks: "01234567890", min_digits: 3, formats }
+  var second = copy first
+  second.terms[rng.below(3)].weight = Remainder(rng.below(10))
+
+  start = rng.below(1000).zero_pad(3)
+  example = identifier.parse("{start}0") else panic("it's all digits")
+  nearest = nearest_disputes(first, second, start)
+  match between(first, second, [example]) {
+    some(question) => expect nearest.has("{question.identifier[..3]}")
+    none => expect nearest.is_empty()
+  }
+}
+
+test "a question about a length that no example has starts from zeros, as far as they match" {
+  formats: Formats = Frozen.of([Format("#?"), Format("[37]##?")])
+  first = Scheme { ..plain([1, 1, 1]), min_digits: 1, formats }
+  second = Scheme { ..plain([1, 2, 1]), min_digits: 1, formats }
+  expect between(first, second, [])?.identifier == "3104"
 }

@@ -33,7 +33,12 @@ pub type TooHard = search.TooHard
 
 // `unreadable` has the index of the first good example that isn't an identifier, and
 // `unreadable_confirmed` that of the first confirmed one.
-pub type InferError = too_few_examples | unreadable(Int) | unreadable_confirmed(Int) | nothing_fits
+pub type InferError =
+  | too_few_examples
+  | unreadable(Int)
+  | unreadable_confirmed(Int)
+  | lengths_differ
+  | nothing_fits
 
 pub InferError is Shown {
   fn text(self) -> Text {
@@ -41,6 +46,7 @@ pub InferError is Shown {
       :too_few_examples => "there must be more good examples than max_mistyped"
       :unreadable(at) => "good example {at} (counting from 0) isn't digits and then a check"
       :unreadable_confirmed(at) => "confirmed example {at} (counting from 0) isn't an identifier"
+      :lengths_differ => "the stated lengths and the lengths of the formats differ"
       :nothing_fits => "no scheme fits: more examples may be mistyped, or the formula wasn't tried"
     }
   }
@@ -147,6 +153,7 @@ pub fn infer(
   }
 
   if unreadable_indexes(confirmed).first() is some(at) { fail InferError.unreadable_confirmed(at) }
+  if options.lengths_differ() { fail InferError.lengths_differ }
   if confirmed.is_empty() and good.size <= options.max_mistyped { fail InferError.too_few_examples }
 
   // No scheme accepts text that isn't an identifier, so a good example like that is mistyped.
@@ -281,7 +288,7 @@ fn next_question(
 
   // The samples nearly always show a disagreement, but only this search rules one out.
   for each in families {
-    if each.find_unlike(best, [], edit effort) is some(rival) {
+    if each.find_unlike(best, edit effort) is some(rival) {
       return question.between(best, rival, examples)
     }
   }

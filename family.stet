@@ -3,6 +3,7 @@
 part proofs/family
 
 import random
+import ./formats { Format, Formats, is_matched, matches_any }
 import ./identifier { Check, Digit, Identifier }
 import ./options { Options }
 import ./question
@@ -13,7 +14,7 @@ import ./space { Remainders, Space, is_vector, sum_of_products, unit, value_of }
 import ./variations { Layout }
 
 // All the surviving schemes of one variation. Each solution is an offset and then the weights.
-pub type Family { layout: Layout, checks: CheckTable, solutions: Solutions }
+pub type Family { layout: Layout, formats: Formats?, checks: CheckTable, solutions: Solutions }
   claim @solutions.modulus() == @checks.size and @solutions.has_its_samples()
   claim every vector: List<u8> {
     if @solutions.has(vector) {
@@ -23,7 +24,9 @@ pub type Family { layout: Layout, checks: CheckTable, solutions: Solutions }
 
 pub spec fn Family.has(self, scheme: Scheme) -> Bool {
   opaque
-  is_of(scheme, @layout, @checks) and @solutions.has(vector_of(scheme))
+  is_of(scheme, @layout, @checks)
+    and scheme.formats == @formats
+    and @solutions.has(vector_of(scheme))
 }
 
 // One of the schemes with the fewest exceptions.
@@ -41,30 +44,55 @@ pub fn Family.samples(self) -> List<Scheme> {
   @solutions.samples.map(sample => @scheme(sample))
 }
 
-// Returns a scheme that disagrees with `other` about some number, if any does. It tries each value
-// of the offset and then of each weight, and `chosen` has the values that it has picked so far.
+// Returns a scheme that disagrees with `other` about some number, if any does.
+pub fn Family.find_unlike(self, other: Scheme, edit effort: Effort) -> Scheme? {
+  claim if succeeds and result is some(found) { @has(found) }
+
+  size = @solutions.best().size
+  stated = @formats else {
+    units = List.filled_by(size, at => unit(size, at))
+    return @find_unlike_in(none, other, units, [], edit effort)
+  }
+
+  // Weights that a format can't tell apart may be countless, so only its sums are compared. Taking
+  // the formats one at a time keeps the choices in each from multiplying.
+  for format in stated.value {
+    var rows = @layout.spanning_rows(format)
+    effort.spend(rows.size, size)
+    rows.retain(row => not @solutions.settles(row))
+    if @find_unlike_in(format, other, rows, [], edit effort) is some(found) { return found }
+  }
+
+  none
+}
+
+// Tries each value of each row in turn, and `chosen` has the values that it has picked so far.
+// Schemes that are alike on all the rows must give the same checks in the format.
 // allow(may-not-terminate): Each call picks one more value, until all are picked.
-pub fn Family.find_unlike(
+fn Family.find_unlike_in(
   self,
+  format: Format?,
   other: Scheme,
+  rows: [List<u8>],
   chosen: [Condition],
   edit effort: Effort,
 ) -> Scheme? {
   claim if succeeds and result is some(found) { @has(found) }
 
   solution = try @solutions.find(chosen, edit effort)
-  if chosen.size == solution.size {
+  if chosen.size == rows.size {
     scheme = @scheme(solution)
-    if question.between(other, scheme, []) is none { return none }
+    if question.agree(other, scheme, format) { return none }
     return scheme
   }
 
   // If the table repeats, values that are a whole period apart give the same checks.
   period = period_of(@checks)
-  row = Frozen.of(unit(solution.size, chosen.size))
+  row = Frozen.of(rows[chosen.size])
   for value in 0..period {
     next = Condition { row, allowed: Remainders.below(@checks.size, n => n % period == value) }
-    if @find_unlike(other, chosen + [next], edit effort) is some(found) { return found }
+    found = @find_unlike_in(format, other, rows, chosen + [next], edit effort)
+    if found is not none { return found }
   }
 
   none
@@ -97,6 +125,7 @@ pub fn Family.can_answer(self, number: Identifier, answer: Bool, edit effort: Ef
   }
 
   prove @has(@best())
+  if not matches_any(number.digits, @formats) { return not answer }
   row = @layout.row(number.digits) else return not answer
   accepted = Condition {
     row: Frozen.of(row),
@@ -133,6 +162,7 @@ fn Family.scheme(self, solution: [u8]) -> Scheme {
     direction: @layout.direction,
     min_digits: @layout.min_digits,
     digit_counts: @layout.digit_counts,
+    formats: @formats,
   }
 }
 
@@ -144,6 +174,7 @@ pub spec fn is_tried(scheme: Scheme, good: [Identifier], options: Options) -> Bo
 spec fn is_tried_but_for_table(scheme: Scheme, good: [Identifier], options: Options) -> Bool {
   is_reduced(scheme)
     and scheme.digit_counts == options.digit_counts()
+    and scheme.formats == options.stated_formats()
     and is_range_tried(scheme, good)
     and layout_of(scheme).is_usual(options.folds)
     and not is_folded_in_vain(scheme)
@@ -230,11 +261,13 @@ pub fn surviving(
     all_fit(result, good, bad, spare, confirmed) and all_have_lengths(result, options)
   }
 
-  digit_counts = options.digit_counts()
-  if contradicts(confirmed, bad, digit_counts) { return [] }
+  (digit_counts, formats) = (options.digit_counts(), options.stated_formats())
+  if contradicts(confirmed, bad, digit_counts, formats) { return [] }
 
-  // An example of a length that wasn't stated is an exception to every scheme, and costs no steps.
-  var kept = good.filter(number => is_allowed(number.digits.size, digit_counts))
+  // An example of a length or a format that wasn't stated is rejected by every scheme, and costs no
+  // steps.
+  matching_bad = bad.filter(number => matches_any(number.digits, formats))
+  var kept = good.filter(number => can_exist(number, digit_counts, formats))
   prove kept == of_lengths(good, digit_counts)
   prove every scheme: Scheme {
     if scheme.digit_counts == digit_counts {
@@ -255,18 +288,28 @@ pub fn surviving(
   }
 
   tables = tables_to_try(good + confirmed, options)
-  surviving_in_order(tables, kept, bad, left, confirmed, options, edit effort)
+  surviving_in_order(tables, kept, matching_bad, left, confirmed, options, edit effort)
 }
 
-// Whether a confirmed identifier is also bad, or of a length that wasn't stated. The search would
-// find that nothing fits, but it might run out of steps first.
-fn contradicts(confirmed: [Identifier], bad: [Identifier], stated: DigitCounts?) -> Bool {
-  claim result
-    == any number in confirmed { bad.has(number) or not is_among(number.digits.size, stated) }
+fn can_exist(number: Identifier, digit_counts: DigitCounts?, formats: Formats?) -> Bool {
+  is_allowed(number.digits.size, digit_counts) and matches_any(number.digits, formats)
+}
+
+// Whether a confirmed identifier is also bad, or of a length or a format that wasn't stated. A
+// search might run out of steps before it found that nothing fits.
+fn contradicts(
+  confirmed: [Identifier],
+  bad: [Identifier],
+  digit_counts: DigitCounts?,
+  formats: Formats?,
+) -> Bool {
+  claim result == any number in confirmed {
+    bad.has(number) or not can_exist(number, digit_counts, formats)
+  }
 
   accepted = Set.of(confirmed)
   bad.any(number => accepted.has(number))
-    or confirmed.any(number => not is_allowed(number.digits.size, stated))
+    or confirmed.any(number => not can_exist(number, digit_counts, formats))
 }
 
 fn surviving_in_order(
@@ -290,7 +333,7 @@ fn surviving_in_order(
     all_fit(result, good, bad, spare, confirmed) and all_have_lengths(result, options)
   }
 
-  digit_counts = options.digit_counts()
+  (digit_counts, formats) = (options.digit_counts(), options.stated_formats())
   ranges = ranges_to_try(good + confirmed, spare, digit_counts)
   var families = List<Family>()
   for at, (shortest, longest) in ranges {
@@ -330,7 +373,7 @@ fn surviving_in_order(
         }
       }
 
-      add_families(edit families, layout, tables, good, bad, spare, confirmed, edit effort)
+      add_families(edit families, layout, formats, tables, good, bad, spare, confirmed, edit effort)
     }
   }
 
@@ -383,6 +426,7 @@ fn ranges_to_try(good: [Identifier], spare: Size, stated: DigitCounts?) -> List<
 fn add_families(
   edit families: List<Family>,
   layout: Layout,
+  formats: Formats?,
   tables: [CheckTable],
   good: [Identifier],
   bad: [Identifier],
@@ -443,8 +487,8 @@ fn add_families(
 
     if layout.is_redundant(checks.size) { continue }
     effort.spend(width + 1, width + 1)
-    family =
-      solve(layout, checks, good_rows, bad_rows, left, confirmed_rows, edit effort) else continue
+    family = solve(layout, formats, checks, good_rows, bad_rows, left, confirmed_rows, edit effort)
+      else continue
 
     families.push(family)
   }
@@ -453,6 +497,7 @@ fn add_families(
 // Returns the schemes of one variation that fit the examples, or none if there aren't any.
 fn solve(
   layout: Layout,
+  formats: Formats?,
   checks: CheckTable,
   good: [Example],
   bad: [Example],
@@ -484,7 +529,7 @@ fn solve(
     spare,
   }
 
-  Family { layout, checks, solutions: try Solutions.of(problem, edit effort) }
+  Family { layout, formats, checks, solutions: try Solutions.of(problem, edit effort) }
 }
 
 fn tables_to_try(good: [Identifier], options: Options) -> List<CheckTable> {

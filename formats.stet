@@ -149,6 +149,9 @@ internal fn Format.matches(self, digits: [Digit]) -> Bool {
   true
 }
 
+// The smallest digits that match.
+internal fn Format.lowest(self) -> List<Digit> { @places.map(place => lowest_digit(place)) }
+
 // How many of the digits would have to change for them to match. There's one for each place.
 internal fn Format.distance(self, digits: [Digit]) -> Int {
   var count = 0

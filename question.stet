@@ -27,6 +27,13 @@ internal fn between(first: Scheme, second: Scheme, examples: [Identifier]) -> Qu
   ask(first, second, digits)
 }
 
+// Whether the schemes give the same checks throughout one of their formats, or everywhere if they
+// have none.
+internal fn agree(first: Scheme, second: Scheme, within: Format?) -> Bool {
+  format = within else return dispute_from_zeros(first, second) is none
+  dispute_in(first, second, format.lowest(), format) is none
+}
+
 // The lengths that either scheme takes and any between them, longest first.
 fn lengths(first: Scheme, second: Scheme) -> List<Int> {
   shortest = max(1, min(first.min_digits, second.min_digits))

@@ -74,6 +74,9 @@ pub fn Solutions.is_fixed(self, at: Int) -> Bool {
   @narrowed.space.is_fixed(at)
 }
 
+// Whether the row's product is the same for every solution.
+pub fn Solutions.settles(self, row: [u8]) -> Bool { @narrowed.space.values(row).count() <= 1 }
+
 // Returns a solution that also meets these conditions, if there is one.
 pub fn Solutions.find(self, conditions: [Condition], edit effort: Effort) -> List<u8>? {
   claim if succeeds and result is some(found) {
@@ -91,7 +94,7 @@ pub fn Solutions.find(self, conditions: [Condition], edit effort: Effort) -> Lis
 
 fn Solutions.first_unsettled(self, rows: [List<u8>], edit effort: Effort) -> List<u8>? {
   effort.spend(rows.size, @narrowed.space.point.size)
-  try rows.first_where(row => @narrowed.space.values(row).count() > 1)
+  try rows.first_where(row => not @settles(row))
 }
 
 fn Solutions.fewest_broken(self, edit effort: Effort) -> List<u8> {

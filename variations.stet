@@ -1,6 +1,7 @@
 // Lists the variations to try. Once one is chosen, the check is linear in the offset and the
 // weights, so those can be solved for.
 
+import ./formats { Format }
 import ./identifier { Digit }
 import ./scheme {
   CheckTable, DigitCounts, Direction, Modulus, Multiplier, fold, is_allowed, is_among, never_issued,
@@ -40,6 +41,33 @@ pub fn Layout.row(self, digits: [Digit]) -> List<u8>? {
   row[0] = 1
   for at, digit in digits { row[1 + first + at] = fold(@multipliers[first + at], digit) }
   row
+}
+
+// The row of the format's lowest number.
+pub fn Layout.base_row(self, format: Format) -> List<u8> {
+  @row(format.lowest()) else panic("a layout takes the length of each format")
+}
+
+// The base row, and the smallest step at each position that can move. Every number in the format
+// has a row that's a sum of these, so their values settle all of its checks.
+pub fn Layout.spanning_rows(self, format: Format) -> List<List<u8>> {
+  base = @base_row(format)
+  first = @direction.skipped(@multipliers.size, format.places.size)
+  var rows: List<List<u8>> = [base]
+  for at in format.prefix.size..format.places.size {
+    var step = 0
+    for digit, is_allowed in format.places[at] {
+      moved = Int(fold(@multipliers[first + at], Digit(digit))) - base[1 + first + at]
+      if is_allowed { step = step.gcd(moved) }
+    }
+
+    if step == 0 { continue }
+    var row = List.filled(base.size, u8(0))
+    row[1 + first + at] = u8(step)
+    rows.push(row)
+  }
+
+  rows
 }
 
 pub spec fn Layout.takes(self, digit_count: Int) -> Bool {

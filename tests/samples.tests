@@ -14,18 +14,29 @@ pub fn long_cards() -> List<Text> { cards_from_powers(7, 20, 15) }
 // 60 cards of 13 digits, from 2058911320949 on.
 pub fn short_cards() -> List<Text> { cards_from_powers(3, 30, 12) }
 
-// Each is the leading digits of a power, and then their Luhn check.
-fn cards_from_powers(base: Int, first_exponent: Int, digit_count: Int) -> List<Text> {
-  List.filled_by(60, at => {
-    body = power_digits(base, first_exponent + at)[..digit_count].map(digit => "{digit}").join("")
-    body + (Issuer.card.check(body) else panic("Luhn skips no number"))
-  })
+// 60 cards of 16 digits that all begin with 453201, from 4532017979226621 on.
+pub fn prefixed_cards() -> List<Text> {
+  leading_digits(7, 20, 60, 9).map(digits => with_luhn("453201{digits}"))
 }
 
-// The powers are too large for an Int, so this does long multiplication.
-fn power_digits(base: Int, exponent: Int) -> List<Int> {
-  var backward: List<Int> = [1]
-  for _ in 0..exponent {
+// Each is the leading digits of a power, and then their Luhn check.
+fn cards_from_powers(base: Int, first_exponent: Int, digit_count: Int) -> List<Text> {
+  leading_digits(base, first_exponent, 60, digit_count).map(body => with_luhn(body))
+}
+
+pub fn with_luhn(body: Str) -> Text {
+  body + (Issuer.card.check(body) else panic("Luhn skips no number"))
+}
+
+// The start of each of `count` powers. They're too large for an Int, so this does long
+// multiplication.
+pub fn leading_digits(base: Int, first_exponent: Int, count: Int, digit_count: Int) -> List<Text> {
+  var backward: List<Int> = [1], starts = List<Text>()
+  for exponent in 0..first_exponent + count {
+    if exponent >= first_exponent {
+      starts.push(backward.last_items(digit_count).reversed().map(digit => "{digit}").join(""))
+    }
+
     var carry = 0
     for edit digit in backward {
       product = digit * base + carry
@@ -36,7 +47,8 @@ fn power_digits(base: Int, exponent: Int) -> List<Int> {
     if carry > 0 { backward.push(carry) }
   }
 
-  backward.reversed()
+  starts
 }
 
 expect long_cards()[0] == "7979226629761209" and short_cards()[0] == "2058911320949"
+expect prefixed_cards()[0] == "4532017979226621"

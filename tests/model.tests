@@ -1,6 +1,8 @@
 // Compares the package with a model that tries every scheme, one at a time, on short identifiers.
 
-import checkdigit { Candidate, CheckTable, Findings, Length, Options, Scheme, Verdict, infer }
+import checkdigit {
+  Candidate, CheckTable, Findings, Format, Length, Modulus, Options, Scheme, Verdict, infer,
+}
 import random
 import ./issuers { random_digits, weighted }
 
@@ -14,6 +16,17 @@ data Model {
   shortest: Int,
   // The lengths that were stated, if any were. These count the check.
   stated: List<Length> = [],
+  patterns: List<Pattern> = [],
+}
+
+// A format, as the digits that each of its places allows.
+data Pattern { places: List<Text> }
+
+fn matches(patterns: [Pattern], body: Str) -> Bool {
+  patterns.is_empty() or patterns.any(pattern => {
+    pattern.places.size == body.size
+      and List.filled_by(body.size, at => at).all(at => pattern.places[at].has(body[at]))
+  })
 }
 
 type Doubling = neither | first | second
@@ -26,10 +39,10 @@ fn allows(stated: [Length], length: Int) -> Bool {
   stated.is_empty() or stated.any(each => each == length)
 }
 
-// What each weight is multiplied by, or none for a wrong length.
+// What each weight is multiplied by, or none for a wrong length or format.
 fn Model.values(self, body: Str) -> List<Int>? {
   if body.size < @shortest or body.size > @weights.size { return none }
-  if not allows(@stated, body.size + 1) { return none }
+  if not allows(@stated, body.size + 1) or not matches(@patterns, body) { return none }
   List.filled_by(body.size, at => {
     digit = Int(body[if @is_from_left { at } else { body.size - 1 - at }] - '0')
     if @doubles.applies(at) { [0, 2, 4, 6, 8, 1, 3, 5, 7, 9][digit] } else { digit }
@@ -59,7 +72,18 @@ fn usual_tables(modulus: Int, good: [Text]) -> List<Text> {
   ["---", "012", "000", "ABC"].map(high => "{digits}{high}"[..modulus])
 }
 
-data World { options: Options, good: List<Text>, bad: List<Text>, confirmed: List<Text> = [] }
+data World {
+  options: Options,
+  good: List<Text>,
+  bad: List<Text>,
+  confirmed: List<Text> = [],
+  patterns: List<Pattern> = [],
+}
+
+// Formats state the lengths too.
+fn World.lengths(self) -> List<Length> {
+  @options.lengths + @patterns.map(pattern => Length(pattern.places.size + 1))
+}
 
 // The examples that say which lengths and letters to try, and which positions vary.
 fn World.seen(self) -> List<Text> { @good + @confirmed }
@@ -71,7 +95,7 @@ fn World.tables(self) -> List<Text> {
 
 // The fewest and the most digits of the stated lengths, or else those of any two examples.
 fn World.ranges(self) -> List<(Int, Int)> {
-  if @options.lengths.min() is some(shortest) and @options.lengths.max() is some(longest) {
+  if @lengths().min() is some(shortest) and @lengths().max() is some(longest) {
     return [(shortest - 1, longest - 1)]
   }
 
@@ -83,13 +107,23 @@ fn World.ranges(self) -> List<(Int, Int)> {
 
 // Every scheme that fits.
 fn World.survivors(self) -> List<Model> {
-  stated = @options.lengths
+  (stated, patterns) = (@lengths(), @patterns)
   var models = List<Model>()
   for (shortest, longest) in @ranges() {
     for doubles in Doubling.all {
       for is_from_left in [false, true] {
         weights = List.filled(longest, 0)
-        shape = Model { table: "", offset: 0, weights, doubles, is_from_left, shortest, stated }
+        shape = Model {
+          table: "",
+          offset: 0,
+          weights,
+          doubles,
+          is_from_left,
+          shortest,
+          stated,
+          patterns,
+        }
+
         for modulus, alike in @tables().group_by(table => table.size) {
           models.append(@fitting(shape, modulus, alike))
         }
@@ -132,7 +166,7 @@ fn World.fitting(self, shape: Model, modulus: Int, alike: [Text]) -> List<Model>
 
 data Example { values: List<Int>, check: u8 }
 
-// Leaves out the numbers of a wrong length.
+// Leaves out the numbers of a wrong length or format.
 fn examples(shape: Model, numbers: [Text]) -> List<Example> {
   numbers.filter_map(number => {
     Example { values: try shape.values(number[..number.size - 1]), check: number[number.size - 1] }
@@ -257,7 +291,7 @@ fn rank(candidate: Candidate, world: World) -> (Int, Int, Bool) {
   costs = candidate.exceptions.map(at => {
     length = world.good[at].size
     is_in_range = scheme.min_digits <= length - 1 <= scheme.terms.size
-    if is_in_range and allows(world.options.lengths, length) { 10 } else { 1 }
+    if is_in_range and allows(world.lengths(), length) { 10 } else { 1 }
   })
 
   (costs.sum() + 3 * extra_lengths, extra_lengths, scheme.terms.any(term => term.multiplier != 1))
@@ -275,6 +309,7 @@ fn expect_weights(world: World, findings: Findings, survivors: [Model]) {
 fn expect_question(world: World, findings: Findings, survivors: [Model]) {
   if findings.question is some(question) {
     expect verdict_of(survivors, question.identifier) == :undecided
+    expect matches(world.patterns, question.identifier[..question.identifier.size - 1])
     for scheme in [question.accepted_by, question.rejected_by] {
       expect world.good.count(number => not scheme.accepts(number)) <= world.options.max_mistyped
       expect not world.bad.any(number => scheme.accepts(number))
@@ -283,7 +318,11 @@ fn expect_question(world: World, findings: Findings, survivors: [Model]) {
   } else {
     for length in 1..=3 {
       for body in List.filled_by(10.pow(length), n => n.zero_pad(length)) {
-        expect survivors.all(model => model.check(body) == survivors[0].check(body))
+        check = survivors[0].check(body)
+        expect survivors.all(model => model.check(body) == check)
+        expect findings.candidates.all(
+          each => each.scheme.check_for(body).map(it => "{it}") == check
+        )
       }
     }
   }
@@ -306,6 +345,13 @@ fn expect_verdicts(
     }
 
     numbers.push(number)
+  }
+
+  for pattern in world.patterns {
+    for _ in 0..10 {
+      body = pattern.random_body(edit rng)
+      numbers.push(body + (survivors[rng.below(survivors.size)].check(body) else "0"))
+    }
   }
 
   for number in numbers {
@@ -422,4 +468,74 @@ test "the findings are those of trying every scheme modulo 11, with confirmed le
   world.good.retain(number => not number.ends_with("K"))
   if not world.good.is_empty() { world.confirm_some(edit rng) }
   expect_world(world, issuer, edit rng)
+}
+
+// Most places are fixed, or allow digits that some modulus can't tell apart.
+fn random_pattern(edit rng: random.Rng, width: Int) -> Pattern {
+  choices = ["0123456789", "0123456789", "46", "05", "147", "01", "289"]
+  places = List.filled_by(width, _ => {
+    if rng.chance(0.5) { "{rng.below(10)}" } else { "{choices[rng.below(choices.size)]}" }
+  })
+
+  Pattern { places }
+}
+
+fn Pattern.random_body(self, edit rng: random.Rng) -> Text {
+  @places.map(place => "{Char(place[rng.below(place.size)])}").join("")
+}
+
+// Some formats may have no example, and some examples match none. Formats often share places.
+fn world_with_formats(issuer: Model, take options: Options, edit rng: random.Rng) -> World {
+  width = issuer.weights.size
+  var patterns: List<Pattern> = [random_pattern(edit rng, width)]
+  for _ in 0..rng.below(4) {
+    var next = random_pattern(edit rng, rng.between(issuer.shortest, width))
+    for at in 0..next.places.size {
+      if rng.chance(0.4) { next.places[at] = patterns[0].places[at] }
+    }
+
+    patterns.push(next)
+  }
+
+  options.formats =
+    patterns.map(pattern => Format(pattern.places.map(place => "[{place}]").join("") + "?"))
+  var world = World { options, good: [], bad: [], patterns }
+  if rng.chance(0.2) { world.options.lengths = world.lengths() }
+
+  used_count = rng.between(1, patterns.size)
+  for _ in 0..world.options.max_mistyped + rng.between(1, 25) {
+    body = patterns[rng.below(used_count)].random_body(edit rng)
+    if rng.chance(0.03) {
+      world.good.push(issuer.random_number(edit rng))
+    } else {
+      world.good.push(body + (issuer.check(body) else "0"))
+    }
+  }
+
+  for _ in 0..rng.below(4) {
+    body = patterns[rng.below(patterns.size)].random_body(edit rng)
+    number = if rng.chance(0.3) { issuer.random_number(edit rng) } else { "{body}{rng.below(4)}" }
+    if not issuer.accepts(number) or rng.chance(0.2) { world.bad.push(number) }
+  }
+
+  if rng.chance(0.4) { world.confirm_some(edit rng) }
+  world
+}
+
+test "the findings are those of trying every scheme with the stated formats" (seed: u32) {
+  set_time_limit(120s)
+  var rng = random.new(seed)
+  check_tables = rng.sample(own_tables, rng.between(1, 2))
+  issuer = Model { ..random_issuer(edit rng, check_tables[0], 3), shortest: rng.between(1, 3) }
+  options = Options { max_mistyped: rng.below(3), moduli: [], check_tables }
+  expect_world(world_with_formats(issuer, options, edit rng), issuer, edit rng)
+}
+
+test "the findings are those of trying every scheme modulo 10 to 13, with formats" (seed: u32) {
+  set_time_limit(120s)
+  var rng = random.new(seed)
+  modulus = Modulus(rng.between(10, 13))
+  issuer = usual_issuer(edit rng, modulus, 2)
+  options = Options { max_mistyped: rng.below(2), moduli: [modulus] }
+  expect_world(world_with_formats(issuer, options, edit rng), issuer, edit rng)
 }

@@ -22,6 +22,8 @@ pub fn Basis.new(modulus: Modulus, is_free: [Bool]) -> Basis {
 
 // Keeps more entries, until all of this row's follow from them.
 pub fn Basis.cover(edit self, row: [u8], edit effort: Effort) {
+  require row.size == @recipes.size
+
   loop {
     effort.spend(row.size, @kept.size)
     short = @shorten(row)

@@ -11,10 +11,17 @@ import ./scheme { CheckTable, DigitCounts, Modulus, Remainder, Scheme, Term, is_
 import ./search { Condition, Effort, Problem, broken, meets_all }
 import ./solutions { Solutions }
 import ./space { Remainders, Space, is_vector, sum_of_products, unit, value_of }
+import ./unknowns { Unknowns }
 import ./variations { Layout }
 
-// All the surviving schemes of one variation. Each solution is an offset and then the weights.
-pub type Family { layout: Layout, formats: Formats?, checks: CheckTable, solutions: Solutions }
+// All the surviving schemes of one variation. Each solution has a value for each unknown.
+pub type Family {
+  layout: Layout,
+  formats: Formats?,
+  checks: CheckTable,
+  unknowns: Unknowns,
+  solutions: Solutions,
+}
   claim @solutions.modulus() == @checks.size and @solutions.has_its_samples()
   claim every vector: List<u8> {
     if @solutions.has(vector) {
@@ -50,16 +57,16 @@ pub fn Family.find_unlike(self, other: Scheme, edit effort: Effort) -> Scheme? {
 
   size = @solutions.best().size
   stated = @formats else {
-    units = List.filled_by(size, at => unit(size, at))
+    units = List.filled_by(size, at => Frozen.of(unit(size, at)))
     return @find_unlike_in(none, other, units, [], edit effort)
   }
 
   // Weights that a format can't tell apart may be countless, so only its sums are compared. Taking
   // the formats one at a time keeps the choices in each from multiplying.
   for format in stated.value {
-    var rows = @layout.spanning_rows(format)
+    var rows = @layout.spanning_rows(format).map(row => @unknowns.shorten(Frozen.of(row)))
     effort.spend(rows.size, size)
-    rows.retain(row => not @solutions.settles(row))
+    rows.retain(row => not @solutions.settles(row.value))
     if @find_unlike_in(format, other, rows, [], edit effort) is some(found) { return found }
   }
 
@@ -73,7 +80,7 @@ fn Family.find_unlike_in(
   self,
   format: Format?,
   other: Scheme,
-  rows: [List<u8>],
+  rows: [Frozen<List<u8>>],
   chosen: [Condition],
   edit effort: Effort,
 ) -> Scheme? {
@@ -88,7 +95,7 @@ fn Family.find_unlike_in(
 
   // If the table repeats, values that are a whole period apart give the same checks.
   period = period_of(@checks)
-  row = Frozen.of(rows[chosen.size])
+  row = rows[chosen.size]
   for value in 0..period {
     next = Condition { row, allowed: Remainders.below(@checks.size, n => n % period == value) }
     found = @find_unlike_in(format, other, rows, chosen + [next], edit effort)
@@ -115,7 +122,9 @@ pub fn Family.disputed(self) -> List<Int> {
     }
   }
 
-  List.filled_by(@layout.multipliers.size, at => at).filter(at => not @solutions.is_fixed(1 + at))
+  List.filled_by(@layout.multipliers.size, at => at).filter(at => {
+    not (@unknowns.index_of(1 + at) is some(index) and @solutions.is_fixed(index))
+  })
 }
 
 // Whether any of the schemes gives this answer when it's asked if it accepts the number.
@@ -128,7 +137,7 @@ pub fn Family.can_answer(self, number: Identifier, answer: Bool, edit effort: Ef
   if not matches_any(number.digits, @formats) { return not answer }
   row = @layout.row(number.digits) else return not answer
   accepted = Condition {
-    row: Frozen.of(row),
+    row: @unknowns.shorten(Frozen.of(row)),
     allowed: remainders_written_as(number.check, @checks),
   }
 
@@ -151,13 +160,14 @@ fn Family.scheme(self, solution: [u8]) -> Scheme {
   claim never panics
   claim @has(result) and is_of(result, @layout, @checks) and vector_of(result) == solution
 
+  vector = @unknowns.lengthen(solution)
   terms = List.filled_by(@layout.multipliers.size, at => {
-    Term { weight: Remainder(solution[1 + at]), multiplier: @layout.multipliers[at] }
+    Term { weight: Remainder(vector[1 + at]), multiplier: @layout.multipliers[at] }
   })
 
   Scheme {
     terms,
-    offset: Remainder(solution[0]),
+    offset: Remainder(vector[0]),
     checks: @checks,
     direction: @layout.direction,
     min_digits: @layout.min_digits,
@@ -349,7 +359,8 @@ fn surviving_in_order(
     }
 
     // This comes before the layouts, since a stated length may be too long even to hold one.
-    effort.check_unknowns(longest + 1)
+    // A format's length isn't, since its places are already held.
+    if formats is none { effort.check_unknowns(longest + 1) }
     layouts = variations.layouts(shortest, longest, options.folds, digit_counts)
     spec before = families
     for done, layout in layouts {
@@ -472,6 +483,7 @@ fn add_families(
   good_rows = examples(layout, good)
   bad_rows = examples(layout, bad)
   left = spare - (good.size - good_rows.size)
+  var latest: Unknowns? = none
   for at, checks in tables {
     invariant every scheme: Scheme {
       if is_of(scheme, layout, scheme.checks)
@@ -486,9 +498,25 @@ fn add_families(
     }
 
     if layout.is_redundant(checks.size) { continue }
-    effort.spend(width + 1, width + 1)
-    family = solve(layout, formats, checks, good_rows, bad_rows, left, confirmed_rows, edit effort)
-      else continue
+
+    // Tables of the same modulus usually come together.
+    if latest?.modulus != checks.size {
+      latest = Unknowns.of(layout, formats, checks.size, edit effort)
+    }
+
+    unknowns = latest else panic("it was just worked out")
+    effort.spend(unknowns.count(), unknowns.count())
+    family = solve(
+      layout,
+      formats,
+      checks,
+      unknowns,
+      good_rows,
+      bad_rows,
+      left,
+      confirmed_rows,
+      edit effort,
+    ) else continue
 
     families.push(family)
   }
@@ -499,6 +527,7 @@ fn solve(
   layout: Layout,
   formats: Formats?,
   checks: CheckTable,
+  unknowns: Unknowns,
   good: [Example],
   bad: [Example],
   spare: Size,
@@ -515,21 +544,21 @@ fn solve(
     }
   }
 
-  certain = clearest_first(conditions(confirmed, checks))
+  certain = clearest_first(conditions(confirmed, checks, unknowns))
   prove every vector: List<u8> {
     meets_all(vector, certain, checks.size) == (unmet(vector, confirmed, checks) == 0)
   }
 
-  var space = Space.whole(checks.size, layout.multipliers.size + 1)
+  var space = Space.whole(checks.size, unknowns.count())
   open = try search.narrow(edit space, certain, edit effort)
   problem = Problem {
     space,
-    wanted: clearest_first(conditions(good, checks)),
-    required: open + negations(conditions(bad, checks), checks.size),
+    wanted: clearest_first(conditions(good, checks, unknowns)),
+    required: open + negations(conditions(bad, checks, unknowns), checks.size),
     spare,
   }
 
-  Family { layout, formats, checks, solutions: try Solutions.of(problem, edit effort) }
+  Family { layout, formats, checks, unknowns, solutions: try Solutions.of(problem, edit effort) }
 }
 
 fn tables_to_try(good: [Identifier], options: Options) -> List<CheckTable> {
@@ -590,14 +619,17 @@ fn examples(layout: Layout, identifiers: [Identifier]) -> List<Example> {
 }
 
 // For each example, the condition that a scheme accepts it.
-fn conditions(examples: [Example], checks: CheckTable) -> List<Condition> {
+fn conditions(examples: [Example], checks: CheckTable, unknowns: Unknowns) -> List<Condition> {
   claim result.size == examples.size
   claim every vector: List<u8> {
     broken(vector, result, checks.size) == unmet(vector, examples, checks)
   }
 
   written_as = List.filled_by('Z' + 1, check => remainders_written_as(u8(check), checks))
-  examples.map(example => Condition { row: example.row, allowed: written_as[example.check] })
+  examples.map(example => Condition {
+    row: unknowns.shorten(example.row),
+    allowed: written_as[example.check],
+  })
 }
 
 fn negations(conditions: [Condition], modulus: Modulus) -> List<Condition> {

@@ -149,6 +149,9 @@ internal fn Format.matches(self, digits: [Digit]) -> Bool {
   true
 }
 
+// Whether this place allows just one digit.
+internal fn Format.fixes(self, at: Int) -> Bool { only_digit(@places[at]) is not none }
+
 // The smallest digits that match.
 internal fn Format.lowest(self) -> List<Digit> { @places.map(place => lowest_digit(place)) }
 

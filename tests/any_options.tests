@@ -1,7 +1,9 @@
 // The claims are about calls that return, so these tests look for a panic or a hang, with options
 // and lengths that the model can't reach.
 
-import checkdigit { CheckTable, Fold, Length, Modulus, Options, Remainder, Scheme, Term, infer }
+import checkdigit {
+  CheckTable, Fold, Format, Length, Modulus, Options, Remainder, Scheme, Term, infer,
+}
 import random
 import tasks
 import ./issuers { random_digits }
@@ -68,6 +70,41 @@ test "any lengths and confirmed examples give findings or a stated failure" (
   findings = infer(padded(good), padded(bad), options, padded(confirmed)) catch _ { return }
   for text in padded(bad) { expect findings.verdict(text) == :invalid }
   for text in padded(confirmed) { expect findings.verdict(text) == :valid }
+}
+
+test "a scheme with any table, fold and formats survives, and is safe once no question is left" (
+  seed: u32,
+) {
+  var rng = random.new(seed)
+  (checks, fold, width) = (random_table(edit rng), random_fold(edit rng), rng.between(3, 14))
+  terms = List.filled_by(width, at => {
+    Term { weight: Remainder(rng.below(checks.size)), multiplier: fold[at % fold.size] }
+  })
+
+  real = Scheme { terms, checks, direction: :from_left, min_digits: 1 }
+  shapes = List.filled_by(rng.between(1, 4), _ => {
+    random_digits(edit rng, width - 3) + ["###", "#", "0#", "7"][rng.below(4)]
+  })
+
+  bodies = List.filled_by(80, at => {
+    shape = shapes[at % shapes.size]
+    shape.char_list()
+      .map(place => if place == '#' { "{rng.below(10)}" } else { "{place}" })
+      .join("")
+  })
+
+  numbers = bodies.filter_map(body => "{body}{try real.check_for(body)}")
+  if numbers.is_empty() { return }
+  formats = shapes.map(shape => Format("{shape}?"))
+  options = Options { moduli: [], check_tables: [checks], folds: [fold], formats }
+  findings = infer(numbers.first_items(rng.between(1, 60)), [], options)
+  for number in numbers {
+    verdict = findings.verdict(number)
+    expect verdict == :valid or (verdict == :undecided and findings.question is not none)
+    if findings.question is none {
+      expect findings.candidates.all(each => each.scheme.accepts(number))
+    }
+  }
 }
 
 fn padded(numbers: [u16]) -> List<Text> { numbers.map(number => Int(number).zero_pad(2)) }

@@ -1,6 +1,8 @@
 import checkdigit { Findings, Format, FormatError, InferError, Options, Scheme, infer }
 import json
-import ./samples { accounts, prefixed_cards }
+import random
+import ./issuers { random_digits }
+import ./samples { accounts, leading_digits, prefixed_cards, with_luhn }
 
 const card = "4532 01## #### ###?"
 
@@ -103,4 +105,50 @@ test "the order of the formats and any repeats change no verdict" {
   number = each("41234567", "41234560", "51234560", "52234567", "46531597")
   expect mixed.verdict(number) == plain.verdict(number)
   expect "{mixed.best().scheme}".ends_with("matching [45]1#####? or 4######?")
+}
+
+test "300 formats with a long prefix leave no question" {
+  set_time_limit(120s)
+  starts = List.filled_by(300, at => "9900112233445566{100 + 3 * at}")
+  tails = leading_digits(7, 20, 3_000, 6)
+  good = List.filled_by(3_000, at => with_luhn(starts[at % 300] + tails[at]))
+  expect good[0] == "99001122334455661007979227"
+
+  formats = starts.map(start => Format("{start}######?"))
+  findings = infer(good, [], Options { formats, max_mistyped: 30, max_steps: 100_000_000 })
+  expect findings.question is none
+  expect findings.verdict("99001122334455669970000004") == :valid
+  expect findings.verdict("99001122334455661010000003") == :invalid
+}
+
+// Solving for each weight of the prefix would take ten times this many steps for one variation.
+test "fixed prefixes take few steps, however long they are" {
+  var rng = random.new(1)
+  prefixes = List.filled_by(each(1, 2), _ => random_digits(edit rng, 1_000))
+  good =
+    List.filled_by(60, at => with_luhn(prefixes[at % prefixes.size] + random_digits(edit rng, 6)))
+  formats = prefixes.map(prefix => Format("{prefix}######?"))
+  findings = infer(good, [], Options { formats, max_steps: 10_000_000 })
+  expect findings.question is none and findings.undetermined == List.filled_by(1_000, at => at)
+  expect findings.verdict(with_luhn("{prefixes[0]}123456")) == :valid
+}
+
+test "weights that no matching number tells apart aren't compared one by one" {
+  var rng = random.new(2)
+  good = List.filled_by(80, _ => {
+    with_luhn(List.filled_by(30, _ => "{rng.below(2) * 4}").join("") + random_digits(edit rng, 6))
+  })
+
+  options = Options { ..stating(["{"[04]".repeat(30)}######?"]), max_steps: 100_000_000 }
+  findings = infer(good, [], Options { ..options, moduli: [10] })
+  expect findings.question is none and findings.undetermined.size == 30
+}
+
+// Under each format, the sum may be any of the remainders that are written as 0.
+test "remainders that share a check aren't tried in every combination of formats" {
+  var rng = random.new(3)
+  bodies = List.filled_by(30, _ => random_digits(edit rng, 50))
+  formats = bodies.map(body => Format("{body}?"))
+  options = Options { formats, moduli: [11], folds: [], max_steps: 300_000_000 }
+  expect infer(bodies.map(body => "{body}0"), [], options).question is none
 }

@@ -1,9 +1,9 @@
-import checkdigit { Length, Options, Scheme, infer }
+import checkdigit { Format, Length, Options, Scheme, infer }
 import json
 import random
 import tasks
 import ./issuers { random_digits }
-import ./samples { long_cards, short_cards }
+import ./samples { long_cards, prefixed_cards, short_cards }
 
 const fifteen_digits = "378282246310005"
 
@@ -70,6 +70,20 @@ test "good examples of other lengths take no steps, however many and long they a
   findings = infer(good, [], Options { ..options, max_mistyped: good.size - 60, max_steps })
   expect findings.best().exceptions
     == List.filled_by(good.size, at => at).filter(at => good[at].size != 16)
+}
+
+test "examples that match no format take no steps, good or bad" (seed: u32) {
+  var rng = random.new(seed), good = prefixed_cards()
+  formats: List<Format> = [Format("453201#########?")]
+  options = Options { formats, moduli: [10], folds: [[2, 1]], max_steps: 1 << 22 }
+  max_steps = steps_needed(good, options)
+  strays = List.filled_by(rng.between(1, 20), _ => {
+    "5{random_digits(edit rng, if rng.chance(0.5) { 15 } else { 2.pow(rng.below(13)) })}"
+  })
+
+  findings =
+    infer(good + strays, strays, Options { ..options, max_mistyped: strays.size, max_steps })
+  expect findings.best().exceptions == List.filled_by(strays.size, at => 60 + at)
 }
 
 test "the order of the lengths and any repeats don't matter" {

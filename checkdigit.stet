@@ -7,7 +7,7 @@ import ./candidate
 import ./family { Family }
 import ./formats
 import ./identifier { Identifier }
-import ./options
+import ./options { takes_what_is_stated }
 import ./question
 import ./scheme
 import ./search { Effort }
@@ -132,7 +132,11 @@ pub fn infer(
     if is_tried(scheme, good + confirmed, options)
         and scheme.fits(good, bad, options.max_mistyped)
         and scheme.accepts_all(confirmed) {
-      if succeeds { result.has(scheme) } else { fails TooHard or is_too_few }
+      if succeeds {
+        result.has(scheme)
+      } else {
+        fails TooHard or is_too_few or options.contradict_themselves()
+      }
     }
   }
 
@@ -142,12 +146,16 @@ pub fn infer(
         scheme.fits(good, bad, options.max_mistyped)
           and scheme.accepts_all(confirmed)
           and options.has_lengths_of(scheme)
+          and options.has_formats_of(scheme)
       }
     }
   }
 
   claim if succeeds { lists_unreadable(result.unreadable_bad, bad) }
-  claim (fails InferError.too_few_examples) == is_too_few
+  claim (fails InferError.too_few_examples) == (is_too_few and not options.contradict_themselves())
+  claim (fails InferError.lengths_differ)
+    == (options.contradict_themselves()
+      and every text in confirmed { identifier.is_identifier(text) })
   claim every at: Int {
     (fails InferError.unreadable_confirmed(at)) == is_first_unreadable(at, confirmed)
   }
@@ -193,6 +201,13 @@ pub fn infer(
   families =
     family.surviving(readable, readable_bad, spare, readable_confirmed, options, edit effort)
   if families.is_empty() { fail InferError.nothing_fits }
+  prove every scheme: Scheme {
+    if survives(scheme, families) {
+      options.has_lengths_of(scheme) and options.has_formats_of(scheme)
+    }
+  } by {
+    takes_what_is_stated(scheme, options)
+  }
 
   var candidates =
     families.map(each => candidate_for(each, good, bad, options.max_mistyped, confirmed))

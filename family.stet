@@ -23,17 +23,16 @@ pub type Family {
   solutions: Solutions,
 }
   claim @solutions.modulus() == @checks.size and @solutions.has_its_samples()
+  claim @unknowns.modulus == @checks.size and @unknowns.suit(@layout, @formats)
   claim every vector: List<u8> {
-    if @solutions.has(vector) {
-      is_vector(vector, 1 + @layout.multipliers.size, @checks.size)
-    }
+    if @solutions.has(vector) { is_vector(vector, @unknowns.count(), @checks.size) }
   }
 
 pub spec fn Family.has(self, scheme: Scheme) -> Bool {
   opaque
   is_of(scheme, @layout, @checks)
     and scheme.formats == @formats
-    and @solutions.has(vector_of(scheme))
+    and @solutions.has(@unknowns.merged(vector_of(scheme)))
 }
 
 // One of the schemes with the fewest exceptions.
@@ -135,18 +134,18 @@ pub fn Family.can_answer(self, number: Identifier, answer: Bool, edit effort: Ef
 
   prove @has(@best())
   if not matches_any(number.digits, @formats) { return not answer }
-  row = @layout.row(number.digits) else return not answer
+  row = Frozen.of(@layout.row(number.digits) else return not answer)
   accepted = Condition {
-    row: @unknowns.shorten(Frozen.of(row)),
+    row: @unknowns.shorten(row),
     allowed: remainders_written_as(number.check, @checks),
   }
 
   prove every scheme: Scheme {
-    if is_of(scheme, @layout, @checks) {
-      accepted.is_met(vector_of(scheme), @checks.size) == scheme.passes(number)
+    if is_of(scheme, @layout, @checks) and scheme.formats == @formats {
+      accepted.is_met(@unknowns.merged(vector_of(scheme)), @checks.size) == scheme.passes(number)
     }
   } by {
-    row_gives_check(scheme, @layout, @checks, accepted.row.value, number)
+    row_gives_check(scheme, @layout, @checks, row.value, number)
   }
 
   condition = if answer { accepted } else { accepted.negated(@checks.size) }
@@ -158,7 +157,8 @@ pub fn Family.can_answer(self, number: Identifier, answer: Bool, edit effort: Ef
 fn Family.scheme(self, solution: [u8]) -> Scheme {
   proved require @solutions.has(solution)
   claim never panics
-  claim @has(result) and is_of(result, @layout, @checks) and vector_of(result) == solution
+  claim @has(result) and is_of(result, @layout, @checks) and result.formats == @formats
+  claim @unknowns.merged(vector_of(result)) == solution
 
   vector = @unknowns.lengthen(solution)
   terms = List.filled_by(@layout.multipliers.size, at => {
@@ -238,11 +238,13 @@ pub spec fn all_fit(
   }
 }
 
-pub spec fn all_have_lengths(families: [Family], options: Options) -> Bool {
+pub spec fn all_as_stated(families: [Family], options: Options) -> Bool {
   every each in families {
     every scheme: Scheme {
       if each.has(scheme) {
-        scheme.digit_counts == options.digit_counts() and options.has_lengths_of(scheme)
+        scheme.digit_counts == options.digit_counts()
+          and scheme.formats == options.stated_formats()
+          and options.are_kept_by(scheme)
       }
     }
   }
@@ -268,7 +270,7 @@ pub fn surviving(
   }
 
   claim if succeeds {
-    all_fit(result, good, bad, spare, confirmed) and all_have_lengths(result, options)
+    all_fit(result, good, bad, spare, confirmed) and all_as_stated(result, options)
   }
 
   (digit_counts, formats) = (options.digit_counts(), options.stated_formats())
@@ -278,13 +280,23 @@ pub fn surviving(
   // steps.
   matching_bad = bad.filter(number => matches_any(number.digits, formats))
   var kept = good.filter(number => can_exist(number, digit_counts, formats))
-  prove kept == of_lengths(good, digit_counts)
+  prove kept == as_stated(good, digit_counts, formats)
   prove every scheme: Scheme {
-    if scheme.digit_counts == digit_counts {
+    if scheme.digit_counts == digit_counts and scheme.formats == formats {
       scheme.misses(good) == good.size - kept.size + scheme.misses(kept)
     }
   } by {
-    other_lengths_are_misses(scheme, good)
+    others_are_misses(scheme, good)
+  }
+
+  prove every scheme: Scheme {
+    if scheme.formats == formats {
+      (scheme.misses(bad) == bad.size) == (scheme.misses(matching_bad) == matching_bad.size)
+    }
+  } by {
+    prove (scheme.misses(bad) == bad.size) == every number in bad { not scheme.passes(number) }
+    prove (scheme.misses(matching_bad) == matching_bad.size)
+      == every number in matching_bad { not scheme.passes(number) }
   }
 
   left = Size.of(spare - (good.size - kept.size)) else return []
@@ -302,6 +314,10 @@ pub fn surviving(
 }
 
 fn can_exist(number: Identifier, digit_counts: DigitCounts?, formats: Formats?) -> Bool {
+  claim never panics
+  claim result
+    == (is_among(number.digits.size, digit_counts) and is_matched(number.digits, formats))
+
   is_allowed(number.digits.size, digit_counts) and matches_any(number.digits, formats)
 }
 
@@ -314,7 +330,9 @@ fn contradicts(
   formats: Formats?,
 ) -> Bool {
   claim result == any number in confirmed {
-    bad.has(number) or not can_exist(number, digit_counts, formats)
+    bad.has(number)
+      or not is_among(number.digits.size, digit_counts)
+      or not is_matched(number.digits, formats)
   }
 
   accepted = Set.of(confirmed)
@@ -331,6 +349,9 @@ fn surviving_in_order(
   options: Options,
   edit effort: Effort,
 ) -> List<Family> {
+  proved require all_match(good, options.stated_formats())
+    and all_match(bad, options.stated_formats())
+    and all_match(confirmed, options.stated_formats())
   claim if succeeds {
     every scheme: Scheme {
       if is_sought(scheme, tables, good, bad, spare, confirmed, options) {
@@ -340,14 +361,14 @@ fn surviving_in_order(
   }
 
   claim if succeeds {
-    all_fit(result, good, bad, spare, confirmed) and all_have_lengths(result, options)
+    all_fit(result, good, bad, spare, confirmed) and all_as_stated(result, options)
   }
 
   (digit_counts, formats) = (options.digit_counts(), options.stated_formats())
   ranges = ranges_to_try(good + confirmed, spare, digit_counts)
   var families = List<Family>()
   for at, (shortest, longest) in ranges {
-    invariant all_fit(families, good, bad, spare, confirmed) and all_have_lengths(families, options)
+    invariant all_fit(families, good, bad, spare, confirmed) and all_as_stated(families, options)
     invariant every scheme: Scheme {
       if is_sought(scheme, tables, good, bad, spare, confirmed, options) {
         every i in 0..at {
@@ -359,13 +380,12 @@ fn surviving_in_order(
     }
 
     // This comes before the layouts, since a stated length may be too long even to hold one.
-    // A format's length isn't, since its places are already held.
+    // With formats there may be far fewer unknowns, so Unknowns.of checks those.
     if formats is none { effort.check_unknowns(longest + 1) }
     layouts = variations.layouts(shortest, longest, options.folds, digit_counts)
     spec before = families
     for done, layout in layouts {
-      invariant all_fit(families, good, bad, spare, confirmed)
-        and all_have_lengths(families, options)
+      invariant all_fit(families, good, bad, spare, confirmed) and all_as_stated(families, options)
 
       // What was found for the earlier ranges is never lost.
       invariant every scheme: Scheme {
@@ -445,13 +465,17 @@ fn add_families(
   confirmed: [Identifier],
   edit effort: Effort,
 ) {
+  proved require all_match(good, formats)
+    and all_match(bad, formats)
+    and all_match(confirmed, formats)
   claim if succeeds and all_fit(old families, good, bad, spare, confirmed) {
     all_fit(families, good, bad, spare, confirmed)
   }
 
   claim if succeeds {
     every each in families {
-      each.layout == layout or any earlier in old families { identical(earlier, each) }
+      (each.layout == layout and each.formats == formats)
+        or any earlier in old families { identical(earlier, each) }
     }
   }
 
@@ -466,6 +490,7 @@ fn add_families(
   claim if succeeds {
     every scheme: Scheme {
       if is_of(scheme, layout, scheme.checks)
+          and scheme.formats == formats
           and tables.has(scheme.checks)
           and not is_folded_in_vain(scheme)
           and scheme.passes_all(good, bad, spare, confirmed) {
@@ -485,8 +510,20 @@ fn add_families(
   left = spare - (good.size - good_rows.size)
   var latest: Unknowns? = none
   for at, checks in tables {
+    invariant if latest is some(unknowns) { unknowns.suit(layout, formats) }
+    invariant if all_fit(old families, good, bad, spare, confirmed) {
+      all_fit(families, good, bad, spare, confirmed)
+    }
+
+    invariant families.size >= (old families).size
+      and every i in 0..(old families).size { identical(families[i], (old families)[i]) }
+    invariant every i in (old families).size..families.size {
+      families[i].layout == layout and families[i].formats == formats
+    }
+
     invariant every scheme: Scheme {
       if is_of(scheme, layout, scheme.checks)
+          and scheme.formats == formats
           and not is_folded_in_vain(scheme)
           and scheme.passes_all(good, bad, spare, confirmed) {
         every i in 0..at {
@@ -505,6 +542,10 @@ fn add_families(
     }
 
     unknowns = latest else panic("it was just worked out")
+    prove unknowns.modulus == checks.size and unknowns.suit(layout, formats)
+    prove are_covered(good_rows, unknowns)
+      and are_covered(bad_rows, unknowns)
+      and are_covered(confirmed_rows, unknowns)
     effort.spend(unknowns.count(), unknowns.count())
     family = solve(
       layout,
@@ -534,10 +575,19 @@ fn solve(
   confirmed: [Example],
   edit effort: Effort,
 ) -> Family? {
+  proved require unknowns.modulus == checks.size and unknowns.suit(layout, formats)
+  proved require are_covered(good, unknowns)
+    and are_covered(bad, unknowns)
+    and are_covered(confirmed, unknowns)
+  claim if succeeds and result is some(family) {
+    family.layout == layout and family.formats == formats
+  }
+
   claim if succeeds {
     every scheme: Scheme {
       (result is some(family) and family.has(scheme))
         == (is_of(scheme, layout, checks)
+          and scheme.formats == formats
           and unmet(vector_of(scheme), good, checks) <= spare
           and unmet(vector_of(scheme), bad, checks) == bad.size
           and unmet(vector_of(scheme), confirmed, checks) == 0)
@@ -546,7 +596,10 @@ fn solve(
 
   certain = clearest_first(conditions(confirmed, checks, unknowns))
   prove every vector: List<u8> {
-    meets_all(vector, certain, checks.size) == (unmet(vector, confirmed, checks) == 0)
+    if vector.size == unknowns.row_size {
+      meets_all(unknowns.merged(vector), certain, checks.size)
+        == (unmet(vector, confirmed, checks) == 0)
+    }
   }
 
   var space = Space.whole(checks.size, unknowns.count())
@@ -586,8 +639,9 @@ data Example { row: Frozen<List<u8>>, check: Check }
 
 // Leaves out the identifiers whose length doesn't fit, which every scheme with this layout rejects.
 fn examples(layout: Layout, identifiers: [Identifier]) -> List<Example> {
+  claim are_rows_of(result, layout, identifiers)
   claim every scheme: Scheme {
-    if is_of(scheme, layout, scheme.checks) {
+    if is_of(scheme, layout, scheme.checks) and all_match(identifiers, scheme.formats) {
       scheme.misses(identifiers)
         == identifiers.size - result.size + unmet(vector_of(scheme), result, scheme.checks)
     }
@@ -595,8 +649,9 @@ fn examples(layout: Layout, identifiers: [Identifier]) -> List<Example> {
 
   var found = List<Example>()
   for at, number in identifiers {
+    invariant are_rows_of(found, layout, identifiers)
     invariant every scheme: Scheme {
-      if is_of(scheme, layout, scheme.checks) {
+      if is_of(scheme, layout, scheme.checks) and all_match(identifiers, scheme.formats) {
         scheme.misses(identifiers[..at])
           == at - found.size + unmet(vector_of(scheme), found, scheme.checks)
       }
@@ -604,7 +659,7 @@ fn examples(layout: Layout, identifiers: [Identifier]) -> List<Example> {
 
     row = layout.row(number.digits) else continue
     prove every scheme: Scheme {
-      if is_of(scheme, layout, scheme.checks) {
+      if is_of(scheme, layout, scheme.checks) and is_matched(number.digits, scheme.formats) {
         scheme.passes(number)
           == (scheme.checks[value_of(row, vector_of(scheme), scheme.checks.size)] == number.check)
       }
@@ -620,9 +675,12 @@ fn examples(layout: Layout, identifiers: [Identifier]) -> List<Example> {
 
 // For each example, the condition that a scheme accepts it.
 fn conditions(examples: [Example], checks: CheckTable, unknowns: Unknowns) -> List<Condition> {
+  proved require unknowns.modulus == checks.size and are_covered(examples, unknowns)
   claim result.size == examples.size
   claim every vector: List<u8> {
-    broken(vector, result, checks.size) == unmet(vector, examples, checks)
+    if vector.size == unknowns.row_size {
+      broken(unknowns.merged(vector), result, checks.size) == unmet(vector, examples, checks)
+    }
   }
 
   written_as = List.filled_by('Z' + 1, check => remainders_written_as(u8(check), checks))

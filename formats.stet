@@ -150,10 +150,26 @@ internal fn Format.matches(self, digits: [Digit]) -> Bool {
 }
 
 // Whether this place allows just one digit.
-internal fn Format.fixes(self, at: Int) -> Bool { only_digit(@places[at]) is not none }
+internal fn Format.fixes(self, at: Int) -> Bool {
+  claim if result { is_fixed(@places[at]) }
+
+  only_digit(@places[at]) is not none
+}
+
+pub spec fn is_fixed(place: Place) -> Bool {
+  every a in 0..10 {
+    every b in 0..10 {
+      if place[a] and place[b] { a == b }
+    }
+  }
+}
 
 // The smallest digits that match.
-internal fn Format.lowest(self) -> List<Digit> { @places.map(place => lowest_digit(place)) }
+internal fn Format.lowest(self) -> List<Digit> {
+  claim @allows(result)
+
+  @places.map(place => lowest_digit(place))
+}
 
 // How many of the digits would have to change for them to match. There's one for each place.
 internal fn Format.distance(self, digits: [Digit]) -> Int {

@@ -2,7 +2,7 @@
 
 import ./formats { Format, Formats, is_matched }
 import ./identifier { Digit }
-import ./scheme { CheckTable, DigitCounts, Modulus, Scheme }
+import ./scheme { CheckTable, DigitCounts, Modulus, Scheme, is_among }
 import ./variations { Fold }
 
 // How many characters an identifier has, counting its check and none that are ignored.
@@ -42,23 +42,38 @@ internal fn Options.stated_lengths(self) -> List<Length> {
   @formats.map(format => Length(format.places.size + 1))
 }
 
+// Whether that many digits and a check make a stated length.
+internal spec fn Options.has_count(self, digit_count: Int) -> Bool {
+  if @formats.is_empty() {
+    return any length in @lengths { length == digit_count + 1 }
+  }
+
+  any format in @formats { format.places.size == digit_count }
+}
+
 // Whether lengths and formats are both stated, and the lengths aren't just those of the formats.
 internal fn Options.lengths_differ(self) -> Bool {
+  claim result == @contradict_themselves()
+
   not @lengths.is_empty() and Set.of(@lengths) != Set.of(@stated_lengths())
+}
+
+internal spec fn Options.contradict_themselves(self) -> Bool {
+  not @lengths.is_empty()
+    and not @formats.is_empty()
+    and ((any length in @lengths {
+      every format in @formats { format.places.size + 1 != length }
+    })
+      or any format in @formats {
+        every length in @lengths { format.places.size + 1 != length }
+      })
 }
 
 // The stated lengths without their checks, or none if there aren't any.
 internal fn Options.digit_counts(self) -> DigitCounts? {
-  spec lengths = @stated_lengths()
-
-  claim (result is none) == lengths.is_empty()
+  claim (result is none) == (@lengths.is_empty() and @formats.is_empty())
   claim if result is some(counts) {
-    (every length in lengths {
-      any count in counts { count + 1 == length }
-    })
-      and (every count in counts {
-        any length in lengths { count + 1 == length }
-      })
+    (every digit_count: Int { is_among(digit_count, counts) == @has_count(digit_count) })
       and every j in 0..counts.size {
         every i in 0..j { counts[i] < counts[j] }
       }
@@ -72,4 +87,24 @@ internal spec fn Options.has_lengths_of(self, scheme: Scheme) -> Bool {
   @lengths.is_empty() or every digit_count: Int {
     scheme.takes(digit_count) == any length in @lengths { length == digit_count + 1 }
   }
+}
+
+// If formats are stated, the scheme takes each number that matches one, and no other.
+internal spec fn Options.has_formats_of(self, scheme: Scheme) -> Bool {
+  @formats.is_empty() or every digits: List<Digit> {
+    (scheme.takes(digits.size) and is_matched(digits, scheme.formats))
+      == any format in @formats { format.allows(digits) }
+  }
+}
+
+// The scheme goes by the formats and their lengths, or else by the lengths.
+internal spec fn Options.are_kept_by(self, scheme: Scheme) -> Bool {
+  (every digits: List<Digit> { is_matched(digits, scheme.formats) == @allows(digits) })
+    and ((@lengths.is_empty() and @formats.is_empty())
+      or every digit_count: Int { scheme.takes(digit_count) == @has_count(digit_count) })
+}
+
+internal proof fn takes_what_is_stated(scheme: Scheme, options: Options) {
+  require options.are_kept_by(scheme), not options.contradict_themselves()
+  claim options.has_lengths_of(scheme) and options.has_formats_of(scheme)
 }

@@ -93,10 +93,37 @@ pub proof fn other_lengths_are_rejected(
   }
 }
 
+// If formats are stated, no scheme accepts a number that matches none, and none is asked about.
+pub proof fn other_formats_are_rejected(
+  scheme: Scheme,
+  good: [Text],
+  bad: [Text],
+  options: Options,
+  confirmed: [Text],
+  text: Str,
+) {
+  require not options.formats.is_empty()
+  claim if infer(good, bad, options, confirmed) returns findings {
+    if findings.has(scheme) and scheme.accepts(text) { matches_a_format(text, options) }
+  }
+
+  claim if infer(good, bad, options, confirmed) returns findings {
+    if findings.question is some(question) { matches_a_format(question.identifier, options) }
+  }
+}
+
+// One format has the number's length, and allows every one of its digits.
+spec fn matches_a_format(text: [u8], options: Options) -> Bool {
+  any format in options.formats {
+    format.allows(identifier.digits_in(identifier.body_of(text)))
+  }
+}
+
 // The laws above would be empty if nothing counted as tried, so here is one scheme that does.
 pub proof fn luhn_is_tried(luhn: Scheme, good: [Text], options: Options) {
   require luhn.checks == "0123456789", luhn.offset == 0, luhn.direction == :from_right
   require luhn.terms.size == 3, luhn.min_digits == 3, luhn.digit_counts is none
+  require luhn.formats is none, options.formats.is_empty()
   require every at, term in luhn.terms { term.weight == 9 and term.multiplier == 2 - at % 2 }
   require good.size == 1, identifier.parse(good[0]) is some(number) and number.digits.size == 3
   require options.moduli.has(10), options.folds.has([2, 1]), options.lengths.is_empty()
@@ -107,7 +134,19 @@ pub proof fn luhn_is_tried(luhn: Scheme, good: [Text], options: Options) {
 pub proof fn luhn_is_tried_with_lengths(luhn: Scheme, good: [Text], options: Options) {
   require luhn.checks == "0123456789", luhn.offset == 0, luhn.direction == :from_right
   require luhn.terms.size == 3, luhn.min_digits == 1, luhn.digit_counts == [1, 3]
+  require luhn.formats is none, options.formats.is_empty()
   require every at, term in luhn.terms { term.weight == 9 and term.multiplier == 2 - at % 2 }
   require options.moduli.has(10), options.folds.has([2, 1]), options.lengths == [4, 2]
+  claim is_tried(luhn, good, options)
+}
+
+// And one with a format, which needs no example that matches.
+pub proof fn luhn_is_tried_with_a_format(luhn: Scheme, good: [Text], options: Options) {
+  require luhn.checks == "0123456789", luhn.offset == 0, luhn.direction == :from_right
+  require luhn.terms.size == 3, luhn.min_digits == 3, luhn.digit_counts == [3]
+  require options.formats.size == 1, options.formats[0].places.size == 3
+  require luhn.formats is some(formats) and formats.value == options.formats
+  require every at, term in luhn.terms { term.weight == 9 and term.multiplier == 2 - at % 2 }
+  require options.moduli.has(10), options.folds.has([2, 1])
   claim is_tried(luhn, good, options)
 }

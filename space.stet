@@ -336,6 +336,7 @@ inline fn eliminate(
 pub fn add_multiple(edit vector: [u8], other: [u8], times: Int, modulus: Modulus) {
   proved require vector.size == other.size and times >= 0
   claim is_vector(vector, other.size, modulus)
+  claim is_sum(vector, old vector, other, times, modulus)
   claim adds_values(vector, old vector, other, times, modulus)
 
   for at, entry in other {

@@ -45,6 +45,9 @@ pub fn Layout.row(self, digits: [Digit]) -> List<u8>? {
 
 // The row of the format's lowest number.
 pub fn Layout.base_row(self, format: Format) -> List<u8> {
+  claim @takes(format.places.size)
+    and any digits: List<Digit> { format.allows(digits) and @is_row(result, digits) }
+
   @row(format.lowest()) else panic("a layout takes the length of each format")
 }
 

@@ -16,6 +16,20 @@ spec fn vector_of(scheme: Scheme) -> [u8] {
   [u8(scheme.offset)] + scheme.terms.map(term => u8(term.weight))
 }
 
+spec fn all_match(numbers: [Identifier], formats: Formats?) -> Bool {
+  every number in numbers { is_matched(number.digits, formats) }
+}
+
+spec fn are_rows_of(examples: [Example], layout: Layout, numbers: [Identifier]) -> Bool {
+  every example in examples {
+    any number in numbers { layout.is_row(example.row.value, number.digits) }
+  }
+}
+
+spec fn are_covered(examples: [Example], unknowns: Unknowns) -> Bool {
+  every example in examples { unknowns.covers(example.row.value) }
+}
+
 spec fn Example.is_met(self, vector: [u8], checks: CheckTable) -> Bool {
   checks[value_of(@row.value, vector, checks.size)] == @check
 }
@@ -33,7 +47,7 @@ proof fn row_gives_check(
   number: Identifier,
 ) {
   require is_of(scheme, layout, checks), layout.is_row(row, number.digits)
-  require layout.takes(number.digits.size)
+  require layout.takes(number.digits.size), is_matched(number.digits, scheme.formats)
   claim scheme.passes(number)
     == (checks[value_of(row, vector_of(scheme), checks.size)] == number.check)
 
@@ -68,18 +82,22 @@ proof fn wrong_lengths_are_misses(scheme: Scheme, numbers: [Identifier], lengths
   claim variations.outside(lengths, scheme.min_digits, scheme.terms.size) <= scheme.misses(numbers)
 }
 
-spec fn of_lengths(numbers: [Identifier], stated: DigitCounts?) -> [Identifier] {
-  numbers.filter(number => is_among(number.digits.size, stated))
+spec fn as_stated(
+  numbers: [Identifier],
+  digit_counts: DigitCounts?,
+  formats: Formats?,
+) -> [Identifier] {
+  numbers.filter(
+    number => is_among(number.digits.size, digit_counts) and is_matched(number.digits, formats)
+  )
 }
 
-proof fn other_lengths_are_misses(scheme: Scheme, numbers: [Identifier]) {
+proof fn others_are_misses(scheme: Scheme, numbers: [Identifier]) {
   decreases numbers.size
 
-  spec kept = of_lengths(numbers, scheme.digit_counts)
+  spec kept = as_stated(numbers, scheme.digit_counts, scheme.formats)
 
   claim scheme.misses(numbers) == numbers.size - kept.size + scheme.misses(kept)
 
-  if numbers.size > 0 {
-    other_lengths_are_misses(scheme, numbers[..numbers.size - 1])
-  }
+  if numbers.size > 0 { others_are_misses(scheme, numbers[..numbers.size - 1]) }
 }

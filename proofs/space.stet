@@ -75,13 +75,13 @@ spec fn moves_to_undo(value: Int, move: Int, m: Modulus) -> Int {
 
 // A row's value is linear in the vector, and in the row.
 
-spec fn is_sum(sum: [u8], a: [u8], b: [u8], times: Int, m: Modulus) -> Bool {
+pub spec fn is_sum(sum: [u8], a: [u8], b: [u8], times: Int, m: Modulus) -> Bool {
   sum.size == a.size
     and sum.size == b.size
     and every i in 0..sum.size { sum[i] == (Int(a[i]) + Int(b[i]) * times) % m }
 }
 
-spec fn plus(a: [u8], b: [u8], times: Int, m: Modulus) -> [u8] {
+pub spec fn plus(a: [u8], b: [u8], times: Int, m: Modulus) -> [u8] {
   opaque
 
   require a.size == b.size, times >= 0
@@ -116,14 +116,14 @@ proof fn products_of_sum(
   }
 }
 
-proof fn value_of_sum(row: [u8], sum: [u8], a: [u8], b: [u8], times: Int, m: Modulus) {
+pub proof fn value_of_sum(row: [u8], sum: [u8], a: [u8], b: [u8], times: Int, m: Modulus) {
   require times >= 0, is_sum(sum, a, b, times, m)
   claim value_of(row, sum, m) == (value_of(row, a, m) + times * value_of(row, b, m)) % m
 
   products_of_sum(row, sum, a, b, times, m, sum.size)
 }
 
-proof fn value_of_zeros(row: [u8], zeros: [u8], m: Modulus) {
+pub proof fn value_of_zeros(row: [u8], zeros: [u8], m: Modulus) {
   require every entry in zeros { entry == 0 }
   claim value_of(row, zeros, m) == 0
 }
@@ -152,7 +152,7 @@ proof fn value_of_rows(a: [u8], b: [u8], times: Int, vector: [u8], m: Modulus) {
   value_is_symmetric(plus(a, b, times, m), vector, m)
 }
 
-proof fn value_of_unit(row: [u8], unit_vector: [u8], at: Int, m: Modulus) {
+pub proof fn value_of_unit(row: [u8], unit_vector: [u8], at: Int, m: Modulus) {
   require row.size == unit_vector.size, 0 <= at < row.size, is_unit(unit_vector, at)
   claim value_of(row, unit_vector, m) == row[at] % m
     and value_of(unit_vector, row, m) == row[at] % m

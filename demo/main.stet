@@ -1,7 +1,7 @@
 // A company has inherited these account numbers, and nobody knows how the last digit was worked
 // out. The program infers what it can, and then asks an old system, which only says yes or no, for
 // the rest.
-import checkdigit { Findings, Options }
+import checkdigit { Findings, Format, Options }
 
 const accounts: List<Text> = [
   "4653-1597", "4267-8531", "4777-8209", "4375-9512", "4833-8208", "4723-9858",
@@ -19,13 +19,14 @@ fn old_system_accepts(account: Str) -> Bool {
 
 fn print_findings(findings: Findings) {
   for candidate in findings.candidates { Console.print("  {candidate}") }
-  for account in ["4123-4567", "4123-4560", "5123-4560"] {
+  for account in ["4123-4567", "4123-4560", "5123-4560", "6123-4563"] {
     Console.print("  {account} is {findings.verdict(account)}")
   }
 }
 
 fn main() {
-  options = Options { max_mistyped: 1 }
+  // The company knows that accounts begin with 4, or with 51 at a branch that left no examples.
+  options = Options { max_mistyped: 1, formats: [Format("4###-###?"), Format("51##-###?")] }
   var bad = List<Text>(), confirmed = List<Text>()
   var findings = checkdigit.infer(accounts, bad, options, confirmed)
   Console.print("From {accounts.size} account numbers:")

@@ -8,10 +8,11 @@ test "the demo finds the slip, and its questions settle the first digit's weight
   (before, after) = stdout.out.utf8_lossy().cut_text("Now no question is left:\n")
   expect before.contains("4683-0746 looks mistyped") and before.contains("5123-4560 is undecided")
   expect after == """
-      (-7×d0 - 3×d1 - d2 - 7×d3 - 3×d4 - d5 - 7×d6) mod 10, for 7 digits; exceptions: [9]
+      (-7×d0 - 3×d1 - d2 - 7×d3 - 3×d4 - d5 - 7×d6) mod 10, for 7 digits, matching 4######? or 51#####?; exceptions: [9]
       4123-4567 is valid
       4123-4560 is invalid
       5123-4560 is valid
+      6123-4563 is invalid
 
     """
 }

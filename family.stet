@@ -604,6 +604,9 @@ fn solve(
 
   var space = Space.whole(checks.size, unknowns.count())
   open = try search.narrow(edit space, certain, edit effort)
+
+  // This pays for shortening the rows.
+  if formats is not none { effort.spend(good.size + bad.size, unknowns.count()) }
   problem = Problem {
     space,
     wanted: clearest_first(conditions(good, checks, unknowns)),

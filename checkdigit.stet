@@ -76,6 +76,14 @@ pub type Findings {
   claim if @question is some(asked) {
     survives(asked.accepted_by, @families) and survives(asked.rejected_by, @families)
   }
+  claim if @question is none {
+    every scheme: Scheme {
+      if survives(scheme, @families) {
+        scheme.formats == @candidates[0].scheme.formats
+          and scheme.acts_like(@candidates[0].scheme, scheme.formats)
+      }
+    }
+  }
 
 spec fn is_listed(scheme: Scheme, candidates: [Candidate]) -> Bool {
   any each in candidates { scheme.agrees_with(each.scheme, each.undetermined) }
@@ -294,6 +302,12 @@ fn next_question(
     survives(asked.accepted_by, families) and survives(asked.rejected_by, families)
   }
 
+  claim if succeeds and result is none {
+    every scheme: Scheme {
+      if survives(scheme, families) { scheme.acts_like(candidates[0].scheme, scheme.formats) }
+    }
+  }
+
   best = candidates[0].scheme
   rivals = candidates.map(each => each.scheme) + families.flat_map(each => each.samples())
   prove every rival in rivals { survives(rival, families) }
@@ -302,9 +316,13 @@ fn next_question(
   }
 
   // The samples nearly always show a disagreement, but only this search rules one out.
-  for each in families {
+  for at, each in families {
+    invariant every scheme: Scheme {
+      if survives(scheme, families[..at]) { scheme.acts_like(best, scheme.formats) }
+    }
+
     if each.find_unlike(best, edit effort) is some(rival) {
-      return question.between(best, rival, examples)
+      return question.between(best, rival, examples) else panic("they were found to disagree")
     }
   }
 

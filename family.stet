@@ -1,17 +1,20 @@
 // Solves for the weights under each variation.
 
-part proofs/family
+part proofs/family, proofs/agreement
 
 import random
 import ./formats { Format, Formats, is_matched, matches_any }
 import ./identifier { Check, Digit, Identifier }
 import ./options { Options }
-import ./question
+import ./question { agree_within }
 import ./scheme { CheckTable, DigitCounts, Modulus, Remainder, Scheme, Term, is_allowed, is_among }
 import ./search { Condition, Effort, Problem, broken, meets_all }
 import ./solutions { Solutions }
-import ./space { Remainders, Space, is_vector, sum_of_products, unit, value_of }
-import ./unknowns { Unknowns }
+import ./space {
+  Remainders, Space, are_alike, is_step, is_unit, is_vector, reaches, spans, sum_of_products, unit,
+  value_of,
+}
+import ./unknowns { Unknowns, shortening_keeps_span, shortening_keeps_value }
 import ./variations { Layout }
 
 // All the surviving schemes of one variation. Each solution has a value for each unknown.
@@ -53,51 +56,89 @@ pub fn Family.samples(self) -> List<Scheme> {
 // Returns a scheme that disagrees with `other` about some number, if any does.
 pub fn Family.find_unlike(self, other: Scheme, edit effort: Effort) -> Scheme? {
   claim if succeeds and result is some(found) { @has(found) }
+  claim if succeeds and result is none {
+    every scheme: Scheme {
+      if @has(scheme) { scheme.acts_like(other, scheme.formats) }
+    }
+  }
 
-  size = @solutions.best().size
+  (size, period) = (@solutions.best().size, period_of(@checks))
   stated = @formats else {
     units = List.filled_by(size, at => Frozen.of(unit(size, at)))
-    return @find_unlike_in(none, other, units, [], edit effort)
+    proof units_decide(self, units, period)
+    return @find_unlike_in(none, other, units, period, [], edit effort)
   }
 
   // Weights that a format can't tell apart may be countless, so only its sums are compared. Taking
   // the formats one at a time keeps the choices in each from multiplying.
-  for format in stated.value {
-    var rows = @layout.spanning_rows(format).map(row => @unknowns.shorten(Frozen.of(row)))
-    effort.spend(rows.size, size)
-    rows.retain(row => not @solutions.settles(row.value))
-    if @find_unlike_in(format, other, rows, [], edit effort) is some(found) { return found }
+  for at, format in stated.value {
+    invariant every scheme: Scheme {
+      if @has(scheme) {
+        every done in 0..at { agree_within(other, scheme, stated.value[done]) }
+      }
+    }
+
+    spanning = @layout.spanning_rows(format)
+    short = spanning.map(row => @unknowns.shorten(Frozen.of(row)))
+    proof spanning_rows_decide(self, format, spanning, short, period)
+    effort.spend(short.size, size)
+    rows = short.filter(row => not @solutions.settles(row.value))
+    prove every a: Scheme {
+      every b: Scheme {
+        if @has(a) and @has(b) and @are_alike_on(rows, a, b, period) {
+          @are_alike_on(short, a, b, period)
+        }
+      }
+    }
+
+    if @find_unlike_in(format, other, rows, period, [], edit effort) is some(found) { return found }
   }
 
   none
 }
 
 // Tries each value of each row in turn, and `chosen` has the values that it has picked so far.
-// Schemes that are alike on all the rows must give the same checks in the format.
+// If the table repeats, values that are a whole period apart give the same checks.
 // allow(may-not-terminate): Each call picks one more value, until all are picked.
 fn Family.find_unlike_in(
   self,
   format: Format?,
   other: Scheme,
   rows: [Frozen<List<u8>>],
+  period: Int,
   chosen: [Condition],
   edit effort: Effort,
 ) -> Scheme? {
+  proved require @is_decided_by(rows, format, period) and pins(chosen, rows, @checks.size, period)
   claim if succeeds and result is some(found) { @has(found) }
+  claim if succeeds and result is none {
+    every scheme: Scheme {
+      if @has_meeting(scheme, chosen) { agree_within(other, scheme, format) }
+    }
+  }
 
   solution = try @solutions.find(chosen, edit effort)
   if chosen.size == rows.size {
     scheme = @scheme(solution)
+    prove every alike: Scheme {
+      if @has_meeting(alike, chosen) { @are_alike_on(rows, scheme, alike, period) }
+    }
+
     if question.agree(other, scheme, format) { return none }
     return scheme
   }
 
-  // If the table repeats, values that are a whole period apart give the same checks.
-  period = period_of(@checks)
   row = rows[chosen.size]
   for value in 0..period {
+    invariant every scheme: Scheme {
+      if @has_meeting(scheme, chosen)
+          and value_of(row.value, @solution_of(scheme), @checks.size) % period < value {
+        agree_within(other, scheme, format)
+      }
+    }
+
     next = Condition { row, allowed: Remainders.below(@checks.size, n => n % period == value) }
-    found = @find_unlike_in(format, other, rows, chosen + [next], edit effort)
+    found = @find_unlike_in(format, other, rows, period, chosen + [next], edit effort)
     if found is not none { return found }
   }
 
@@ -106,8 +147,11 @@ fn Family.find_unlike_in(
 
 // The size of the shortest table that makes this one when it's repeated.
 fn period_of(checks: CheckTable) -> Int {
+  claim is_period(checks, result)
+
   for period in 1..checks.size {
-    if checks[..period].repeat(checks.size / period) == checks { return period }
+    repeated = List.filled_by(checks.size, n => checks[n % period])
+    if checks.size % period == 0 and repeated == checks.bytes { return period }
   }
 
   checks.size
@@ -146,6 +190,7 @@ pub fn Family.can_answer(self, number: Identifier, answer: Bool, edit effort: Ef
     }
   } by {
     row_gives_check(scheme, @layout, @checks, row.value, number)
+    shortening_keeps_value(@unknowns, row.value, vector_of(scheme))
   }
 
   condition = if answer { accepted } else { accepted.negated(@checks.size) }

@@ -56,6 +56,9 @@ pub fn Format.new(text: Str) -> Format fails FormatError {
 
 // The format that any digits of this length match.
 internal fn Format.of_length(digit_count: Size) -> Format {
+  claim result.places.size == digit_count
+  claim every digits: List<Digit> { result.allows(digits) == (digits.size == digit_count) }
+
   Format { places: List.filled(digit_count, Place([true; 10])), prefix: [] }
 }
 

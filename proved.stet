@@ -51,6 +51,24 @@ pub proof fn question_is_undecided(good: [Text], bad: [Text], options: Options, 
   }
 }
 
+// When no question is left, no number is undecided, and every candidate's scheme gives the verdict.
+pub proof fn no_question_leaves_nothing_undecided(
+  good: [Text],
+  bad: [Text],
+  options: Options,
+  confirmed: [Text],
+  text: Str,
+) {
+  claim if infer(good, bad, options, confirmed) returns findings {
+    if findings.question is none {
+      if findings.verdict(text) returns verdict {
+        verdict != :undecided
+          and every each in findings.candidates { each.scheme.accepts(text) == (verdict == :valid) }
+      }
+    }
+  }
+}
+
 // An answer is final. No scheme goes against it, so that number is never the question again.
 pub proof fn answers_are_final(good: [Text], bad: [Text], options: Options, confirmed: [Text]) {
   claim if infer(good, bad, options, confirmed) returns findings {

@@ -30,15 +30,37 @@ internal fn between(first: Scheme, second: Scheme, examples: [Identifier]) -> Qu
 // Whether the schemes give the same checks throughout one of their formats, or everywhere if they
 // have none.
 internal fn agree(first: Scheme, second: Scheme, within: Format?) -> Bool {
-  format = within else return dispute_from_zeros(first, second) is none
+  claim if result { agree_within(first, second, within) }
+
+  if within is some(format) { return agree_in(first, second, format) }
+  lengths(first, second).all(length => agree_in(first, second, Format.of_length(length)))
+}
+
+fn agree_in(first: Scheme, second: Scheme, format: Format) -> Bool {
+  claim if result { agree_within(first, second, format) }
+
   dispute_in(first, second, format.lowest(), format) is none
+}
+
+internal spec fn agree_within(first: Scheme, second: Scheme, within: Format?) -> Bool {
+  every digits: List<Digit> {
+    if digits.size >= 1 and (within is not some(format) or format.allows(digits)) {
+      first.formula_check(digits) == second.formula_check(digits)
+    }
+  }
 }
 
 // The lengths that either scheme takes and any between them, longest first.
 fn lengths(first: Scheme, second: Scheme) -> List<Int> {
+  claim every length: Int {
+    if length >= 1 and (first.takes(length) or second.takes(length)) { result.has(length) }
+  }
+
   shortest = max(1, min(first.min_digits, second.min_digits))
   longest = max(first.terms.size, second.terms.size)
-  List.filled_by(longest - shortest + 1, at => longest - at)
+  all = List.filled_by(longest - shortest + 1, at => longest - at)
+  prove every length in shortest..=longest { all[longest - length] == length }
+  all
 }
 
 fn formats_of(scheme: Scheme, length: Int) -> List<Format> {
@@ -109,10 +131,17 @@ data Prefix { digits: List<Digit>, changes: Int }
 // Finds the nearest dispute in one format. All that matters about a prefix is its two remainders,
 // so only the best is kept for each pair.
 fn dispute_in(first: Scheme, second: Scheme, start: [Digit], format: Format) -> Prefix? {
+  require start.size == format.places.size
+  claim if result is none { agree_within(first, second, format) }
+
   length = start.size
   var fixed = Prefix { digits: format.prefix, changes: 0 }
   var sums = (Int(first.offset), Int(second.offset))
   for at, digit in format.prefix {
+    invariant every digits: List<Digit> {
+      if format.allows(digits) { sums == remainders_of(first, second, digits, at) }
+    }
+
     sums = (advance(first, sums.0, length, at, digit), advance(second, sums.1, length, at, digit))
     if digit != start[at] { fixed.changes += 1 }
   }
@@ -120,9 +149,32 @@ fn dispute_in(first: Scheme, second: Scheme, start: [Digit], format: Format) -> 
   var prefixes = Map<(Int, Int), Prefix>()
   prefixes[sums] = fixed
   for at in format.prefix.size..length {
+    invariant every digits: List<Digit> {
+      if format.allows(digits) { prefixes.has(remainders_of(first, second, digits, at)) }
+    }
+
     var longer = Map<(Int, Int), Prefix>()
     for (a, b), prefix in prefixes {
+      invariant every digits: List<Digit> {
+        if format.allows(digits) and not _rest.has(remainders_of(first, second, digits, at)) {
+          longer.has(remainders_of(first, second, digits, at + 1))
+        }
+      }
+
+      spec before = longer
       for value, is_allowed in format.places[at] {
+        invariant every key: (Int, Int) {
+          if before.has(key) { longer.has(key) }
+        }
+
+        invariant every digits: List<Digit> {
+          if format.allows(digits)
+              and remainders_of(first, second, digits, at) == (a, b)
+              and digits[at] < value {
+            longer.has(remainders_of(first, second, digits, at + 1))
+          }
+        }
+
         if not is_allowed { continue }
         digit = Digit(value)
         remainders = (advance(first, a, length, at, digit), advance(second, b, length, at, digit))
@@ -139,12 +191,32 @@ fn dispute_in(first: Scheme, second: Scheme, start: [Digit], format: Format) -> 
   try prefixes.values().min_by(each => each.changes)
 }
 
+spec fn remainders_of(first: Scheme, second: Scheme, digits: [Digit], count: Int) -> (Int, Int) {
+  (remainder_of(first, digits, count), remainder_of(second, digits, count))
+}
+
+// What `advance` makes of the offset and the first `count` digits.
+spec fn remainder_of(scheme: Scheme, digits: [Digit], count: Int) -> Int {
+  claim 0 <= result < 36
+
+  if count <= 0 or not scheme.takes(digits.size) { return scheme.offset }
+  (scheme.offset + scheme.weighted_sum(digits, count)) % scheme.checks.size
+}
+
 fn check_at(scheme: Scheme, remainder: Int, length: Int) -> u8? {
   if scheme.first_term(length) is none { none } else { scheme.check_at(remainder) }
 }
 
 // Adds one digit to a remainder. A scheme that doesn't take this length has nothing to add.
 fn advance(scheme: Scheme, remainder: Int, length: Int, at: Int, digit: Digit) -> Int {
+  claim every digits: List<Digit> {
+    if digits.size == length
+        and digits.get(at) == digit
+        and remainder == remainder_of(scheme, digits, at) {
+      result == remainder_of(scheme, digits, at + 1)
+    }
+  }
+
   first = scheme.first_term(length) else return remainder
   (remainder + scheme.terms[first + at].value(digit)) % scheme.modulus()
 }

@@ -204,6 +204,21 @@ internal spec fn Scheme.gives(self, digits: [Digit], check: Int) -> Bool {
     and check != never_issued
 }
 
+// The check that the formula alone gives, whatever the formats say.
+internal spec fn Scheme.formula_check(self, digits: [Digit]) -> Int {
+  if not @takes(digits.size) { return never_issued }
+  @checks[(@offset + @weighted_sum(digits, digits.size)) % @checks.size]
+}
+
+// Their formulas agree on all the digits that match these formats.
+internal spec fn Scheme.acts_like(self, other: Scheme, formats: Formats?) -> Bool {
+  every digits: List<Digit> {
+    if digits.size >= 1 and is_matched(digits, formats) {
+      @formula_check(digits) == other.formula_check(digits)
+    }
+  }
+}
+
 internal spec fn Scheme.is_valid(self, text: [u8]) -> Bool {
   is_identifier(text) and @gives(digits_in(body_of(text)), check_in(text))
 }

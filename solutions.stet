@@ -3,7 +3,7 @@
 
 import ./scheme { Modulus }
 import ./search { Condition, Effort, Problem, meets_all }
-import ./space { Remainders, Space, dot }
+import ./space { Remainders, Space, dot, value_of }
 
 pub type Solutions {
   // Has the same solutions as the original, in the smallest space that holds them all. So it only
@@ -75,7 +75,17 @@ pub fn Solutions.is_fixed(self, at: Int) -> Bool {
 }
 
 // Whether the row's product is the same for every solution.
-pub fn Solutions.settles(self, row: [u8]) -> Bool { @narrowed.space.values(row).count() <= 1 }
+pub fn Solutions.settles(self, row: [u8]) -> Bool {
+  claim if result {
+    every a: List<u8> {
+      every b: List<u8> {
+        if @has(a) and @has(b) { value_of(row, a, @modulus()) == value_of(row, b, @modulus()) }
+      }
+    }
+  }
+
+  @narrowed.space.values(row).count() <= 1
+}
 
 // Returns a solution that also meets these conditions, if there is one.
 pub fn Solutions.find(self, conditions: [Condition], edit effort: Effort) -> List<u8>? {

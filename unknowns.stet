@@ -8,7 +8,7 @@ import ./formats { Format, Formats, is_fixed, is_matched }
 import ./identifier { Digit }
 import ./scheme { Modulus }
 import ./search { Effort }
-import ./space { is_vector, value_of }
+import ./space { is_step, is_vector, reaches, spans, value_of }
 import ./variations { Layout }
 
 pub type Unknowns {
@@ -29,6 +29,10 @@ pub spec fn Unknowns.merged(self, weights: [u8]) -> [u8] {
   claim if is_vector(weights, @row_size, @modulus) { is_vector(result, @count(), @modulus) }
 
   if @basis is some(basis) { basis.merged(weights) } else { weights }
+}
+
+pub spec fn Unknowns.shortened(self, row: [u8]) -> [u8] {
+  if @basis is some(basis) { basis.shortened(row) } else { row }
 }
 
 // Merging doesn't change this row's product.
@@ -104,22 +108,9 @@ pub fn Unknowns.count(self) -> Size { @basis?.kept.size else @row_size }
 
 // Returns what multiplies each unknown, given the row of a number that matches.
 pub fn Unknowns.shorten(self, row: Frozen<List<u8>>) -> Frozen<List<u8>> {
-  claim every weights: List<u8> {
-    if @covers(row.value) and weights.size == @row_size {
-      value_of(result.value, @merged(weights), @modulus) == value_of(row.value, weights, @modulus)
-    }
-  }
+  claim result.value == @shortened(row.value)
 
   basis = @basis else return row
-  prove every weights: List<u8> {
-    if @covers(row.value) and weights.size == @row_size {
-      value_of(basis.shortened(row.value), @merged(weights), @modulus)
-        == value_of(row.value, weights, @modulus)
-    }
-  } by {
-    merging_keeps_value(basis.value, row.value, weights)
-  }
-
   Frozen.of(basis.shorten(row.value))
 }
 

@@ -1,11 +1,12 @@
 // Lists the variations to try. Once one is chosen, the check is linear in the offset and the
 // weights, so those can be solved for.
 
-import ./formats { Format }
+import ./formats { Format, Place }
 import ./identifier { Digit }
 import ./scheme {
   CheckTable, DigitCounts, Direction, Modulus, Multiplier, fold, is_allowed, is_among, never_issued,
 }
+import ./space { is_step, reaches, spans }
 
 // A cycle of multipliers, such as Luhn's [2, 1]. It's tried starting from each end of the digits.
 pub type Fold = List<Multiplier> where it.size >= 1
@@ -54,23 +55,60 @@ pub fn Layout.base_row(self, format: Format) -> List<u8> {
 // The base row, and the smallest step at each position that can move. Every number in the format
 // has a row that's a sum of these, so their values settle all of its checks.
 pub fn Layout.spanning_rows(self, format: Format) -> List<List<u8>> {
+  claim every digits: List<Digit> {
+    every row: List<u8> {
+      if format.allows(digits) and @is_row(row, digits) { spans(result, row) }
+    }
+  }
+
   base = @base_row(format)
   first = @direction.skipped(@multipliers.size, format.places.size)
   var rows: List<List<u8>> = [base]
   for at in format.prefix.size..format.places.size {
-    var step = 0
-    for digit, is_allowed in format.places[at] {
-      moved = Int(fold(@multipliers[first + at], Digit(digit))) - base[1 + first + at]
-      if is_allowed { step = step.gcd(moved) }
+    invariant rows.size >= 1 and rows[0] == base
+    invariant every digits: List<Digit> {
+      if format.allows(digits) {
+        every position in 0..first + at { reaches(rows, 1 + position, @entry(digits, position)) }
+      }
     }
 
+    step = common_step(format.places[at], @multipliers[first + at], base[1 + first + at])
     if step == 0 { continue }
     var row = List.filled(base.size, u8(0))
     row[1 + first + at] = u8(step)
+    prove is_step(row, 1 + first + at)
     rows.push(row)
   }
 
+  prove every digits: List<Digit> {
+    if format.allows(digits) {
+      every at in 1..base.size { reaches(rows, at, @entry(digits, at - 1)) }
+    }
+  }
+
   rows
+}
+
+// The largest number that divides the distance from `start` to each of the place's folded digits.
+fn common_step(place: Place, multiplier: Multiplier, start: u8) -> Size {
+  claim every digit: Digit {
+    if place[digit] { divides(result, Int(fold(multiplier, digit)) - start) }
+  }
+
+  var step: Size = 0
+  for digit, is_allowed in place {
+    invariant every done: Digit {
+      if done < digit and place[done] { divides(step, Int(fold(multiplier, done)) - start) }
+    }
+
+    if is_allowed { step = step.gcd(Int(fold(multiplier, Digit(digit))) - start) }
+  }
+
+  step
+}
+
+spec fn divides(step: Int, distance: Int) -> Bool {
+  distance == 0 or (step >= 1 and distance.floor_mod(step) == 0)
 }
 
 pub spec fn Layout.takes(self, digit_count: Int) -> Bool {

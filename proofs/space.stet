@@ -350,3 +350,113 @@ proof fn restriction_loses_nothing(
     )
   }
 }
+
+// Rows that span others.
+
+// It has just one entry that isn't 0.
+pub spec fn is_step(row: [u8], at: Int) -> Bool {
+  0 <= at < row.size and every other, entry in row { (entry != 0) == (other == at) }
+}
+
+// The entry is that of the first row, plus some multiple of a step there.
+pub spec fn reaches(rows: [List<u8>], at: Int, entry: Int) -> Bool {
+  rows.size >= 1
+    and rows[0].get(at) is some(start)
+    and (entry == start or any step in rows {
+      step.size == rows[0].size and is_step(step, at) and (entry - start).floor_mod(step[at]) == 0
+    })
+}
+
+pub spec fn spans(rows: [List<u8>], row: [u8]) -> Bool {
+  row.is_empty()
+    or (rows.size >= 1
+      and rows[0].size == row.size
+      and every at, entry in row { reaches(rows, at, entry) })
+}
+
+pub spec fn are_alike(row: [u8], a: [u8], b: [u8], m: Modulus, period: Int) -> Bool {
+  period >= 1 and value_of(row, a, m) % period == value_of(row, b, m) % period
+}
+
+pub proof fn alike_on_span(rows: [List<u8>], row: [u8], a: [u8], b: [u8], m: Modulus, period: Int) {
+  require spans(rows, row), a.size == row.size, b.size == row.size, period >= 1, m % period == 0
+  require every each in rows { are_alike(each, a, b, m, period) }
+  claim are_alike(row, a, b, m, period)
+
+  if row.is_empty() { return }
+  base = rows[0]
+  prove every at in 0..row.size {
+    ((Int(row[at]) - base[at]) * (Int(a[at]) - b[at])).floor_mod(period) == 0
+  } by {
+    prove reaches(rows, at, row[at])
+    prove every step in rows {
+      if step.size == row.size
+          and is_step(step, at)
+          and (Int(row[at]) - base[at]).floor_mod(step[at]) == 0 {
+        ((Int(row[at]) - base[at]) * (Int(a[at]) - b[at])).floor_mod(period) == 0
+      }
+    } by {
+      alike_means(step, a, b, m, period)
+      products_of_step(step, at, a, a.size)
+      products_of_step(step, at, b, b.size)
+      multiple_of_step(Int(row[at]) - base[at], step[at], Int(a[at]) - b[at], period)
+    }
+  }
+
+  differences_cancel(row, base, a, b, period, row.size)
+  alike_means(base, a, b, m, period)
+  alike_means(row, a, b, m, period)
+}
+
+spec fn gap(row: [u8], a: [u8], b: [u8], count: Int) -> Int {
+  sum_of_products(row, a, count) - sum_of_products(row, b, count)
+}
+
+proof fn alike_means(row: [u8], a: [u8], b: [u8], m: Modulus, period: Int) {
+  require a.size == b.size, period >= 1, m % period == 0
+  claim are_alike(row, a, b, m, period) == (gap(row, a, b, a.size).floor_mod(period) == 0)
+
+  unfold value_of(row, a, m)
+  unfold value_of(row, b, m)
+  smaller_remainder(sum_of_products(row, a, a.size), m, period)
+  smaller_remainder(sum_of_products(row, b, a.size), m, period)
+}
+
+proof fn smaller_remainder(n: Int, m: Modulus, period: Int) {
+  require n >= 0, period >= 1, m % period == 0
+  claim n % m % period == n % period
+}
+
+proof fn products_of_step(step: [u8], at: Int, vector: [u8], count: Int) {
+  require is_step(step, at), step.size == vector.size, 0 <= count <= vector.size
+  decreases count
+  claim sum_of_products(step, vector, count)
+    == if at < count { Int(step[at]) * vector[at] } else { 0 }
+
+  if count > 0 { products_of_step(step, at, vector, count - 1) }
+}
+
+proof fn multiple_of_step(moved: Int, step: Int, weight: Int, period: Int) {
+  require step >= 1, period >= 1, moved.floor_mod(step) == 0, (step * weight).floor_mod(period) == 0
+  claim (moved * weight).floor_mod(period) == 0
+
+  prove moved * weight == moved.floor_div(step) * (step * weight).floor_div(period) * period
+}
+
+proof fn differences_cancel(row: [u8], base: [u8], a: [u8], b: [u8], period: Int, count: Int) {
+  require base.size == row.size, a.size == row.size, b.size == row.size
+  require period >= 1, 0 <= count <= row.size
+  require every at in 0..row.size {
+    ((Int(row[at]) - base[at]) * (Int(a[at]) - b[at])).floor_mod(period) == 0
+  }
+
+  decreases count
+  claim (gap(row, a, b, count) - gap(base, a, b, count)).floor_mod(period) == 0
+
+  if count > 0 {
+    at = count - 1
+    differences_cancel(row, base, a, b, period, at)
+    prove gap(row, a, b, count) - gap(base, a, b, count)
+      == gap(row, a, b, at) - gap(base, a, b, at) + (Int(row[at]) - base[at]) * (Int(a[at]) - b[at])
+  }
+}

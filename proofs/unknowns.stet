@@ -75,3 +75,37 @@ proof fn differs_where_free(
     row[at] == layout.entry(digits, at - 1) and base[at] == layout.entry(lowest, at - 1)
   }
 }
+
+pub proof fn shortening_keeps_value(unknowns: Unknowns, row: [u8], weights: [u8]) {
+  about value_of(unknowns.shortened(row), unknowns.merged(weights), unknowns.modulus)
+  claim if unknowns.covers(row) and weights.size == unknowns.row_size {
+    value_of(unknowns.shortened(row), unknowns.merged(weights), unknowns.modulus)
+      == value_of(row, weights, unknowns.modulus)
+  }
+
+  if unknowns.basis is some(basis) and unknowns.covers(row) and weights.size == unknowns.row_size {
+    merging_keeps_value(basis.value, row, weights)
+  }
+}
+
+pub proof fn shortening_keeps_span(
+  unknowns: Unknowns,
+  rows: [List<u8>],
+  short: [List<u8>],
+  row: [u8],
+) {
+  require spans(rows, row), row.size == unknowns.row_size, short.size == rows.size
+  require every at, each in rows { short[at] == unknowns.shortened(each) }
+  claim spans(short, unknowns.shortened(row))
+
+  if unknowns.basis is some(basis) {
+    prove every index, at in basis.kept { reaches(short, index, row[at]) } by {
+      prove reaches(rows, at, row[at])
+      prove every i, step in rows {
+        if step.size == row.size and is_step(step, at) {
+          is_step(short[i], index) and short[i][index] == step[at]
+        }
+      }
+    }
+  }
+}

@@ -1,12 +1,22 @@
 // Times searches of random shapes, to find work that max_steps doesn't count. Each gets a fiftieth
-// of the default limit, so it should end in a fiftieth of README.md's 30 seconds. It takes about
-// five minutes: `stet build slow/step_time.stet && tmp/step_time`.
-import checkdigit { Modulus, Options, all_folds }
+// of the default limit, so it should end in a fiftieth of README.md's time for its kind. It takes
+// about eight minutes: `stet build slow/step_time.stet && tmp/step_time`.
+import checkdigit { Format, Modulus, Options, all_folds }
 import random
 
 const share = 50
 
+// Each limit leaves room for a machine that's twice as slow. A constant digit that no format fixes
+// costs work that isn't counted.
+table Kind        | limit: Duration {
+  ordinary        | 90s
+  formats         | 90s
+  unstated_prefix | 120s
+}
+
 // `digits` doesn't count the check, and the first `constant` of them are the same in every number.
+// With formats, each fixes the first `stated` of those, and then a branch code if there are
+// several.
 data Shape {
   digits: Int,
   constant: Int,
@@ -17,6 +27,18 @@ data Shape {
   moduli: List<Modulus>,
   fold_period: Size,
   is_check_constant: Bool,
+  formats: Int,
+  stated: Int,
+}
+
+fn Shape.kind(self) -> Kind {
+  if @constant - @stated >= 10 {
+    :unstated_prefix
+  } else if @formats > 0 {
+    :formats
+  } else {
+    :ordinary
+  }
 }
 
 fn pick(edit rng: random.Rng, choices: [Int]) -> Int { choices[rng.below(choices.size)] }
@@ -24,9 +46,12 @@ fn pick(edit rng: random.Rng, choices: [Int]) -> Int { choices[rng.below(choices
 fn random_shape(edit rng: random.Rng) -> Shape {
   digits = pick(edit rng, [3, 6, 9, 12, 15, 30, 60, 150])
   good = pick(edit rng, [1, 5, 30, 100, 1_000, 10_000])
+  constant = pick(edit rng, [0, 0, digits / 2, digits - 3])
+  has_room_for_codes = digits - constant >= 3
+  formats = if has_room_for_codes { pick(edit rng, [0, 0, 0, 1, 10, 300]) } else { rng.below(2) }
   Shape {
     digits,
-    constant: pick(edit rng, [0, 0, digits / 2, digits - 3]),
+    constant,
     good,
     bad: pick(edit rng, [0, 0, 200]),
     confirmed: pick(edit rng, [0, 0, 0, 10, 100, 10_000]),
@@ -34,12 +59,28 @@ fn random_shape(edit rng: random.Rng) -> Shape {
     moduli: if rng.chance(0.3) { Options {}.moduli } else { [rng.between(10, 36)] },
     fold_period: pick(edit rng, [1, 2, 3, 5]),
     is_check_constant: rng.chance(0.2),
+    formats,
+    stated: if formats == 0 { 0 } else { pick(edit rng, [constant, constant, constant / 2]) },
   }
+}
+
+// It comes after the constant digits.
+fn Shape.branch_code(self, branch: Int) -> Text {
+  if @formats > 1 { "{100 + 3 * branch}" } else { "" }
+}
+
+fn Shape.format(self, branch: Int) -> Format {
+  prefix = List.filled_by(@constant, at => if at < @stated { "{at % 10}" } else { "#" }).join("")
+  Format("{prefix}{@branch_code(branch)}".pad_end(@digits, '#') + "?")
 }
 
 // The check is right if it's off by 0.
 fn Shape.issue(self, edit rng: random.Rng, off_by: Int) -> Text {
-  digits = List.filled_by(@digits, at => if at < @constant { at % 10 } else { rng.below(10) })
+  var digits = List.filled_by(@digits, at => if at < @constant { at % 10 } else { rng.below(10) })
+  if @formats > 0 {
+    for at, byte in @branch_code(rng.below(@formats)).bytes { digits[@constant + at] = byte - '0' }
+  }
+
   sum = List.filled_by(@digits, at => digits[at] * [3, 7, 1][at % 3]).sum()
   check = ((if @is_check_constant { 0 } else { sum }) + off_by) % 10
   "{digits.map(digit => "{digit}").join("")}{check}"
@@ -55,6 +96,7 @@ fn Shape.time_to_give_up(self, edit rng: random.Rng) -> Duration? {
     moduli: @moduli,
     folds: all_folds(@fold_period),
     max_steps: Options {}.max_steps / share,
+    formats: List.filled_by(@formats, branch => @format(branch)),
   }
 
   start = Clock.monotonic()
@@ -67,13 +109,21 @@ fn Shape.time_to_give_up(self, edit rng: random.Rng) -> Duration? {
 
 fn main() {
   var rng = random.new(1), times = List<(Duration, Shape)>()
-  for _ in 0..2_000 {
+  for _ in 0..4_000 {
     shape = random_shape(edit rng)
     if shape.time_to_give_up(edit rng) is some(time) { times.push((time * share, shape)) }
   }
 
   times.sort_by(((time, _)) => time)
-  Console.print("{times.size} searches gave up. At the default limit, the slowest would take:")
-  for (time, shape) in times.last_items(8) { Console.print("{time} for {shape}") }
-  if times.any(((time, _)) => time > 30s) { panic("that's longer than README.md says") }
+  for kind in Kind.all {
+    alike = times.filter(((_, shape)) => shape.kind() == kind)
+    Console.print(
+      "{kind.name}: {alike.size} gave up. At the default limit, the slowest would take:"
+    )
+    for (time, shape) in alike.last_items(4) { Console.print("{time} for {shape}") }
+  }
+
+  if times.any(((time, shape)) => time > shape.kind().limit) {
+    panic("that's longer than README.md says")
+  }
 }

@@ -32,6 +32,21 @@ Every example begins with 4, so that digit's weight is unknown, and so is the ve
 begins with 5. Look the question's number up, add it to `confirmed` for a yes or to `bad` for a no, and
 call `infer` again. demo/main.stet does that until no question is left.
 
+**A number that was merely never issued isn't a bad example.** A bad one has a wrong check. If you list
+an unused number whose check is right, you rule out the real formula, and may get a wrong one or none. So
+only answer no if the formula rejects the number, and not because there's no such account.
+
+If you know that every number begins with 4, say so. Import `Format` too, and write:
+```stet
+  options = Options { max_mistyped: 1, formats: [Format("4###-###?")] }
+  findings = checkdigit.infer(good, bad, options, confirmed)
+```
+Now it prints no question:
+```
+(2 - 3×d1 - d2 - 7×d3 - 3×d4 - d5 - 7×d6) mod 10, for 7 digits, matching 4######?; weights guessed: d0; exceptions: [9]
+valid invalid
+```
+
 ## What you get
 `infer(good, bad = [], options = Options {}, confirmed = [])` returns `Findings`.
 
@@ -47,7 +62,9 @@ call `infer` again. demo/main.stet does that until no question is left.
 A `Candidate` has a `scheme`, its `exceptions` (the indexes of the good examples that it rejects), and
 its own `undetermined` and `weights()`. A `Scheme` is a validator, with `accepts(text)` and
 `check_for(digits)`. It prints as a formula, and can be saved with `json.encode`. **A scheme has a
-guess for each undetermined weight,** so use `verdict` for as long as there's a question.
+guess for each undetermined weight,** so use `verdict` for as long as there's a question. With formats,
+the questions can end while weights are undetermined. No guess then matters to a number that matches, and
+every candidate's scheme is safe to use as the validator.
 
 A confirmed example is one that can't be mistyped, such as a number that you looked up. No scheme rejects
 it, it's never an exception, and it uses none of `max_mistyped`. Otherwise it serves as a good example
@@ -56,9 +73,10 @@ question.
 
 `infer` fails with the first of these that applies:
 - `:unreadable_confirmed(index)`, for the first confirmed example that isn't an identifier
+- `:lengths_differ`, if lengths and formats are both stated, and the lengths aren't just the formats'
 - `:too_few_examples`, if none is confirmed and there are no more good ones than `max_mistyped`
 - `:unreadable(index)`, if more good examples aren't identifiers than may be mistyped
-- `:nothing_fits`, as when a confirmed example is also bad, or isn't of a stated length
+- `:nothing_fits`, as when a confirmed example is also bad, or isn't of a stated length or format
 
 It and `verdict` fail with `TooHard` if they need more than `max_steps`.
 
@@ -88,6 +106,25 @@ With none stated, a scheme takes every length from its shortest to its longest, 
 good or confirmed examples. **So a real number that's shorter or longer than all of those is
 `:invalid`,** and one of a length in between can be `:valid`.
 
+**State `formats` if some digits are fixed or limited,** as a card's prefix or a branch code is. A format
+has a place for each digit, and then `?` for the check, as in `4532 01## #### ###?`. A place is one of:
+- a digit, which stands for itself
+- `#`, for any digit
+- a choice in square brackets, of digits and ranges, such as `[047]`, `[1-5]` or `[0-25]` (0, 1, 2 or 5)
+
+Outside brackets, what's ignored in an identifier is ignored here too. `Format(text)` fails with a
+`FormatError` for anything else, and for an empty choice, a backward range or a format with no place.
+
+A number matches if one format has its length and allows every one of its digits. Formats may overlap, and
+their order and repeats change no verdict.
+- They state the lengths too, and all share one formula.
+- Every scheme takes exactly the numbers that match, even of a format that no example has. Any other is
+  `:invalid`, gets no check from `check_for`, and is never the question.
+- A good example that doesn't match is an exception, and counts toward `max_mistyped`. A bad one rules
+  nothing out.
+- A position that never varies stays undetermined, even if a format fixes it.
+- A scheme's printed formula and its JSON keep its formats.
+
 Text that isn't an identifier is `:invalid`. **A bad example like that is no error, and rules nothing
 out,** so the number that was meant may still be valid. Look at `unreadable_bad`, and mend those that it
 lists.
@@ -96,10 +133,16 @@ lists.
 |-|-|-|
 | `max_mistyped` | 0 | How many good examples may be wrong, in any way. |
 | `lengths` | none | The only lengths that exist, counting the check and no ignored characters. Order and repeats don't matter. Each is a `Length`, which refuses a number below 2. |
+| `formats` | none | Every number that exists matches one of these. |
 | `moduli` | 2 to 13 | Up to 36. Each is tried with the special remainders below. |
 | `check_tables` | none | More ways to write remainders, such as `"TRWAGMYFPDXBNJZSQVHLCKE"` for modulus 23. A `-` marks one that's never issued. |
 | `folds` | `[[2, 1], [1, 2]]` | Cycles of multipliers, tried as well as no folding. These are Luhn's. `all_folds(3)` is every cycle of three. |
-| `max_steps` | 10 billion | Ends most searches within about 30 seconds. If the numbers share 15 digits or more, it can take over a minute. Reading the examples, checking the candidates against them and comparing schemes for the question are extra. |
+| `max_steps` | 10 billion | Ends a search within the times below, and most within 30 seconds. Reading the examples and matching them to formats, checking the candidates against them and comparing schemes for the question are extra. |
+
+| A search that uses all of the default `max_steps` | Ends within |
+|-|-|
+| if the numbers share 10 digits or more that no format fixes | 120 seconds |
+| otherwise, with formats or without | 90 seconds |
 
 | Modulus | Special remainders |
 |-|-|
@@ -109,10 +152,12 @@ lists.
 
 **How many examples?** Some 15 more than there are digits usually settle the weights, and it's quick
 if you have that many for each mistyped one. 5,000 card numbers with 50 slips take under half a second.
+A prefix that a format fixes needs no examples of its own, however long it is. 3,000 numbers under 300
+formats with a prefix of 16 digits take well under two seconds.
 Expect `TooHard` if:
 - a tenth of such long numbers may be mistyped, or they're tried with moduli of 30 or more
 - no lengths are stated and a line has hundreds of digits, even if it may be mistyped
-- a stated length is near a thousand
+- a stated length is near a thousand, and no format fixes most of its digits
 - there are just a few good examples and a hundred bad ones
 - a few numbers are repeated thousands of times, or long numbers all have the same check
 - there are a million examples, some have a wrong length, and no lengths are stated. A sample of them will do.
@@ -120,15 +165,17 @@ Expect `TooHard` if:
 ## What's proved, checked and tested
 A scheme *fits* if it accepts every confirmed example, and rejects every bad one and at most
 `max_mistyped` good ones. It's *tried* if it's one of the variations above, with any offset and weights,
-and it takes the stated lengths. With none stated, its shortest and longest lengths are those of good or
+and it takes the stated lengths and formats. With none stated, its shortest and longest lengths are those of good or
 confirmed examples. `is_tried` in family.stet says that exactly.
 
 Proved, for every call that returns:
-- A scheme accepts a text exactly when it's an identifier as described above, of a length that the
-  scheme takes, and its check is the formula's. `check_for` returns that same check.
+- A scheme accepts a text exactly when it's an identifier as described above, of a length and a
+  format that the scheme takes, and its check is the formula's. `check_for` returns that same check.
 - Every tried scheme that fits survives, and every survivor fits. If there's such a scheme, `infer` can
-  only fail with `TooHard` or `:too_few_examples`.
+  only fail with `TooHard`, `:too_few_examples` or `:lengths_differ`.
 - If lengths are stated, every survivor takes each of them, and accepts no number of another length.
+- If formats are stated, every survivor takes each number that matches one, and accepts no other. That's
+  about the places that a `Format` holds. Reading them from its text is only tested.
 - A verdict is `:valid` if every survivor accepts the number, `:invalid` if none does, and `:undecided`
   only if two of them disagree. That covers every value of the undetermined weights.
 - A weight in the findings' `weights()` is the one that every survivor has there, with the same modulus
@@ -141,25 +188,30 @@ Proved, for every call that returns:
 - A candidate's `weights()` has none for a position unless two good or confirmed examples that it accepts
   have different digits there. The findings' `weights()` has none wherever the best candidate's does.
 - Both of a question's schemes survive.
+- When there's no question, no number is `:undecided`, and each candidate's scheme accepts exactly the
+  `:valid` ones.
 - `unreadable_bad` lists exactly the bad examples that aren't identifiers, in order.
-- `infer` fails with `:unreadable_confirmed` or `:too_few_examples` exactly as described above.
+- `infer` fails with `:unreadable_confirmed`, `:lengths_differ` or `:too_few_examples` exactly as described above.
 
 Checked on every call, so that a fault would panic and not give a wrong answer:
 - A question's identifier is accepted by one of its schemes and rejected by the other. Since both
-  survive, it's never a bad or a confirmed example, or of a length that wasn't stated.
+  survive, it's never a bad or a confirmed example, or of a length or a format that wasn't stated.
 - Each candidate is also run on all the examples, and lists at most `max_mistyped` exceptions.
 
 Only tested, mostly against 14 formulas written out separately and a model that tries every scheme. The
 model covers two digits with the default options, and three with moduli 10 and 11 or small tables. With
-small tables it also draws stated lengths and confirmed examples.
+small tables it also draws stated lengths, formats and confirmed examples, and it draws formats of two
+digits for moduli 10 to 13.
 - A position is only undetermined if survivors disagree about it, or it doesn't vary in the examples
   that some candidate accepts.
 - Only tried variations survive. Each has one candidate, which has the fewest exceptions that it allows.
 - Leaving out folds for moduli 3 and 9 changes no verdict.
-- There's a question whenever survivors disagree, and it changes as few digits as it can.
-- A good example of a length that wasn't stated takes no steps, however long it is.
-- A confirmed example that's also bad, or isn't of a stated length, gives `:nothing_fits` and never
-  `TooHard`.
-- The order of the candidates, the printed formula and JSON.
-- `infer` and `verdict` end without a panic, and ordinary examples don't need more than `max_steps`.
+- A question changes as few digits as it can.
+- A good example of a length that wasn't stated takes no steps, however long it is. Nor does a good or
+  bad one that matches no format, apart from the table that a new check letter adds.
+- A confirmed example that's also bad, or isn't of a stated length or format, gives `:nothing_fits` and
+  never `TooHard`.
+- The order of the candidates, the printed formula and JSON, and how a format is read and written.
+- `infer` and `verdict` end without a panic, and ordinary examples don't need more than `max_steps`,
+  even with long fixed prefixes or hundreds of formats.
   The programs in slow/ time that limit, and are run by hand.

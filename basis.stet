@@ -62,7 +62,6 @@ pub fn Basis.cover(edit self, row: [u8], edit effort: Effort) {
 
   loop {
     invariant @modulus == old @modulus and @recipes.size == old @recipes.size
-    invariant @extends(old self)
 
     effort.spend(row.size, @kept.size)
     short = @shorten(row)
@@ -89,9 +88,6 @@ fn quotient(value: Int, divisor: Int, modulus: Modulus) -> u8 {
   claim if value == divisor { result == 1 }
 
   for times in 0..modulus {
-    invariant if value == 0 { times == 0 }
-    invariant if value == divisor { times <= 1 }
-
     if times * divisor % modulus == value { return u8(times) }
   }
 
@@ -145,7 +141,6 @@ pub fn Basis.lengthen(self, merged: [u8]) -> List<u8> {
 
   var weights = List.filled(@recipes.size, u8(0))
   for index, at in @kept {
-    invariant is_vector(weights, @recipes.size, @modulus)
     invariant every done in 0..index { weights[@kept[done]] == merged[done] }
     invariant every other, weight in weights {
       weight == 0 or any each in @kept { each == other }

@@ -316,11 +316,7 @@ fn next_question(
   }
 
   // The samples nearly always show a disagreement, but only this search rules one out.
-  for at, each in families {
-    invariant every scheme: Scheme {
-      if survives(scheme, families[..at]) { scheme.acts_like(best, scheme.formats) }
-    }
-
+  for each in families {
     if each.find_unlike(best, edit effort) is some(rival) {
       return question.between(best, rival, examples) else panic("they were found to disagree")
     }

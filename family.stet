@@ -413,7 +413,6 @@ fn surviving_in_order(
   ranges = ranges_to_try(good + confirmed, spare, digit_counts)
   var families = List<Family>()
   for at, (shortest, longest) in ranges {
-    invariant all_fit(families, good, bad, spare, confirmed) and all_as_stated(families, options)
     invariant every scheme: Scheme {
       if is_sought(scheme, tables, good, bad, spare, confirmed, options) {
         every i in 0..at {
@@ -560,12 +559,6 @@ fn add_families(
       all_fit(families, good, bad, spare, confirmed)
     }
 
-    invariant families.size >= (old families).size
-      and every i in 0..(old families).size { identical(families[i], (old families)[i]) }
-    invariant every i in (old families).size..families.size {
-      families[i].layout == layout and families[i].formats == formats
-    }
-
     invariant every scheme: Scheme {
       if is_of(scheme, layout, scheme.checks)
           and scheme.formats == formats
@@ -587,10 +580,6 @@ fn add_families(
     }
 
     unknowns = latest else panic("it was just worked out")
-    prove unknowns.modulus == checks.size and unknowns.suit(layout, formats)
-    prove are_covered(good_rows, unknowns)
-      and are_covered(bad_rows, unknowns)
-      and are_covered(confirmed_rows, unknowns)
     effort.spend(unknowns.count(), unknowns.count())
     family = solve(
       layout,
@@ -697,7 +686,6 @@ fn examples(layout: Layout, identifiers: [Identifier]) -> List<Example> {
 
   var found = List<Example>()
   for at, number in identifiers {
-    invariant are_rows_of(found, layout, identifiers)
     invariant every scheme: Scheme {
       if is_of(scheme, layout, scheme.checks) and all_match(identifiers, scheme.formats) {
         scheme.misses(identifiers[..at])

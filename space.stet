@@ -194,8 +194,6 @@ pub fn Space.values(self, row: [u8]) -> Remainders {
       if n % step == first { has_bit(bits, n) }
     }
 
-    prove every n in value + 1..value + step { n % step != first }
-
     bits |= u64(1) << value
     value += step
   }

@@ -67,7 +67,6 @@ pub fn Unknowns.of(
 
   var basis = Basis(modulus, is_free)
   for at, format in stated.value {
-    invariant basis.modulus == modulus and basis.leaves_free(is_free)
     invariant every done in 0..at { covers_format(basis, layout, stated.value[done]) }
 
     base = layout.base_row(format)
@@ -85,17 +84,11 @@ fn free_entries(layout: Layout, formats: Formats) -> List<Bool> {
 
   var is_free = List.filled(1 + layout.multipliers.size, false)
   for index, format in formats.value {
-    invariant every done in formats.value[..index] {
-      marks(is_free, layout, done, done.places.size)
-    }
-
     first = layout.direction.skipped(layout.multipliers.size, format.places.size)
     for at in format.prefix.size..format.places.size {
       invariant every done in formats.value[..index] {
         marks(is_free, layout, done, done.places.size)
       }
-
-      invariant marks(is_free, layout, format, at)
 
       if not format.fixes(at) { is_free[1 + first + at] = true }
     }

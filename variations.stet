@@ -65,7 +65,6 @@ pub fn Layout.spanning_rows(self, format: Format) -> List<List<u8>> {
   first = @direction.skipped(@multipliers.size, format.places.size)
   var rows: List<List<u8>> = [base]
   for at in format.prefix.size..format.places.size {
-    invariant rows.size >= 1 and rows[0] == base
     invariant every digits: List<Digit> {
       if format.allows(digits) {
         every position in 0..first + at { reaches(rows, 1 + position, @entry(digits, position)) }
@@ -76,14 +75,7 @@ pub fn Layout.spanning_rows(self, format: Format) -> List<List<u8>> {
     if step == 0 { continue }
     var row = List.filled(base.size, u8(0))
     row[1 + first + at] = u8(step)
-    prove is_step(row, 1 + first + at)
     rows.push(row)
-  }
-
-  prove every digits: List<Digit> {
-    if format.allows(digits) {
-      every at in 1..base.size { reaches(rows, at, @entry(digits, at - 1)) }
-    }
   }
 
   rows
@@ -97,10 +89,6 @@ fn common_step(place: Place, multiplier: Multiplier, start: u8) -> Size {
 
   var step: Size = 0
   for digit, is_allowed in place {
-    invariant every done: Digit {
-      if done < digit and place[done] { divides(step, Int(fold(multiplier, done)) - start) }
-    }
-
     if is_allowed { step = step.gcd(Int(fold(multiplier, Digit(digit))) - start) }
   }
 

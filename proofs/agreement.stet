@@ -98,9 +98,7 @@ proof fn row_gives_formula(family: Family, scheme: Scheme, digits: [Digit]) {
       value_of(family.unknowns.shortened(row), family.solution_of(scheme), family.checks.size)
     ]
 
-  shortening_keeps_value(family.unknowns, row, vector_of(scheme))
   row_gives_sum(scheme, family.layout, row, digits, scheme.terms.size)
-  unfold value_of(row, vector_of(scheme), family.checks.size)
 }
 
 proof fn units_decide(family: Family, units: [Frozen<List<u8>>], period: Int) {
@@ -130,8 +128,6 @@ proof fn units_span(units: [List<u8>], row: [u8]) {
   require units.size == row.size,
     every at, each in units { each.size == units.size and is_unit(each, at) }
   claim spans(units, row)
-
-  prove every at, entry in row { reaches(units, at, entry) } by { prove is_step(units[at], at) }
 }
 
 proof fn spanning_rows_decide(

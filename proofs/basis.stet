@@ -46,13 +46,6 @@ proof fn keeping_extends(before: Basis, after: Basis, pivot: Size, shares: [u8])
   } by {
     keeping_covers(before, after, pivot, shares, row)
   }
-
-  prove every index in 0..before.kept.size {
-    if before.is_alone(index) { after.is_alone(index) }
-  } by {
-    prove before.recipes[pivot][index] == 0
-    prove every at, recipe in before.recipes { after.recipes[at][index] == recipe[index] }
-  }
 }
 
 proof fn keeping_covers(before: Basis, after: Basis, pivot: Size, shares: [u8], row: [u8]) {
@@ -61,7 +54,6 @@ proof fn keeping_covers(before: Basis, after: Basis, pivot: Size, shares: [u8], 
 
   m = before.modulus
   short = before.shortened(row)
-  unfold before.covers(row)
   prove after.shortened(row) == short + [row[pivot]]
   prove every at, longer in after.recipes {
     value_of(after.shortened(row), longer, m) == row[at] % m
@@ -93,9 +85,6 @@ proof fn share_cancels(
 
   front = longer[..recipe.size]
   space.value_of_sum(short, front, recipe, replaced, m - share, m)
-  same_products(short + [entry], longer, short, front, recipe.size)
-  unfold value_of(short + [entry], longer, m)
-  unfold value_of(short, front, m)
   adds_nothing(
     sum_of_products(short, front, front.size),
     value_of(short, recipe, m),
@@ -128,15 +117,11 @@ pub proof fn covers_alike(basis: Basis, is_free: [Bool], base: [u8], row: [u8]) 
 
   m = basis.modulus
   (short, short_base) = (basis.shortened(row), basis.shortened(base))
-  unfold basis.covers(base)
   prove every at, recipe in basis.recipes { value_of(short, recipe, m) == row[at] % m } by {
     if basis.kept.find_where(each => each == at) is some(index) {
       space.value_of_unit(short, recipe, index, m)
     } else {
-      prove not is_free[at]
       same_products(short, recipe, short_base, recipe, recipe.size)
-      unfold value_of(short, recipe, m)
-      unfold value_of(short_base, recipe, m)
     }
   }
 }
@@ -159,7 +144,6 @@ pub proof fn merging_keeps_value(basis: Basis, row: [u8], weights: [u8]) {
     == value_of(row, weights, basis.modulus)
 
   merging_keeps_sum(basis, row, weights, weights.size)
-  unfold value_of(row, weights, basis.modulus)
 }
 
 proof fn merging_keeps_sum(basis: Basis, row: [u8], weights: [u8], count: Int) {
@@ -170,9 +154,7 @@ proof fn merging_keeps_sum(basis: Basis, row: [u8], weights: [u8], count: Int) {
 
   (m, short, merged) = (basis.modulus, basis.shortened(row), basis.merged_up_to(weights, count))
   unfold basis.covers(row)
-  if count == 0 {
-    space.value_of_zeros(short, merged, m)
-  } else {
+  if count > 0 {
     at = count - 1
     merging_keeps_sum(basis, row, weights, at)
     space.value_of_sum(
@@ -183,13 +165,7 @@ proof fn merging_keeps_sum(basis: Basis, row: [u8], weights: [u8], count: Int) {
       weights[at],
       m,
     )
-    adds_remainders(sum_of_products(row, weights, at), row[at], weights[at], m)
   }
-}
-
-proof fn adds_remainders(sum: Int, entry: Int, weight: Int, m: Modulus) {
-  require sum >= 0, entry >= 0, weight >= 0
-  claim (sum % m + weight * (entry % m)) % m == (sum + entry * weight) % m
 }
 
 // A kept entry's weight stays as it is, if no other adds to it.

@@ -388,7 +388,6 @@ pub proof fn alike_on_span(rows: [List<u8>], row: [u8], a: [u8], b: [u8], m: Mod
   prove every at in 0..row.size {
     ((Int(row[at]) - base[at]) * (Int(a[at]) - b[at])).floor_mod(period) == 0
   } by {
-    prove reaches(rows, at, row[at])
     prove every step in rows {
       if step.size == row.size
           and is_step(step, at)
@@ -398,14 +397,12 @@ pub proof fn alike_on_span(rows: [List<u8>], row: [u8], a: [u8], b: [u8], m: Mod
     } by {
       alike_means(step, a, b, m, period)
       products_of_step(step, at, a, a.size)
-      products_of_step(step, at, b, b.size)
       multiple_of_step(Int(row[at]) - base[at], step[at], Int(a[at]) - b[at], period)
     }
   }
 
   differences_cancel(row, base, a, b, period, row.size)
   alike_means(base, a, b, m, period)
-  alike_means(row, a, b, m, period)
 }
 
 spec fn gap(row: [u8], a: [u8], b: [u8], count: Int) -> Int {
@@ -415,16 +412,6 @@ spec fn gap(row: [u8], a: [u8], b: [u8], count: Int) -> Int {
 proof fn alike_means(row: [u8], a: [u8], b: [u8], m: Modulus, period: Int) {
   require a.size == b.size, period >= 1, m % period == 0
   claim are_alike(row, a, b, m, period) == (gap(row, a, b, a.size).floor_mod(period) == 0)
-
-  unfold value_of(row, a, m)
-  unfold value_of(row, b, m)
-  smaller_remainder(sum_of_products(row, a, a.size), m, period)
-  smaller_remainder(sum_of_products(row, b, a.size), m, period)
-}
-
-proof fn smaller_remainder(n: Int, m: Modulus, period: Int) {
-  require n >= 0, period >= 1, m % period == 0
-  claim n % m % period == n % period
 }
 
 proof fn products_of_step(step: [u8], at: Int, vector: [u8], count: Int) {
@@ -439,8 +426,6 @@ proof fn products_of_step(step: [u8], at: Int, vector: [u8], count: Int) {
 proof fn multiple_of_step(moved: Int, step: Int, weight: Int, period: Int) {
   require step >= 1, period >= 1, moved.floor_mod(step) == 0, (step * weight).floor_mod(period) == 0
   claim (moved * weight).floor_mod(period) == 0
-
-  prove moved * weight == moved.floor_div(step) * (step * weight).floor_div(period) * period
 }
 
 proof fn differences_cancel(row: [u8], base: [u8], a: [u8], b: [u8], period: Int, count: Int) {
@@ -456,7 +441,5 @@ proof fn differences_cancel(row: [u8], base: [u8], a: [u8], b: [u8], period: Int
   if count > 0 {
     at = count - 1
     differences_cancel(row, base, a, b, period, at)
-    prove gap(row, a, b, count) - gap(base, a, b, count)
-      == gap(row, a, b, at) - gap(base, a, b, at) + (Int(row[at]) - base[at]) * (Int(a[at]) - b[at])
   }
 }

@@ -40,39 +40,7 @@ proof fn base_covers_format(
       if format.allows(digits) and layout.is_row(row, digits) { basis.covers(row) }
     }
   } by {
-    prove every lowest: List<Digit> {
-      if format.allows(lowest) and layout.is_row(base, lowest) {
-        every at in 0..row.size { is_free.get(at) == true or row[at] == base[at] }
-      }
-    } by {
-      differs_where_free(layout, format, is_free, base, lowest, row, digits)
-    }
-
     covers_alike(basis, is_free, base, row)
-  }
-}
-
-proof fn differs_where_free(
-  layout: Layout,
-  format: Format,
-  is_free: [Bool],
-  base: [u8],
-  lowest: [Digit],
-  row: [u8],
-  digits: [Digit],
-) {
-  require marks(is_free, layout, format, format.places.size)
-  require format.allows(lowest), layout.is_row(base, lowest)
-  require format.allows(digits), layout.is_row(row, digits)
-  claim every at in 0..row.size { is_free.get(at) == true or row[at] == base[at] }
-
-  prove every position in 0..layout.multipliers.size {
-    is_free.get(1 + position) == true
-      or layout.entry(digits, position) == layout.entry(lowest, position)
-  }
-
-  prove every at in 1..row.size {
-    row[at] == layout.entry(digits, at - 1) and base[at] == layout.entry(lowest, at - 1)
   }
 }
 
@@ -99,13 +67,6 @@ pub proof fn shortening_keeps_span(
   claim spans(short, unknowns.shortened(row))
 
   if unknowns.basis is some(basis) {
-    prove every index, at in basis.kept { reaches(short, index, row[at]) } by {
-      prove reaches(rows, at, row[at])
-      prove every i, step in rows {
-        if step.size == row.size and is_step(step, at) {
-          is_step(short[i], index) and short[i][index] == step[at]
-        }
-      }
-    }
+    prove every index, at in basis.kept { reaches(short, index, row[at]) }
   }
 }

@@ -1,5 +1,11 @@
 # Notes
 
+## Open question
+A good example that matches no format must never cause `TooHard`, yet a letter that ends it is still tried
+for modulus 11, as it is for an unstated length. Each new letter adds one table, so a search that was
+already near `max_steps` could pass it. Should such a letter be left out? For now it's kept, since it may
+be the only sign of the real formula's letter (rule 5).
+
 ## Rules that must always hold
 1. No scheme that I'm given accepts a bad example or rejects a confirmed one, so I'm never asked about
    either.

@@ -1,10 +1,12 @@
 # Notes
 
 ## Open question
-A good example that matches no format must never cause `TooHard`, yet a letter that ends it is still tried
-for modulus 11, as it is for an unstated length. Each new letter adds one table, so a search that was
-already near `max_steps` could pass it. Should such a letter be left out? For now it's kept, since it may
-be the only sign of the real formula's letter (rule 5).
+Should a correction ever be a number whose verdict is undecided? Corrections are valid numbers, and are
+to go by the best candidate's scheme. But while a question is left, that scheme accepts numbers that
+other survivors reject, and rule 4 forbids calling those valid. So for now they're left out. With the
+demo's accounts and no format, 4683-0746 doesn't get 64830746, which rests on a guess at the first
+digit's weight. With few examples there may be no corrections at all. If the likely ones are wanted too,
+they could be a second list that isn't called valid.
 
 ## Rules that must always hold
 1. No scheme that I'm given accepts a bad example or rejects a confirmed one, so I'm never asked about
@@ -21,6 +23,8 @@ be the only sign of the real formula's letter (rule 5).
 7. If I state the lengths, no scheme accepts a number of another length.
 8. If I state formats, no scheme accepts a number that matches none of them, so I'm never asked about one.
 9. When no question is left, no number is undecided.
+10. Every correction is exactly one slip away from what I gave.
+11. No valid number that's one slip away from an invalid one is left out of its corrections.
 
 ## Other rules that a user would notice
 - A position that differs only in a bad or mistyped example doesn't vary. Its weight stays undetermined,
@@ -28,7 +32,7 @@ be the only sign of the real formula's letter (rule 5).
 - With no lengths stated, if few enough good examples have the shortest or the longest length,
   candidates both with and without it survive.
 - A letter that ends a good example is tried for modulus 11, even if its length wasn't stated or it
-  matches no format.
+  matches no format. Its table takes steps, so a search that was near `max_steps` may then pass it.
 - Candidates are ranked by a score: 10 for each exception with a wrong check, 1 for each of a wrong
   length or unreadable, and 3 for each extra length. Ties go to fewer lengths, then to no folding, then
   to shorter identifiers, and then to the order of `folds`, `check_tables` and `moduli`. The order
@@ -46,3 +50,5 @@ be the only sign of the real formula's letter (rule 5).
 - Inside a format's brackets nothing is ignored, and a range is written with a plain `-`.
 - A scheme prints and saves each format once, in the order stated and in one spelling: with no ignored
   characters, and with each choice in rising order, so `4 [6540]#?` becomes `4[04-6]#?`.
+- An undecided number has no corrections if the best candidate's scheme accepts it. If that scheme rejects
+  it, as it does its exceptions, it has them as an invalid one does.

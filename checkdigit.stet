@@ -11,6 +11,7 @@ import ./options { takes_what_is_stated }
 import ./question
 import ./scheme
 import ./search { Effort }
+import ./slips
 import ./variations
 
 pub type Options = options.Options
@@ -397,15 +398,41 @@ pub fn Findings.verdict(self, text: Str) -> Verdict fails TooHard {
 
   number = identifier.parse(text) else return :invalid
   var effort = Effort(@max_steps)
-  for at, each in @families {
-    invariant every scheme: Scheme {
-      if survives(scheme, @families[..at]) { scheme.passes(number) == is_accepted }
-    }
+  if @can_answer(number, not is_accepted, edit effort) { return :undecided }
+  if is_accepted { :valid } else { :invalid }
+}
 
-    if each.can_answer(number, not is_accepted, edit effort) { return :undecided }
+// Whether any surviving scheme gives this answer when it's asked if it accepts the number.
+fn Findings.can_answer(self, number: Identifier, answer: Bool, edit effort: Effort) -> Bool {
+  claim if succeeds {
+    result == any scheme: Scheme { @has(scheme) and scheme.passes(number) == answer }
   }
 
-  if is_accepted { :valid } else { :invalid }
+  for at, each in @families {
+    invariant every scheme: Scheme {
+      if survives(scheme, @families[..at]) { scheme.passes(number) != answer }
+    }
+
+    if each.can_answer(number, answer, edit effort) { return true }
+  }
+
+  false
+}
+
+// What a mistyped number may have been: the valid numbers that are one slip away, in rising order.
+// There are none if the best candidate's scheme accepts the text, or if it isn't an identifier.
+pub fn Findings.corrections(self, text: Str) -> List<Text> fails TooHard {
+  best = @best().scheme
+  if best.accepts(text) { return [] }
+  number = identifier.parse(text) else return []
+
+  // While a question is left, the best scheme also accepts undecided numbers, which aren't valid.
+  var effort = Effort(@max_steps), found = List<Text>()
+  for near in slips.accepted_near(number, best) {
+    if @question is none or not @can_answer(near, false, edit effort) { found.push(near.text()) }
+  }
+
+  found.sorted()
 }
 
 // Every cycle of multipliers of this length, for Options.folds. There are 9^period of them.

@@ -5,3 +5,22 @@ test "a verdict that runs out of steps fails, and doesn't guess" {
   findings.max_steps = 1
   expect findings.verdict("123") fails TooHard { max_steps: 1 }
 }
+
+test "corrections that run out of steps fail, and are never a part of the list" {
+  var findings = infer(["113", "124", "214"], [], Options { moduli: [10, 11], folds: [] })
+  all = findings.corrections("114")
+  expect all == ["113", "124", "214"]
+
+  findings.max_steps = 50 * each(1..40)
+  expect (findings.corrections("114") catch TooHard { .. } { all }) == all
+  findings.max_steps = 1
+  expect findings.corrections("114") fails TooHard { max_steps: 1 }
+  expect findings.corrections(each("113", "n/a")).is_empty()
+}
+
+test "once no question is left, corrections take no steps" {
+  good: List<Text> = ["00", "11", "22"]
+  var findings = infer(good, [], Options { moduli: [10], folds: [] })
+  findings.max_steps = 0
+  expect findings.question is none and findings.corrections("12") == ["11", "22"]
+}

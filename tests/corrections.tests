@@ -1,0 +1,79 @@
+import checkdigit { Findings, Format, Options, infer }
+import ./issuers { Issuer }
+import ./samples { accounts, leading_digits, prefixed_cards }
+
+fn account_findings() -> Findings {
+  infer(accounts, [], Options { max_mistyped: 2, formats: [Format("4###-###?")] })
+}
+
+fn card_findings() -> Findings {
+  infer(prefixed_cards(), [], Options { formats: [Format("4532 01## #### ###?")] })
+}
+
+fn book_findings() -> Findings {
+  books = leading_digits(7, 20, 60, 9).filter_map(body => body + try Issuer.isbn.check(body))
+  expect books.size == 60 and books[0] == "7979226623"
+  infer(books)
+}
+
+const for_mistyped_account: List<Text> = [
+  "44830746", "46230746", "46830146", "46830740", "46830766", "46837046", "46838746", "46850746",
+  "48630746",
+]
+
+test "a mistyped account has a correction for each change or swap that makes it valid" {
+  expect account_findings().corrections("4683-0746") == for_mistyped_account
+}
+
+test "a swap in the prefix, or a letter for the check, has just one correction" {
+  expect account_findings().corrections(each("14234567", "4123456x")) == ["41234567"]
+}
+
+test "there are none for a valid number, a dropped or added digit, or what isn't an identifier" {
+  text = each("41234567", "4123456", "412345677", "4123#4567", "n/a", "")
+  expect account_findings().corrections(text).is_empty()
+}
+
+test "a slip in a fixed prefix is corrected, but another prefix isn't" {
+  findings = card_findings()
+  for text in ["4532 9179 7922 6621", "4352017979226621"] {
+    expect findings.corrections(text) == ["4532017979226621"]
+  }
+
+  expect findings.corrections("4111111111111111").is_empty()
+}
+
+test "the check may be changed to a letter, which comes after the digits" {
+  expect book_findings().corrections("0-8044-2957-0") == [
+    "0304429570", "0804229570", "0804426570", "0804429170", "0804429510", "080442957X",
+    "0804449570", "0807429570", "0844429570", "1804429570",
+  ]
+}
+
+test "a letter is given in upper case, and isn't swapped back from among the digits" {
+  findings = book_findings()
+  expect findings.corrections("0-8044-2975-x") == [
+    "080402975X", "080424975X", "080442375X", "080442795X", "080442957X", "080442974X",
+    "0804429758", "080446975X", "088442975X", "090442975X", "280442975X",
+  ]
+
+  expect findings.corrections("08044295X7").is_empty()
+}
+
+test "a swap may cross ignored characters, and may move the check" {
+  text = each("0-306-40612-5", "0-304 \u{2013} 60615-2")
+  expect book_findings().corrections(text).has("0306406152")
+}
+
+test "an undecided number is no correction, though the best scheme accepts it" {
+  findings = infer(accounts, [], Options { max_mistyped: 1 })
+  expect findings.best().scheme.accepts("64830746") and findings.verdict("64830746") == :undecided
+  expect findings.corrections("4683-0746") == for_mistyped_account
+}
+
+test "an undecided number has corrections only if the best scheme rejects it" {
+  findings = infer(accounts, [], Options { max_mistyped: 1 })
+  expect findings.verdict(each("51234567", "14234567")) == :undecided
+  expect findings.best().scheme.accepts("51234567") and findings.corrections("51234567").is_empty()
+  expect findings.corrections("14234567") == ["41234567"]
+}

@@ -57,6 +57,10 @@ test "any texts and options give findings or a stated failure" (
   options = Options { max_mistyped, moduli, folds, max_steps: 2_000_000 }
   findings = infer(good, bad, options) catch _ { return }
   for text in bad { expect findings.verdict(text) == :invalid }
+  for text in good + bad {
+    corrections = findings.corrections(text) catch _ { continue }
+    expect corrections.all(number => findings.verdict(number) == :valid)
+  }
 }
 
 test "any lengths and confirmed examples give findings or a stated failure" (

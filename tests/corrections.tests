@@ -1,4 +1,5 @@
 import checkdigit { Findings, Format, Options, infer }
+import random
 import ./issuers { Issuer }
 import ./samples { accounts, leading_digits, prefixed_cards }
 
@@ -76,4 +77,32 @@ test "an undecided number has corrections only if the best scheme rejects it" {
   expect findings.verdict(each("51234567", "14234567")) == :undecided
   expect findings.best().scheme.accepts("51234567") and findings.corrections("51234567").is_empty()
   expect findings.corrections("14234567") == ["41234567"]
+}
+
+// Changes a character to a digit, or swaps two digits. It may happen to change nothing.
+fn mistype(number: Str, edit rng: random.Rng) -> Text {
+  at = rng.below(number.size)
+  (before, own, after) = (number[..at], number[at..at + 1], number[at + 1..])
+  if after.get(0) is some(next) and next.is_digit() and rng.chance(0.5) {
+    return "{before}{after[..1]}{own}{after[1..]}"
+  }
+
+  "{before}{rng.below(10)}{after}"
+}
+
+test "the real issuer accepts each correction, however few the examples" (
+  issuer: Issuer,
+  seed: u32,
+) {
+  var rng = random.new(seed)
+  good = issuer.issue(edit rng, rng.between(2, 40))
+  findings = infer(good)
+  meant = good[0]
+  typed = mistype(meant, edit rng)
+  corrections = findings.corrections(typed)
+  expect corrections.has(meant) != findings.best().scheme.accepts(typed)
+  for number in corrections {
+    expect issuer.check(number[..number.size - 1]) == number[number.size - 1..]
+    expect findings.verdict(number) == :valid
+  }
 }

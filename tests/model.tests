@@ -359,6 +359,37 @@ fn expect_verdicts(
   }
 }
 
+// Each text that has one character changed, or two neighbors swapped, and is still an identifier.
+fn slips_of(number: Str) -> List<Text> {
+  var slips = Set<Text>()
+  for at in 0..number.size {
+    (before, own, after) = (number[..at], number[at..at + 1], number[at + 1..])
+    for other in "0123456789ABCDEFGHIJKLMNOPQRSTUVWXYZ".chars {
+      slips.add("{before}{other}{after}")
+    }
+
+    if not after.is_empty() { slips.add("{before}{after[..1]}{own}{after[1..]}") }
+  }
+
+  slips.keys().filter(slip => slip != number and slip[..slip.size - 1].to_u64() is not none)
+}
+
+// Asks about some of the examples, and about numbers that are like the issuer's.
+fn expect_corrections(
+  world: World,
+  findings: Findings,
+  survivors: [Model],
+  issuer: Model,
+  edit rng: random.Rng,
+) {
+  examples = world.seen().first_items(2) + world.bad.first_items(1)
+  for number in examples + List.filled_by(3, _ => issuer.random_number(edit rng)) {
+    valid = slips_of(number).filter(slip => survivors.all(model => model.accepts(slip)))
+    expected = if findings.best().scheme.accepts(number) { [] } else { valid.sorted() }
+    expect findings.corrections(number) == expected
+  }
+}
+
 fn expect_as_in_model(issuer: Model, count: Int, options: Options, edit rng: random.Rng) {
   expect_world(issuer.random_world(edit rng, count, options), issuer, edit rng)
 }
@@ -372,6 +403,7 @@ fn expect_world(world: World, issuer: Model, edit rng: random.Rng) {
 
   findings = infer(world.good, world.bad, world.options, world.confirmed)
   expect_verdicts(world, findings, survivors, issuer, edit rng)
+  expect_corrections(world, findings, survivors, issuer, edit rng)
   expect_question(world, findings, survivors)
   expect findings.candidates.map(each => rank(each, world)).is_sorted()
 

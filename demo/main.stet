@@ -31,7 +31,10 @@ fn main() {
   var findings = checkdigit.infer(accounts, bad, options, confirmed)
   Console.print("From {accounts.size} account numbers:")
   print_findings(findings)
-  for at in findings.best().exceptions { Console.print("  {accounts[at]} looks mistyped") }
+  for at in findings.best().exceptions {
+    Console.print("  {accounts[at]} looks mistyped")
+    for number in findings.corrections(accounts[at]) { Console.print("    Perhaps {number}") }
+  }
 
   while findings.question is some(question) {
     is_good = old_system_accepts(question.identifier)

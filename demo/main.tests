@@ -16,3 +16,21 @@ test "the demo finds the slip, and its questions settle the first digit's weight
 
     """
 }
+
+test "the demo prints the corrections of the account that looks mistyped" {
+  var stdout = FakeStdout.new()
+  _ = with Console = edit stdout, Log = FakeLog.new() { main() }
+  expect stdout.out.utf8_lossy().contains("""
+      4683-0746 looks mistyped
+        Perhaps 44830746
+        Perhaps 46230746
+        Perhaps 46830146
+        Perhaps 46830740
+        Perhaps 46830766
+        Perhaps 46837046
+        Perhaps 46838746
+        Perhaps 46850746
+        Perhaps 48630746
+    Is
+    """)
+}

@@ -48,6 +48,14 @@ fn check(findings: Findings, branches: [Branch], edit rng: random.Rng) {
   }
 }
 
+// The slip is in the first digit, so it's in the fixed prefix.
+fn check_corrections(findings: Findings, meant: Str) {
+  typed = "{(meant[0] - '0' + 1) % 10}{meant[1..]}"
+  start = Clock.monotonic()
+  if not findings.corrections(typed).has(meant) { panic("{typed} should be corrected") }
+  Console.print("  and its corrections {Clock.monotonic() - start}")
+}
+
 fn main() {
   for shape in Shape.all {
     var rng = random.new(1)
@@ -63,5 +71,6 @@ fn main() {
     Console.print("{shape.name} took {time}")
     if shape == :branch_codes and time > 2s { panic("that's longer than README.md says") }
     check(findings, branches, edit rng)
+    check_corrections(findings, good[1])
   }
 }

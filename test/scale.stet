@@ -1,5 +1,5 @@
 // Infers a scheme from as many numbers as a company might inherit, with every kind of slip.
-import checkdigit { Options }
+import checkdigit { Findings, Options }
 import random
 
 const prefix = "412345"
@@ -45,7 +45,22 @@ fn main() {
     if findings.verdict(with_wrong_check(number)) != :invalid { panic("{number} has two checks") }
   }
 
+  correct(findings, edit rng)
   infer_with_confirmed(good, bad, edit rng)
+}
+
+// The prefix leaves a question, so each correction is put to every survivor.
+fn correct(findings: Findings, edit rng: random.Rng) {
+  start = Clock.monotonic()
+  for _ in 0..20_000 {
+    number = issue(edit rng)
+    corrections = findings.corrections(with_wrong_check(number))
+    if not corrections.has(number) { panic("{number} should be a correction") }
+    if not corrections.all(each => each.starts_with(prefix)) { panic("one is undecided") }
+  }
+
+  if not findings.corrections("7".repeat(10_000_000)).is_empty() { panic("that's too long") }
+  Console.print("20000 corrections took {Clock.monotonic() - start}")
 }
 
 // Without the confirmed examples, this many possible slips would be too hard. Without the length,

@@ -6,12 +6,12 @@ pub module
 import ./candidate
 import ./family { Family }
 import ./formats
-import ./identifier { Identifier }
+import ./identifier { Identifier, characters_in, is_plain }
 import ./options { takes_what_is_stated }
 import ./question
 import ./scheme
 import ./search { Effort }
-import ./slips
+import ./slips { is_slip }
 import ./variations
 
 pub type Options = options.Options
@@ -99,6 +99,13 @@ spec fn shares_terms(scheme: Scheme, best: Scheme, undetermined: [Int]) -> Bool 
 
 // Whether a scheme survives. Each value of the undetermined weights makes another scheme.
 pub spec fn Findings.has(self, scheme: Scheme) -> Bool { survives(scheme, @families) }
+
+// What the verdict `:valid` says.
+pub spec fn Findings.all_accept(self, text: [u8]) -> Bool {
+  every scheme: Scheme {
+    if @has(scheme) { scheme.is_valid(text) }
+  }
+}
 
 spec fn survives(scheme: Scheme, families: [Family]) -> Bool {
   any each in families { each.has(scheme) }
@@ -422,17 +429,84 @@ fn Findings.can_answer(self, number: Identifier, answer: Bool, edit effort: Effo
 // What a mistyped number may have been: the valid numbers that are one slip away, in rising order.
 // There are none if the best candidate's scheme accepts the text, or if it isn't an identifier.
 pub fn Findings.corrections(self, text: Str) -> List<Text> fails TooHard {
-  best = @best().scheme
-  if best.accepts(text) { return [] }
-  number = identifier.parse(text) else return []
+  spec has_none = not identifier.is_identifier(text) or @best().scheme.is_valid(text)
 
-  // While a question is left, the best scheme also accepts undecided numbers, which aren't valid.
-  var effort = Effort(@max_steps), found = List<Text>()
-  for near in slips.accepted_near(number, best) {
-    if @question is none or not @can_answer(near, false, edit effort) { found.push(near.text()) }
+  claim if has_none { succeeds and result.is_empty() }
+  claim if @question is none { succeeds }
+  claim if succeeds {
+    every each in result {
+      is_slip(characters_in(text), characters_in(each)) and @all_accept(each) and is_plain(each)
+    }
   }
 
-  found.sorted()
+  claim if succeeds and not has_none {
+    every meant: Text {
+      if is_slip(characters_in(text), characters_in(meant)) and @all_accept(meant) {
+        any each in result { characters_in(each) == characters_in(meant) }
+      }
+    }
+  }
+
+  claim if succeeds { result.is_sorted() }
+
+  if @best().scheme.accepts(text) { return [] }
+  number = identifier.parse(text) else return []
+  proof identifier.parse_keeps_characters(text, number)
+  valid = @valid_near(number)
+  texts = valid.map(near => near.text())
+  prove every at, each in texts {
+    characters_in(each) == valid[at].characters() and @all_accept(each) and is_plain(each)
+  } by {
+    prove valid.has(valid[at])
+    identifier.reads_back(valid[at], each)
+  }
+
+  prove every meant: Text {
+    if is_slip(characters_in(text), characters_in(meant)) and @all_accept(meant) {
+      any each in texts { characters_in(each) == characters_in(meant) }
+    }
+  } by {
+    prove @has(@best().scheme)
+    if identifier.parse(meant) is some(near) {
+      identifier.parse_keeps_characters(meant, near)
+      prove valid.has(near)
+    }
+  }
+
+  texts.sorted()
+}
+
+// The numbers one slip away that every surviving scheme accepts.
+fn Findings.valid_near(self, number: Identifier) -> List<Identifier> {
+  require number.digits.size >= 1
+  claim if @question is none { succeeds }
+  claim if succeeds {
+    every near: Identifier {
+      result.has(near) == (is_slip(number.characters(), near.characters()) and @all_pass(near))
+    }
+  }
+
+  likely = slips.accepted_near(number, @best().scheme)
+  prove @has(@best().scheme)
+  if @question is none { return likely }
+
+  // While a question is left, the best scheme also accepts undecided numbers, which aren't valid.
+  var effort = Effort(@max_steps), valid = List<Identifier>()
+  for at, near in likely {
+    invariant every other: Identifier {
+      valid.has(other) == (likely[..at].has(other) and @all_pass(other))
+    }
+
+    if not @can_answer(near, false, edit effort) { valid.push(near) }
+  }
+
+  valid
+}
+
+spec fn Findings.all_pass(self, number: Identifier) -> Bool {
+  every scheme: Scheme {
+    if @has(scheme) { scheme.passes(number) }
+  }
 }
 
 // Every cycle of multipliers of this length, for Options.folds. There are 9^period of them.

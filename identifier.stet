@@ -1,5 +1,7 @@
 // Reads an identifier as people write it.
 
+part proofs/identifier
+
 pub type Digit = u8 where it <= 9
 
 // An ASCII digit or capital letter.
@@ -58,7 +60,18 @@ fn to_digits(symbols: [Char]) -> List<Digit>? {
 }
 
 pub Identifier is Shown {
-  fn text(self) -> Text { @digits.map(digit => "{digit}").join("") + "{Char(@check)}" }
+  fn text(self) -> Text {
+    claim result.bytes.map(byte => Int(byte)) == @characters()
+
+    @digits.map(digit => "{digit}").join("") + "{Char(@check)}"
+  }
+}
+
+pub spec fn Identifier.characters(self) -> [Int] {
+  claim result.size == @digits.size + 1 and result[@digits.size] == @check
+  claim every at, digit in @digits { result[at] == '0' + digit }
+
+  @digits.map(digit => '0' + Int(digit)) + [Int(@check)]
 }
 
 // What follows is README.md's description of an identifier. It shares nothing with the code.
@@ -105,3 +118,9 @@ pub spec fn are_digits(symbols: [Int]) -> Bool {
 pub spec fn digits_in(symbols: [Int]) -> [Digit] {
   symbols.map(symbol => if symbol is '0'..='9' { Digit(symbol - '0') } else { Digit(0) })
 }
+
+// The characters that count, with a letter as a capital.
+pub spec fn characters_in(text: [u8]) -> [Int] { body_of(text) + [check_in(text)] }
+
+// It has no ignored character, and no small letter.
+pub spec fn is_plain(text: [u8]) -> Bool { text.map(byte => Int(byte)) == characters_in(text) }

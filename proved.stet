@@ -1,7 +1,8 @@
 // What a user who goes by the findings can rely on, whichever formula is the real one.
 
-import ./checkdigit { Options, Scheme, infer, is_tried }
+import ./checkdigit { Findings, Options, Scheme, infer, is_tried }
 import ./identifier
+import ./slips { is_slip }
 
 // No real number is called invalid, and no wrong one valid.
 pub proof fn verdict_never_contradicts(
@@ -134,6 +135,48 @@ pub proof fn other_formats_are_rejected(
 spec fn matches_a_format(text: [u8], options: Options) -> Bool {
   any format in options.formats {
     format.allows(identifier.digits_in(identifier.body_of(text)))
+  }
+}
+
+// Nobody is offered a number that the real formula rejects.
+pub proof fn corrections_are_real(
+  real: Scheme,
+  good: [Text],
+  bad: [Text],
+  options: Options,
+  confirmed: [Text],
+  text: Str,
+) {
+  require is_tried(real, good + confirmed, options)
+  require real.fits(good, bad, options.max_mistyped), real.accepts_all(confirmed)
+  claim if infer(good, bad, options, confirmed) returns findings {
+    if findings.corrections(text) returns corrections {
+      every each in corrections { real.accepts(each) }
+    }
+  }
+}
+
+// A number that's offered as a correction is never called invalid or undecided.
+pub proof fn corrections_are_valid(findings: Findings, text: Str, at: Size) {
+  claim if findings.corrections(text) returns corrections {
+    if at < corrections.size {
+      if findings.verdict(corrections[at]) returns verdict { verdict == :valid }
+    }
+  }
+}
+
+// If one slip makes a valid number invalid, the number that was meant is among the corrections.
+pub proof fn no_correction_is_missed(findings: Findings, typed: Str, meant: Text) {
+  require identifier.is_identifier(typed)
+  require is_slip(identifier.characters_in(typed), identifier.characters_in(meant))
+  claim if findings.verdict(typed) returns :invalid {
+    if findings.verdict(meant) returns :valid {
+      if findings.corrections(typed) returns corrections {
+        any each in corrections {
+          identifier.characters_in(each) == identifier.characters_in(meant)
+        }
+      }
+    }
   }
 }
 

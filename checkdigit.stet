@@ -415,11 +415,7 @@ fn Findings.can_answer(self, number: Identifier, answer: Bool, edit effort: Effo
     result == any scheme: Scheme { @has(scheme) and scheme.passes(number) == answer }
   }
 
-  for at, each in @families {
-    invariant every scheme: Scheme {
-      if survives(scheme, @families[..at]) { scheme.passes(number) != answer }
-    }
-
+  for each in @families {
     if each.can_answer(number, answer, edit effort) { return true }
   }
 
@@ -457,7 +453,6 @@ pub fn Findings.corrections(self, text: Str) -> List<Text> fails TooHard {
   prove every at, each in texts {
     characters_in(each) == valid[at].characters() and @all_accept(each) and is_plain(each)
   } by {
-    prove valid.has(valid[at])
     identifier.reads_back(valid[at], each)
   }
 
@@ -466,7 +461,6 @@ pub fn Findings.corrections(self, text: Str) -> List<Text> fails TooHard {
       any each in texts { characters_in(each) == characters_in(meant) }
     }
   } by {
-    prove @has(@best().scheme)
     if identifier.parse(meant) is some(near) {
       identifier.parse_keeps_characters(meant, near)
       prove valid.has(near)
@@ -487,7 +481,6 @@ fn Findings.valid_near(self, number: Identifier) -> List<Identifier> {
   }
 
   likely = slips.accepted_near(number, @best().scheme)
-  prove @has(@best().scheme)
   if @question is none { return likely }
 
   // While a question is left, the best scheme also accepts undecided numbers, which aren't valid.

@@ -1,7 +1,7 @@
 // Finds the numbers that are one slip away from another. A slip is one character changed, or two
 // neighboring characters swapped.
 
-import ./identifier { Check, Digit, Identifier, same_characters }
+import ./identifier { Check, Digit, Identifier }
 import ./scheme { Scheme }
 
 // The numbers one slip away that the scheme accepts.
@@ -37,12 +37,6 @@ fn slips_at(number: Identifier, at: Size) -> List<Identifier> {
 
   var slips = changes_at(number, at)
   if at < number.digits.size and swapped(number, at) is some(near) { slips.push(near) }
-  prove every near: Identifier {
-    (near == number) == (near.characters() == number.characters())
-  } by {
-    same_characters(near, number)
-  }
-
   slips.filter(near => near != number)
 }
 
@@ -54,30 +48,12 @@ fn changes_at(number: Identifier, at: Size) -> List<Identifier> {
   }
 
   if at < number.digits.size {
-    changes = List.filled_by(10, digit => with_digit(number, at, Digit(digit)))
-    prove every near: Identifier {
-      if is_change_at(number.characters(), near.characters(), at) {
-        near == changes[near.digits[at]]
-      }
-    } by {
-      same_characters(near, changes[near.digits[at]])
-    }
-
-    return changes
+    return List.filled_by(10, digit => with_digit(number, at, Digit(digit)))
   }
 
   checks = List.filled_by('Z' + 1, code => u8(code)).filter_map(code => Check.of(code))
   prove every check: Check { checks.has(check) }
-  changes = checks.map(check => Identifier { ..number, check })
-  prove every near: Identifier {
-    if is_change_at(number.characters(), near.characters(), at) {
-      near == Identifier { ..number, check: near.check }
-    }
-  } by {
-    same_characters(near, Identifier { ..number, check: near.check })
-  }
-
-  changes
+  checks.map(check => Identifier { ..number, check })
 }
 
 fn with_digit(take number: Identifier, at: Size, digit: Digit) -> Identifier {

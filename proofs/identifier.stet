@@ -8,8 +8,6 @@ pub proof fn reads_back(number: Identifier, text: [u8]) {
   claim is_identifier(text) and is_plain(text)
   claim digits_in(body_of(text)) == number.digits and check_in(text) == number.check
 
-  prove every at, byte in text { byte == number.characters()[at] and is_check(byte) }
-
   ascii_decodes_to_itself(text)
   prove symbols_in(text) == number.characters()
 }
@@ -20,10 +18,6 @@ proof fn ascii_decodes_to_itself(text: [u8]) {
   claim utf8_chars(text) == text.map(byte => Int(byte))
 
   if text.size > 0 { ascii_decodes_to_itself(text[1..]) }
-}
-
-pub proof fn same_characters(a: Identifier, b: Identifier) {
-  claim (a.characters() == b.characters()) == (a == b)
 }
 
 pub proof fn parse_keeps_characters(text: [u8], number: Identifier) {

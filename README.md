@@ -53,6 +53,7 @@ valid invalid
 | | What it is |
 |-|-|
 | `verdict(text)` | `:valid` or `:invalid` if every surviving scheme says so, and otherwise `:undecided`. It covers every possible value of the undetermined weights. |
+| `corrections(text)` | The valid numbers that are one slip away from a mistyped one, as described below. |
 | `candidates`, `best()` | One `Candidate` for each variation that survives, likeliest first. |
 | `undetermined` | The positions, from 0 at the left, that never vary or on whose weight the schemes disagree. |
 | `weights()` | Each position's weight, or none where it's undetermined. |
@@ -78,7 +79,29 @@ question.
 - `:unreadable(index)`, if more good examples aren't identifiers than may be mistyped
 - `:nothing_fits`, as when a confirmed example is also bad, or isn't of a stated length or format
 
-It and `verdict` fail with `TooHard` if they need more than `max_steps`.
+It, `verdict` and `corrections` fail with `TooHard` if they need more than `max_steps`.
+
+## What a mistyped number should have been
+`corrections` takes any text, whether or not it was an example. With either of the findings above,
+`findings.corrections("4683-0746")` returns:
+```
+44830746 46230746 46830146 46830740 46830766 46837046 46838746 46850746 48630746
+```
+**There are usually several, and the number that was meant may not be among them,** as when there were
+two slips. So compare them with your records.
+- A slip is one character changed, or two neighboring characters swapped. The check counts as a
+  character, and may be changed to a letter. Ignored characters don't count, so a swap can cross a dash.
+  A digit that was dropped or added isn't a slip.
+- The text needn't match a stated format, so a slip in a fixed prefix can be corrected.
+- Each is listed once, with no ignored characters and with any letter in upper case. They come in rising
+  order, comparing from the left, with digits before letters.
+- A number that the best candidate's scheme accepts has none, and so a valid one has none. Nor has text
+  that isn't an identifier. Neither is an error. An empty list doesn't mean that a number is valid.
+- They're the numbers that the best candidate's scheme accepts, **apart from any that are `:undecided`.**
+  So with few examples there may be few or none, and answering the questions can bring more. Once no
+  question is left, none is left out, and the call can't fail.
+
+The time grows with the square of the number's length, and is some 10 ms for 3,000 digits.
 
 ## What it tries
 An identifier is digits and then one check, which is a digit or a letter of either case. These
@@ -137,7 +160,7 @@ lists.
 | `moduli` | 2 to 13 | Up to 36. Each is tried with the special remainders below. |
 | `check_tables` | none | More ways to write remainders, such as `"TRWAGMYFPDXBNJZSQVHLCKE"` for modulus 23. A `-` marks one that's never issued. |
 | `folds` | `[[2, 1], [1, 2]]` | Cycles of multipliers, tried as well as no folding. These are Luhn's. `all_folds(3)` is every cycle of three. |
-| `max_steps` | 10 billion | Ends a search within the times below, and most within 30 seconds. Reading the examples and matching them to formats, checking the candidates against them and comparing schemes for the question are extra. |
+| `max_steps` | 10 billion | Ends a search within the times below, and most within 30 seconds. Reading the examples and matching them to formats, checking the candidates against them, comparing schemes for the question and trying each slip for corrections are extra. |
 
 | A search that uses all of the default `max_steps` | Ends within |
 |-|-|
@@ -190,6 +213,11 @@ Proved, for every call that returns:
 - Both of a question's schemes survive.
 - When there's no question, no number is `:undecided`, and each candidate's scheme accepts exactly the
   `:valid` ones.
+- Every correction is exactly one slip away from the text, and every survivor accepts it. So does the real
+  formula, if it's tried and fits. Corrections are in order, with no ignored characters or small letters.
+- If the text is an identifier that the best candidate's scheme rejects, as an invalid number is, no valid
+  number that's one slip away is left out. Any other text has no corrections, and never fails. Nor does
+  any text fail when there's no question.
 - `unreadable_bad` lists exactly the bad examples that aren't identifiers, in order.
 - `infer` fails with `:unreadable_confirmed`, `:lengths_differ` or `:too_few_examples` exactly as described above.
 
@@ -207,11 +235,12 @@ digits for moduli 10 to 13.
 - Only tried variations survive. Each has one candidate, which has the fewest exceptions that it allows.
 - Leaving out folds for moduli 3 and 9 changes no verdict.
 - A question changes as few digits as it can.
+- No correction is listed twice.
 - A good example of a length that wasn't stated takes no steps, however long it is. Nor does a good or
   bad one that matches no format, apart from the table that a new check letter adds.
 - A confirmed example that's also bad, or isn't of a stated length or format, gives `:nothing_fits` and
   never `TooHard`.
 - The order of the candidates, the printed formula and JSON, and how a format is read and written.
-- `infer` and `verdict` end without a panic, and ordinary examples don't need more than `max_steps`,
-  even with long fixed prefixes or hundreds of formats.
+- `infer`, `verdict` and `corrections` end without a panic, and ordinary examples don't need more than
+  `max_steps`, even with long fixed prefixes or hundreds of formats.
   The programs in slow/ time that limit, and are run by hand.

@@ -186,21 +186,30 @@ Expect `TooHard` if:
 - there are a million examples, some have a wrong length, and no lengths are stated. A sample of them will do.
 
 ## What's proved, checked and tested
-A scheme *fits* if it accepts every confirmed example, and rejects every bad one and at most
-`max_mistyped` good ones. It's *tried* if it's one of the variations above, with any offset and weights,
-and it takes the stated lengths and formats. With none stated, its shortest and longest lengths are those of good or
-confirmed examples. `is_tried` in family.stet says that exactly.
+These words are used below:
+- A scheme *fits* if it accepts every confirmed example, and rejects every bad one and at most
+  `max_mistyped` good ones.
+- It *takes* the lengths and formats that it's meant for. It *accepts* such a number if the check is right.
+- It's *tried* if it's one of the variations above, with any offset and weights, and it takes the stated
+  lengths and formats. With none stated, its shortest and longest lengths are those of good or confirmed
+  examples. No folds are tried for moduli 3 and 9. `is_tried` in family.stet says all that exactly.
+- It *survives* if the findings still hold it possible. Each value of an undetermined weight makes another
+  survivor, so there are often far more survivors than candidates.
+
+The proofs don't say that a search finishes within `max_steps`. Nor do they say that your real formula is
+among those tried. If it isn't, a few examples may fit another by chance, and its verdicts can be wrong
+even with no question left.
 
 Proved, for every call that returns:
 - A scheme accepts a text exactly when it's an identifier as described above, of a length and a
   format that the scheme takes, and its check is the formula's. `check_for` returns that same check.
-- Every tried scheme that fits survives, and every survivor fits. If there's such a scheme, `infer` can
+- Every survivor fits, and every tried scheme that fits survives. If a tried scheme fits, `infer` can
   only fail with `TooHard`, `:too_few_examples` or `:lengths_differ`.
 - If lengths are stated, every survivor takes each of them, and accepts no number of another length.
-- If formats are stated, every survivor takes each number that matches one, and accepts no other. That's
-  about the places that a `Format` holds. Reading them from its text is only tested.
+- If formats are stated, every survivor takes each of them, and accepts no number that matches none.
+  Reading a `Format` from its text is only tested.
 - A verdict is `:valid` if every survivor accepts the number, `:invalid` if none does, and `:undecided`
-  only if two of them disagree. That covers every value of the undetermined weights.
+  only if two of them disagree.
 - A weight in the findings' `weights()` is the one that every survivor has there, with the same modulus
   and fold.
 - So if the real formula is tried and fits, no verdict contradicts it, and a certain weight is its
@@ -208,16 +217,17 @@ Proved, for every call that returns:
 - Each candidate's scheme survives, and each survivor is some candidate's scheme with other guesses for
   the offset and that candidate's undetermined weights.
 - A candidate's exceptions are exactly the good examples that its scheme rejects.
-- A candidate's `weights()` has none for a position unless two good or confirmed examples that it accepts
-  have different digits there. The findings' `weights()` has none wherever the best candidate's does.
+- A candidate only calls a weight certain if that position varies among the good or confirmed examples
+  that it accepts. The findings only call it certain if the best candidate does.
 - Both of a question's schemes survive.
 - When there's no question, no number is `:undecided`, and each candidate's scheme accepts exactly the
   `:valid` ones.
 - Every correction is exactly one slip away from the text, and every survivor accepts it. So does the real
   formula, if it's tried and fits. Corrections are in order, with no ignored characters or small letters.
-- If the text is an identifier that the best candidate's scheme rejects, as an invalid number is, no valid
-  number that's one slip away is left out. Any other text has no corrections, and never fails. Nor does
-  any text fail when there's no question.
+- If the best candidate's scheme rejects an identifier, its corrections include every `:valid` number
+  that's one slip away. An `:undecided` number is left out, even if it's the one that was meant.
+- Text that the best candidate's scheme accepts, or that isn't an identifier, has no corrections.
+  `corrections` never fails for such text, or when there's no question.
 - `unreadable_bad` lists exactly the bad examples that aren't identifiers, in order.
 - `infer` fails with `:unreadable_confirmed`, `:lengths_differ` or `:too_few_examples` exactly as described above.
 

@@ -1,7 +1,7 @@
 import checkdigit { Findings, Format, Options, infer }
 import random
 import ./issuers { Issuer }
-import ./samples { accounts, leading_digits, prefixed_cards }
+import ./samples { accounts, cards_of_one_bank, leading_digits, prefixed_cards, slipped_cards }
 
 fn account_findings() -> Findings {
   infer(accounts, [], Options { max_mistyped: 2, formats: [Format("4###-###?")] })
@@ -72,11 +72,26 @@ test "an undecided number is no correction, though the best scheme accepts it" {
   expect findings.corrections("4683-0746") == for_mistyped_account
 }
 
-test "an undecided number has corrections only if the best scheme rejects it" {
-  findings = infer(accounts, [], Options { max_mistyped: 1 })
-  expect findings.verdict(each("51234567", "14234567")) == :undecided
-  expect findings.best().scheme.accepts("51234567") and findings.corrections("51234567").is_empty()
-  expect findings.corrections("14234567") == ["41234567"]
+test "an undecided number has its corrections, whether or not the best scheme accepts it" {
+  findings = if each(false, true) {
+    infer(accounts + ["n/a"], [], Options { max_mistyped: 2 })
+  } else {
+    infer(accounts, [], Options { max_mistyped: 1 })
+  }
+
+  expect findings.verdict(each("51234567", "14234567", "51234560")) == :undecided
+  expect findings.best().scheme.accepts("51234567")
+  expect findings.corrections(each("51234567", "14234567")) == ["41234567"]
+  expect findings.corrections("51234560").is_empty()
+  expect findings.verdict("41234567") == :valid and findings.corrections("41234567").is_empty()
+}
+
+test "a slip in a prefix that no format states is corrected" {
+  (meant, typed) = (cards_of_one_bank(5_000), slipped_cards())
+  findings = infer(typed, [], Options { max_mistyped: 50 })
+  expect typed[0] == "5532017779792269" and findings.verdict(typed[0]) == :undecided
+  expect findings.corrections(typed[0]) == ["4532017779792269"]
+  for at in 0..5_000 by 100 { expect findings.corrections(typed[at]).has(meant[at]) }
 }
 
 // Changes a character to a digit, or swaps two digits. It may happen to change nothing.

@@ -19,6 +19,22 @@ pub fn prefixed_cards() -> List<Text> {
   leading_digits(7, 20, 60, 9).map(digits => with_luhn("453201{digits}"))
 }
 
+// Cards of 16 digits that all begin with 45320177, from 4532017779792269 on.
+pub fn cards_of_one_bank(count: Int) -> List<Text> {
+  leading_digits(7, 20, count, 7).map(digits => with_luhn("45320177{digits}"))
+}
+
+// 5,000 of those, with one digit changed in every hundredth. 29 of the slips are in the prefix.
+pub fn slipped_cards() -> List<Text> {
+  var cards = cards_of_one_bank(5_000)
+  for slip in 0..50 {
+    (card, at) = (cards[100 * slip], slip % 15)
+    cards[100 * slip] = "{card[..at]}{(card[at] - '0' + 1) % 10}{card[at + 1..]}"
+  }
+
+  cards
+}
+
 // Each is the leading digits of a power, and then their Luhn check.
 fn cards_from_powers(base: Int, first_exponent: Int, digit_count: Int) -> List<Text> {
   leading_digits(base, first_exponent, 60, digit_count).map(body => with_luhn(body))
@@ -52,3 +68,4 @@ pub fn leading_digits(base: Int, first_exponent: Int, count: Int, digit_count: I
 
 expect long_cards()[0] == "7979226629761209" and short_cards()[0] == "2058911320949"
 expect prefixed_cards()[0] == "4532017979226621"
+expect cards_of_one_bank(1) == ["4532017779792269"]

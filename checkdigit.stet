@@ -425,10 +425,10 @@ fn Findings.can_answer(self, number: Identifier, answer: Bool, edit effort: Effo
 // What a mistyped number may have been: the valid numbers that are one slip away, in rising order.
 // There are none if the best candidate's scheme accepts the text, or if it isn't an identifier.
 pub fn Findings.corrections(self, text: Str) -> List<Text> fails TooHard {
-  spec has_none = not identifier.is_identifier(text) or @best().scheme.is_valid(text)
+  spec has_none = not identifier.is_identifier(text) or @all_accept(text)
 
-  claim if has_none { succeeds and result.is_empty() }
-  claim if @question is none { succeeds }
+  claim if succeeds and has_none { result.is_empty() }
+  claim if @question is none or not identifier.is_identifier(text) { succeeds }
   claim if succeeds {
     every each in result {
       is_slip(characters_in(text), characters_in(each)) and @all_accept(each) and is_plain(each)

@@ -165,11 +165,11 @@ pub proof fn corrections_are_valid(findings: Findings, text: Str, at: Size) {
   }
 }
 
-// If one slip makes a valid number invalid, the number that was meant is among the corrections.
+// If one slip leaves a number invalid or undecided, the valid one that was meant is a correction.
 pub proof fn no_correction_is_missed(findings: Findings, typed: Str, meant: Text) {
   require identifier.is_identifier(typed)
   require is_slip(identifier.characters_in(typed), identifier.characters_in(meant))
-  claim if findings.verdict(typed) returns :invalid {
+  claim if findings.verdict(typed) returns :invalid | :undecided {
     if findings.verdict(meant) returns :valid {
       if findings.corrections(typed) returns corrections {
         any each in corrections {

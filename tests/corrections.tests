@@ -115,7 +115,7 @@ test "the real issuer accepts each correction, however few the examples" (
   meant = good[0]
   typed = mistype(meant, edit rng)
   corrections = findings.corrections(typed)
-  expect corrections.has(meant) != findings.best().scheme.accepts(typed)
+  expect corrections.has(meant) == (findings.verdict(typed) != :valid)
   for number in corrections {
     expect issuer.check(number[..number.size - 1]) == number[number.size - 1..]
     expect findings.verdict(number) == :valid

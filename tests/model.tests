@@ -385,7 +385,7 @@ fn expect_corrections(
   examples = world.seen().first_items(2) + world.bad.first_items(1)
   for number in examples + List.filled_by(3, _ => issuer.random_number(edit rng)) {
     valid = slips_of(number).filter(slip => survivors.all(model => model.accepts(slip)))
-    expected = if findings.best().scheme.accepts(number) { [] } else { valid.sorted() }
+    expected = if verdict_of(survivors, number) == :valid { [] } else { valid.sorted() }
     expect findings.corrections(number) == expected
   }
 }

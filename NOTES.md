@@ -1,13 +1,5 @@
 # Notes
 
-## Open question
-Should a correction ever be a number whose verdict is undecided? Corrections are valid numbers, and are
-to go by the best candidate's scheme. But while a question is left, that scheme accepts numbers that
-other survivors reject, and rule 4 forbids calling those valid. So for now they're left out. With the
-demo's accounts and no format, 4683-0746 doesn't get 64830746, which rests on a guess at the first
-digit's weight. With few examples there may be no corrections at all. If the likely ones are wanted too,
-they could be a second list that isn't called valid.
-
 ## Rules that must always hold
 1. No scheme that I'm given accepts a bad example or rejects a confirmed one, so I'm never asked about
    either.
@@ -24,7 +16,8 @@ they could be a second list that isn't called valid.
 8. If I state formats, no scheme accepts a number that matches none of them, so I'm never asked about one.
 9. When no question is left, no number is undecided.
 10. Every correction is exactly one slip away from what I gave.
-11. No valid number that's one slip away from an invalid one is left out of its corrections.
+11. The corrections of an identifier that isn't valid are exactly the valid numbers one slip away. A
+    valid number has none.
 
 ## Other rules that a user would notice
 - A position that differs only in a bad or mistyped example doesn't vary. Its weight stays undetermined,
@@ -50,5 +43,3 @@ they could be a second list that isn't called valid.
 - Inside a format's brackets nothing is ignored, and a range is written with a plain `-`.
 - A scheme prints and saves each format once, in the order stated and in one spelling: with no ignored
   characters, and with each choice in rising order, so `4 [6540]#?` becomes `4[04-6]#?`.
-- An undecided number has no corrections if the best candidate's scheme accepts it. If that scheme rejects
-  it, as it does its exceptions, it has them as an invalid one does.

@@ -95,11 +95,11 @@ two slips. So compare them with your records.
 - The text needn't match a stated format, so a slip in a fixed prefix can be corrected.
 - Each is listed once, with no ignored characters and with any letter in upper case. They come in rising
   order, comparing from the left, with digits before letters.
-- A number that the best candidate's scheme accepts has none, and so a valid one has none. Nor has text
-  that isn't an identifier. Neither is an error. An empty list doesn't mean that a number is valid.
-- They're the numbers that the best candidate's scheme accepts, **apart from any that are `:undecided`.**
-  So with few examples there may be few or none, and answering the questions can bring more. Once no
-  question is left, none is left out, and the call can't fail.
+- Every identifier that's `:invalid` or `:undecided` gets its corrections. A valid number has none, and
+  nor has text that isn't an identifier. Neither is an error. An empty list doesn't mean that a number is
+  valid.
+- **A correction is always `:valid`, and never `:undecided`.** So with few examples there may be few or
+  none, and answering the questions can bring more. Once no question is left, the call can't fail.
 
 The time grows with the square of the number's length, and is some 10 ms for 3,000 digits.
 
@@ -224,10 +224,10 @@ Proved, for every call that returns:
   `:valid` ones.
 - Every correction is exactly one slip away from the text, and every survivor accepts it. So does the real
   formula, if it's tried and fits. Corrections are in order, with no ignored characters or small letters.
-- If the best candidate's scheme rejects an identifier, its corrections include every `:valid` number
-  that's one slip away. An `:undecided` number is left out, even if it's the one that was meant.
-- Text that the best candidate's scheme accepts, or that isn't an identifier, has no corrections.
-  `corrections` never fails for such text, or when there's no question.
+- If an identifier isn't `:valid`, its corrections include every `:valid` number that's one slip away.
+  An `:undecided` number is left out, even if it's the one that was meant.
+- A `:valid` number has no corrections, and nor has text that isn't an identifier. `corrections` never
+  fails for text that isn't one, or when there's no question.
 - `unreadable_bad` lists exactly the bad examples that aren't identifiers, in order.
 - `infer` fails with `:unreadable_confirmed`, `:lengths_differ` or `:too_few_examples` exactly as described above.
 

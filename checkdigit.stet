@@ -423,7 +423,7 @@ fn Findings.can_answer(self, number: Identifier, answer: Bool, edit effort: Effo
 }
 
 // What a mistyped number may have been: the valid numbers that are one slip away, in rising order.
-// There are none if the best candidate's scheme accepts the text, or if it isn't an identifier.
+// There are none if the text is valid itself, or if it isn't an identifier.
 pub fn Findings.corrections(self, text: Str) -> List<Text> fails TooHard {
   spec has_none = not identifier.is_identifier(text) or @all_accept(text)
 
@@ -445,10 +445,12 @@ pub fn Findings.corrections(self, text: Str) -> List<Text> fails TooHard {
 
   claim if succeeds { result.is_sorted() }
 
-  if @best().scheme.accepts(text) { return [] }
   number = identifier.parse(text) else return []
+  var effort = Effort(@max_steps)
+  if @is_valid(number, edit effort) { return [] }
+
   proof identifier.parse_keeps_characters(text, number)
-  valid = @valid_near(number)
+  valid = @valid_near(number, edit effort)
   texts = valid.map(near => near.text())
   prove every at, each in texts {
     characters_in(each) == valid[at].characters() and @all_accept(each) and is_plain(each)
@@ -471,7 +473,7 @@ pub fn Findings.corrections(self, text: Str) -> List<Text> fails TooHard {
 }
 
 // The numbers one slip away that every surviving scheme accepts.
-fn Findings.valid_near(self, number: Identifier) -> List<Identifier> {
+fn Findings.valid_near(self, number: Identifier, edit effort: Effort) -> List<Identifier> {
   require number.digits.size >= 1
   claim if @question is none { succeeds }
   claim if succeeds {
@@ -481,19 +483,26 @@ fn Findings.valid_near(self, number: Identifier) -> List<Identifier> {
   }
 
   likely = slips.accepted_near(number, @best().scheme)
-  if @question is none { return likely }
-
-  // While a question is left, the best scheme also accepts undecided numbers, which aren't valid.
-  var effort = Effort(@max_steps), valid = List<Identifier>()
+  var valid = List<Identifier>()
   for at, near in likely {
     invariant every other: Identifier {
       valid.has(other) == (likely[..at].has(other) and @all_pass(other))
     }
 
-    if not @can_answer(near, false, edit effort) { valid.push(near) }
+    if @is_valid(near, edit effort) { valid.push(near) }
   }
 
   valid
+}
+
+// While a question is left, the best scheme also accepts undecided numbers, which aren't valid.
+fn Findings.is_valid(self, number: Identifier, edit effort: Effort) -> Bool {
+  require number.digits.size >= 1
+  claim if @question is none { succeeds }
+  claim if succeeds { result == @all_pass(number) }
+
+  @best().scheme.check_of(number.digits) == number.check
+    and (@question is none or not @can_answer(number, false, edit effort))
 }
 
 spec fn Findings.all_pass(self, number: Identifier) -> Bool {

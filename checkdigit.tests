@@ -9,13 +9,13 @@ test "a verdict that runs out of steps fails, and doesn't guess" {
 test "corrections that run out of steps fail, and are never a part of the list" {
   var findings = infer(["113", "124", "214"], [], Options { moduli: [10, 11], folds: [] })
   all = findings.corrections("114")
-  expect all == ["113", "124", "214"]
+  expect all == ["113", "124", "214"] and findings.corrections("113").is_empty()
 
   findings.max_steps = 50 * each(1..40)
   expect (findings.corrections("114") catch TooHard { .. } { all }) == all
   findings.max_steps = 1
-  expect findings.corrections("114") fails TooHard { max_steps: 1 }
-  expect findings.corrections(each("113", "n/a")).is_empty()
+  expect findings.corrections(each("113", "114")) fails TooHard { max_steps: 1 }
+  expect findings.corrections("n/a").is_empty()
 }
 
 test "once no question is left, corrections take no steps" {

@@ -18,6 +18,7 @@
 10. Every correction is exactly one slip away from what I gave.
 11. The corrections of an identifier that isn't valid are exactly the valid numbers one slip away. A
     valid number has none.
+12. A good example is listed as doubtful exactly when its verdict isn't valid.
 
 ## Other rules that a user would notice
 - A position that differs only in a bad or mistyped example doesn't vary. Its weight stays undetermined,

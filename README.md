@@ -53,6 +53,7 @@ valid invalid
 | | What it is |
 |-|-|
 | `verdict(text)` | `:valid` or `:invalid` if every surviving scheme says so, and otherwise `:undecided`. It covers every possible value of the undetermined weights. |
+| `doubtful()` | The indexes of the good examples that aren't `:valid`, in order. It's worked out when you call it. |
 | `corrections(text)` | The valid numbers that are one slip away from a mistyped one, as described below. |
 | `candidates`, `best()` | One `Candidate` for each variation that survives, likeliest first. |
 | `undetermined` | The positions, from 0 at the left, that never vary or on whose weight the schemes disagree. |
@@ -79,14 +80,24 @@ question.
 - `:unreadable(index)`, if more good examples aren't identifiers than may be mistyped
 - `:nothing_fits`, as when a confirmed example is also bad, or isn't of a stated length or format
 
-It, `verdict` and `corrections` fail with `TooHard` if they need more than `max_steps`.
+It, `verdict`, `doubtful` and `corrections` fail with `TooHard` if they need more than `max_steps`.
 
-## What a mistyped number should have been
-`corrections` takes any text, whether or not it was an example. With either of the findings above,
-`findings.corrections("4683-0746")` returns:
+## Cleaning your records
+```stet
+  for at in findings.doubtful() {
+    Console.print("{good[at]}: {findings.corrections(good[at]).join(" ")}")
+  }
 ```
-44830746 46230746 46830146 46830740 46830766 46837046 46838746 46850746 48630746
+With either of the findings above, that prints:
 ```
+46830746: 44830746 46230746 46830146 46830740 46830766 46837046 46838746 46850746 48630746
+```
+**Go by `doubtful()`, and not by a candidate's `exceptions`.** Guessed weights often let a scheme accept a
+slip in a shared prefix. The doubtful examples include those that are `:undecided` or unreadable, so
+some may be right, and there may be more of them than `max_mistyped`. Answering the questions settles them,
+and once none is left, the call can't fail.
+
+`corrections` takes any text, whether or not it was an example.
 **There are usually several, and the number that was meant may not be among them,** as when there were
 two slips. So compare them with your records.
 - A slip is one character changed, or two neighboring characters swapped. The check counts as a
@@ -222,6 +233,8 @@ Proved, for every call that returns:
 - Both of a question's schemes survive.
 - When there's no question, no number is `:undecided`, and each candidate's scheme accepts exactly the
   `:valid` ones.
+- `doubtful()` lists exactly the good examples that aren't `:valid`, in order, and never fails when
+  there's no question. So if the real formula is tried and fits, each one that it rejects is listed.
 - Every correction is exactly one slip away from the text, and every survivor accepts it. So does the real
   formula, if it's tried and fits. Corrections are in order, with no ignored characters or small letters.
 - If an identifier isn't `:valid`, its corrections include every `:valid` number that's one slip away.
@@ -251,6 +264,6 @@ digits for moduli 10 to 13.
 - A confirmed example that's also bad, or isn't of a stated length or format, gives `:nothing_fits` and
   never `TooHard`.
 - The order of the candidates, the printed formula and JSON, and how a format is read and written.
-- `infer`, `verdict` and `corrections` end without a panic, and ordinary examples don't need more than
-  `max_steps`, even with long fixed prefixes or hundreds of formats.
+- `infer`, `verdict`, `doubtful` and `corrections` end without a panic, and ordinary examples don't need
+  more than `max_steps`, even with long fixed prefixes or hundreds of formats.
   The programs in slow/ time that limit, and are run by hand.

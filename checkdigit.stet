@@ -63,6 +63,7 @@ pub type Findings {
   pub readonly question: Question?,
   // The indexes of the bad examples that aren't identifiers, in order. They ruled nothing out.
   pub readonly unreadable_bad: List<Int>,
+  good: List<Text>,
   families: List<Family>,
   max_steps: Size,
 } where candidates.size >= 1
@@ -106,6 +107,8 @@ pub spec fn Findings.all_accept(self, text: [u8]) -> Bool {
     if @has(scheme) { scheme.is_valid(text) }
   }
 }
+
+pub spec fn Findings.good_examples(self) -> [Text] { @good }
 
 spec fn survives(scheme: Scheme, families: [Family]) -> Bool {
   any each in families { each.has(scheme) }
@@ -168,6 +171,7 @@ pub fn infer(
   }
 
   claim if succeeds { lists_unreadable(result.unreadable_bad, bad) }
+  claim if succeeds { result.good_examples() == good }
   claim (fails InferError.too_few_examples) == (is_too_few and not options.contradict_themselves())
   claim (fails InferError.lengths_differ)
     == (options.contradict_themselves()
@@ -247,6 +251,7 @@ pub fn infer(
     undetermined: undetermined_positions(candidates),
     question: next_question(candidates, families, readable + readable_confirmed, edit effort),
     unreadable_bad: unreadable_indexes(bad),
+    good: copy good,
     families,
     max_steps: options.max_steps,
   }
@@ -420,6 +425,30 @@ fn Findings.can_answer(self, number: Identifier, answer: Bool, edit effort: Effo
   }
 
   false
+}
+
+// The indexes of the good examples that aren't valid, in order. Unlike a candidate's exceptions,
+// they include those that are undecided, as a slip in a shared prefix often is.
+pub fn Findings.doubtful(self) -> List<Int> fails TooHard {
+  spec good = @good_examples()
+
+  claim if @question is none { succeeds }
+  claim if succeeds {
+    (every at, text in good { result.has(at) != @all_accept(text) })
+      and (every at in result { 0 <= at < good.size })
+      and every i in 1..result.size { result[i - 1] < result[i] }
+  }
+
+  var effort = Effort(@max_steps), doubtful = List<Int>()
+  for at, text in @good {
+    invariant every done in 0..at { doubtful.has(done) != @all_accept(good[done]) }
+    invariant every each in doubtful { 0 <= each < at }
+
+    if identifier.parse(text) is some(number) and @is_valid(number, edit effort) { continue }
+    doubtful.push(at)
+  }
+
+  doubtful
 }
 
 // What a mistyped number may have been: the valid numbers that are one slip away, in rising order.

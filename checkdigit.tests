@@ -24,3 +24,21 @@ test "once no question is left, corrections take no steps" {
   findings.max_steps = 0
   expect findings.question is none and findings.corrections("12") == ["11", "22"]
 }
+
+test "a list of doubtful examples that runs out of steps fails, and is never a part of the list" {
+  good: List<Text> = ["113", "n/a", "124", "113", "214", "113"]
+  var findings = infer(good, [], Options { max_mistyped: 2, moduli: [10, 11], folds: [] })
+  expect findings.question is not none and findings.doubtful() == [1, 2, 4]
+
+  findings.max_steps = 200 * each(1..40)
+  expect (findings.doubtful() catch TooHard { .. } { [1, 2, 4] }) == [1, 2, 4]
+  findings.max_steps = 1
+  expect findings.doubtful() fails TooHard { max_steps: 1 }
+}
+
+test "once no question is left, the doubtful examples take no steps" {
+  good: List<Text> = ["00", "11", "22", "34", "44", "55", "66", "77"]
+  var findings = infer(good, [], Options { max_mistyped: 1, moduli: [10], folds: [] })
+  findings.max_steps = 0
+  expect findings.question is none and findings.doubtful() == [3]
+}

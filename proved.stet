@@ -138,6 +138,39 @@ spec fn matches_a_format(text: [u8], options: Options) -> Bool {
   }
 }
 
+// A good example is doubtful exactly when its verdict isn't valid.
+pub proof fn doubtful_means_not_valid(
+  good: [Text],
+  bad: [Text],
+  options: Options,
+  confirmed: [Text],
+  at: Size,
+) {
+  require at < good.size
+  claim if infer(good, bad, options, confirmed) returns findings {
+    if findings.doubtful() returns doubtful {
+      if findings.verdict(good[at]) returns verdict { doubtful.has(at) == (verdict != :valid) }
+    }
+  }
+}
+
+// Whoever cleans their records by the doubtful examples misses none that the real formula rejects.
+pub proof fn no_slip_goes_unreported(
+  real: Scheme,
+  good: [Text],
+  bad: [Text],
+  options: Options,
+  confirmed: [Text],
+) {
+  require is_tried(real, good + confirmed, options)
+  require real.fits(good, bad, options.max_mistyped), real.accepts_all(confirmed)
+  claim if infer(good, bad, options, confirmed) returns findings {
+    if findings.doubtful() returns doubtful {
+      every at, text in good { real.accepts(text) or doubtful.has(at) }
+    }
+  }
+}
+
 // Nobody is offered a number that the real formula rejects.
 pub proof fn corrections_are_real(
   real: Scheme,

@@ -31,7 +31,7 @@ fn main() {
   var findings = checkdigit.infer(accounts, bad, options, confirmed)
   Console.print("From {accounts.size} account numbers:")
   print_findings(findings)
-  for at in findings.best().exceptions {
+  for at in findings.doubtful() {
     Console.print("  {accounts[at]} looks mistyped")
     for number in findings.corrections(accounts[at]) { Console.print("    Perhaps {number}") }
   }

@@ -45,8 +45,18 @@ fn main() {
     if findings.verdict(with_wrong_check(number)) != :invalid { panic("{number} has two checks") }
   }
 
+  doubt(findings, good)
   correct(findings, edit rng)
   infer_with_confirmed(good, bad, edit rng)
+}
+
+fn doubt(findings: Findings, good: [Text]) {
+  start = Clock.monotonic()
+  doubtful = findings.doubtful()
+  Console.print("Listing {doubtful.size} doubtful ones took {Clock.monotonic() - start}")
+  for at, number in good {
+    if doubtful.has(at) == (findings.verdict(number) == :valid) { panic("{number} is misjudged") }
+  }
 }
 
 // The prefix leaves a question, so each correction is put to every survivor.

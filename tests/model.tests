@@ -405,6 +405,9 @@ fn expect_world(world: World, issuer: Model, edit rng: random.Rng) {
   expect_verdicts(world, findings, survivors, issuer, edit rng)
   expect_corrections(world, findings, survivors, issuer, edit rng)
   expect_question(world, findings, survivors)
+  expect findings.doubtful() == List
+    .filled_by(world.good.size, at => at)
+    .filter(at => verdict_of(survivors, world.good[at]) != :valid)
   expect findings.candidates.map(each => rank(each, world)).is_sorted()
 
   // Doubling isn't tried modulo 3 and 9. The verdicts above show that nothing is lost by that.

@@ -1,6 +1,7 @@
 // Infers schemes under long fixed prefixes and hundreds of formats, which must all be quick.
 import checkdigit { Findings, Format, Options }
 import random
+import ./numbers { random_digits, with_luhn }
 
 // Each format is a prefix, a branch code and some free digits. The formats take turns at the
 // prefixes, and at the numbers of free digits.
@@ -11,20 +12,6 @@ table Shape     | prefix_size: Int | prefixes: Int | branches: Int | free: List<
   two_lengths   | 300              | 1             | 2             | [6, 9]
   many_prefixes | 12               | 300           | 300           | [6]
   everything    | 200              | 3             | 900           | [6, 9]
-}
-
-fn random_digits(edit rng: random.Rng, count: Int) -> Text {
-  List.filled_by(count, _ => "{rng.below(10)}").join("")
-}
-
-fn with_luhn(body: Str, off_by: Int = 0) -> Text {
-  var sum = off_by
-  for at, byte in body.bytes.reversed() {
-    value = Int(byte - '0') * (2 - at % 2)
-    sum += value / 10 + value % 10
-  }
-
-  "{body}{(10 - sum % 10) % 10}"
 }
 
 data Branch { start: Text, free: Int }

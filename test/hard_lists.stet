@@ -1,0 +1,41 @@
+// Infers schemes from lists that users have had trouble with, at their full size.
+import checkdigit { Findings, Options }
+import ./numbers { powers_of_seven, with_luhn }
+
+// 5,000 cards, from 7979226629761209 on.
+fn cards() -> List<Text> { powers_of_seven(20, 5_000, 15).map(body => with_luhn(body)) }
+
+fn timed_infer(name: Str, good: [Text], options: Options) -> Findings {
+  start = Clock.monotonic()
+  findings = checkdigit.infer(good, [], options)
+  Console.print("{name} took {Clock.monotonic() - start}")
+  findings
+}
+
+fn check_luhn(findings: Findings) {
+  scheme = findings.best().scheme
+  terms = scheme.terms.map(term => "{term.weight}×{term.multiplier}").join(" ")
+  if terms != "9×2 9×1 ".repeat(7) + "9×2" { panic("{scheme} doesn't have Luhn's weights") }
+  if (scheme.modulus(), scheme.offset, scheme.min_digits) != (10, 0, 15) {
+    panic("{scheme} isn't Luhn's formula for 15 digits")
+  }
+
+  if findings.verdict("4111111111111111") != :valid { panic("a right check should be valid") }
+  if findings.verdict("4111111111111112") != :invalid { panic("a wrong one should be invalid") }
+}
+
+// The first 20 lines each have a different wrong length.
+fn cut_and_run_on() {
+  var good = cards()
+  for at in 0..20 {
+    good[at] = "{good[at].repeat(2)[..if at < 10 { 6 + at } else { 7 + at }]}"
+  }
+
+  if good[0] != "797922" or good[19] != "90954368012986169095436801" { panic("wrong list") }
+
+  findings = timed_infer("Cut and run-on lines", good, Options { max_mistyped: 20 })
+  check_luhn(findings)
+  if findings.best().exceptions != List.filled_by(20, at => at) { panic("wrong exceptions") }
+}
+
+fn main() { cut_and_run_on() }

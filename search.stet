@@ -131,6 +131,73 @@ pub fn Problem.simplify(edit self, edit effort: Effort) {
   @required = still_required(@space, @required)
 }
 
+// A group with this many more conditions than there are unknowns nearly always says all that the
+// other conditions do.
+const group_margin = 15
+
+// If there are plenty of wanted conditions, a sample of them shows which ones no solution breaks.
+// Narrowing by those settles most of the rest, which later searches then needn't go through. The
+// problem must have a solution.
+pub fn Problem.narrow_by_sample(edit self, edit effort: Effort) {
+  claim @space.modulus == old @space.modulus
+  claim if succeeds {
+    every vector: List<u8> { @has(vector) == (old self).has(vector) }
+  }
+
+  group_size = @space.point.size + group_margin
+  if @wanted.size / group_size <= @spare { return }
+
+  certain = always_met(@space, @wanted[..(@spare + 1) * group_size], @spare, edit effort)
+  _ = narrow(edit @space, certain, edit effort) else panic("it has no solution")
+  @simplify(edit effort)
+}
+
+// A vector that breaks at most `spare` conditions meets all of one of spare + 1 groups. So it meets
+// any condition that follows from each group. This returns those among one group's conditions.
+fn always_met(
+  space: Space,
+  conditions: [Condition],
+  spare: Size,
+  edit effort: Effort,
+) -> List<Condition> {
+  spec modulus = space.modulus
+
+  claim if succeeds {
+    every vector: List<u8> {
+      if space.has(vector) and broken(vector, conditions, modulus) <= spare {
+        meets_all(vector, result, modulus)
+      }
+    }
+  }
+
+  group_count = spare + 1
+  var certain = group_of(conditions, 0, group_count)
+  for first in 0..group_count {
+    invariant every vector: List<u8> {
+      every tried in 0..first {
+        if space.has(vector) and meets_group(vector, conditions, tried, group_count, modulus) {
+          meets_all(vector, certain, modulus)
+        }
+      }
+    }
+
+    var part = copy space
+    if narrow(edit part, group_of(conditions, first, group_count), edit effort) is none { continue }
+    effort.spend(certain.size * (part.generators.size + 1), part.point.size)
+    certain.retain(condition => part.values(condition.row.value).is_subset(condition.allowed))
+  }
+
+  prove every vector: List<u8> {
+    if space.has(vector) and broken(vector, conditions, modulus) <= spare {
+      meets_all(vector, certain, modulus)
+    }
+  } by {
+    some_group_is_met(vector, conditions, group_count, modulus)
+  }
+
+  certain
+}
+
 fn still_required(space: Space, required: [Condition]) -> List<Condition> {
   claim every vector: List<u8> {
     if space.has(vector) {
@@ -152,6 +219,10 @@ pub fn narrow(edit space: Space, conditions: [Condition], edit effort: Effort) -
       (result is some(open) and space.has(vector) and meets_all(vector, open, modulus))
         == ((old space).has(vector) and meets_all(vector, conditions, modulus))
     }
+  }
+
+  claim every vector: List<u8> {
+    if space.has(vector) { (old space).has(vector) }
   }
 
   // This pays for listing the conditions, even if the first few settle the matter.

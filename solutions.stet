@@ -37,6 +37,7 @@ pub fn Solutions.of(take problem: Problem, edit effort: Effort) -> Solutions? {
   first = try problem.solve(edit effort)
   modulus = problem.space.modulus
   var solutions = Solutions { narrowed: problem, samples: [first] }
+  solutions.narrowed.narrow_by_sample(edit effort)
 
   // These are the rows that have one value on all the samples so far. Each pass either finds a
   // solution on which such a row has another value, or else narrows the problem by it.

@@ -1,10 +1,10 @@
 import random
-import ./vectors { all_solutions, misses, random_condition, random_problem }
+import ./vectors { all_solutions, misses, plentiful_problem, random_condition, random_problem }
 
 test "the summary answers as a list of all the solutions would" (seed: u32) {
   var rng = random.new(seed)
-  for _ in 0..10 {
-    problem = random_problem(edit rng)
+  for round in 0..12 {
+    problem = if round < 10 { random_problem(edit rng) } else { plentiful_problem(edit rng) }
     modulus = problem.space.modulus
     all = all_solutions(problem)
     var effort = Effort(100_000_000)

@@ -44,6 +44,23 @@ pub fn random_problem(edit rng: random.Rng) -> Problem {
   Problem { space: Space.whole(modulus, 3), wanted, required, spare: rng.below(5) }
 }
 
+// It has enough conditions to be narrowed by a sample. As with a shared prefix, just a few of them
+// say anything about the first entry.
+pub fn plentiful_problem(edit rng: random.Rng) -> Problem {
+  (modulus, spare) = (rng.between(2, 8), rng.below(4))
+  (secret, odd_count) = (random_row(edit rng, modulus), rng.below(spare + 3))
+  var wanted = List.filled_by(rng.between(72, 100), at => {
+    var row = random_row(edit rng, 10)
+    if at >= odd_count { row[0] = 0 }
+    value = if at < odd_count { rng.below(modulus) } else { product(row, secret, modulus) }
+    Condition { row: Frozen.of(row), allowed: Remainders.below(modulus, n => n == value) }
+  })
+
+  rng.shuffle(edit wanted)
+  required = List.filled_by(rng.below(2), _ => random_condition(edit rng, modulus).negated(modulus))
+  Problem { space: Space.whole(modulus, 3), wanted, required, spare }
+}
+
 pub fn random_condition(edit rng: random.Rng, modulus: Int) -> Condition {
   value = rng.below(modulus)
   row = Frozen.of(random_row(edit rng, modulus))

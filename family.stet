@@ -1,6 +1,6 @@
 // Solves for the weights under each variation.
 
-part proofs/family, proofs/agreement
+part proofs/family, proofs/agreement, proofs/widest
 
 import random
 import ./formats { Format, Formats, is_matched, matches_any }
@@ -15,7 +15,7 @@ import ./space {
   value_of,
 }
 import ./unknowns { Unknowns, shortening_keeps_span, shortening_keeps_value }
-import ./variations { Layout }
+import ./variations { Fold, Layout }
 
 // All the surviving schemes of one variation. Each solution has a value for each unknown.
 pub type Family {
@@ -411,6 +411,13 @@ fn surviving_in_order(
 
   (digit_counts, formats) = (options.digit_counts(), options.stated_formats())
   ranges = ranges_to_try(good + confirmed, spare, digit_counts)
+  promising = promising_tables(tables, ranges, options.folds, good, spare, confirmed, edit effort)
+  prove every scheme: Scheme {
+    if is_sought(scheme, tables, good, bad, spare, confirmed, options) {
+      promising.has(scheme.checks)
+    }
+  }
+
   var families = List<Family>()
   for at, (shortest, longest) in ranges {
     invariant every scheme: Scheme {
@@ -448,7 +455,17 @@ fn surviving_in_order(
         }
       }
 
-      add_families(edit families, layout, formats, tables, good, bad, spare, confirmed, edit effort)
+      add_families(
+        edit families,
+        layout,
+        formats,
+        promising,
+        good,
+        bad,
+        spare,
+        confirmed,
+        edit effort,
+      )
     }
   }
 
@@ -495,6 +512,105 @@ fn ranges_to_try(good: [Identifier], spare: Size, stated: DigitCounts?) -> List<
   }
 
   ranges
+}
+
+// A few stray lines make a hundred ranges of lengths, so this first rules out tables for all of
+// them at once. A scheme that's extended to the widest range accepts all that it did. It may
+// accept bad examples too, so those can't be used here.
+fn promising_tables(
+  tables: [CheckTable],
+  ranges: [(Size, Size)],
+  folds: [Fold],
+  good: [Identifier],
+  spare: Size,
+  confirmed: [Identifier],
+  edit effort: Effort,
+) -> List<CheckTable> {
+  claim if succeeds and ranges.size <= 1 { result == tables }
+  claim if succeeds {
+    every scheme: Scheme {
+      if tables.has(scheme.checks)
+          and ranges.has((scheme.min_digits, scheme.terms.size))
+          and is_open_ended(scheme, folds)
+          and scheme.passes_all(good, [], spare, confirmed) {
+        result.has(scheme.checks)
+      }
+    }
+  }
+
+  if ranges.size <= 1 { return copy tables }
+  shortest = ranges.map(range => range.0).min() else panic("there are several")
+  longest = ranges.map(range => range.1).max() else panic("there are several")
+  effort.check_unknowns(longest + 1)
+
+  widest = variations.layouts(shortest, longest, folds)
+  var hopeless = copy tables
+  for at, layout in widest {
+    invariant every done in widest[..at] { are_hopeless(hopeless, done, good, spare, confirmed) }
+
+    hopeless = hopeless_tables(hopeless, layout, good, spare, confirmed, edit effort)
+  }
+
+  prove every scheme: Scheme {
+    if ranges.has((scheme.min_digits, scheme.terms.size))
+        and is_open_ended(scheme, folds)
+        and scheme.passes_all(good, [], spare, confirmed) {
+      not hopeless.has(scheme.checks)
+    }
+  } by {
+    variations.some_layout_extends(layout_of(scheme), widest, shortest, longest, folds)
+    prove every layout in widest {
+      if layout.extends(layout_of(scheme)) { not hopeless.has(scheme.checks) }
+    } by {
+      extending_keeps_examples(scheme, layout, good, spare, confirmed)
+    }
+  }
+
+  tables.filter(checks => not hopeless.has(checks))
+}
+
+// The tables with which no scheme of this layout accepts enough of the examples.
+fn hopeless_tables(
+  tables: [CheckTable],
+  layout: Layout,
+  good: [Identifier],
+  spare: Size,
+  confirmed: [Identifier],
+  edit effort: Effort,
+) -> List<CheckTable> {
+  claim if succeeds {
+    every checks in result { tables.has(checks) }
+  }
+
+  claim if succeeds { are_hopeless(result, layout, good, spare, confirmed) }
+
+  effort.spend(good.size + confirmed.size, layout.multipliers.size)
+  (good_rows, confirmed_rows) = (examples(layout, good), examples(layout, confirmed))
+  var hopeless = List<CheckTable>()
+  for checks in tables {
+    invariant are_hopeless(hopeless, layout, good, spare, confirmed)
+
+    if not layout.is_redundant(checks.size) {
+      unknowns = Unknowns.of(layout, none, checks.size, edit effort)
+      effort.spend(unknowns.count(), unknowns.count())
+      found = problem_for(none, checks, unknowns, good_rows, [], spare, confirmed_rows, edit effort)
+      if found is some(problem) and problem.solve(edit effort) is not none { continue }
+      prove every scheme: Scheme {
+        if is_of(scheme, layout, checks) and scheme.formats is none {
+          not scheme.passes_all(good, [], spare, confirmed)
+        }
+      } by {
+        prove is_vector(vector_of(scheme), unknowns.row_size, checks.size)
+        prove unmet(vector_of(scheme), good_rows, checks) > spare
+          or unmet(vector_of(scheme), confirmed_rows, checks) > 0
+      }
+    }
+
+    prove are_hopeless([checks], layout, good, spare, confirmed)
+    hopeless.push(checks)
+  }
+
+  hopeless
 }
 
 // Adds the families that have this layout.
@@ -628,6 +744,40 @@ fn solve(
     }
   }
 
+  problem = try problem_for(formats, checks, unknowns, good, bad, spare, confirmed, edit effort)
+  Family { layout, formats, checks, unknowns, solutions: try Solutions.of(problem, edit effort) }
+}
+
+// The problem whose solutions fit the examples, or none if the confirmed ones leave no solution.
+fn problem_for(
+  formats: Formats?,
+  checks: CheckTable,
+  unknowns: Unknowns,
+  good: [Example],
+  bad: [Example],
+  spare: Size,
+  confirmed: [Example],
+  edit effort: Effort,
+) -> Problem? {
+  proved require unknowns.modulus == checks.size
+  proved require are_covered(good, unknowns)
+    and are_covered(bad, unknowns)
+    and are_covered(confirmed, unknowns)
+  claim if succeeds and result is some(problem) {
+    problem.space.modulus == checks.size and problem.space.point.size == unknowns.count()
+  }
+
+  claim if succeeds {
+    every vector: List<u8> {
+      if is_vector(vector, unknowns.row_size, checks.size) {
+        (result is some(problem) and problem.has(unknowns.merged(vector)))
+          == (unmet(vector, good, checks) <= spare
+            and unmet(vector, bad, checks) == bad.size
+            and unmet(vector, confirmed, checks) == 0)
+      }
+    }
+  }
+
   certain = clearest_first(conditions(confirmed, checks, unknowns))
   prove every vector: List<u8> {
     if vector.size == unknowns.row_size {
@@ -641,14 +791,12 @@ fn solve(
 
   // This pays for shortening the rows.
   if formats is not none { effort.spend(good.size + bad.size, unknowns.count()) }
-  problem = Problem {
+  Problem {
     space,
     wanted: clearest_first(conditions(good, checks, unknowns)),
     required: open + negations(conditions(bad, checks, unknowns), checks.size),
     spare,
   }
-
-  Family { layout, formats, checks, unknowns, solutions: try Solutions.of(problem, edit effort) }
 }
 
 fn tables_to_try(good: [Identifier], options: Options) -> List<CheckTable> {

@@ -253,6 +253,63 @@ pub spec fn Layout.has_lengths(
   @min_digits == min_digits and @multipliers.size == width and @digit_counts == digit_counts
 }
 
+// It takes all the lengths that the other does, and folds their digits in the same way. If the
+// other has no folding, nor has it.
+pub spec fn Layout.extends(self, other: Layout) -> Bool {
+  (width, other_width) = (@multipliers.size, other.multipliers.size)
+  @digit_counts is none
+    and @min_digits <= other.min_digits <= other_width <= width
+    and (@multipliers.all(each => each == 1) or other.multipliers.any(each => each != 1))
+    and (@direction == other.direction or other.min_digits == other_width)
+    and every at in 0..other_width {
+      @multipliers[@direction.skipped(width, other_width) + at] == other.multipliers[at]
+    }
+}
+
+pub proof fn some_layout_extends(
+  narrow: Layout,
+  widest: [Layout],
+  shortest: Size,
+  longest: Size,
+  folds: [Fold],
+) {
+  require narrow.is_usual(folds), longest <= Size.max_items()
+  require shortest <= narrow.min_digits <= narrow.multipliers.size <= longest
+  require every layout: Layout {
+    if layout.has_lengths(shortest, longest, none) and layout.is_usual(folds) { widest.has(layout) }
+  }
+
+  claim any layout in widest { layout.extends(narrow) }
+
+  if narrow.repeats([1]) {
+    prove widest.has(narrow.extended([1], shortest, longest))
+  } else {
+    prove every cycle in folds {
+      if narrow.repeats(cycle) { widest.has(narrow.extended(cycle, shortest, longest)) }
+    }
+  }
+}
+
+// The layout that goes on with the same cycle, from the same end.
+spec fn Layout.extended(self, cycle: [Multiplier], min_digits: Size, width: Size) -> Layout {
+  opaque
+
+  require @repeats(cycle), cycle == [1] or not @repeats([1]), width <= Size.max_items()
+  require min_digits <= @min_digits <= @multipliers.size <= width
+  claim result.has_lengths(min_digits, width, none) and result.repeats(cycle)
+  claim result.extends(self)
+
+  own_width = @multipliers.size
+  is_from_right = @direction == :from_right
+    and every at in 0..own_width { @multipliers[at] == cycle[(own_width - 1 - at) % cycle.size] }
+  Layout {
+    multipliers: range_list(0, width)
+      .map(at => cycle[(if is_from_right { width - 1 - at } else { at }) % cycle.size]),
+    direction: if is_from_right or min_digits == width { :from_right } else { :from_left },
+    min_digits,
+  }
+}
+
 // It has no folding, or one of these.
 pub spec fn Layout.is_usual(self, folds: [Fold]) -> Bool {
   @repeats([1]) or any cycle in folds { @repeats(cycle) }

@@ -101,3 +101,11 @@ test "a stated length that's too long to solve fails without filling memory" {
     () => infer(good, [], options).undetermined,
   ) fails checkdigit.TooHard { .. }
 }
+
+// The bad examples have every check, so no scheme that takes their length fits.
+test "bad examples of a stray line's length don't rule out the formula for the real length" {
+  options = Options { max_mistyped: 1, moduli: [10], folds: [[2, 1]] }
+  bad = List.filled_by(10, check => "1234{check}")
+  findings = infer(long_cards() + ["55555"], bad, options)
+  expect findings.candidates.size == 1 and findings.best().exceptions == [60]
+}

@@ -5,6 +5,11 @@ import ./numbers { powers_of_seven, with_luhn }
 // 5,000 cards, from 7979226629761209 on.
 fn cards() -> List<Text> { powers_of_seven(20, 5_000, 15).map(body => with_luhn(body)) }
 
+// They all begin with 45320177, from 4532017779792269 on.
+fn cards_of_one_bank(count: Int) -> List<Text> {
+  powers_of_seven(20, count, 7).map(digits => with_luhn("45320177{digits}"))
+}
+
 fn timed_infer(name: Str, good: [Text], options: Options) -> Findings {
   start = Clock.monotonic()
   findings = checkdigit.infer(good, [], options)
@@ -38,4 +43,23 @@ fn cut_and_run_on() {
   if findings.best().exceptions != List.filled_by(20, at => at) { panic("wrong exceptions") }
 }
 
-fn main() { cut_and_run_on() }
+fn dropped_and_doubled() {
+  var good = cards_of_one_bank(20_000)
+  for slip in 0..200 {
+    (card, at) = (good[100 * slip], slip % 15)
+    good[100 * slip] = card[..at] + card[at..at + 1].repeat(2 * (slip % 2)) + card[at + 1..]
+  }
+
+  if good[0] != "532017779792269" or good[100] != "45532017725808623" { panic("wrong list") }
+
+  findings = timed_infer("Dropped and doubled digits", good, Options { max_mistyped: 200 })
+  best = findings.best()
+  if best.scheme.min_digits != 15 or best.scheme.terms.size != 15 { panic("wrong lengths") }
+  if best.exceptions != List.filled_by(200, slip => 100 * slip) { panic("wrong exceptions") }
+  if findings.verdict("4532017779792269") != :valid { panic("the first card should be valid") }
+}
+
+fn main() {
+  cut_and_run_on()
+  dropped_and_doubled()
+}

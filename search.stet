@@ -78,6 +78,8 @@ pub fn Effort.spend(edit self, rows: Size, row_size: Size) {
   @spent += Size(steps)
 }
 
+pub fn Effort.left(self) -> Size { Size(@max_steps - @spent) }
+
 // Solving for n unknowns takes n² bytes at once, and at least n³ / 2 steps if there's a solution.
 // So this fails before that memory is taken, if the steps could never be paid for.
 pub fn Effort.check_unknowns(self, count: Size) {

@@ -280,6 +280,29 @@ pub fn Space.restrict(edit self, row: [u8], value: Int) {
   }
 }
 
+// Other generators for the same space. Each is the last of them to move one entry, starting from
+// the last entry, and it moves the others' entries as little as it can.
+pub fn Space.separated_generators(self) -> List<List<u8>> {
+  (size, modulus) = (@point.size, @modulus)
+  var rest = copy @generators, separated = List<List<u8>>()
+  for at in reverse 0..size {
+    invariant every generator in separated { generator.size == size }
+
+    (pivot, move) = take_pivot(edit rest, unit(size, at), modulus)
+    if move == 0 { continue }
+
+    step = move.gcd(modulus)
+    rest.push(pivot.map(entry => u8(Int(entry) * (modulus / step) % modulus)))
+    for index in 0..separated.size {
+      while separated[index][at] >= step { add_multiple(edit separated[index], pivot, 1, modulus) }
+    }
+
+    separated.push(pivot)
+  }
+
+  separated
+}
+
 // Recombines the generators until none of them moves the row's value. Returns the pivot, which is
 // the one more that's needed to make the same space, and how far it moves that value.
 fn take_pivot(edit generators: [List<u8>], row: [u8], modulus: Modulus) -> (List<u8>, Int) {

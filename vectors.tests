@@ -67,6 +67,6 @@ pub fn random_condition(edit rng: random.Rng, modulus: Int) -> Condition {
   Condition { row, allowed: Remainders.below(modulus, n => n == value) }
 }
 
-fn random_row(edit rng: random.Rng, limit: Int) -> List<u8> {
+pub fn random_row(edit rng: random.Rng, limit: Int) -> List<u8> {
   List.filled_by(3, _ => u8(rng.below(limit)))
 }

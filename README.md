@@ -187,14 +187,19 @@ lists.
 **How many examples?** Some 15 more than there are digits usually settle the weights, and it's quick
 if you have that many for each mistyped one. 5,000 card numbers with 50 slips take under half a second.
 A prefix that a format fixes needs no examples of its own, however long it is. 3,000 numbers under 300
-formats with a prefix of 16 digits take well under two seconds.
+formats with a prefix of 16 digits take well under two seconds. With no lengths stated, 5,000 cards with
+20 lines of as many wrong lengths take about a second. So do 20,000 with a shared prefix, of which one in
+100 has a dropped or doubled digit.
+
 Expect `TooHard` if:
 - a tenth of such long numbers may be mistyped, or they're tried with moduli of 30 or more
 - no lengths are stated and a line has hundreds of digits, even if it may be mistyped
 - a stated length is near a thousand, and no format fixes most of its digits
 - there are just a few good examples and a hundred bad ones
 - a few numbers are repeated thousands of times, or long numbers all have the same check
-- there are a million examples, some have a wrong length, and no lengths are stated. A sample of them will do.
+- no lengths are stated, and 70 or more lines are cut short or run on, to all sorts of lengths
+- no lengths are stated, and there are a million examples with any of a wrong length, or 100,000 with 20
+  wrong lengths. A sample of them will do.
 
 ## What's proved, checked and tested
 These words are used below:
@@ -247,6 +252,7 @@ Proved, for every call that returns:
 Checked on every call, so that a fault would panic and not give a wrong answer:
 - A question's identifier is accepted by one of its schemes and rejected by the other. Since both
   survive, it's never a bad or a confirmed example, or of a length or a format that wasn't stated.
+- Where a quicker method than the search guesses a candidate's weights, the search confirms that they fit.
 - Each candidate is also run on all the examples, and lists at most `max_mistyped` exceptions.
 
 Only tested, mostly against 14 formulas written out separately and a model that tries every scheme. The

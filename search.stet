@@ -3,7 +3,7 @@
 part proofs/search
 
 import ./scheme { Modulus }
-import ./space { Remainders, Space, dot, value_of }
+import ./space { Remainders, Space, dot, unit, value_of }
 
 // Holds for a vector if its product with the row is one of the allowed remainders.
 pub data Condition { row: Frozen<List<u8>>, allowed: Remainders }
@@ -80,6 +80,13 @@ pub fn Effort.spend(edit self, rows: Size, row_size: Size) {
 
 pub fn Effort.left(self) -> Size { Size(@max_steps - @spent) }
 
+// Pays for the work that was done under another limit.
+pub fn Effort.pay_for(edit self, other: Effort) {
+  require other.spent <= @left()
+
+  @spent += other.spent
+}
+
 // Solving for n unknowns takes n² bytes at once, and at least n³ / 2 steps if there's a solution.
 // So this fails before that memory is taken, if the steps could never be paid for.
 pub fn Effort.check_unknowns(self, count: Size) {
@@ -112,6 +119,18 @@ pub fn Problem.solve_with(self, also: [Condition], spare: Size, edit effort: Eff
   }
 
   search(@space, @wanted, also + @required, spare, edit effort)
+}
+
+// Returns this vector if it's a solution.
+pub fn Problem.confirm(self, vector: [u8], edit effort: Effort) -> List<u8>? {
+  claim if succeeds and result is some(found) { @has(found) }
+
+  entries = List.filled_by(vector.size, at => Condition {
+    row: Frozen.of(unit(vector.size, at)),
+    allowed: Remainders.below(@space.modulus, n => n == vector[at]),
+  })
+
+  search_given(@space, entries, @wanted, @required, @spare, edit effort)
 }
 
 pub fn Problem.broken_count(self, vector: [u8]) -> Int {

@@ -2,8 +2,9 @@
 // billions.
 
 import ./scheme { Modulus }
-import ./search { Condition, Effort, Problem, meets_all }
+import ./search { Condition, Effort, Problem, TooHard, meets_all }
 import ./space { Remainders, Space, dot, value_of }
+import ./sweep { Sweep }
 
 pub type Solutions {
   // Has the same solutions as the original, in the smallest space that holds them all. So it only
@@ -108,7 +109,29 @@ fn Solutions.first_unsettled(self, rows: [List<u8>], edit effort: Effort) -> Lis
   try rows.first_where(row => not @settles(row))
 }
 
+// A search that ends within this many steps takes too little time to be worth cutting short.
+const min_trial_steps = 10_000_000
+
+// The search is usually quickest, but it may take very long if many conditions are broken, and
+// there's no telling beforehand. So it's given as many steps as a sweep would take, and the two
+// together take at most twice that.
 fn Solutions.fewest_broken(self, edit effort: Effort) -> List<u8> {
+  proved require every sample in @samples { @has(sample) }
+  claim if succeeds { @has(result) }
+
+  are_many_broken = @narrowed.broken_count(@samples[0]) > @narrowed.space.generators.size
+  if are_many_broken and Sweep.plan(@narrowed, effort.left() / 2, edit effort) is some(sweep) {
+    var trial = Effort(min(max(sweep.steps, min_trial_steps), effort.left() / 2))
+    found: List<u8>? = @fewest_by_search(edit trial) catch TooHard { .. } { none }
+    effort.pay_for(trial)
+    if found is some(best) { return best }
+    return @narrowed.confirm(sweep.run(edit effort), edit effort) else panic("it's no solution")
+  }
+
+  @fewest_by_search(edit effort)
+}
+
+fn Solutions.fewest_by_search(self, edit effort: Effort) -> List<u8> {
   proved require every sample in @samples { @has(sample) }
   claim if succeeds { @has(result) }
 

@@ -57,6 +57,10 @@ fn dropped_and_doubled() {
   if best.scheme.min_digits != 15 or best.scheme.terms.size != 15 { panic("wrong lengths") }
   if best.exceptions != List.filled_by(200, slip => 100 * slip) { panic("wrong exceptions") }
   if findings.verdict("4532017779792269") != :valid { panic("the first card should be valid") }
+
+  // The search alone finds these too, but takes minutes.
+  fewest = findings.candidates.map(each => each.exceptions.size).sorted()
+  if fewest != [73, 135, 138, 159, 176, 180, 200] { panic("{fewest} aren't the fewest exceptions") }
 }
 
 fn main() {

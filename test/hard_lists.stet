@@ -1,5 +1,5 @@
 // Infers schemes from lists that users have had trouble with, at their full size.
-import checkdigit { Findings, Options }
+import checkdigit { Findings, Format, Options }
 import ./numbers { powers_of_seven, with_luhn }
 
 // 5,000 cards, from 7979226629761209 on.
@@ -63,7 +63,25 @@ fn dropped_and_doubled() {
   if fewest != [73, 135, 138, 159, 176, 180, 200] { panic("{fewest} aren't the fewest exceptions") }
 }
 
+// The bad examples have wrong checks, and don't share the good ones' prefix.
+fn rejects() {
+  (good, bodies) = (cards_of_one_bank(5_000), powers_of_seven(5_020, 150, 15))
+  bad = List.filled_by(bodies.size, at => with_luhn(bodies[at], 1 + at % 9))
+  if bad[0] != "2466952977907928" { panic("wrong list") }
+
+  advised = checkdigit.infer(good, bad, Options { formats: [Format("45320177#######?")] })
+  if advised.question is not none { panic("with the format, no question should be left") }
+
+  findings = checkdigit.infer(good, bad) catch checkdigit.TooHard(error) {
+    if ["formats", "lengths"].all(option => "{error}".contains(option)) { return }
+    panic("this doesn't say what would help: {error}")
+  }
+
+  if findings.verdict("4532017779792269") != :valid { panic("the first card should be valid") }
+}
+
 fn main() {
   cut_and_run_on()
   dropped_and_doubled()
+  rejects()
 }

@@ -131,6 +131,22 @@ test "a failure says what to change" {
   expect failure_text(["18"], Options { max_steps: 5 }).contains("max_steps (5)")
 }
 
+test "wherever a search with no formats gives up, it advises formats and lengths" (
+  issuer: Issuer,
+  max_steps: u8,
+  seed: u32,
+) {
+  var rng = random.new(seed)
+  good = issuer.issue(edit rng, rng.between(30, 60))
+  var options = Options { max_mistyped: rng.below(3), max_steps: Size(Int(max_steps) * 100) }
+  if rng.chance(0.3) {
+    options.lengths = good.map(number => checkdigit.Length(number.size))
+  }
+
+  text = failure_text(good, options)
+  expect text.contains("lengths") and text.contains("formats") and text.contains("shared prefix")
+}
+
 fn tables_found(options: Options) -> List<Text> {
   infer(["00"], [], options).candidates.map(each => "{each.scheme.checks}")
 }

@@ -196,6 +196,9 @@ Expect `TooHard` if:
 - no lengths are stated and a line has hundreds of digits, even if it may be mistyped
 - a stated length is near a thousand, and no format fixes most of its digits
 - there are just a few good examples and a hundred bad ones
+- the good examples share a prefix that no format states, and more than about 100 bad ones have other
+  prefixes. More good examples won't help, and nor will `lengths`. **State the prefix as a format,** such as
+  `45320177#######?`, and it's quick.
 - a few numbers are repeated thousands of times, or long numbers all have the same check
 - no lengths are stated, and 70 or more lines are cut short or run on, to all sorts of lengths
 - no lengths are stated, and there are a million examples with any of a wrong length, or 100,000 with 20

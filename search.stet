@@ -60,8 +60,10 @@ pub data TooHard { max_steps: Size }
 
 pub TooHard is Shown {
   fn text(self) -> Text {
-    "the search needs more than max_steps ({@max_steps}): give more good examples, tolerate fewer "
-      + "mistyped ones, try fewer variations, or raise max_steps"
+    "the search needs more than max_steps ({@max_steps}): if you haven't yet, state the lengths, "
+      + "and any shared prefix as a format (in Options.lengths and Options.formats). Otherwise "
+      + "give more good examples, tolerate fewer mistyped ones, try fewer variations, or raise "
+      + "max_steps"
   }
 }
 

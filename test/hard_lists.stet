@@ -1,5 +1,5 @@
 // Infers schemes from lists that users have had trouble with, at their full size.
-import checkdigit { Findings, Format, Options }
+import checkdigit { Findings, Format, Modulus, Options }
 import ./numbers { powers_of_seven, with_luhn }
 
 // 5,000 cards, from 7979226629761209 on.
@@ -80,8 +80,18 @@ fn rejects() {
   if findings.verdict("4532017779792269") != :valid { panic("the first card should be valid") }
 }
 
+fn wider_moduli(highest: Int) {
+  moduli = List.filled_by(highest - 1, at => Modulus(2 + at))
+  findings = timed_infer("Moduli 2 to {highest}", cards(), Options { moduli })
+  check_luhn(findings)
+  if not findings.best().exceptions.is_empty() { panic("none is mistyped") }
+  if findings.question is not none { panic("no question should be left") }
+}
+
 fn main() {
   cut_and_run_on()
   dropped_and_doubled()
   rejects()
+  wider_moduli(20)
+  wider_moduli(26)
 }

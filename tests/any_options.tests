@@ -43,6 +43,33 @@ test "a scheme with any modulus, table and fold survives its own numbers" (seed:
   }
 }
 
+// The limit is some ten times what the table needs if it's given just once.
+test "a table that repeats is about as easy as one copy of it, and gives the same checks" (
+  seed: u32,
+) {
+  var rng = random.new(seed)
+  (period, width) = (rng.between(2, 12), rng.between(10, 18))
+  once = CheckTable("0123456789AB"[..period])
+  terms = List.filled_by(width, _ => Term { weight: Remainder(rng.between(1, period - 1)) })
+  real = Scheme { terms, checks: once, min_digits: width }
+  numbers = List
+    .filled_by(210, _ => random_digits(edit rng, width))
+    .filter_map(body => "{body}{try real.check_for(body)}")
+
+  repeated = CheckTable(once.repeat(rng.between(2, 36 / period)))
+  options = Options {
+    max_mistyped: rng.below(3),
+    moduli: [],
+    check_tables: [repeated],
+    folds: [],
+    max_steps: 5_000_000,
+  }
+
+  findings = infer(numbers[10..], [], options)
+  expect findings.question is none
+  for number in numbers[..10] { expect findings.verdict(number) == :valid }
+}
+
 type Few<T> = List<T> where it.size <= 4
 
 test "any texts and options give findings or a stated failure" (

@@ -417,7 +417,7 @@ fn expect_world(world: World, issuer: Model, edit rng: random.Rng) {
 }
 
 const own_tables: List<CheckTable> = [
-  "01", "0123", "4123", "01234", "012345", "0120", "012-", "01X00", "0123456",
+  "01", "0123", "4123", "01234", "012345", "0120", "012-", "01X00", "0123456", "0101", "01-01-",
 ]
 
 test "the findings are those of trying every scheme with the caller's tables" (seed: u32) {

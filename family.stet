@@ -7,7 +7,9 @@ import ./formats { Format, Formats, is_matched, matches_any }
 import ./identifier { Check, Digit, Identifier }
 import ./options { Options }
 import ./question { agree_within }
-import ./scheme { CheckTable, DigitCounts, Modulus, Remainder, Scheme, Term, is_allowed, is_among }
+import ./scheme {
+  CheckTable, DigitCounts, Modulus, Remainder, Scheme, Term, is_allowed, is_among, never_issued,
+}
 import ./search { Condition, Effort, Problem, broken, meets_all }
 import ./solutions { Solutions }
 import ./space {
@@ -867,9 +869,24 @@ fn conditions(examples: [Example], checks: CheckTable, unknowns: Unknowns) -> Li
     }
   }
 
-  written_as = List.filled_by('Z' + 1, check => remainders_written_as(u8(check), checks))
+  // If the table repeats, a check stands for a remainder in each copy, and the search would try
+  // them all for every unknown. Scaling the row leaves it just one. Modulo 20, for example, a sum
+  // is 3 or 13 exactly when twice that sum is 6.
+  (modulus, period) = (checks.size, period_of(checks))
+  copies = modulus / period
+  spread =
+    List.filled_by(modulus, n => if n % copies == 0 { checks[n / copies] } else { never_issued })
+  written_as = List.filled_by('Z' + 1, check => Remainders.below(modulus, n => spread[n] == check))
+  prove every check: Check {
+    every sum in 0..modulus {
+      written_as[check].holds(copies * sum % modulus) == (checks[sum] == check)
+    }
+  } by {
+    space.scaled_remainder(sum, copies, period, modulus)
+  }
+
   examples.map(example => Condition {
-    row: unknowns.shorten(example.row),
+    row: space.scaled(unknowns.shorten(example.row), copies, modulus),
     allowed: written_as[example.check],
   })
 }

@@ -167,6 +167,23 @@ pub fn dot(row: [u8], vector: [u8], modulus: Modulus) -> Int {
   sum % modulus
 }
 
+pub fn scaled(take row: Frozen<List<u8>>, times: Size, modulus: Modulus) -> Frozen<List<u8>> {
+  claim every vector: List<u8> {
+    value_of(result.value, vector, modulus)
+      == times * value_of(old row.value, vector, modulus) % modulus
+  }
+
+  if times == 1 { return row }
+  multiple = row.value.map(entry => u8(Int(entry) * times % modulus))
+  prove every vector: List<u8> {
+    value_of(multiple, vector, modulus) == times * value_of(row.value, vector, modulus) % modulus
+  } by {
+    products_of_multiple(multiple, row.value, times, vector, modulus, vector.size)
+  }
+
+  Frozen.of(multiple)
+}
+
 // The values that a row's product takes over the space.
 pub fn Space.values(self, row: [u8]) -> Remainders {
   require row.size == @point.size

@@ -31,7 +31,7 @@ proof fn cancels(a: Int, b: Int, added: Int, m: Modulus) {
 }
 
 // With m = period × step, multiplying by the period keeps just the remainder modulo the step.
-proof fn scaled_remainder(n: Int, period: Int, step: Int, m: Modulus) {
+pub proof fn scaled_remainder(n: Int, period: Int, step: Int, m: Modulus) {
   require n >= 0, period > 0, step > 0, period * step == m
   claim period * n % m == period * (n % step)
 }
@@ -136,6 +136,25 @@ proof fn value_of_multiple(row: [u8], multiple: [u8], b: [u8], times: Int, m: Mo
   zeros = repeated_byte(0, b.size)
   value_of_zeros(row, zeros, m)
   value_of_sum(row, multiple, zeros, b, times, m)
+}
+
+proof fn products_of_multiple(
+  multiple: [u8],
+  row: [u8],
+  times: Int,
+  vector: [u8],
+  m: Modulus,
+  count: Int,
+) {
+  require times >= 0, multiple.size == row.size
+  require every i in 0..row.size { multiple[i] == Int(row[i]) * times % m }
+  decreases count
+  claim sum_of_products(multiple, vector, count) % m
+    == times * sum_of_products(row, vector, count) % m
+
+  if count > 0 {
+    products_of_multiple(multiple, row, times, vector, m, count - 1)
+  }
 }
 
 proof fn value_is_symmetric(a: [u8], b: [u8], m: Modulus) {

@@ -80,9 +80,10 @@ fn rejects() {
   if findings.verdict("4532017779792269") != :valid { panic("the first card should be valid") }
 }
 
-fn wider_moduli(highest: Int) {
+fn wider_moduli(highest: Int, count: Int) {
   moduli = List.filled_by(highest - 1, at => Modulus(2 + at))
-  findings = timed_infer("Moduli 2 to {highest}", cards(), Options { moduli })
+  findings =
+    timed_infer("Moduli 2 to {highest} on {count} cards", cards()[..count], Options { moduli })
   check_luhn(findings)
   if not findings.best().exceptions.is_empty() { panic("none is mistyped") }
   if findings.question is not none { panic("no question should be left") }
@@ -92,6 +93,7 @@ fn main() {
   cut_and_run_on()
   dropped_and_doubled()
   rejects()
-  wider_moduli(20)
-  wider_moduli(26)
+  for highest in [20, 26, 30] {
+    for count in [5_000, 200] { wider_moduli(highest, count) }
+  }
 }

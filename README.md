@@ -192,7 +192,10 @@ formats with a prefix of 16 digits take well under two seconds. With no lengths 
 100 has a dropped or doubled digit.
 
 Expect `TooHard` if:
-- a tenth of such long numbers may be mistyped, or they're tried with moduli of 30 or more
+- a tenth of such long numbers may be mistyped
+- they're tried with **moduli of 31 or more.** Moduli 2 to 30 take a few seconds for 16 digits with no
+  mistakes. But above 20, each further digit doubles the work, and each mistyped example adds as much again.
+  So it's too hard from 23 with 22 digits, and from 25 with 50 slips.
 - no lengths are stated and a line has hundreds of digits, even if it may be mistyped
 - a stated length is near a thousand, and no format fixes most of its digits
 - there are just a few good examples and a hundred bad ones

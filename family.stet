@@ -906,7 +906,7 @@ fn remainders_written_as(check: u8, checks: CheckTable) -> Remainders {
 }
 
 // The search branches on a check that stands for several remainders. If those come last, the other
-// examples have usually settled them.
+// examples have usually settled them. Above modulus 20 every check may, so the fewest come first.
 fn clearest_first(conditions: [Condition]) -> List<Condition> {
   claim every modulus: Modulus {
     every vector: List<u8> {
@@ -914,6 +914,7 @@ fn clearest_first(conditions: [Condition]) -> List<Condition> {
     }
   }
 
-  conditions.filter(each => each.allowed.count() <= 1)
-    + conditions.filter(each => each.allowed.count() > 1)
+  var unclear = conditions.filter(each => each.allowed.count() > 1)
+  unclear.sort_by_int(each => each.allowed.count())
+  conditions.filter(each => each.allowed.count() <= 1) + unclear
 }

@@ -2,20 +2,16 @@
 // each must be solved within the default max_steps.
 import checkdigit { Options }
 import random
-import ./numbers { random_digits, with_luhn }
+import ./numbers { random_digits, weighted_sum, with_luhn, with_routing_check }
 
 type Formula = luhn | routing | eleven
 
 fn Formula.complete(self, body: Str) -> Text {
   match self {
     :luhn => with_luhn(body)
-    :routing => "{body}{(-weighted_sum(body, [3, 7, 1])).floor_mod(10)}"
+    :routing => with_routing_check(body)
     :eleven => "{body}{(-weighted_sum(body, [2, 3, 4, 5, 6, 7])).floor_mod(11) % 10}"
   }
-}
-
-fn weighted_sum(body: Str, cycle: [Int]) -> Int {
-  List.filled_by(body.size, at => Int(body[at] - '0') * cycle[at % cycle.size]).sum()
 }
 
 // `digits` counts the prefix, but not the check.

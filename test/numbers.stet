@@ -15,6 +15,15 @@ pub fn with_luhn(body: Str, off_by: Int = 0) -> Text {
   "{body}{(-sum).floor_mod(10)}"
 }
 
+// The check is minus the sum, by the weights 3, 7 and 1 in turn.
+pub fn with_routing_check(body: Str) -> Text {
+  "{body}{(-weighted_sum(body, [3, 7, 1])).floor_mod(10)}"
+}
+
+pub fn weighted_sum(body: Str, cycle: [Int]) -> Int {
+  List.filled_by(body.size, at => Int(body[at] - '0') * cycle[at % cycle.size]).sum()
+}
+
 // The start of `count` powers of 7. They're too large for an Int, so this does long multiplication.
 pub fn powers_of_seven(first_exponent: Int, count: Int, digit_count: Int) -> List<Text> {
   var backward: List<Int> = [1], starts = List<Text>()

@@ -1,0 +1,38 @@
+// If every account of a small branch is listed and may be mistyped, schemes differ only about those
+// accounts. Finding that there's no new number to ask about mustn't add much to the time.
+import checkdigit { Findings, Format, Options }
+import ./numbers { with_routing_check }
+
+// Compares the time with that of allowing one fewer to be mistyped, which leaves no question.
+fn infer_quickly(good: [Text], options: Options) -> Findings {
+  start = Clock.monotonic()
+  fewer = checkdigit.infer(good, [], Options { ..options, max_mistyped: options.max_mistyped - 1 })
+  if fewer.question is not none { panic("the branch's weight should be settled") }
+
+  middle = Clock.monotonic()
+  findings = checkdigit.infer(good, [], options)
+  (usual, time) = (middle - start, Clock.monotonic() - middle)
+  Console.print("{good.size} accounts took {time}, and {usual} with no question")
+
+  // This leaves room for the other scripts, which run at the same time.
+  if time > usual * 3 + 500ms { panic("the question took too long") }
+  findings
+}
+
+fn ten_accounts(others: Int) {
+  bodies =
+    List.filled_by(others, at => 40_000_000 + 23 * at) + List.filled_by(10, at => 51_000_000 + at)
+  good = bodies.map(body => with_routing_check("{body}"))
+  if good[0] != "400000008" or good[good.size - 1] != "510000095" { panic("wrong list") }
+
+  formats: List<Format> = [Format("4#######?"), Format("5100000#?")]
+  findings = infer_quickly(good, Options { max_mistyped: 10, formats })
+  if findings.candidates.size != 1 { panic("there should be one candidate") }
+  if not findings.best().exceptions.is_empty() { panic("none is mistyped") }
+  if findings.undetermined != [0] { panic("just the first weight should be undetermined") }
+  if findings.question?.identifier != "510000008" { panic("wrong question") }
+}
+
+fn main() {
+  for others in [100_000, 400_000] { ten_accounts(others) }
+}

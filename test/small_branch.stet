@@ -1,7 +1,8 @@
 // If every account of a small branch is listed and may be mistyped, schemes differ only about those
 // accounts. Finding that there's no new number to ask about mustn't add much to the time.
 import checkdigit { Findings, Format, Options }
-import ./numbers { with_routing_check }
+import random
+import ./numbers { random_digits, with_routing_check }
 
 // Compares the time with that of allowing one fewer to be mistyped, which leaves no question.
 fn infer_quickly(good: [Text], options: Options) -> Findings {
@@ -33,6 +34,28 @@ fn ten_accounts(others: Int) {
   if findings.question?.identifier != "510000008" { panic("wrong question") }
 }
 
+// There are up to three branches, each of 1, 10 or 100 accounts.
+fn drawn_branches(edit rng: random.Rng) {
+  var bodies = List.filled_by(200_000, _ => "4{random_digits(edit rng, 9)}")
+  var options = Options { moduli: [10], folds: [], formats: [Format("4#########?")] }
+  for _ in 0..rng.between(1, 3) {
+    free = rng.below(3)
+    code = "5{random_digits(edit rng, 9 - free)}"
+    options.formats.push(Format("{code}{"#".repeat(free)}?"))
+    options.max_mistyped += 10.pow(free)
+    for account in 0..10.pow(free) { bodies.push(code + account.zero_pad(2)[2 - free..]) }
+  }
+
+  good = bodies.map(body => with_routing_check(body))
+  question = infer_quickly(good, options).question else panic("the branches may be mistyped")
+  if not good.any(number => number[..10] == question.identifier[..10]) { panic("it's not listed") }
+}
+
 fn main() {
+  for seed in 0..6 {
+    var rng = random.new(seed)
+    drawn_branches(edit rng)
+  }
+
   for others in [100_000, 400_000] { ten_accounts(others) }
 }

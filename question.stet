@@ -74,15 +74,27 @@ fn dispute_near(first: Scheme, second: Scheme, examples: [Identifier]) -> List<D
   var repeated: List<Digit>? = none
   for length in lengths(first, second) {
     near = examples.filter(example => example.digits.size == length).map(example => example.digits)
-    var formats = formats_of(first, length)
+    var formats = formats_of(first, length), tried = Set<List<Digit?>>(), known = Set<List<Digit>>()
     for digits in near {
+      if not tried.add(usable_digits(digits, formats)) { continue }
       found = nearest_dispute(first, second, digits, edit formats) else break
-      if not near.has(found) { return found }
+
+      // Many pairs of schemes have no dispute, so this isn't filled until it's needed.
+      if known.is_empty() { known.extend(near) }
+      if not known.has(found) { return found }
       if repeated is none { repeated = found }
     }
   }
 
   repeated
+}
+
+// Leaves a gap for each digit that no format allows at its place. Those must change whatever they
+// are, so examples that differ only in them have the same nearest disputes.
+fn usable_digits(digits: [Digit], formats: [Format]) -> List<Digit?> {
+  List.filled_by(digits.size, at => {
+    if formats.any(format => format.places[at][digits[at]]) { digits[at] } else { none }
+  })
 }
 
 fn dispute_from_zeros(first: Scheme, second: Scheme) -> List<Digit>? {

@@ -29,6 +29,8 @@ data Shape {
   is_check_constant: Bool,
   formats: Int,
   stated: Int,
+  // If it's not 0, as many good examples as may be mistyped lose or gain up to this many digits.
+  length_error: Int,
 }
 
 fn Shape.kind(self) -> Kind {
@@ -55,12 +57,13 @@ fn random_shape(edit rng: random.Rng) -> Shape {
     good,
     bad: pick(edit rng, [0, 0, 200]),
     confirmed: pick(edit rng, [0, 0, 0, 10, 100, 10_000]),
-    max_mistyped: pick(edit rng, [0, 0, good / 10, good / 3]),
+    max_mistyped: pick(edit rng, [0, 0, good / 100, good / 10, good / 3]),
     moduli: if rng.chance(0.3) { Options {}.moduli } else { [rng.between(10, 36)] },
     fold_period: pick(edit rng, [1, 2, 3, 5]),
     is_check_constant: rng.chance(0.2),
     formats,
     stated: if formats == 0 { 0 } else { pick(edit rng, [constant, constant, constant / 2]) },
+    length_error: pick(edit rng, [0, 0, 0, 1, 2]),
   }
 }
 
@@ -86,9 +89,23 @@ fn Shape.issue(self, edit rng: random.Rng, off_by: Int) -> Text {
   "{digits.map(digit => "{digit}").join("")}{check}"
 }
 
+fn Shape.with_wrong_length(self, number: Str, edit rng: random.Rng) -> Text {
+  count = rng.between(1, @length_error)
+  at = rng.below(number.size - count)
+  if rng.chance(0.5) {
+    number[..at] + number[at + count..]
+  } else {
+    number[..at + count] + number[at..]
+  }
+}
+
 // Returns none if the search ended before its limit.
 fn Shape.time_to_give_up(self, edit rng: random.Rng) -> Duration? {
-  good = List.filled_by(@good, _ => @issue(edit rng, 0))
+  var good = List.filled_by(@good, _ => @issue(edit rng, 0))
+  if @length_error > 0 {
+    for at in 0..@max_mistyped { good[at] = @with_wrong_length(good[at], edit rng) }
+  }
+
   bad = List.filled_by(@bad, _ => @issue(edit rng, rng.between(1, 9)))
   confirmed = List.filled_by(@confirmed, _ => @issue(edit rng, 0))
   options = Options {

@@ -152,8 +152,8 @@ fn period_of(checks: CheckTable) -> Int {
   claim is_period(checks, result)
 
   for period in 1..checks.size {
-    repeated = List.filled_by(checks.size, n => checks[n % period])
-    if checks.size % period == 0 and repeated == checks.bytes { return period }
+    if checks.size % period != 0 { continue }
+    if List.filled_by(checks.size, n => checks[n % period]) == checks.bytes { return period }
   }
 
   checks.size
@@ -868,6 +868,9 @@ fn conditions(examples: [Example], checks: CheckTable, unknowns: Unknowns) -> Li
       broken(unknowns.merged(vector), result, checks.size) == unmet(vector, examples, checks)
     }
   }
+
+  // There are often no bad or confirmed examples, and what follows would be most of a small search.
+  if examples.is_empty() { return [] }
 
   // If the table repeats, a check stands for a remainder in each copy, and the search would try
   // them all for every unknown. Scaling the row leaves it just one. Modulo 20, for example, a sum

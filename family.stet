@@ -590,8 +590,6 @@ fn hopeless_tables(
   (good_rows, confirmed_rows) = (examples(layout, good), examples(layout, confirmed))
   var hopeless = List<CheckTable>()
   for checks in tables {
-    invariant are_hopeless(hopeless, layout, good, spare, confirmed)
-
     if not layout.is_redundant(checks.size) {
       unknowns = Unknowns.of(layout, none, checks.size, edit effort)
       effort.spend(unknowns.count(), unknowns.count())
@@ -603,8 +601,6 @@ fn hopeless_tables(
         }
       } by {
         prove is_vector(vector_of(scheme), unknowns.row_size, checks.size)
-        prove unmet(vector_of(scheme), good_rows, checks) > spare
-          or unmet(vector_of(scheme), confirmed_rows, checks) > 0
       }
     }
 

@@ -31,6 +31,8 @@
   length or unreadable, and 3 for each extra length. Ties go to fewer lengths, then to no folding, then
   to shorter identifiers, and then to the order of `folds`, `check_tables` and `moduli`. The order
   never affects a verdict.
+- If several guesses for a candidate's weights leave equally few exceptions, it may have any of them. The
+  same call always gets the same one.
 - If lengths differ, the findings' positions are those of the best candidate's longest identifiers.
 - Each repeat of a good example counts, toward `max_mistyped` and toward `max_steps`. One that's also
   listed as bad is an exception.

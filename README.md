@@ -199,7 +199,7 @@ Expect `TooHard` if:
 - no lengths are stated and a line has hundreds of digits, even if it may be mistyped
 - a stated length is near a thousand, and no format fixes most of its digits
 - there are just a few good examples and a hundred bad ones
-- the good examples share a prefix that no format states, and more than about 100 bad ones have other
+- the good examples share a prefix that no format states, and some 150 or more bad ones have other
   prefixes. More good examples won't help, and nor will `lengths`. **State the prefix as a format,** such as
   `45320177#######?`, and it's quick.
 - a few numbers are repeated thousands of times, or long numbers all have the same check
@@ -258,7 +258,8 @@ Proved, for every call that returns:
 Checked on every call, so that a fault would panic and not give a wrong answer:
 - A question's identifier is accepted by one of its schemes and rejected by the other. Since both
   survive, it's never a bad or a confirmed example, or of a length or a format that wasn't stated.
-- Where a quicker method than the search guesses a candidate's weights, the search confirms that they fit.
+- Where many examples are mistyped, a method that isn't proved may guess a candidate's weights. Its guess
+  is checked to be a survivor.
 - Each candidate is also run on all the examples, and lists at most `max_mistyped` exceptions.
 
 Only tested, mostly against 14 formulas written out separately and a model that tries every scheme. The
@@ -277,5 +278,5 @@ digits for moduli 10 to 13.
   never `TooHard`.
 - The order of the candidates, the printed formula and JSON, and how a format is read and written.
 - `infer`, `verdict`, `doubtful` and `corrections` end without a panic, and ordinary examples don't need
-  more than `max_steps`, even with long fixed prefixes or hundreds of formats.
-  The programs in slow/ time that limit, and are run by hand.
+  more than `max_steps`, even with long fixed prefixes, hundreds of formats, lines of wrong lengths or
+  moduli up to 30. The programs in slow/ time that limit, and are run by hand.

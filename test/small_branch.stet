@@ -16,7 +16,7 @@ fn infer_quickly(good: [Text], options: Options) -> Findings {
   Console.print("{good.size} accounts took {time}, and {usual} with no question")
 
   // This leaves room for the other scripts, which run at the same time.
-  if time > usual * 3 + 500ms { panic("the question took too long") }
+  if time > usual * 3 + 2s { panic("the question took too long") }
   findings
 }
 

@@ -2,6 +2,8 @@
 // most 30 seconds of work. It takes about a minute: `stet build slow/limit.stet && tmp/limit`.
 import checkdigit { Modulus, Options }
 import random
+import /fixtures/digits { random_digits }
+import /fixtures/issuers { with_routing_check }
 
 // `digits` doesn't count the check.
 table Shape       | digits: Int | count: Int | max_mistyped: Size | only_modulus: Modulus? {
@@ -13,13 +15,6 @@ table Shape       | digits: Int | count: Int | max_mistyped: Size | only_modulus
   large_modulus   | 15          | 100        | 0                  | 31
 }
 
-// Has the weights of a bank's routing number.
-fn issue(edit rng: random.Rng, digit_count: Int) -> Text {
-  digits = List.filled_by(digit_count, _ => rng.below(10))
-  sum = List.filled_by(digit_count, at => digits[at] * [3, 7, 1][at % 3]).sum()
-  "{digits.map(digit => "{digit}").join("")}{(10 - sum % 10) % 10}"
-}
-
 fn is_too_hard(good: [Text], options: Options) -> Bool {
   _ = checkdigit.infer(good, [], options) catch checkdigit.TooHard(_) { return true }
 
@@ -29,7 +24,8 @@ fn is_too_hard(good: [Text], options: Options) -> Bool {
 fn main() {
   for shape in Shape.all {
     var rng = random.new(1)
-    good = List.filled_by(shape.count, _ => issue(edit rng, shape.digits))
+    good =
+      List.filled_by(shape.count, _ => with_routing_check(random_digits(edit rng, shape.digits)))
     var options = Options { max_mistyped: shape.max_mistyped }
     if shape.only_modulus is some(modulus) { options.moduli = [modulus] }
 

@@ -3,6 +3,7 @@
 // about eight minutes: `stet build slow/step_time.stet && tmp/step_time`.
 import checkdigit { Format, Modulus, Options, all_folds }
 import random
+import /fixtures/issuers { with_routing_check }
 
 const share = 50
 
@@ -84,9 +85,8 @@ fn Shape.issue(self, edit rng: random.Rng, off_by: Int) -> Text {
     for at, byte in @branch_code(rng.below(@formats)).bytes { digits[@constant + at] = byte - '0' }
   }
 
-  sum = List.filled_by(@digits, at => digits[at] * [3, 7, 1][at % 3]).sum()
-  check = ((if @is_check_constant { 0 } else { sum }) + off_by) % 10
-  "{digits.map(digit => "{digit}").join("")}{check}"
+  body = digits.map(digit => "{digit}").join("")
+  if @is_check_constant { "{body}{off_by}" } else { with_routing_check(body, off_by) }
 }
 
 fn Shape.with_wrong_length(self, number: Str, edit rng: random.Rng) -> Text {

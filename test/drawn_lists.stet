@@ -2,7 +2,9 @@
 // each must be solved within the default max_steps.
 import checkdigit { Options }
 import random
-import ./numbers { random_digits, weighted_sum, with_luhn, with_routing_check }
+import /fixtures/digits { random_digits }
+import /fixtures/issuers { with_eleven_check, with_luhn, with_routing_check }
+import /fixtures/mistakes { Slip }
 
 type Formula = luhn | routing | eleven
 
@@ -10,7 +12,7 @@ fn Formula.complete(self, body: Str) -> Text {
   match self {
     :luhn => with_luhn(body)
     :routing => with_routing_check(body)
-    :eleven => "{body}{(-weighted_sum(body, [2, 3, 4, 5, 6, 7])).floor_mod(11) % 10}"
+    :eleven => with_eleven_check(body)
   }
 }
 
@@ -64,26 +66,15 @@ fn stray_lines(formula: Formula, edit rng: random.Rng) {
   issuer.check(good, Options { max_mistyped }, edit rng)
 }
 
-type Slip = dropped | doubled | added | changed | swapped
-
-fn Slip.apply(self, number: Str, edit rng: random.Rng) -> Text {
-  at = rng.below(number.size - 1)
-  (before, own, after) = (number[..at], number[at..at + 1], number[at + 1..])
-  match self {
-    :dropped => "{before}{after}"
-    :doubled => "{before}{own}{own}{after}"
-    :added => "{before}{rng.below(10)}{own}{after}"
-    :changed => "{before}{rng.below(10)}{after}"
-    :swapped => "{before}{after[..1]}{own}{after[1..]}"
-  }
-}
-
 // One number in 100 has a slip, and they all share a long prefix.
 fn slips(formula: Formula, edit rng: random.Rng) {
   issuer = random_issuer(edit rng, formula, rng.between(7, 11))
   var good = List.filled_by(rng.between(10_000, 30_000), _ => issuer.issue(edit rng))
   (max_mistyped, kinds) = (good.size / 100, rng.between(2, Slip.all.size))
-  for at in 0..max_mistyped { good[at] = Slip.all[at % kinds].apply(good[at], edit rng) }
+  for at in 0..max_mistyped {
+    good[at] = Slip.all[at % kinds].apply(good[at], rng.below(issuer.digits), edit rng)
+  }
+
   issuer.check(good, Options { max_mistyped }, edit rng)
 }
 

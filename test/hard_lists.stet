@@ -1,14 +1,8 @@
 // Infers schemes from lists that users have had trouble with, at their full size.
 import checkdigit { Findings, Format, Modulus, Options }
-import ./numbers { powers_of_seven, with_luhn }
-
-// 5,000 cards, from 7979226629761209 on.
-fn cards() -> List<Text> { powers_of_seven(20, 5_000, 15).map(body => with_luhn(body)) }
-
-// They all begin with 45320177, from 4532017779792269 on.
-fn cards_of_one_bank(count: Int) -> List<Text> {
-  powers_of_seven(20, count, 7).map(digits => with_luhn("45320177{digits}"))
-}
+import /fixtures/digits { leading_digits }
+import /fixtures/issuers { with_luhn }
+import /fixtures/samples { cards_of_one_bank, long_cards }
 
 fn timed_infer(name: Str, good: [Text], options: Options) -> Findings {
   start = Clock.monotonic()
@@ -31,7 +25,7 @@ fn check_luhn(findings: Findings) {
 
 // The first 20 lines each have a different wrong length.
 fn cut_and_run_on() {
-  var good = cards()
+  var good = long_cards(5_000)
   for at in 0..20 {
     good[at] = "{good[at].repeat(2)[..if at < 10 { 6 + at } else { 7 + at }]}"
   }
@@ -65,7 +59,7 @@ fn dropped_and_doubled() {
 
 // The bad examples have wrong checks, and don't share the good ones' prefix.
 fn rejects() {
-  (good, bodies) = (cards_of_one_bank(5_000), powers_of_seven(5_020, 150, 15))
+  (good, bodies) = (cards_of_one_bank(5_000), leading_digits(7, 5_020, 150, 15))
   bad = List.filled_by(bodies.size, at => with_luhn(bodies[at], 1 + at % 9))
   if bad[0] != "2466952977907928" { panic("wrong list") }
 
@@ -83,7 +77,7 @@ fn rejects() {
 fn wider_moduli(highest: Int, count: Int) {
   moduli = List.filled_by(highest - 1, at => Modulus(2 + at))
   findings =
-    timed_infer("Moduli 2 to {highest} on {count} cards", cards()[..count], Options { moduli })
+    timed_infer("Moduli 2 to {highest} on {count} cards", long_cards(count), Options { moduli })
   check_luhn(findings)
   if not findings.best().exceptions.is_empty() { panic("none is mistyped") }
   if findings.question is not none { panic("no question should be left") }

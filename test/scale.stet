@@ -1,36 +1,25 @@
 // Infers a scheme from as many numbers as a company might inherit, with every kind of slip.
 import checkdigit { Findings, Options }
 import random
+import /fixtures/issuers { with_eleven_check }
+import /fixtures/mistakes { Slip, with_wrong_check }
 
 const prefix = "412345"
 const width = 15
+const slips: List<Slip> = [:dropped, :doubled, :swapped, :changed]
 
-// Weights of 2 to 7, taken from 11, with a remainder of 10 written as 0.
 fn issue(edit rng: random.Rng) -> Text {
-  body = "{prefix}{rng.below(1_000_000_000).zero_pad(width - prefix.size)}"
-  sum = List.filled_by(width, at => Int(body[at] - '0') * (2 + at % 6)).sum()
-  "{body}{(11 - sum % 11) % 11 % 10}"
-}
-
-fn mistype(number: Str, edit rng: random.Rng) -> Text {
-  at = rng.below(width)
-  (before, after) = (number[..at], number[at + 1..])
-  match rng.below(4) {
-    0 => "{before}{after}"
-    1 => "{number[..at + 1]}{number[at..]}"
-    2 => "{before}{after[..1]}{number[at..at + 1]}{after[1..]}"
-    else => "{before}{rng.below(10)}{after}"
-  }
-}
-
-fn with_wrong_check(number: Str) -> Text {
-  "{number[..width]}{if number.ends_with("3") { 4 } else { 3 }}"
+  with_eleven_check("{prefix}{rng.below(1_000_000_000).zero_pad(width - prefix.size)}")
 }
 
 fn main() {
   var rng = random.new(1)
   var good = List.filled_by(20_000, _ => issue(edit rng))
-  for at in 0..good.size by 100 { good[at] = mistype(good[at], edit rng) }
+  for at in 0..good.size by 100 {
+    position = rng.below(width)
+    good[at] = slips[rng.below(slips.size)].apply(good[at], position, edit rng)
+  }
+
   bad = List.filled_by(2_000, _ => with_wrong_check(issue(edit rng)))
 
   start = Clock.monotonic()

@@ -1,7 +1,9 @@
 import checkdigit { Findings, Format, Options, infer }
 import random
-import ./issuers { Issuer }
-import ./samples { accounts, cards_of_one_bank, leading_digits, prefixed_cards, slipped_cards }
+import /fixtures/digits { leading_digits }
+import /fixtures/issuers { Issuer }
+import /fixtures/mistakes { Slip }
+import /fixtures/samples { accounts, cards_of_one_bank, prefixed_cards, slipped_cards }
 
 fn account_findings() -> Findings {
   infer(accounts, [], Options { max_mistyped: 2, formats: [Format("4###-###?")] })
@@ -94,17 +96,6 @@ test "a slip in a prefix that no format states is corrected" {
   for at in 0..5_000 by 100 { expect findings.corrections(typed[at]).has(meant[at]) }
 }
 
-// Changes a character to a digit, or swaps two digits. It may happen to change nothing.
-fn mistype(number: Str, edit rng: random.Rng) -> Text {
-  at = rng.below(number.size)
-  (before, own, after) = (number[..at], number[at..at + 1], number[at + 1..])
-  if after.get(0) is some(next) and next.is_digit() and rng.chance(0.5) {
-    return "{before}{after[..1]}{own}{after[1..]}"
-  }
-
-  "{before}{rng.below(10)}{after}"
-}
-
 test "the real issuer accepts each correction, however few the examples" (
   issuer: Issuer,
   seed: u32,
@@ -113,7 +104,9 @@ test "the real issuer accepts each correction, however few the examples" (
   good = issuer.issue(edit rng, rng.between(2, 40))
   findings = infer(good)
   meant = good[0]
-  typed = mistype(meant, edit rng)
+  at = rng.below(meant.size)
+  is_swap = meant.get(at + 1) is some(next) and next.is_digit() and rng.chance(0.5)
+  typed = (if is_swap { Slip.swapped } else { Slip.changed }).apply(meant, at, edit rng)
   corrections = findings.corrections(typed)
   expect corrections.has(meant) == (findings.verdict(typed) != :valid)
   for number in corrections {

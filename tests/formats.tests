@@ -1,8 +1,9 @@
 import checkdigit { Findings, Format, FormatError, InferError, Options, Scheme, infer }
 import json
 import random
-import ./issuers { random_digits }
-import ./samples { accounts, leading_digits, prefixed_cards, with_luhn }
+import /fixtures/digits { leading_digits, random_digits }
+import /fixtures/issuers { with_luhn }
+import /fixtures/samples { accounts, prefixed_cards }
 
 const card = "4532 01## #### ###?"
 

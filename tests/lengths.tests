@@ -2,8 +2,8 @@ import checkdigit { Format, Length, Options, Scheme, infer }
 import json
 import random
 import tasks
-import ./issuers { random_digits }
-import ./samples { long_cards, prefixed_cards, short_cards }
+import /fixtures/digits { random_digits }
+import /fixtures/samples { long_cards, prefixed_cards, short_cards }
 
 const fifteen_digits = "378282246310005"
 

@@ -4,7 +4,8 @@ import checkdigit {
   Candidate, CheckTable, Findings, Format, Length, Modulus, Options, Scheme, Verdict, infer,
 }
 import random
-import ./issuers { random_digits, weighted }
+import /fixtures/digits { random_digits }
+import /fixtures/issuers { weighted }
 
 // Weights and doubling are listed from the end that the scheme starts at.
 data Model {

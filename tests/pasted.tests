@@ -1,5 +1,5 @@
 import checkdigit { Options, infer }
-import ./samples { accounts }
+import /fixtures/samples { accounts }
 
 const options = Options { max_mistyped: 2 }
 

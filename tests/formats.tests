@@ -1,6 +1,7 @@
 import checkdigit { Findings, Format, FormatError, InferError, Options, Scheme, infer }
 import json
 import random
+import ./steps { steps_needed }
 import /fixtures/digits { leading_digits, random_digits }
 import /fixtures/issuers { with_luhn }
 import /fixtures/samples { accounts, prefixed_cards }
@@ -70,6 +71,20 @@ test "a bad example that doesn't match rules nothing out, and was still read" {
   findings = infer(prefixed_cards(), [stray_card], stating([card]))
   expect_card_verdicts(findings)
   expect findings.unreadable_bad.is_empty()
+}
+
+test "examples that match no format take no steps, good or bad" (seed: u32) {
+  var rng = random.new(seed), good = prefixed_cards()
+  formats: List<Format> = [Format("453201#########?")]
+  options = Options { formats, moduli: [10], folds: [[2, 1]], max_steps: 1 << 22 }
+  max_steps = steps_needed(good, options)
+  strays = List.filled_by(rng.between(1, 20), _ => {
+    "5{random_digits(edit rng, if rng.chance(0.5) { 15 } else { 2.pow(rng.below(13)) })}"
+  })
+
+  findings =
+    infer(good + strays, strays, Options { ..options, max_mistyped: strays.size, max_steps })
+  expect findings.best().exceptions == List.filled_by(strays.size, at => 60 + at)
 }
 
 test "formats state the lengths, which may be stated again" {

@@ -1,9 +1,10 @@
-import checkdigit { Format, Length, Options, Scheme, infer }
+import checkdigit { Length, Options, Scheme, infer }
 import json
 import random
 import tasks
+import ./steps { steps_needed }
 import /fixtures/digits { random_digits }
-import /fixtures/samples { long_cards, prefixed_cards, short_cards }
+import /fixtures/samples { long_cards, short_cards }
 
 const fifteen_digits = "378282246310005"
 
@@ -43,21 +44,6 @@ test "a length below 2 is refused" {
   expect Length.of(each(-1, 0, 1)) is none and Length.of(2) == 2
 }
 
-fn steps_needed(good: [Text], options: Options) -> Size {
-  var low: Size = 0, high = options.max_steps
-  while low < high {
-    middle = (low + high) / 2
-    _ = infer(good, [], Options { ..options, max_steps: middle }) catch checkdigit.TooHard(_) {
-      low = middle + 1
-      continue
-    }
-
-    high = middle
-  }
-
-  low
-}
-
 test "good examples of other lengths take no steps, however many and long they are" (seed: u32) {
   var rng = random.new(seed), good = long_cards()
   options = Options { lengths: [16], moduli: [10], folds: [[2, 1]], max_steps: 1 << 22 }
@@ -70,20 +56,6 @@ test "good examples of other lengths take no steps, however many and long they a
   findings = infer(good, [], Options { ..options, max_mistyped: good.size - 60, max_steps })
   expect findings.best().exceptions
     == List.filled_by(good.size, at => at).filter(at => good[at].size != 16)
-}
-
-test "examples that match no format take no steps, good or bad" (seed: u32) {
-  var rng = random.new(seed), good = prefixed_cards()
-  formats: List<Format> = [Format("453201#########?")]
-  options = Options { formats, moduli: [10], folds: [[2, 1]], max_steps: 1 << 22 }
-  max_steps = steps_needed(good, options)
-  strays = List.filled_by(rng.between(1, 20), _ => {
-    "5{random_digits(edit rng, if rng.chance(0.5) { 15 } else { 2.pow(rng.below(13)) })}"
-  })
-
-  findings =
-    infer(good + strays, strays, Options { ..options, max_mistyped: strays.size, max_steps })
-  expect findings.best().exceptions == List.filled_by(strays.size, at => 60 + at)
 }
 
 test "the order of the lengths and any repeats don't matter" {

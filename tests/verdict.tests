@@ -51,12 +51,3 @@ test "a verdict never contradicts the real issuer" (issuer: Issuer, seed: u32) {
     expect findings.verdict(with_wrong_check(number)) != :valid
   }
 }
-
-test "whitespace from a spreadsheet or a web page is ignored too" {
-  space = each("\u{a0}", "\u{202f}", "\u{3000}", "\u{c}")
-  card = ["4111", "1111", "1111", "1111"].join(space)
-  var rng = random.new(4)
-  good = Issuer.card.issue(edit rng, 60)
-  expect infer(good + [card]).verdict(card) == :valid
-  expect infer(good[..3], [card]).verdict("4111111111111111") == :invalid
-}

@@ -1,4 +1,6 @@
 import checkdigit { Options, infer }
+import random
+import /fixtures/issuers { Issuer }
 import /fixtures/samples { accounts }
 
 const options = Options { max_mistyped: 2 }
@@ -18,4 +20,13 @@ test "bad examples that still aren't identifiers are listed, and no number is gu
   findings = infer(accounts, ["46531590", "n/a", "4123#4567"], options)
   expect findings.unreadable_bad == [1, 2]
   expect findings.verdict("41234567") == :valid
+}
+
+test "whitespace from a spreadsheet or a web page is ignored too" {
+  space = each("\u{a0}", "\u{202f}", "\u{3000}", "\u{c}")
+  card = ["4111", "1111", "1111", "1111"].join(space)
+  var rng = random.new(4)
+  good = Issuer.card.issue(edit rng, 60)
+  expect infer(good + [card]).verdict(card) == :valid
+  expect infer(good[..3], [card]).verdict("4111111111111111") == :invalid
 }

@@ -105,7 +105,7 @@ pub spec fn Candidate.doubts_constant_positions(self, good: [Text]) -> Bool {
 
 spec fn are_accepted(scheme: Scheme, chosen: [Str], examples: [Text]) -> Bool {
   every text in chosen {
-    scheme.is_valid(text) and any example in examples { example == text }
+    scheme.accepts_spec(text) and any example in examples { example == text }
   }
 }
 

@@ -104,7 +104,7 @@ pub spec fn Findings.has(self, scheme: Scheme) -> Bool { survives(scheme, @famil
 // What the verdict `:valid` says.
 pub spec fn Findings.all_accept(self, text: [u8]) -> Bool {
   every scheme: Scheme {
-    if @has(scheme) { scheme.is_valid(text) }
+    if @has(scheme) { scheme.accepts_spec(text) }
   }
 }
 
@@ -154,7 +154,7 @@ pub fn infer(
       if succeeds {
         result.has(scheme)
       } else {
-        fails TooHard or is_too_few or options.contradict_themselves()
+        fails TooHard or is_too_few or options.lengths_differ_spec()
       }
     }
   }
@@ -172,9 +172,9 @@ pub fn infer(
 
   claim if succeeds { lists_unreadable(result.unreadable_bad, bad) }
   claim if succeeds { result.good_examples() == good }
-  claim (fails InferError.too_few_examples) == (is_too_few and not options.contradict_themselves())
+  claim (fails InferError.too_few_examples) == (is_too_few and not options.lengths_differ_spec())
   claim (fails InferError.lengths_differ)
-    == (options.contradict_themselves()
+    == (options.lengths_differ_spec()
       and every text in confirmed { identifier.is_identifier(text) })
   claim every at: Int {
     (fails InferError.unreadable_confirmed(at)) == is_first_unreadable(at, confirmed)
@@ -196,7 +196,8 @@ pub fn infer(
     scheme.accepts_all(confirmed) == (scheme.misses(readable_confirmed) == 0)
   } by {
     rejected_texts(scheme, confirmed)
-    prove scheme.accepts_all(confirmed) == (confirmed.count(text => not scheme.is_valid(text)) == 0)
+    prove scheme.accepts_all(confirmed)
+      == (confirmed.count(text => not scheme.accepts_spec(text)) == 0)
   }
 
   prove every scheme: Scheme {
@@ -297,7 +298,7 @@ proof fn rejected_texts(scheme: Scheme, texts: [Text]) {
 
   spec numbers = texts.filter_map(text => identifier.parse(text))
 
-  claim texts.count(text => not scheme.is_valid(text))
+  claim texts.count(text => not scheme.accepts_spec(text))
     == texts.size - numbers.size + scheme.misses(numbers)
 
   if texts.size > 0 { rejected_texts(scheme, texts[..texts.size - 1]) }
@@ -393,8 +394,8 @@ pub fn Findings.verdict(self, text: Str) -> Verdict fails TooHard {
   }
 
   claim if succeeds and result == :undecided {
-    (any scheme: Scheme { @has(scheme) and scheme.is_valid(text) })
-      and any scheme: Scheme { @has(scheme) and not scheme.is_valid(text) }
+    (any scheme: Scheme { @has(scheme) and scheme.accepts_spec(text) })
+      and any scheme: Scheme { @has(scheme) and not scheme.accepts_spec(text) }
   }
 
   claim if succeeds and result == :valid {

@@ -3,12 +3,13 @@
 part proofs/family, proofs/agreement, proofs/widest
 
 import random
-import ./formats { Format, Formats, is_matched, matches_any }
+import ./formats { Format, Formats, matches_any, matches_any_spec }
 import ./identifier { Check, Digit, Identifier }
 import ./options { Options }
 import ./question { agree_within }
 import ./scheme {
-  CheckTable, DigitCounts, Modulus, Remainder, Scheme, Term, is_allowed, is_among, never_issued,
+  CheckTable, DigitCounts, Modulus, Remainder, Scheme, Term, is_stated_count, is_stated_count_spec,
+  never_issued,
 }
 import ./search { Condition, Effort, Problem, broken, meets_all }
 import ./solutions { Solutions }
@@ -363,9 +364,10 @@ pub fn surviving(
 fn can_exist(number: Identifier, digit_counts: DigitCounts?, formats: Formats?) -> Bool {
   claim never panics
   claim result
-    == (is_among(number.digits.size, digit_counts) and is_matched(number.digits, formats))
+    == (is_stated_count_spec(number.digits.size, digit_counts)
+      and matches_any_spec(number.digits, formats))
 
-  is_allowed(number.digits.size, digit_counts) and matches_any(number.digits, formats)
+  is_stated_count(number.digits.size, digit_counts) and matches_any(number.digits, formats)
 }
 
 // Whether a confirmed identifier is also bad, or of a length or a format that wasn't stated. A
@@ -378,8 +380,8 @@ fn contradicts(
 ) -> Bool {
   claim result == any number in confirmed {
     bad.has(number)
-      or not is_among(number.digits.size, digit_counts)
-      or not is_matched(number.digits, formats)
+      or not is_stated_count_spec(number.digits.size, digit_counts)
+      or not matches_any_spec(number.digits, formats)
   }
 
   accepted = Set.of(confirmed)
@@ -841,7 +843,7 @@ fn examples(layout: Layout, identifiers: [Identifier]) -> List<Example> {
 
     row = layout.row(number.digits) else continue
     prove every scheme: Scheme {
-      if is_of(scheme, layout, scheme.checks) and is_matched(number.digits, scheme.formats) {
+      if is_of(scheme, layout, scheme.checks) and matches_any_spec(number.digits, scheme.formats) {
         scheme.passes(number)
           == (scheme.checks[value_of(row, vector_of(scheme), scheme.checks.size)] == number.check)
       }

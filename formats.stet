@@ -57,7 +57,7 @@ pub fn Format.new(text: Str) -> Format fails FormatError {
 // The format that any digits of this length match.
 internal fn Format.of_length(digit_count: Size) -> Format {
   claim result.places.size == digit_count
-  claim every digits: List<Digit> { result.allows(digits) == (digits.size == digit_count) }
+  claim every digits: List<Digit> { result.matches_spec(digits) == (digits.size == digit_count) }
 
   Format { places: List.filled(digit_count, Place([true; 10])), prefix: [] }
 }
@@ -142,7 +142,7 @@ fn place_text(place: Place) -> Text {
 
 internal fn Format.matches(self, digits: [Digit]) -> Bool {
   claim never panics
-  claim result == @allows(digits)
+  claim result == @matches_spec(digits)
 
   if digits.size != @places.size or digits[..@prefix.size] != @prefix { return false }
   for at in @prefix.size..digits.size {
@@ -150,6 +150,11 @@ internal fn Format.matches(self, digits: [Digit]) -> Bool {
   }
 
   true
+}
+
+// It has as many places as there are digits, and each allows its digit.
+internal spec fn Format.matches_spec(self, digits: [Digit]) -> Bool {
+  digits.size == @places.size and every at, digit in digits { @places[at][digit] }
 }
 
 // Whether this place allows just one digit.
@@ -169,7 +174,7 @@ pub spec fn is_fixed(place: Place) -> Bool {
 
 // The smallest digits that match.
 internal fn Format.lowest(self) -> List<Digit> {
-  claim @allows(result)
+  claim @matches_spec(result)
 
   @places.map(place => lowest_digit(place))
 }
@@ -187,20 +192,15 @@ internal fn Format.distance(self, digits: [Digit]) -> Int {
 // Any digits will do if no formats were stated.
 internal fn matches_any(digits: [Digit], stated: Formats?) -> Bool {
   claim never panics
-  claim result == is_matched(digits, stated)
+  claim result == matches_any_spec(digits, stated)
 
   formats = stated else return true
   formats.value.any(format => format.matches(digits))
 }
 
-internal spec fn is_matched(digits: [Digit], stated: Formats?) -> Bool {
+internal spec fn matches_any_spec(digits: [Digit], stated: Formats?) -> Bool {
   match stated {
-    some(formats) => any format in formats.value { format.allows(digits) }
+    some(formats) => any format in formats.value { format.matches_spec(digits) }
     none => true
   }
-}
-
-// It has as many places as there are digits, and each allows its digit.
-internal spec fn Format.allows(self, digits: [Digit]) -> Bool {
-  digits.size == @places.size and every at, digit in digits { @places[at][digit] }
 }

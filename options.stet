@@ -1,8 +1,8 @@
 // What a caller may say about the search.
 
-import ./formats { Format, Formats, is_matched }
+import ./formats { Format, Formats, matches_any_spec }
 import ./identifier { Digit }
-import ./scheme { CheckTable, DigitCounts, Modulus, Scheme, is_among }
+import ./scheme { CheckTable, DigitCounts, Modulus, Scheme, is_stated_count_spec }
 import ./variations { Fold }
 
 // How many characters an identifier has, counting its check and none that are ignored.
@@ -27,13 +27,13 @@ pub data Options {
 
 // The formats without repeats, or none if there aren't any.
 internal fn Options.stated_formats(self) -> Formats? {
-  claim every digits: List<Digit> { is_matched(digits, result) == @allows(digits) }
+  claim every digits: List<Digit> { matches_any_spec(digits, result) == @allows(digits) }
 
   if @formats.is_empty() { none } else { Frozen.of(Set.of(@formats).keys()) }
 }
 
 internal spec fn Options.allows(self, digits: [Digit]) -> Bool {
-  @formats.is_empty() or any format in @formats { format.allows(digits) }
+  @formats.is_empty() or any format in @formats { format.matches_spec(digits) }
 }
 
 // Empty if neither lengths nor formats are stated.
@@ -53,12 +53,12 @@ internal spec fn Options.has_count(self, digit_count: Int) -> Bool {
 
 // Whether lengths and formats are both stated, and the lengths aren't just those of the formats.
 internal fn Options.lengths_differ(self) -> Bool {
-  claim result == @contradict_themselves()
+  claim result == @lengths_differ_spec()
 
   not @lengths.is_empty() and Set.of(@lengths) != Set.of(@stated_lengths())
 }
 
-internal spec fn Options.contradict_themselves(self) -> Bool {
+internal spec fn Options.lengths_differ_spec(self) -> Bool {
   not @lengths.is_empty()
     and not @formats.is_empty()
     and ((any length in @lengths {
@@ -73,7 +73,9 @@ internal spec fn Options.contradict_themselves(self) -> Bool {
 internal fn Options.digit_counts(self) -> DigitCounts? {
   claim (result is none) == (@lengths.is_empty() and @formats.is_empty())
   claim if result is some(counts) {
-    (every digit_count: Int { is_among(digit_count, counts) == @has_count(digit_count) })
+    (every digit_count: Int {
+      is_stated_count_spec(digit_count, counts) == @has_count(digit_count)
+    })
       and every j in 0..counts.size {
         every i in 0..j { counts[i] < counts[j] }
       }
@@ -92,19 +94,19 @@ internal spec fn Options.has_lengths_of(self, scheme: Scheme) -> Bool {
 // If formats are stated, the scheme takes each number that matches one, and no other.
 internal spec fn Options.has_formats_of(self, scheme: Scheme) -> Bool {
   @formats.is_empty() or every digits: List<Digit> {
-    (scheme.takes(digits.size) and is_matched(digits, scheme.formats))
-      == any format in @formats { format.allows(digits) }
+    (scheme.takes(digits.size) and matches_any_spec(digits, scheme.formats))
+      == any format in @formats { format.matches_spec(digits) }
   }
 }
 
 // The scheme goes by the formats and their lengths, or else by the lengths.
 internal spec fn Options.are_kept_by(self, scheme: Scheme) -> Bool {
-  (every digits: List<Digit> { is_matched(digits, scheme.formats) == @allows(digits) })
+  (every digits: List<Digit> { matches_any_spec(digits, scheme.formats) == @allows(digits) })
     and ((@lengths.is_empty() and @formats.is_empty())
       or every digit_count: Int { scheme.takes(digit_count) == @has_count(digit_count) })
 }
 
 internal proof fn takes_what_is_stated(scheme: Scheme, options: Options) {
-  require options.are_kept_by(scheme), not options.contradict_themselves()
+  require options.are_kept_by(scheme), not options.lengths_differ_spec()
   claim options.has_lengths_of(scheme) and options.has_formats_of(scheme)
 }

@@ -134,7 +134,7 @@ pub proof fn other_formats_are_rejected(
 // One format has the number's length, and allows every one of its digits.
 spec fn matches_a_format(text: [u8], options: Options) -> Bool {
   any format in options.formats {
-    format.allows(identifier.digits_in(identifier.body_of(text)))
+    format.matches_spec(identifier.digits_in(identifier.body_of(text)))
   }
 }
 

@@ -44,7 +44,7 @@ fn agree_in(first: Scheme, second: Scheme, format: Format) -> Bool {
 
 internal spec fn agree_within(first: Scheme, second: Scheme, within: Format?) -> Bool {
   every digits: List<Digit> {
-    if digits.size >= 1 and (within is not some(format) or format.allows(digits)) {
+    if digits.size >= 1 and (within is not some(format) or format.matches_spec(digits)) {
       first.formula_check(digits) == second.formula_check(digits)
     }
   }
@@ -151,7 +151,7 @@ fn dispute_in(first: Scheme, second: Scheme, start: [Digit], format: Format) -> 
   var sums = (Int(first.offset), Int(second.offset))
   for at, digit in format.prefix {
     invariant every digits: List<Digit> {
-      if format.allows(digits) { sums == remainders_of(first, second, digits, at) }
+      if format.matches_spec(digits) { sums == remainders_of(first, second, digits, at) }
     }
 
     sums = (advance(first, sums.0, length, at, digit), advance(second, sums.1, length, at, digit))
@@ -162,13 +162,13 @@ fn dispute_in(first: Scheme, second: Scheme, start: [Digit], format: Format) -> 
   prefixes[sums] = fixed
   for at in format.prefix.size..length {
     invariant every digits: List<Digit> {
-      if format.allows(digits) { prefixes.has(remainders_of(first, second, digits, at)) }
+      if format.matches_spec(digits) { prefixes.has(remainders_of(first, second, digits, at)) }
     }
 
     var longer = Map<(Int, Int), Prefix>()
     for (a, b), prefix in prefixes {
       invariant every digits: List<Digit> {
-        if format.allows(digits) and not _rest.has(remainders_of(first, second, digits, at)) {
+        if format.matches_spec(digits) and not _rest.has(remainders_of(first, second, digits, at)) {
           longer.has(remainders_of(first, second, digits, at + 1))
         }
       }
@@ -180,7 +180,7 @@ fn dispute_in(first: Scheme, second: Scheme, start: [Digit], format: Format) -> 
         }
 
         invariant every digits: List<Digit> {
-          if format.allows(digits)
+          if format.matches_spec(digits)
               and remainders_of(first, second, digits, at) == (a, b)
               and digits[at] < value {
             longer.has(remainders_of(first, second, digits, at + 1))

@@ -1,7 +1,7 @@
 // One check digit formula, which can be used as a validator.
 
 import json { Json }
-import ./formats { Formats, is_matched, matches_any }
+import ./formats { Formats, matches_any, matches_any_spec }
 import ./identifier {
   Digit, Identifier, are_digits, body_of, check_in, digits_in, is_check, is_identifier, symbols_in,
 }
@@ -49,7 +49,7 @@ pub fn Scheme.modulus(self) -> Modulus { @checks.size }
 // Text that isn't an identifier is rejected.
 pub fn Scheme.accepts(self, text: Str) -> Bool {
   claim never panics
-  claim result == @is_valid(text)
+  claim result == @accepts_spec(text)
 
   number = identifier.parse(text) else return false
   @check_of(number.digits) == number.check
@@ -121,7 +121,7 @@ fn Scheme.sum_text(self) -> Text {
 }
 
 internal fn Scheme.check_of(self, digits: [Digit]) -> u8? {
-  claim if @takes(digits.size) and is_matched(digits, @formats) {
+  claim if @takes(digits.size) and matches_any_spec(digits, @formats) {
     @checks[(@offset + @weighted_sum(digits, digits.size)) % @checks.size]
         == (result else never_issued)
       and result != never_issued
@@ -149,14 +149,23 @@ internal fn Scheme.check_at(self, remainder: Int) -> u8? {
 // Returns the term that goes with the first of this many digits, or none for a wrong length.
 internal fn Scheme.first_term(self, digit_count: Int) -> Int? {
   if not (@min_digits <= digit_count <= @terms.size) { return none }
-  if not is_allowed(digit_count, @digit_counts) { return none }
+  if not is_stated_count(digit_count, @digit_counts) { return none }
   @direction.skipped(@terms.size, digit_count)
 }
 
 // Any count is allowed if none were stated.
-internal fn is_allowed(digit_count: Int, stated: DigitCounts?) -> Bool {
+internal fn is_stated_count(digit_count: Int, stated: DigitCounts?) -> Bool {
+  claim result == is_stated_count_spec(digit_count, stated)
+
   counts = stated else return true
   counts.any(count => count == digit_count)
+}
+
+internal spec fn is_stated_count_spec(digit_count: Int, stated: DigitCounts?) -> Bool {
+  match stated {
+    some(counts) => any count in counts { count == digit_count }
+    none => true
+  }
 }
 
 // Returns the digit that goes with this term, or none if the identifier is too short to reach it.
@@ -186,20 +195,13 @@ internal fn fold(multiplier: Multiplier, digit: Digit) -> u8 {
 }
 
 internal spec fn Scheme.takes(self, digit_count: Int) -> Bool {
-  @min_digits <= digit_count <= @terms.size and is_among(digit_count, @digit_counts)
-}
-
-internal spec fn is_among(digit_count: Int, stated: DigitCounts?) -> Bool {
-  match stated {
-    some(counts) => any count in counts { count == digit_count }
-    none => true
-  }
+  @min_digits <= digit_count <= @terms.size and is_stated_count_spec(digit_count, @digit_counts)
 }
 
 // Whether the formula gives these digits this check.
 internal spec fn Scheme.gives(self, digits: [Digit], check: Int) -> Bool {
   @takes(digits.size)
-    and is_matched(digits, @formats)
+    and matches_any_spec(digits, @formats)
     and @checks[(@offset + @weighted_sum(digits, digits.size)) % @checks.size] == check
     and check != never_issued
 }
@@ -213,24 +215,24 @@ internal spec fn Scheme.formula_check(self, digits: [Digit]) -> Int {
 // Their formulas agree on all the digits that match these formats.
 internal spec fn Scheme.acts_like(self, other: Scheme, formats: Formats?) -> Bool {
   every digits: List<Digit> {
-    if digits.size >= 1 and is_matched(digits, formats) {
+    if digits.size >= 1 and matches_any_spec(digits, formats) {
       @formula_check(digits) == other.formula_check(digits)
     }
   }
 }
 
-internal spec fn Scheme.is_valid(self, text: [u8]) -> Bool {
+internal spec fn Scheme.accepts_spec(self, text: [u8]) -> Bool {
   is_identifier(text) and @gives(digits_in(body_of(text)), check_in(text))
 }
 
 // It accepts none of the bad examples, and enough of the good ones.
 pub spec fn Scheme.fits(self, good: [Text], bad: [Text], max_mistyped: Int) -> Bool {
-  good.count(text => not @is_valid(text)) <= max_mistyped
-    and every text in bad { not @is_valid(text) }
+  good.count(text => not @accepts_spec(text)) <= max_mistyped
+    and every text in bad { not @accepts_spec(text) }
 }
 
 pub spec fn Scheme.accepts_all(self, confirmed: [Text]) -> Bool {
-  every text in confirmed { @is_valid(text) }
+  every text in confirmed { @accepts_spec(text) }
 }
 
 internal spec fn Scheme.passes(self, number: Identifier) -> Bool {

@@ -4,7 +4,7 @@
 part proofs/unknowns
 
 import ./basis { Basis, covers_alike, lone_weight, merging_keeps_value }
-import ./formats { Format, Formats, is_fixed, is_matched }
+import ./formats { Format, Formats, is_fixed, matches_any_spec }
 import ./identifier { Digit }
 import ./scheme { Modulus }
 import ./search { Effort }
@@ -44,7 +44,7 @@ pub spec fn Unknowns.covers(self, row: [u8]) -> Bool {
 pub spec fn Unknowns.suit(self, layout: Layout, formats: Formats?) -> Bool {
   @row_size == 1 + layout.multipliers.size and every digits: List<Digit> {
     every row: List<u8> {
-      if is_matched(digits, formats) and layout.is_row(row, digits) { @covers(row) }
+      if matches_any_spec(digits, formats) and layout.is_row(row, digits) { @covers(row) }
     }
   }
 }

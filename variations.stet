@@ -4,7 +4,8 @@
 import ./formats { Format, Place }
 import ./identifier { Digit }
 import ./scheme {
-  CheckTable, DigitCounts, Direction, Modulus, Multiplier, fold, is_allowed, is_among, never_issued,
+  CheckTable, DigitCounts, Direction, Modulus, Multiplier, fold, is_stated_count,
+  is_stated_count_spec, never_issued,
 }
 import ./space { is_step, reaches, spans }
 
@@ -35,7 +36,7 @@ pub fn Layout.row(self, digits: [Digit]) -> List<u8>? {
 
   width = @multipliers.size
   if not (@min_digits <= digits.size <= width) { return none }
-  if not is_allowed(digits.size, @digit_counts) { return none }
+  if not is_stated_count(digits.size, @digit_counts) { return none }
 
   first = @direction.skipped(width, digits.size)
   var row = List.filled(1 + width, u8(0))
@@ -47,7 +48,7 @@ pub fn Layout.row(self, digits: [Digit]) -> List<u8>? {
 // The row of the format's lowest number.
 pub fn Layout.base_row(self, format: Format) -> List<u8> {
   claim @takes(format.places.size)
-    and any digits: List<Digit> { format.allows(digits) and @is_row(result, digits) }
+    and any digits: List<Digit> { format.matches_spec(digits) and @is_row(result, digits) }
 
   @row(format.lowest()) else panic("a layout takes the length of each format")
 }
@@ -57,7 +58,7 @@ pub fn Layout.base_row(self, format: Format) -> List<u8> {
 pub fn Layout.spanning_rows(self, format: Format) -> List<List<u8>> {
   claim every digits: List<Digit> {
     every row: List<u8> {
-      if format.allows(digits) and @is_row(row, digits) { spans(result, row) }
+      if format.matches_spec(digits) and @is_row(row, digits) { spans(result, row) }
     }
   }
 
@@ -66,7 +67,7 @@ pub fn Layout.spanning_rows(self, format: Format) -> List<List<u8>> {
   var rows: List<List<u8>> = [base]
   for at in format.prefix.size..format.places.size {
     invariant every digits: List<Digit> {
-      if format.allows(digits) {
+      if format.matches_spec(digits) {
         every position in 0..first + at { reaches(rows, 1 + position, @entry(digits, position)) }
       }
     }
@@ -100,7 +101,8 @@ spec fn divides(step: Int, distance: Int) -> Bool {
 }
 
 pub spec fn Layout.takes(self, digit_count: Int) -> Bool {
-  @min_digits <= digit_count <= @multipliers.size and is_among(digit_count, @digit_counts)
+  @min_digits <= digit_count <= @multipliers.size
+    and is_stated_count_spec(digit_count, @digit_counts)
 }
 
 pub spec fn Layout.is_row(self, row: [u8], digits: [Digit]) -> Bool {

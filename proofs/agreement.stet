@@ -68,7 +68,7 @@ proof fn alike_for_digits(
   spec row = row_of(family.layout, digits)
 
   require family.has(a), family.has(b), family.are_alike_on(rows, a, b, period)
-  require is_period(family.checks, period), is_matched(digits, family.formats)
+  require is_period(family.checks, period), matches_any_spec(digits, family.formats)
   require spans(rows.map(each => each.value), family.unknowns.shortened(row))
 
   claim a.formula_check(digits) == b.formula_check(digits)
@@ -91,7 +91,9 @@ proof fn alike_for_digits(
 proof fn row_gives_formula(family: Family, scheme: Scheme, digits: [Digit]) {
   spec row = row_of(family.layout, digits)
 
-  require family.has(scheme), family.layout.takes(digits.size), is_matched(digits, family.formats)
+  require family.has(scheme),
+    family.layout.takes(digits.size),
+    matches_any_spec(digits, family.formats)
 
   claim scheme.formula_check(digits)
     == family.checks[
@@ -140,8 +142,8 @@ proof fn spanning_rows_decide(
   require is_period(family.checks, period), short.size == spanning.size
   require every at, each in spanning { short[at].value == family.unknowns.shortened(each) }
   require every digits: List<Digit> {
-    if format.allows(digits) {
-      is_matched(digits, family.formats) and spans(spanning, row_of(family.layout, digits))
+    if format.matches_spec(digits) {
+      matches_any_spec(digits, family.formats) and spans(spanning, row_of(family.layout, digits))
     }
   }
 
@@ -151,13 +153,13 @@ proof fn spanning_rows_decide(
     every b: Scheme {
       if family.has(a) and family.has(b) and family.are_alike_on(short, a, b, period) {
         every digits: List<Digit> {
-          if format.allows(digits) { a.formula_check(digits) == b.formula_check(digits) }
+          if format.matches_spec(digits) { a.formula_check(digits) == b.formula_check(digits) }
         }
       }
     }
   } by {
     prove every digits: List<Digit> {
-      if format.allows(digits) { a.formula_check(digits) == b.formula_check(digits) }
+      if format.matches_spec(digits) { a.formula_check(digits) == b.formula_check(digits) }
     } by {
       shortening_keeps_span(
         family.unknowns,

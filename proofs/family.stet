@@ -17,7 +17,7 @@ spec fn vector_of(scheme: Scheme) -> [u8] {
 }
 
 spec fn all_match(numbers: [Identifier], formats: Formats?) -> Bool {
-  every number in numbers { is_matched(number.digits, formats) }
+  every number in numbers { matches_any_spec(number.digits, formats) }
 }
 
 spec fn are_rows_of(examples: [Example], layout: Layout, numbers: [Identifier]) -> Bool {
@@ -47,7 +47,7 @@ proof fn row_gives_check(
   number: Identifier,
 ) {
   require is_of(scheme, layout, checks), layout.is_row(row, number.digits)
-  require layout.takes(number.digits.size), is_matched(number.digits, scheme.formats)
+  require layout.takes(number.digits.size), matches_any_spec(number.digits, scheme.formats)
   claim scheme.passes(number)
     == (checks[value_of(row, vector_of(scheme), checks.size)] == number.check)
 
@@ -88,7 +88,8 @@ spec fn as_stated(
   formats: Formats?,
 ) -> [Identifier] {
   numbers.filter(
-    number => is_among(number.digits.size, digit_counts) and is_matched(number.digits, formats)
+    number => is_stated_count_spec(number.digits.size, digit_counts)
+      and matches_any_spec(number.digits, formats)
   )
 }
 

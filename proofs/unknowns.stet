@@ -18,7 +18,7 @@ spec fn marks(is_free: [Bool], layout: Layout, format: Format, count: Int) -> Bo
 spec fn covers_format(basis: Basis, layout: Layout, format: Format) -> Bool {
   every digits: List<Digit> {
     every row: List<u8> {
-      if format.allows(digits) and layout.is_row(row, digits) { basis.covers(row) }
+      if format.matches_spec(digits) and layout.is_row(row, digits) { basis.covers(row) }
     }
   }
 }
@@ -32,12 +32,12 @@ proof fn base_covers_format(
 ) {
   require basis.leaves_free(is_free), basis.covers(base)
   require marks(is_free, layout, format, format.places.size)
-  require any lowest: List<Digit> { format.allows(lowest) and layout.is_row(base, lowest) }
+  require any lowest: List<Digit> { format.matches_spec(lowest) and layout.is_row(base, lowest) }
   claim covers_format(basis, layout, format)
 
   prove every digits: List<Digit> {
     every row: List<u8> {
-      if format.allows(digits) and layout.is_row(row, digits) { basis.covers(row) }
+      if format.matches_spec(digits) and layout.is_row(row, digits) { basis.covers(row) }
     }
   } by {
     covers_alike(basis, is_free, base, row)

@@ -7,7 +7,7 @@ import ./candidate
 import ./family { Family }
 import ./formats
 import ./identifier { Identifier, characters_in, is_plain }
-import ./options { takes_what_is_stated }
+import ./options
 import ./question
 import ./scheme
 import ./search { Effort }
@@ -164,8 +164,7 @@ pub fn infer(
       if result.has(scheme) {
         scheme.fits(good, bad, options.max_mistyped)
           and scheme.accepts_all(confirmed)
-          and options.has_lengths_of(scheme)
-          and options.has_formats_of(scheme)
+          and options.are_kept_by(scheme)
       }
     }
   }
@@ -222,13 +221,6 @@ pub fn infer(
   families =
     family.surviving(readable, readable_bad, spare, readable_confirmed, options, edit effort)
   if families.is_empty() { fail InferError.nothing_fits }
-  prove every scheme: Scheme {
-    if survives(scheme, families) {
-      options.has_lengths_of(scheme) and options.has_formats_of(scheme)
-    }
-  } by {
-    takes_what_is_stated(scheme, options)
-  }
 
   var candidates =
     families.map(each => candidate_for(each, good, bad, options.max_mistyped, confirmed))

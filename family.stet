@@ -5,12 +5,9 @@ part proofs/family, proofs/agreement, proofs/widest
 import random
 import ./formats { Format, Formats, matches_any, matches_any_spec }
 import ./identifier { Check, Digit, Identifier }
-import ./options { Options }
+import ./options { Options, is_stated, is_stated_spec }
 import ./question { agree_within }
-import ./scheme {
-  CheckTable, DigitCounts, Modulus, Remainder, Scheme, Term, is_stated_count, is_stated_count_spec,
-  never_issued,
-}
+import ./scheme { CheckTable, DigitCounts, Modulus, Remainder, Scheme, Term, never_issued }
 import ./search { Condition, Effort, Problem, broken, meets_all }
 import ./solutions { Solutions }
 import ./space {
@@ -286,18 +283,6 @@ pub spec fn all_fit(
   }
 }
 
-pub spec fn all_as_stated(families: [Family], options: Options) -> Bool {
-  every each in families {
-    every scheme: Scheme {
-      if each.has(scheme) {
-        scheme.digit_counts == options.digit_counts()
-          and scheme.formats == options.stated_formats()
-          and options.are_kept_by(scheme)
-      }
-    }
-  }
-}
-
 // Returns a family for each variation under which some scheme accepts all but `spare` of the good
 // identifiers, all of the confirmed, and none of the bad.
 pub fn surviving(
@@ -308,6 +293,7 @@ pub fn surviving(
   options: Options,
   edit effort: Effort,
 ) -> List<Family> {
+  proved require not options.lengths_differ_spec()
   claim if succeeds {
     every scheme: Scheme {
       if is_tried(scheme, good + confirmed, options)
@@ -318,7 +304,15 @@ pub fn surviving(
   }
 
   claim if succeeds {
-    all_fit(result, good, bad, spare, confirmed) and all_as_stated(result, options)
+    all_fit(result, good, bad, spare, confirmed) and every each in result {
+      every scheme: Scheme {
+        if each.has(scheme) {
+          scheme.digit_counts == options.digit_counts()
+            and scheme.formats == options.stated_formats()
+            and options.are_kept_by(scheme)
+        }
+      }
+    }
   }
 
   (digit_counts, formats) = (options.digit_counts(), options.stated_formats())
@@ -327,8 +321,8 @@ pub fn surviving(
   // An example of a length or a format that wasn't stated is rejected by every scheme, and costs no
   // steps.
   matching_bad = bad.filter(number => matches_any(number.digits, formats))
-  var kept = good.filter(number => can_exist(number, digit_counts, formats))
-  prove kept == as_stated(good, digit_counts, formats)
+  var kept = good.filter(number => is_stated(number, digit_counts, formats))
+  prove kept == good.filter(number => is_stated_spec(number, digit_counts, formats))
   prove every scheme: Scheme {
     if scheme.digit_counts == digit_counts and scheme.formats == formats {
       scheme.misses(good) == good.size - kept.size + scheme.misses(kept)
@@ -361,15 +355,6 @@ pub fn surviving(
   surviving_in_order(tables, kept, matching_bad, left, confirmed, options, edit effort)
 }
 
-fn can_exist(number: Identifier, digit_counts: DigitCounts?, formats: Formats?) -> Bool {
-  claim never panics
-  claim result
-    == (is_stated_count_spec(number.digits.size, digit_counts)
-      and matches_any_spec(number.digits, formats))
-
-  is_stated_count(number.digits.size, digit_counts) and matches_any(number.digits, formats)
-}
-
 // Whether a confirmed identifier is also bad, or of a length or a format that wasn't stated. A
 // search might run out of steps before it found that nothing fits.
 fn contradicts(
@@ -379,14 +364,12 @@ fn contradicts(
   formats: Formats?,
 ) -> Bool {
   claim result == any number in confirmed {
-    bad.has(number)
-      or not is_stated_count_spec(number.digits.size, digit_counts)
-      or not matches_any_spec(number.digits, formats)
+    bad.has(number) or not is_stated_spec(number, digit_counts, formats)
   }
 
   accepted = Set.of(confirmed)
   bad.any(number => accepted.has(number))
-    or confirmed.any(number => not can_exist(number, digit_counts, formats))
+    or confirmed.any(number => not is_stated(number, digit_counts, formats))
 }
 
 fn surviving_in_order(
@@ -398,6 +381,7 @@ fn surviving_in_order(
   options: Options,
   edit effort: Effort,
 ) -> List<Family> {
+  proved require not options.lengths_differ_spec()
   proved require all_match(good, options.stated_formats())
     and all_match(bad, options.stated_formats())
     and all_match(confirmed, options.stated_formats())
@@ -410,7 +394,15 @@ fn surviving_in_order(
   }
 
   claim if succeeds {
-    all_fit(result, good, bad, spare, confirmed) and all_as_stated(result, options)
+    all_fit(result, good, bad, spare, confirmed) and every each in result {
+      every scheme: Scheme {
+        if each.has(scheme) {
+          scheme.digit_counts == options.digit_counts()
+            and scheme.formats == options.stated_formats()
+            and options.are_kept_by(scheme)
+        }
+      }
+    }
   }
 
   (digit_counts, formats) = (options.digit_counts(), options.stated_formats())
@@ -440,7 +432,15 @@ fn surviving_in_order(
     layouts = variations.layouts(shortest, longest, options.folds, digit_counts)
     spec before = families
     for done, layout in layouts {
-      invariant all_fit(families, good, bad, spare, confirmed) and all_as_stated(families, options)
+      invariant all_fit(families, good, bad, spare, confirmed) and every each in families {
+        every scheme: Scheme {
+          if each.has(scheme) {
+            scheme.digit_counts == options.digit_counts()
+              and scheme.formats == options.stated_formats()
+              and options.are_kept_by(scheme)
+          }
+        }
+      }
 
       // What was found for the earlier ranges is never lost.
       invariant every scheme: Scheme {

@@ -1,8 +1,8 @@
 // What a caller may say about the search.
 
-import ./formats { Format, Formats, matches_any_spec }
-import ./identifier { Digit }
-import ./scheme { CheckTable, DigitCounts, Modulus, Scheme, is_stated_count_spec }
+import ./formats { Format, Formats, matches_any, matches_any_spec }
+import ./identifier { Digit, Identifier }
+import ./scheme { CheckTable, DigitCounts, Modulus, Scheme, is_stated_count, is_stated_count_spec }
 import ./variations { Fold }
 
 // How many characters an identifier has, counting its check and none that are ignored.
@@ -27,28 +27,18 @@ pub data Options {
 
 // The formats without repeats, or none if there aren't any.
 internal fn Options.stated_formats(self) -> Formats? {
-  claim every digits: List<Digit> { matches_any_spec(digits, result) == @allows(digits) }
+  claim (result is none) == @formats.is_empty()
+  claim if result is some(distinct) {
+    every format: Format { distinct.value.has(format) == @formats.has(format) }
+  }
 
   if @formats.is_empty() { none } else { Frozen.of(Set.of(@formats).keys()) }
 }
 
-internal spec fn Options.allows(self, digits: [Digit]) -> Bool {
-  @formats.is_empty() or any format in @formats { format.matches_spec(digits) }
-}
-
 // Empty if neither lengths nor formats are stated.
-internal fn Options.stated_lengths(self) -> List<Length> {
+fn Options.stated_lengths(self) -> List<Length> {
   if @formats.is_empty() { return copy @lengths }
   @formats.map(format => Length(format.places.size + 1))
-}
-
-// Whether that many digits and a check make a stated length.
-internal spec fn Options.has_count(self, digit_count: Int) -> Bool {
-  if @formats.is_empty() {
-    return any length in @lengths { length == digit_count + 1 }
-  }
-
-  any format in @formats { format.places.size == digit_count }
 }
 
 // Whether lengths and formats are both stated, and the lengths aren't just those of the formats.
@@ -73,40 +63,49 @@ internal spec fn Options.lengths_differ_spec(self) -> Bool {
 internal fn Options.digit_counts(self) -> DigitCounts? {
   claim (result is none) == (@lengths.is_empty() and @formats.is_empty())
   claim if result is some(counts) {
-    (every digit_count: Int {
-      is_stated_count_spec(digit_count, counts) == @has_count(digit_count)
-    })
-      and every j in 0..counts.size {
-        every i in 0..j { counts[i] < counts[j] }
-      }
+    every digit_count: Int {
+      is_stated_count_spec(digit_count, counts)
+        == if @formats.is_empty() {
+          any length in @lengths { length == digit_count + 1 }
+        } else {
+          any format in @formats { format.places.size == digit_count }
+        }
+    }
+  }
+
+  claim if result is some(counts) {
+    every j in 0..counts.size {
+      every i in 0..j { counts[i] < counts[j] }
+    }
   }
 
   DigitCounts.of(Set.of(@stated_lengths().map(length => Size(length - 1))).keys().sorted())
 }
 
-// If lengths are stated, the scheme takes each of them and no other.
-internal spec fn Options.has_lengths_of(self, scheme: Scheme) -> Bool {
-  @lengths.is_empty() or every digit_count: Int {
-    scheme.takes(digit_count) == any length in @lengths { length == digit_count + 1 }
-  }
-}
-
-// If formats are stated, the scheme takes each number that matches one, and no other.
-internal spec fn Options.has_formats_of(self, scheme: Scheme) -> Bool {
-  @formats.is_empty() or every digits: List<Digit> {
-    (scheme.takes(digits.size) and matches_any_spec(digits, scheme.formats))
-      == any format in @formats { format.matches_spec(digits) }
-  }
-}
-
-// The scheme goes by the formats and their lengths, or else by the lengths.
+// If lengths are stated, the scheme takes each of them and no other. If formats are, it takes each
+// number that matches one, and no other.
 internal spec fn Options.are_kept_by(self, scheme: Scheme) -> Bool {
-  (every digits: List<Digit> { matches_any_spec(digits, scheme.formats) == @allows(digits) })
-    and ((@lengths.is_empty() and @formats.is_empty())
-      or every digit_count: Int { scheme.takes(digit_count) == @has_count(digit_count) })
+  (@lengths.is_empty() or every digit_count: Int {
+    scheme.takes(digit_count) == any length in @lengths { length == digit_count + 1 }
+  })
+    and (@formats.is_empty() or every digits: List<Digit> {
+      (scheme.takes(digits.size) and matches_any_spec(digits, scheme.formats))
+        == any format in @formats { format.matches_spec(digits) }
+    })
 }
 
-internal proof fn takes_what_is_stated(scheme: Scheme, options: Options) {
-  require options.are_kept_by(scheme), not options.lengths_differ_spec()
-  claim options.has_lengths_of(scheme) and options.has_formats_of(scheme)
+// Whether the number has a stated length and a stated format, as far as any are stated.
+internal fn is_stated(number: Identifier, counts: DigitCounts?, formats: Formats?) -> Bool {
+  claim never panics
+  claim result == is_stated_spec(number, counts, formats)
+
+  is_stated_count(number.digits.size, counts) and matches_any(number.digits, formats)
+}
+
+internal spec fn is_stated_spec(
+  number: Identifier,
+  counts: DigitCounts?,
+  formats: Formats?,
+) -> Bool {
+  is_stated_count_spec(number.digits.size, counts) and matches_any_spec(number.digits, formats)
 }

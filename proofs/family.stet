@@ -82,21 +82,10 @@ proof fn wrong_lengths_are_misses(scheme: Scheme, numbers: [Identifier], lengths
   claim variations.outside(lengths, scheme.min_digits, scheme.terms.size) <= scheme.misses(numbers)
 }
 
-spec fn as_stated(
-  numbers: [Identifier],
-  digit_counts: DigitCounts?,
-  formats: Formats?,
-) -> [Identifier] {
-  numbers.filter(
-    number => is_stated_count_spec(number.digits.size, digit_counts)
-      and matches_any_spec(number.digits, formats)
-  )
-}
-
 proof fn others_are_misses(scheme: Scheme, numbers: [Identifier]) {
   decreases numbers.size
 
-  spec kept = as_stated(numbers, scheme.digit_counts, scheme.formats)
+  spec kept = numbers.filter(number => is_stated_spec(number, scheme.digit_counts, scheme.formats))
 
   claim scheme.misses(numbers) == numbers.size - kept.size + scheme.misses(kept)
 

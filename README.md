@@ -214,7 +214,7 @@ These words are used below:
 - It *takes* the lengths and formats that it's meant for. It *accepts* such a number if the check is right.
 - It's *tried* if it's one of the variations above, with any offset and weights, and it takes the stated
   lengths and formats. With none stated, its shortest and longest lengths are those of good or confirmed
-  examples. No folds are tried for moduli 3 and 9. `is_tried` in family.stet says all that exactly.
+  examples. No folds are tried for moduli 3 and 9. `is_tried` in tried.stet says all that exactly.
 - It *survives* if the findings still hold it possible. Each value of an undetermined weight makes another
   survivor, so there are often far more survivors than candidates.
 

@@ -12,6 +12,7 @@ import ./question
 import ./scheme
 import ./search { Effort }
 import ./slips { is_slip }
+import ./tried
 import ./variations
 
 pub type Options = options.Options
@@ -117,7 +118,7 @@ spec fn survives(scheme: Scheme, families: [Family]) -> Bool {
 // Whether the scheme is one of the variations that the options ask for, with any weights. Here
 // the confirmed examples count as good ones.
 pub spec fn is_tried(scheme: Scheme, good: [Text], options: Options) -> Bool {
-  family.is_tried(scheme, good.filter_map(text => identifier.parse(text)), options)
+  tried.is_tried(scheme, good.filter_map(text => identifier.parse(text)), options)
 }
 
 // Finds the schemes that accept the good identifiers and reject the bad ones. Some of the good ones

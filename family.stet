@@ -14,6 +14,10 @@ import ./space {
   Remainders, Space, are_alike, is_step, is_unit, is_vector, reaches, spans, sum_of_products, unit,
   value_of,
 }
+import ./tried {
+  is_folded_in_vain, is_range_tried, is_reduced, is_table_tried, is_tried, is_tried_but_for_table,
+  layout_of,
+}
 import ./unknowns { Unknowns, shortening_keeps_span, shortening_keeps_value }
 import ./variations { Fold, Layout }
 
@@ -218,54 +222,6 @@ fn Family.scheme(self, solution: [u8]) -> Scheme {
     min_digits: @layout.min_digits,
     digit_counts: @layout.digit_counts,
     formats: @formats,
-  }
-}
-
-// Whether the options cover a scheme, by README.md and NOTES.md.
-pub spec fn is_tried(scheme: Scheme, good: [Identifier], options: Options) -> Bool {
-  is_table_tried(scheme.checks, good, options) and is_tried_but_for_table(scheme, good, options)
-}
-
-spec fn is_tried_but_for_table(scheme: Scheme, good: [Identifier], options: Options) -> Bool {
-  is_reduced(scheme)
-    and scheme.digit_counts == options.digit_counts()
-    and scheme.formats == options.stated_formats()
-    and is_range_tried(scheme, good)
-    and layout_of(scheme).is_usual(options.folds)
-    and not is_folded_in_vain(scheme)
-}
-
-spec fn is_range_tried(scheme: Scheme, good: [Identifier]) -> Bool {
-  if scheme.digit_counts is some(counts) {
-    return scheme.min_digits == counts[0] and scheme.terms.size == counts[counts.size - 1]
-  }
-
-  scheme.min_digits <= scheme.terms.size
-    and (any number in good { number.digits.size == scheme.min_digits })
-    and (any number in good { number.digits.size == scheme.terms.size })
-}
-
-spec fn is_table_tried(table: CheckTable, good: [Identifier], options: Options) -> Bool {
-  options.check_tables.has(table)
-    or (options.moduli.has(table.size)
-      and variations.is_usual_table(table, good.map(number => u8(number.check))))
-}
-
-spec fn is_reduced(scheme: Scheme) -> Bool {
-  scheme.offset < scheme.checks.size
-    and every term in scheme.terms { term.weight < scheme.checks.size }
-}
-
-spec fn is_folded_in_vain(scheme: Scheme) -> Bool {
-  scheme.checks.size is 3 | 9 and any term in scheme.terms { term.multiplier != 1 }
-}
-
-spec fn layout_of(scheme: Scheme) -> Layout {
-  Layout {
-    multipliers: scheme.terms.map(term => term.multiplier),
-    direction: scheme.direction,
-    min_digits: scheme.min_digits,
-    digit_counts: scheme.digit_counts,
   }
 }
 

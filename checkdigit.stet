@@ -4,6 +4,7 @@
 pub module
 
 import ./candidate
+import ./evidence { Evidence }
 import ./family { Family }
 import ./formats
 import ./identifier { Identifier, characters_in, is_plain }
@@ -200,27 +201,22 @@ pub fn infer(
       == (confirmed.count(text => not scheme.accepts_spec(text)) == 0)
   }
 
-  prove every scheme: Scheme {
-    (scheme.fits(good, bad, options.max_mistyped) and scheme.accepts_all(confirmed))
-      == scheme.passes_all(
-        readable,
-        readable_bad,
-        options.max_mistyped - (good.size - readable.size),
-        readable_confirmed,
-      )
-  } by {
-    rejected_texts(scheme, good)
-    rejected_texts(scheme, bad)
-  }
-
   spare = Size.of(options.max_mistyped - (good.size - readable.size)) else {
     at = good.find_where(text => identifier.parse(text) is none) else panic("one is unreadable")
     fail InferError.unreadable(at)
   }
 
+  evidence = Evidence { good: readable, bad: readable_bad, confirmed: readable_confirmed, spare }
+  prove every scheme: Scheme {
+    evidence.admits(scheme)
+      == (scheme.fits(good, bad, options.max_mistyped) and scheme.accepts_all(confirmed))
+  } by {
+    rejected_texts(scheme, good)
+    rejected_texts(scheme, bad)
+  }
+
   var effort = Effort(options.max_steps)
-  families =
-    family.surviving(readable, readable_bad, spare, readable_confirmed, options, edit effort)
+  families = family.surviving(evidence, options, edit effort)
   if families.is_empty() { fail InferError.nothing_fits }
 
   var candidates =
@@ -243,7 +239,7 @@ pub fn infer(
   Findings {
     candidates,
     undetermined: undetermined_positions(candidates),
-    question: next_question(candidates, families, readable + readable_confirmed, edit effort),
+    question: next_question(candidates, families, evidence.good + evidence.confirmed, edit effort),
     unreadable_bad: unreadable_indexes(bad),
     good: copy good,
     families,

@@ -2,10 +2,10 @@
 
 part proofs/family, proofs/agreement, proofs/widest
 
-import random
+import ./evidence { Evidence, all_match }
 import ./formats { Format, Formats, matches_any, matches_any_spec }
 import ./identifier { Check, Digit, Identifier }
-import ./options { Options, is_stated, is_stated_spec }
+import ./options { Options }
 import ./question { agree_within }
 import ./scheme { CheckTable, DigitCounts, Modulus, Remainder, Scheme, Term, never_issued }
 import ./search { Condition, Effort, Problem, broken, meets_all }
@@ -225,155 +225,68 @@ fn Family.scheme(self, solution: [u8]) -> Scheme {
   }
 }
 
-pub spec fn all_fit(
-  families: [Family],
-  good: [Identifier],
-  bad: [Identifier],
-  spare: Int,
-  confirmed: [Identifier],
-) -> Bool {
+// Each of their schemes fits the examples, and has the lengths and formats that the options state.
+pub spec fn all_fit(families: [Family], evidence: Evidence, options: Options) -> Bool {
   every each in families {
     every scheme: Scheme {
-      if each.has(scheme) { scheme.passes_all(good, bad, spare, confirmed) }
+      if each.has(scheme) {
+        evidence.admits(scheme)
+          and scheme.digit_counts == options.digit_counts()
+          and scheme.formats == options.stated_formats()
+          and options.are_kept_by(scheme)
+      }
     }
   }
 }
 
-// Returns a family for each variation under which some scheme accepts all but `spare` of the good
-// identifiers, all of the confirmed, and none of the bad.
-pub fn surviving(
-  good: [Identifier],
-  bad: [Identifier],
-  spare: Size,
-  confirmed: [Identifier],
-  options: Options,
-  edit effort: Effort,
-) -> List<Family> {
+// Returns a family for each variation under which some scheme fits the examples.
+pub fn surviving(evidence: Evidence, options: Options, edit effort: Effort) -> List<Family> {
   proved require not options.lengths_differ_spec()
+  claim if succeeds { all_fit(result, evidence, options) }
   claim if succeeds {
     every scheme: Scheme {
-      if is_tried(scheme, good + confirmed, options)
-          and scheme.passes_all(good, bad, spare, confirmed) {
+      if is_tried(scheme, evidence.good + evidence.confirmed, options) and evidence.admits(scheme) {
         any each in result { each.has(scheme) }
       }
     }
   }
 
-  claim if succeeds {
-    all_fit(result, good, bad, spare, confirmed) and every each in result {
-      every scheme: Scheme {
-        if each.has(scheme) {
-          scheme.digit_counts == options.digit_counts()
-            and scheme.formats == options.stated_formats()
-            and options.are_kept_by(scheme)
-        }
-      }
-    }
-  }
+  var kept = evidence.only_stated(options.digit_counts(), options.stated_formats()) else return []
+  kept.shuffle()
 
-  (digit_counts, formats) = (options.digit_counts(), options.stated_formats())
-  if contradicts(confirmed, bad, digit_counts, formats) { return [] }
-
-  // An example of a length or a format that wasn't stated is rejected by every scheme, and costs no
-  // steps.
-  matching_bad = bad.filter(number => matches_any(number.digits, formats))
-  var kept = good.filter(number => is_stated(number, digit_counts, formats))
-  prove kept == good.filter(number => is_stated_spec(number, digit_counts, formats))
-  prove every scheme: Scheme {
-    if scheme.digit_counts == digit_counts and scheme.formats == formats {
-      scheme.misses(good) == good.size - kept.size + scheme.misses(kept)
-    }
-  } by {
-    others_are_misses(scheme, good)
-  }
-
-  prove every scheme: Scheme {
-    if scheme.formats == formats {
-      (scheme.misses(bad) == bad.size) == (scheme.misses(matching_bad) == matching_bad.size)
-    }
-  } by {
-    prove (scheme.misses(bad) == bad.size) == every number in bad { not scheme.passes(number) }
-    prove (scheme.misses(matching_bad) == matching_bad.size)
-      == every number in matching_bad { not scheme.passes(number) }
-  }
-
-  left = Size.of(spare - (good.size - kept.size)) else return []
-
-  // The search solves groups of examples, and a group of neighboring numbers would say little.
-  spec in_order = kept
-  var rng = random.new(0)
-  rng.shuffle(edit kept)
-  prove every scheme: Scheme { scheme.misses(kept) == scheme.misses(in_order) } by {
-    permutation_keeps_misses(scheme, kept, in_order)
-  }
-
-  tables = tables_to_try(good + confirmed, options)
-  surviving_in_order(tables, kept, matching_bad, left, confirmed, options, edit effort)
+  // A letter is tried even if the example that it ends was left out.
+  tables = tables_to_try(evidence.good + evidence.confirmed, options)
+  families_with_tables(tables, kept, options, edit effort)
 }
 
-// Whether a confirmed identifier is also bad, or of a length or a format that wasn't stated. A
-// search might run out of steps before it found that nothing fits.
-fn contradicts(
-  confirmed: [Identifier],
-  bad: [Identifier],
-  digit_counts: DigitCounts?,
-  formats: Formats?,
-) -> Bool {
-  claim result == any number in confirmed {
-    bad.has(number) or not is_stated_spec(number, digit_counts, formats)
-  }
-
-  accepted = Set.of(confirmed)
-  bad.any(number => accepted.has(number))
-    or confirmed.any(number => not is_stated(number, digit_counts, formats))
-}
-
-fn surviving_in_order(
+// Tries the tables with each range of lengths, and each layout of that range.
+fn families_with_tables(
   tables: [CheckTable],
-  good: [Identifier],
-  bad: [Identifier],
-  spare: Size,
-  confirmed: [Identifier],
+  evidence: Evidence,
   options: Options,
   edit effort: Effort,
 ) -> List<Family> {
-  proved require not options.lengths_differ_spec()
-  proved require all_match(good, options.stated_formats())
-    and all_match(bad, options.stated_formats())
-    and all_match(confirmed, options.stated_formats())
+  proved require not options.lengths_differ_spec() and evidence.keeps_to(options.stated_formats())
+  claim if succeeds { all_fit(result, evidence, options) }
   claim if succeeds {
     every scheme: Scheme {
-      if is_sought(scheme, tables, good, bad, spare, confirmed, options) {
+      if is_sought(scheme, tables, evidence, options) {
         any each in result { each.has(scheme) }
       }
     }
   }
 
-  claim if succeeds {
-    all_fit(result, good, bad, spare, confirmed) and every each in result {
-      every scheme: Scheme {
-        if each.has(scheme) {
-          scheme.digit_counts == options.digit_counts()
-            and scheme.formats == options.stated_formats()
-            and options.are_kept_by(scheme)
-        }
-      }
-    }
-  }
-
   (digit_counts, formats) = (options.digit_counts(), options.stated_formats())
-  ranges = ranges_to_try(good + confirmed, spare, digit_counts)
-  promising = promising_tables(tables, ranges, options.folds, good, spare, confirmed, edit effort)
+  ranges = ranges_to_try(evidence, digit_counts)
+  promising = promising_tables(tables, ranges, options.folds, evidence, edit effort)
   prove every scheme: Scheme {
-    if is_sought(scheme, tables, good, bad, spare, confirmed, options) {
-      promising.has(scheme.checks)
-    }
+    if is_sought(scheme, tables, evidence, options) { promising.has(scheme.checks) }
   }
 
   var families = List<Family>()
   for at, (shortest, longest) in ranges {
     invariant every scheme: Scheme {
-      if is_sought(scheme, tables, good, bad, spare, confirmed, options) {
+      if is_sought(scheme, tables, evidence, options) {
         every i in 0..at {
           if ranges[i] == (scheme.min_digits, scheme.terms.size) {
             any each in families { each.has(scheme) }
@@ -388,15 +301,7 @@ fn surviving_in_order(
     layouts = variations.layouts(shortest, longest, options.folds, digit_counts)
     spec before = families
     for done, layout in layouts {
-      invariant all_fit(families, good, bad, spare, confirmed) and every each in families {
-        every scheme: Scheme {
-          if each.has(scheme) {
-            scheme.digit_counts == options.digit_counts()
-              and scheme.formats == options.stated_formats()
-              and options.are_kept_by(scheme)
-          }
-        }
-      }
+      invariant all_fit(families, evidence, options)
 
       // What was found for the earlier ranges is never lost.
       invariant every scheme: Scheme {
@@ -406,7 +311,7 @@ fn surviving_in_order(
       }
 
       invariant every scheme: Scheme {
-        if is_sought(scheme, tables, good, bad, spare, confirmed, options) {
+        if is_sought(scheme, tables, evidence, options) {
           every i in 0..done {
             if layouts[i] == layout_of(scheme) {
               any each in families { each.has(scheme) }
@@ -415,17 +320,7 @@ fn surviving_in_order(
         }
       }
 
-      add_families(
-        edit families,
-        layout,
-        formats,
-        promising,
-        good,
-        bad,
-        spare,
-        confirmed,
-        edit effort,
-      )
+      families.append(families_with_layout(layout, formats, promising, evidence, edit effort))
     }
   }
 
@@ -435,40 +330,36 @@ fn surviving_in_order(
 spec fn is_sought(
   scheme: Scheme,
   tables: [CheckTable],
-  good: [Identifier],
-  bad: [Identifier],
-  spare: Int,
-  confirmed: [Identifier],
+  evidence: Evidence,
   options: Options,
 ) -> Bool {
   tables.has(scheme.checks)
-    and is_tried_but_for_table(scheme, good + confirmed, options)
-    and scheme.passes_all(good, bad, spare, confirmed)
+    and is_tried_but_for_table(scheme, evidence.good + evidence.confirmed, options)
+    and evidence.admits(scheme)
 }
 
 // The fewest and the most digits that a scheme may take.
-fn ranges_to_try(good: [Identifier], spare: Size, stated: DigitCounts?) -> List<(Size, Size)> {
+fn ranges_to_try(evidence: Evidence, stated: DigitCounts?) -> List<(Size, Size)> {
+  spec seen = evidence.good + evidence.confirmed
+
   claim if stated is some(counts) { result == [(counts[0], counts[counts.size - 1])] }
   claim every scheme: Scheme {
-    if scheme.digit_counts == stated
-        and is_range_tried(scheme, good)
-        and scheme.misses(good) <= spare {
+    if scheme.digit_counts == stated and is_range_tried(scheme, seen) and evidence.admits(scheme) {
       result.has((scheme.min_digits, scheme.terms.size))
     }
   }
 
   if stated is some(counts) { return [(counts[0], counts[counts.size - 1])] }
 
-  lengths: List<Size> = good.map(each => each.digits.size)
-  ranges = variations.length_ranges(lengths, spare)
+  lengths: List<Size> =
+    evidence.good.map(each => each.digits.size) + evidence.confirmed.map(each => each.digits.size)
+  ranges = variations.length_ranges(lengths, evidence.spare)
   prove every scheme: Scheme {
-    if scheme.digit_counts is none
-        and is_range_tried(scheme, good)
-        and scheme.misses(good) <= spare {
+    if scheme.digit_counts is none and is_range_tried(scheme, seen) and evidence.admits(scheme) {
       ranges.has((scheme.min_digits, scheme.terms.size))
     }
   } by {
-    wrong_lengths_are_misses(scheme, good, lengths)
+    wrong_lengths_are_misses(scheme, seen, lengths)
   }
 
   ranges
@@ -481,9 +372,7 @@ fn promising_tables(
   tables: [CheckTable],
   ranges: [(Size, Size)],
   folds: [Fold],
-  good: [Identifier],
-  spare: Size,
-  confirmed: [Identifier],
+  evidence: Evidence,
   edit effort: Effort,
 ) -> List<CheckTable> {
   claim if succeeds and ranges.size <= 1 { result == tables }
@@ -492,7 +381,7 @@ fn promising_tables(
       if tables.has(scheme.checks)
           and ranges.has((scheme.min_digits, scheme.terms.size))
           and is_open_ended(scheme, folds)
-          and scheme.passes_all(good, [], spare, confirmed) {
+          and evidence.admits(scheme) {
         result.has(scheme.checks)
       }
     }
@@ -503,18 +392,19 @@ fn promising_tables(
   longest = ranges.map(range => range.1).max() else panic("there are several")
   effort.check_unknowns(longest + 1)
 
+  without_bad = Evidence { ..evidence, bad: [] }
   widest = variations.layouts(shortest, longest, folds)
   var hopeless = copy tables
   for at, layout in widest {
-    invariant every done in widest[..at] { are_hopeless(hopeless, done, good, spare, confirmed) }
+    invariant every done in widest[..at] { are_hopeless(hopeless, done, without_bad) }
 
-    hopeless = hopeless_tables(hopeless, layout, good, spare, confirmed, edit effort)
+    hopeless = hopeless_tables(hopeless, layout, without_bad, edit effort)
   }
 
   prove every scheme: Scheme {
     if ranges.has((scheme.min_digits, scheme.terms.size))
         and is_open_ended(scheme, folds)
-        and scheme.passes_all(good, [], spare, confirmed) {
+        and without_bad.admits(scheme) {
       not hopeless.has(scheme.checks)
     }
   } by {
@@ -522,7 +412,7 @@ fn promising_tables(
     prove every layout in widest {
       if layout.extends(layout_of(scheme)) { not hopeless.has(scheme.checks) }
     } by {
-      extending_keeps_examples(scheme, layout, good, spare, confirmed)
+      extending_keeps_examples(scheme, layout, without_bad)
     }
   }
 
@@ -533,17 +423,16 @@ fn promising_tables(
 fn hopeless_tables(
   tables: [CheckTable],
   layout: Layout,
-  good: [Identifier],
-  spare: Size,
-  confirmed: [Identifier],
+  evidence: Evidence,
   edit effort: Effort,
 ) -> List<CheckTable> {
   claim if succeeds {
     every checks in result { tables.has(checks) }
   }
 
-  claim if succeeds { are_hopeless(result, layout, good, spare, confirmed) }
+  claim if succeeds { are_hopeless(result, layout, evidence) }
 
+  (good, spare, confirmed) = (evidence.good, evidence.spare, evidence.confirmed)
   effort.spend(good.size + confirmed.size, layout.multipliers.size)
   (good_rows, confirmed_rows) = (examples(layout, good), examples(layout, confirmed))
   var hopeless = List<CheckTable>()
@@ -554,88 +443,58 @@ fn hopeless_tables(
       found = problem_for(none, checks, unknowns, good_rows, [], spare, confirmed_rows, edit effort)
       if found is some(problem) and problem.solve(edit effort) is not none { continue }
       prove every scheme: Scheme {
-        if is_of(scheme, layout, checks) and scheme.formats is none {
-          not scheme.passes_all(good, [], spare, confirmed)
-        }
+        if is_of(scheme, layout, checks) and scheme.formats is none { not evidence.admits(scheme) }
       } by {
         prove is_vector(vector_of(scheme), unknowns.row_size, checks.size)
       }
     }
 
-    prove are_hopeless([checks], layout, good, spare, confirmed)
+    prove are_hopeless([checks], layout, evidence)
     hopeless.push(checks)
   }
 
   hopeless
 }
 
-// Adds the families that have this layout.
-fn add_families(
-  edit families: List<Family>,
+// Tries each of the tables with one layout.
+fn families_with_layout(
   layout: Layout,
   formats: Formats?,
   tables: [CheckTable],
-  good: [Identifier],
-  bad: [Identifier],
-  spare: Size,
-  confirmed: [Identifier],
+  evidence: Evidence,
   edit effort: Effort,
-) {
-  proved require all_match(good, formats)
-    and all_match(bad, formats)
-    and all_match(confirmed, formats)
-  claim if succeeds and all_fit(old families, good, bad, spare, confirmed) {
-    all_fit(families, good, bad, spare, confirmed)
-  }
-
-  claim if succeeds {
-    every each in families {
-      (each.layout == layout and each.formats == formats)
-        or any earlier in old families { identical(earlier, each) }
-    }
-  }
-
+) -> List<Family> {
+  proved require evidence.keeps_to(formats)
   claim if succeeds {
     every scheme: Scheme {
-      if any each in old families { each.has(scheme) } {
-        any each in families { each.has(scheme) }
-      }
-    }
-  }
-
-  claim if succeeds {
-    every scheme: Scheme {
-      if is_of(scheme, layout, scheme.checks)
+      (any each in result { each.has(scheme) })
+        == (is_of(scheme, layout, scheme.checks)
           and scheme.formats == formats
           and tables.has(scheme.checks)
           and not is_folded_in_vain(scheme)
-          and scheme.passes_all(good, bad, spare, confirmed) {
-        any each in families { each.has(scheme) }
-      }
+          and evidence.admits(scheme))
     }
   }
 
+  Evidence { good, bad, confirmed, spare } = evidence
   width = layout.multipliers.size
   effort.spend(confirmed.size, width)
   confirmed_rows = examples(layout, confirmed)
-  if confirmed_rows.size < confirmed.size { return }
+  if confirmed_rows.size < confirmed.size { return [] }
 
   effort.spend(good.size + bad.size, width)
   good_rows = examples(layout, good)
   bad_rows = examples(layout, bad)
   left = spare - (good.size - good_rows.size)
-  var latest: Unknowns? = none
+  var families = List<Family>(), latest: Unknowns? = none
   for at, checks in tables {
     invariant if latest is some(unknowns) { unknowns.suit(layout, formats) }
-    invariant if all_fit(old families, good, bad, spare, confirmed) {
-      all_fit(families, good, bad, spare, confirmed)
-    }
 
     invariant every scheme: Scheme {
       if is_of(scheme, layout, scheme.checks)
           and scheme.formats == formats
           and not is_folded_in_vain(scheme)
-          and scheme.passes_all(good, bad, spare, confirmed) {
+          and evidence.admits(scheme) {
         every i in 0..at {
           if tables[i] == scheme.checks {
             any each in families { each.has(scheme) }
@@ -667,6 +526,8 @@ fn add_families(
 
     families.push(family)
   }
+
+  families
 }
 
 // Returns the schemes of one variation that fit the examples, or none if there aren't any.

@@ -243,16 +243,6 @@ internal spec fn Scheme.misses(self, numbers: [Identifier]) -> Int {
   numbers.count(number => not @passes(number))
 }
 
-internal spec fn Scheme.passes_all(
-  self,
-  good: [Identifier],
-  bad: [Identifier],
-  spare: Int,
-  confirmed: [Identifier],
-) -> Bool {
-  @misses(good) <= spare and @misses(bad) == bad.size and @misses(confirmed) == 0
-}
-
 // They have the same variation, and the same weights apart from those at these positions.
 internal spec fn Scheme.agrees_with(self, other: Scheme, apart_from: [Int]) -> Bool {
   @checks == other.checks

@@ -16,10 +16,6 @@ spec fn vector_of(scheme: Scheme) -> [u8] {
   [u8(scheme.offset)] + scheme.terms.map(term => u8(term.weight))
 }
 
-spec fn all_match(numbers: [Identifier], formats: Formats?) -> Bool {
-  every number in numbers { matches_any_spec(number.digits, formats) }
-}
-
 spec fn are_rows_of(examples: [Example], layout: Layout, numbers: [Identifier]) -> Bool {
   every example in examples {
     any number in numbers { layout.is_row(example.row.value, number.digits) }
@@ -72,22 +68,7 @@ proof fn row_gives_sum(scheme: Scheme, layout: Layout, row: [u8], digits: [Digit
   }
 }
 
-proof fn permutation_keeps_misses(scheme: Scheme, a: [Identifier], b: [Identifier]) {
-  require is_permutation(a, b)
-  claim scheme.misses(a) == scheme.misses(b)
-}
-
 proof fn wrong_lengths_are_misses(scheme: Scheme, numbers: [Identifier], lengths: [Size]) {
   require lengths == numbers.map(number => number.digits.size)
   claim variations.outside(lengths, scheme.min_digits, scheme.terms.size) <= scheme.misses(numbers)
-}
-
-proof fn others_are_misses(scheme: Scheme, numbers: [Identifier]) {
-  decreases numbers.size
-
-  spec kept = numbers.filter(number => is_stated_spec(number, scheme.digit_counts, scheme.formats))
-
-  claim scheme.misses(numbers) == numbers.size - kept.size + scheme.misses(kept)
-
-  if numbers.size > 0 { others_are_misses(scheme, numbers[..numbers.size - 1]) }
 }

@@ -12,19 +12,13 @@ spec fn is_open_ended(scheme: Scheme, folds: [Fold]) -> Bool {
     and layout_of(scheme).is_usual(folds)
 }
 
-spec fn are_hopeless(
-  tables: [CheckTable],
-  layout: Layout,
-  good: [Identifier],
-  spare: Int,
-  confirmed: [Identifier],
-) -> Bool {
+spec fn are_hopeless(tables: [CheckTable], layout: Layout, evidence: Evidence) -> Bool {
   every scheme: Scheme {
     if is_of(scheme, layout, scheme.checks)
         and scheme.formats is none
         and not is_folded_in_vain(scheme)
         and tables.has(scheme.checks) {
-      not scheme.passes_all(good, [], spare, confirmed)
+      not evidence.admits(scheme)
     }
   }
 }
@@ -62,16 +56,10 @@ proof fn extending_keeps_sum(scheme: Scheme, layout: Layout, digits: [Digit], co
   if count > 0 { extending_keeps_sum(scheme, layout, digits, count - 1) }
 }
 
-proof fn extending_keeps_examples(
-  scheme: Scheme,
-  layout: Layout,
-  good: [Identifier],
-  spare: Int,
-  confirmed: [Identifier],
-) {
+proof fn extending_keeps_examples(scheme: Scheme, layout: Layout, evidence: Evidence) {
   require layout.extends(layout_of(scheme)), is_reduced(scheme)
-  require scheme.passes_all(good, [], spare, confirmed)
-  claim extended(scheme, layout).passes_all(good, [], spare, confirmed)
+  require evidence.admits(scheme), evidence.bad.is_empty()
+  claim evidence.admits(extended(scheme, layout))
 
   prove every number: Identifier {
     if scheme.passes(number) { extended(scheme, layout).passes(number) }

@@ -1,0 +1,97 @@
+// The examples that a search goes by.
+
+part proofs/evidence
+
+import random
+import ./formats { Formats, matches_any, matches_any_spec }
+import ./identifier { Identifier }
+import ./options { is_stated, is_stated_spec }
+import ./scheme { DigitCounts, Scheme }
+
+pub data Evidence {
+  good: List<Identifier>,
+  bad: List<Identifier>,
+  confirmed: List<Identifier>,
+  // How many of the good ones a scheme may reject.
+  spare: Size,
+}
+
+// The scheme accepts all but `spare` of the good examples, all of the confirmed and none of the
+// bad.
+pub spec fn Evidence.admits(self, scheme: Scheme) -> Bool {
+  scheme.misses(@good) <= @spare
+    and scheme.misses(@bad) == @bad.size
+    and scheme.misses(@confirmed) == 0
+}
+
+pub spec fn Evidence.keeps_to(self, formats: Formats?) -> Bool {
+  all_match(@good, formats) and all_match(@bad, formats) and all_match(@confirmed, formats)
+}
+
+pub spec fn all_match(numbers: [Identifier], formats: Formats?) -> Bool {
+  every number in numbers { matches_any_spec(number.digits, formats) }
+}
+
+// Every scheme rejects an example of a length or a format that wasn't stated, so this leaves it out
+// before it costs any steps. Returns none if that already shows that nothing fits.
+pub fn Evidence.only_stated(self, counts: DigitCounts?, formats: Formats?) -> Evidence? {
+  claim every scheme: Scheme {
+    if scheme.digit_counts == counts and scheme.formats == formats {
+      @admits(scheme) == (result is some(kept) and kept.admits(scheme))
+    }
+  }
+
+  claim if result is some(kept) { kept.keeps_to(formats) and kept.confirmed == @confirmed }
+  claim if result is some(kept) and counts is none and formats is none { kept.good == @good }
+
+  if @rules_out_confirmed(counts, formats) { return none }
+
+  good = @good.filter(number => is_stated(number, counts, formats))
+  prove good == @good.filter(number => is_stated_spec(number, counts, formats))
+  prove every scheme: Scheme {
+    if scheme.digit_counts == counts and scheme.formats == formats {
+      scheme.misses(@good) == @good.size - good.size + scheme.misses(good)
+    }
+  } by {
+    others_are_misses(scheme, @good)
+  }
+
+  bad = @bad.filter(number => matches_any(number.digits, formats))
+  prove every scheme: Scheme {
+    if scheme.formats == formats {
+      (scheme.misses(@bad) == @bad.size) == (scheme.misses(bad) == bad.size)
+    }
+  } by {
+    prove (scheme.misses(@bad) == @bad.size) == every number in @bad { not scheme.passes(number) }
+    prove (scheme.misses(bad) == bad.size) == every number in bad { not scheme.passes(number) }
+  }
+
+  spare = try Size.of(@spare - (@good.size - good.size))
+  Evidence { good, bad, confirmed: @confirmed, spare }
+}
+
+// Whether a confirmed example is also bad, or of a length or a format that wasn't stated. A search
+// might run out of steps before it found that nothing fits.
+fn Evidence.rules_out_confirmed(self, counts: DigitCounts?, formats: Formats?) -> Bool {
+  claim result == any number in @confirmed {
+    @bad.has(number) or not is_stated_spec(number, counts, formats)
+  }
+
+  accepted = Set.of(@confirmed)
+  @bad.any(number => accepted.has(number))
+    or @confirmed.any(number => not is_stated(number, counts, formats))
+}
+
+// The search solves groups of examples, and a group of neighboring numbers would say little. The
+// seed is fixed, so that the same call always gets the same answer.
+pub fn Evidence.shuffle(edit self) {
+  claim is_permutation(@good, old @good)
+  claim every scheme: Scheme { @admits(scheme) == (old self).admits(scheme) }
+
+  spec unshuffled = @good
+  var rng = random.new(0)
+  rng.shuffle(edit @good)
+  prove every scheme: Scheme { scheme.misses(@good) == scheme.misses(unshuffled) } by {
+    permutation_keeps_misses(scheme, @good, unshuffled)
+  }
+}

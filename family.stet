@@ -1,8 +1,12 @@
 // Solves for the weights under each variation.
 
-part proofs/family, proofs/agreement, proofs/widest
+part proofs/agreement, proofs/widest
 
-import ./evidence { Evidence, all_match }
+import ./conditions {
+  Posed, Rows, is_of, is_period, period_of, remainders_written_as, row_gives_check, row_gives_sum,
+  vector_of,
+}
+import ./evidence { Evidence }
 import ./formats { Format, Formats, matches_any, matches_any_spec }
 import ./identifier { Check, Digit, Identifier }
 import ./options { Options }
@@ -40,6 +44,28 @@ pub spec fn Family.has(self, scheme: Scheme) -> Bool {
   is_of(scheme, @layout, @checks)
     and scheme.formats == @formats
     and @solutions.has(@unknowns.merged(vector_of(scheme)))
+}
+
+// Returns the schemes that solve one variation's problem, or none if there aren't any.
+pub fn Family.of(
+  layout: Layout,
+  formats: Formats?,
+  checks: CheckTable,
+  take posed: Posed,
+  edit effort: Effort,
+) -> Family? {
+  proved require posed.suits(layout, formats, checks)
+  claim if succeeds {
+    every scheme: Scheme {
+      (result is some(family) and family.has(scheme))
+        == (is_of(scheme, layout, checks)
+          and scheme.formats == formats
+          and (old posed).has(vector_of(scheme)))
+    }
+  }
+
+  Posed { unknowns, problem } = take posed
+  Family { layout, formats, checks, unknowns, solutions: try Solutions.of(problem, edit effort) }
 }
 
 // One of the schemes with the fewest exceptions.
@@ -147,18 +173,6 @@ fn Family.find_unlike_in(
   }
 
   none
-}
-
-// The size of the shortest table that makes this one when it's repeated.
-fn period_of(checks: CheckTable) -> Int {
-  claim is_period(checks, result)
-
-  for period in 1..checks.size {
-    if checks.size % period != 0 { continue }
-    if List.filled_by(checks.size, n => checks[n % period]) == checks.bytes { return period }
-  }
-
-  checks.size
 }
 
 // The positions at which the schemes don't all have the same weight.
@@ -432,21 +446,12 @@ fn hopeless_tables(
 
   claim if succeeds { are_hopeless(result, layout, evidence) }
 
-  (good, spare, confirmed) = (evidence.good, evidence.spare, evidence.confirmed)
-  effort.spend(good.size + confirmed.size, layout.multipliers.size)
-  (good_rows, confirmed_rows) = (examples(layout, good), examples(layout, confirmed))
+  var rows = Rows.of(layout, none, evidence, edit effort) else return copy tables
   var hopeless = List<CheckTable>()
   for checks in tables {
-    if not layout.is_redundant(checks.size) {
-      unknowns = Unknowns.of(layout, none, checks.size, edit effort)
-      effort.spend(unknowns.count(), unknowns.count())
-      found = problem_for(none, checks, unknowns, good_rows, [], spare, confirmed_rows, edit effort)
-      if found is some(problem) and problem.solve(edit effort) is not none { continue }
-      prove every scheme: Scheme {
-        if is_of(scheme, layout, checks) and scheme.formats is none { not evidence.admits(scheme) }
-      } by {
-        prove is_vector(vector_of(scheme), unknowns.row_size, checks.size)
-      }
+    if rows.pose(checks, edit effort) is some(posed)
+        and posed.problem.solve(edit effort) is not none {
+      continue
     }
 
     prove are_hopeless([checks], layout, evidence)
@@ -476,144 +481,23 @@ fn families_with_layout(
     }
   }
 
-  Evidence { good, bad, confirmed, spare } = evidence
-  width = layout.multipliers.size
-  effort.spend(confirmed.size, width)
-  confirmed_rows = examples(layout, confirmed)
-  if confirmed_rows.size < confirmed.size { return [] }
-
-  effort.spend(good.size + bad.size, width)
-  good_rows = examples(layout, good)
-  bad_rows = examples(layout, bad)
-  left = spare - (good.size - good_rows.size)
-  var families = List<Family>(), latest: Unknowns? = none
+  var rows = Rows.of(layout, formats, evidence, edit effort) else return []
+  var families = List<Family>()
   for at, checks in tables {
-    invariant if latest is some(unknowns) { unknowns.suit(layout, formats) }
-
     invariant every scheme: Scheme {
-      if is_of(scheme, layout, scheme.checks)
+      (any each in families { each.has(scheme) })
+        == (is_of(scheme, layout, scheme.checks)
           and scheme.formats == formats
+          and tables[..at].has(scheme.checks)
           and not is_folded_in_vain(scheme)
-          and evidence.admits(scheme) {
-        every i in 0..at {
-          if tables[i] == scheme.checks {
-            any each in families { each.has(scheme) }
-          }
-        }
-      }
+          and evidence.admits(scheme))
     }
 
-    if layout.is_redundant(checks.size) { continue }
-
-    // Tables of the same modulus usually come together.
-    if latest?.modulus != checks.size {
-      latest = Unknowns.of(layout, formats, checks.size, edit effort)
-    }
-
-    unknowns = latest else panic("it was just worked out")
-    effort.spend(unknowns.count(), unknowns.count())
-    family = solve(
-      layout,
-      formats,
-      checks,
-      unknowns,
-      good_rows,
-      bad_rows,
-      left,
-      confirmed_rows,
-      edit effort,
-    ) else continue
-
-    families.push(family)
+    posed = rows.pose(checks, edit effort) else continue
+    families.push(Family.of(layout, formats, checks, posed, edit effort) else continue)
   }
 
   families
-}
-
-// Returns the schemes of one variation that fit the examples, or none if there aren't any.
-fn solve(
-  layout: Layout,
-  formats: Formats?,
-  checks: CheckTable,
-  unknowns: Unknowns,
-  good: [Example],
-  bad: [Example],
-  spare: Size,
-  confirmed: [Example],
-  edit effort: Effort,
-) -> Family? {
-  proved require unknowns.modulus == checks.size and unknowns.suit(layout, formats)
-  proved require are_covered(good, unknowns)
-    and are_covered(bad, unknowns)
-    and are_covered(confirmed, unknowns)
-  claim if succeeds and result is some(family) {
-    family.layout == layout and family.formats == formats
-  }
-
-  claim if succeeds {
-    every scheme: Scheme {
-      (result is some(family) and family.has(scheme))
-        == (is_of(scheme, layout, checks)
-          and scheme.formats == formats
-          and unmet(vector_of(scheme), good, checks) <= spare
-          and unmet(vector_of(scheme), bad, checks) == bad.size
-          and unmet(vector_of(scheme), confirmed, checks) == 0)
-    }
-  }
-
-  problem = try problem_for(formats, checks, unknowns, good, bad, spare, confirmed, edit effort)
-  Family { layout, formats, checks, unknowns, solutions: try Solutions.of(problem, edit effort) }
-}
-
-// The problem whose solutions fit the examples, or none if the confirmed ones leave no solution.
-fn problem_for(
-  formats: Formats?,
-  checks: CheckTable,
-  unknowns: Unknowns,
-  good: [Example],
-  bad: [Example],
-  spare: Size,
-  confirmed: [Example],
-  edit effort: Effort,
-) -> Problem? {
-  proved require unknowns.modulus == checks.size
-  proved require are_covered(good, unknowns)
-    and are_covered(bad, unknowns)
-    and are_covered(confirmed, unknowns)
-  claim if succeeds and result is some(problem) {
-    problem.space.modulus == checks.size and problem.space.point.size == unknowns.count()
-  }
-
-  claim if succeeds {
-    every vector: List<u8> {
-      if is_vector(vector, unknowns.row_size, checks.size) {
-        (result is some(problem) and problem.has(unknowns.merged(vector)))
-          == (unmet(vector, good, checks) <= spare
-            and unmet(vector, bad, checks) == bad.size
-            and unmet(vector, confirmed, checks) == 0)
-      }
-    }
-  }
-
-  certain = clearest_first(conditions(confirmed, checks, unknowns))
-  prove every vector: List<u8> {
-    if vector.size == unknowns.row_size {
-      meets_all(unknowns.merged(vector), certain, checks.size)
-        == (unmet(vector, confirmed, checks) == 0)
-    }
-  }
-
-  var space = Space.whole(checks.size, unknowns.count())
-  open = try search.narrow(edit space, certain, edit effort)
-
-  // This pays for shortening the rows.
-  if formats is not none { effort.spend(good.size + bad.size, unknowns.count()) }
-  Problem {
-    space,
-    wanted: clearest_first(conditions(good, checks, unknowns)),
-    required: open + negations(conditions(bad, checks, unknowns), checks.size),
-    spare,
-  }
 }
 
 fn tables_to_try(good: [Identifier], options: Options) -> List<CheckTable> {
@@ -635,104 +519,4 @@ fn tables_to_try(good: [Identifier], options: Options) -> List<CheckTable> {
   }
 
   Set.of(options.check_tables + usual).keys()
-}
-
-data Example { row: Frozen<List<u8>>, check: Check }
-
-// Leaves out the identifiers whose length doesn't fit, which every scheme with this layout rejects.
-fn examples(layout: Layout, identifiers: [Identifier]) -> List<Example> {
-  claim are_rows_of(result, layout, identifiers)
-  claim every scheme: Scheme {
-    if is_of(scheme, layout, scheme.checks) and all_match(identifiers, scheme.formats) {
-      scheme.misses(identifiers)
-        == identifiers.size - result.size + unmet(vector_of(scheme), result, scheme.checks)
-    }
-  }
-
-  var found = List<Example>()
-  for at, number in identifiers {
-    invariant every scheme: Scheme {
-      if is_of(scheme, layout, scheme.checks) and all_match(identifiers, scheme.formats) {
-        scheme.misses(identifiers[..at])
-          == at - found.size + unmet(vector_of(scheme), found, scheme.checks)
-      }
-    }
-
-    row = layout.row(number.digits) else continue
-    prove every scheme: Scheme {
-      if is_of(scheme, layout, scheme.checks) and matches_any_spec(number.digits, scheme.formats) {
-        scheme.passes(number)
-          == (scheme.checks[value_of(row, vector_of(scheme), scheme.checks.size)] == number.check)
-      }
-    } by {
-      row_gives_check(scheme, layout, scheme.checks, row, number)
-    }
-
-    found.push(Example { row: Frozen.of(row), check: number.check })
-  }
-
-  found
-}
-
-// For each example, the condition that a scheme accepts it.
-fn conditions(examples: [Example], checks: CheckTable, unknowns: Unknowns) -> List<Condition> {
-  proved require unknowns.modulus == checks.size and are_covered(examples, unknowns)
-  claim result.size == examples.size
-  claim every vector: List<u8> {
-    if vector.size == unknowns.row_size {
-      broken(unknowns.merged(vector), result, checks.size) == unmet(vector, examples, checks)
-    }
-  }
-
-  // There are often no bad or confirmed examples, and what follows would be most of a small search.
-  if examples.is_empty() { return [] }
-
-  // If the table repeats, a check stands for a remainder in each copy, and the search would try
-  // them all for every unknown. Scaling the row leaves it just one. Modulo 20, for example, a sum
-  // is 3 or 13 exactly when twice that sum is 6.
-  (modulus, period) = (checks.size, period_of(checks))
-  copies = modulus / period
-  spread =
-    List.filled_by(modulus, n => if n % copies == 0 { checks[n / copies] } else { never_issued })
-  written_as = List.filled_by('Z' + 1, check => Remainders.below(modulus, n => spread[n] == check))
-  prove every check: Check {
-    every sum in 0..modulus {
-      written_as[check].holds(copies * sum % modulus) == (checks[sum] == check)
-    }
-  } by {
-    space.scaled_remainder(sum, copies, period, modulus)
-  }
-
-  examples.map(example => Condition {
-    row: space.scaled(unknowns.shorten(example.row), copies, modulus),
-    allowed: written_as[example.check],
-  })
-}
-
-fn negations(conditions: [Condition], modulus: Modulus) -> List<Condition> {
-  claim every vector: List<u8> {
-    meets_all(vector, result, modulus) == (broken(vector, conditions, modulus) == conditions.size)
-  }
-
-  conditions.map(condition => condition.negated(modulus))
-}
-
-fn remainders_written_as(check: u8, checks: CheckTable) -> Remainders {
-  claim every n in 0..checks.size { result.holds(n) == (checks[n] == check) }
-
-  Remainders.below(checks.size, remainder => checks[remainder] == check)
-}
-
-// The search branches on a check that stands for several remainders. If those come last, the other
-// examples have usually settled them. Above modulus 20 every check may, so the fewest come first.
-fn clearest_first(conditions: [Condition]) -> List<Condition> {
-  claim every modulus: Modulus {
-    every vector: List<u8> {
-      broken(vector, result, modulus) == broken(vector, conditions, modulus)
-    }
-  }
-
-  var unclear = conditions.filter(each => each.allowed.count() > 1)
-  unclear.sort_by_int(each => each.allowed.count())
-  conditions.filter(each => each.allowed.count() <= 1) + unclear
 }

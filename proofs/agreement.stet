@@ -8,12 +8,6 @@ spec fn Family.has_meeting(self, scheme: Scheme, chosen: [Condition]) -> Bool {
   @has(scheme) and meets_all(@solution_of(scheme), chosen, @checks.size)
 }
 
-spec fn is_period(checks: CheckTable, period: Int) -> Bool {
-  period >= 1
-    and checks.size % period == 0
-    and every n in 0..checks.size { checks[n] == checks[n % period] }
-}
-
 spec fn Family.are_alike_on(
   self,
   rows: [Frozen<List<u8>>],

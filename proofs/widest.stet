@@ -67,3 +67,8 @@ proof fn extending_keeps_examples(scheme: Scheme, layout: Layout, evidence: Evid
     extending_keeps_sum(scheme, layout, number.digits, number.digits.size)
   }
 }
+
+proof fn wrong_lengths_are_misses(scheme: Scheme, numbers: [Identifier], lengths: [Size]) {
+  require lengths == numbers.map(number => number.digits.size)
+  claim variations.outside(lengths, scheme.min_digits, scheme.terms.size) <= scheme.misses(numbers)
+}

@@ -1,24 +1,19 @@
-// How a scheme corresponds to a vector of the solver's, for family.stet's claims.
+// Why a vector meets an example's condition exactly when its scheme accepts the example.
 
-part of family
-
-spec fn is_of(scheme: Scheme, layout: Layout, checks: CheckTable) -> Bool {
-  layout_of(scheme) == layout and scheme.checks == checks and is_reduced(scheme)
-}
-
-spec fn vector_of(scheme: Scheme) -> [u8] {
-  opaque
-
-  claim result.size == 1 + scheme.terms.size and result[0] == scheme.offset
-  claim every at in 0..scheme.terms.size { result[1 + at] == scheme.terms[at].weight }
-  claim every at in 1..result.size { result[at] == scheme.terms[at - 1].weight }
-
-  [u8(scheme.offset)] + scheme.terms.map(term => u8(term.weight))
-}
+part of conditions
 
 spec fn are_rows_of(examples: [Example], layout: Layout, numbers: [Identifier]) -> Bool {
   every example in examples {
     any number in numbers { layout.is_row(example.row.value, number.digits) }
+  }
+}
+
+// Each is the row of some digits that match.
+spec fn are_rows(examples: [Example], layout: Layout, formats: Formats?) -> Bool {
+  every example in examples {
+    any digits: List<Digit> {
+      matches_any_spec(digits, formats) and layout.is_row(example.row.value, digits)
+    }
   }
 }
 
@@ -35,7 +30,7 @@ spec fn unmet(vector: [u8], examples: [Example], checks: CheckTable) -> Int {
 }
 
 // The solver's product is the validator's sum.
-proof fn row_gives_check(
+pub proof fn row_gives_check(
   scheme: Scheme,
   layout: Layout,
   checks: CheckTable,
@@ -50,7 +45,13 @@ proof fn row_gives_check(
   row_gives_sum(scheme, layout, row, number.digits, scheme.terms.size)
 }
 
-proof fn row_gives_sum(scheme: Scheme, layout: Layout, row: [u8], digits: [Digit], positions: Int) {
+pub proof fn row_gives_sum(
+  scheme: Scheme,
+  layout: Layout,
+  row: [u8],
+  digits: [Digit],
+  positions: Int,
+) {
   require layout_of(scheme) == layout,
     layout.is_row(row, digits),
     digits.size <= scheme.terms.size,
@@ -66,9 +67,4 @@ proof fn row_gives_sum(scheme: Scheme, layout: Layout, row: [u8], digits: [Digit
     at = positions - 1
     row_gives_sum(scheme, layout, row, digits, at)
   }
-}
-
-proof fn wrong_lengths_are_misses(scheme: Scheme, numbers: [Identifier], lengths: [Size]) {
-  require lengths == numbers.map(number => number.digits.size)
-  claim variations.outside(lengths, scheme.min_digits, scheme.terms.size) <= scheme.misses(numbers)
 }

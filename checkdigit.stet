@@ -13,6 +13,7 @@ import ./question
 import ./scheme
 import ./search { Effort }
 import ./slips { is_slip }
+import ./survivors
 import ./tried
 import ./variations
 
@@ -216,7 +217,7 @@ pub fn infer(
   }
 
   var effort = Effort(options.max_steps)
-  families = family.surviving(evidence, options, edit effort)
+  families = survivors.find(evidence, options, edit effort)
   if families.is_empty() { fail InferError.nothing_fits }
 
   var candidates =

@@ -1,6 +1,6 @@
 // Why a table that's hopeless for the widest range of lengths is hopeless for every range.
 
-part of family
+part of survivors
 
 // It's tried when no lengths or formats are stated.
 spec fn is_open_ended(scheme: Scheme, folds: [Fold]) -> Bool {

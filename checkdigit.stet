@@ -396,26 +396,39 @@ pub fn Findings.verdict(self, text: Str) -> Verdict fails TooHard {
     every each in @candidates { not each.scheme.accepts(text) }
   }
 
+  // This only saves a search. `doubtful` and `corrections` do without it, since they mostly ask
+  // about numbers that every candidate accepts.
   is_accepted = @best().scheme.accepts(text)
-  if @candidates.any(each => each.scheme.accepts(text) != is_accepted) { return :undecided }
+  if @candidates[1..].any(each => each.scheme.accepts(text) != is_accepted) { return :undecided }
 
   number = identifier.parse(text) else return :invalid
   var effort = Effort(@max_steps)
-  if @can_answer(number, not is_accepted, edit effort) { return :undecided }
+  if not @all_answer(number, is_accepted, edit effort) { return :undecided }
   if is_accepted { :valid } else { :invalid }
 }
 
-// Whether any surviving scheme gives this answer when it's asked if it accepts the number.
-fn Findings.can_answer(self, number: Identifier, answer: Bool, edit effort: Effort) -> Bool {
-  claim if succeeds {
-    result == any scheme: Scheme { @has(scheme) and scheme.passes(number) == answer }
-  }
+// Whether every surviving scheme gives this answer when it's asked if it accepts the number.
+// Verdicts, doubtful examples and corrections all go by this.
+fn Findings.all_answer(self, number: Identifier, answer: Bool, edit effort: Effort) -> Bool {
+  require number.digits.size >= 1
+  claim if @question is none { succeeds }
+  claim if succeeds { result == @all_answer_spec(number, answer) }
 
+  if (@best().scheme.check_of(number.digits) == number.check) != answer { return false }
+
+  // Once no question is left, the best scheme speaks for them all.
+  if @question is none { return true }
   for each in @families {
-    if each.can_answer(number, answer, edit effort) { return true }
+    if each.can_answer(number, not answer, edit effort) { return false }
   }
 
-  false
+  true
+}
+
+spec fn Findings.all_answer_spec(self, number: Identifier, answer: Bool) -> Bool {
+  every scheme: Scheme {
+    if @has(scheme) { scheme.passes(number) == answer }
+  }
 }
 
 // The indexes of the good examples that aren't valid, in order. Unlike a candidate's exceptions,
@@ -435,7 +448,10 @@ pub fn Findings.doubtful(self) -> List<Int> fails TooHard {
     invariant every done in 0..at { doubtful.has(done) != @all_accept(good[done]) }
     invariant every each in doubtful { 0 <= each < at }
 
-    if identifier.parse(text) is some(number) and @is_valid(number, edit effort) { continue }
+    if identifier.parse(text) is some(number) and @all_answer(number, true, edit effort) {
+      continue
+    }
+
     doubtful.push(at)
   }
 
@@ -467,7 +483,7 @@ pub fn Findings.corrections(self, text: Str) -> List<Text> fails TooHard {
 
   number = identifier.parse(text) else return []
   var effort = Effort(@max_steps)
-  if @is_valid(number, edit effort) { return [] }
+  if @all_answer(number, true, edit effort) { return [] }
 
   proof identifier.parse_keeps_characters(text, number)
   valid = @valid_near(number, edit effort)
@@ -498,7 +514,8 @@ fn Findings.valid_near(self, number: Identifier, edit effort: Effort) -> List<Id
   claim if @question is none { succeeds }
   claim if succeeds {
     every near: Identifier {
-      result.has(near) == (is_slip(number.characters(), near.characters()) and @all_pass(near))
+      result.has(near)
+        == (is_slip(number.characters(), near.characters()) and @all_answer_spec(near, true))
     }
   }
 
@@ -506,29 +523,13 @@ fn Findings.valid_near(self, number: Identifier, edit effort: Effort) -> List<Id
   var valid = List<Identifier>()
   for at, near in likely {
     invariant every other: Identifier {
-      valid.has(other) == (likely[..at].has(other) and @all_pass(other))
+      valid.has(other) == (likely[..at].has(other) and @all_answer_spec(other, true))
     }
 
-    if @is_valid(near, edit effort) { valid.push(near) }
+    if @all_answer(near, true, edit effort) { valid.push(near) }
   }
 
   valid
-}
-
-// While a question is left, the best scheme also accepts undecided numbers, which aren't valid.
-fn Findings.is_valid(self, number: Identifier, edit effort: Effort) -> Bool {
-  require number.digits.size >= 1
-  claim if @question is none { succeeds }
-  claim if succeeds { result == @all_pass(number) }
-
-  @best().scheme.check_of(number.digits) == number.check
-    and (@question is none or not @can_answer(number, false, edit effort))
-}
-
-spec fn Findings.all_pass(self, number: Identifier) -> Bool {
-  every scheme: Scheme {
-    if @has(scheme) { scheme.passes(number) }
-  }
 }
 
 // Every cycle of multipliers of this length, for Options.folds. There are 9^period of them.

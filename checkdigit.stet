@@ -182,61 +182,18 @@ pub fn infer(
     (fails InferError.unreadable_confirmed(at)) == is_first_unreadable(at, confirmed)
   }
 
-  if unreadable_indexes(confirmed).first() is some(at) { fail InferError.unreadable_confirmed(at) }
+  if first_unreadable(confirmed) is some(at) { fail InferError.unreadable_confirmed(at) }
   if options.lengths_differ() { fail InferError.lengths_differ }
   if confirmed.is_empty() and good.size <= options.max_mistyped { fail InferError.too_few_examples }
 
-  // No scheme accepts text that isn't an identifier, so a good example like that is mistyped.
-  readable = good.filter_map(text => identifier.parse(text))
-  readable_bad = bad.filter_map(text => identifier.parse(text))
-  readable_confirmed = confirmed.filter_map(text => identifier.parse(text))
-  prove every text in confirmed { identifier.is_identifier(text) }
-  prove readable_confirmed.size == confirmed.size
-  prove (good + confirmed).filter_map(text => identifier.parse(text))
-    == readable + readable_confirmed
-  prove every scheme: Scheme {
-    scheme.accepts_all(confirmed) == (scheme.misses(readable_confirmed) == 0)
-  } by {
-    rejected_texts(scheme, confirmed)
-    prove scheme.accepts_all(confirmed)
-      == (confirmed.count(text => not scheme.accepts_spec(text)) == 0)
-  }
-
-  spare = Size.of(options.max_mistyped - (good.size - readable.size)) else {
-    at = good.find_where(text => identifier.parse(text) is none) else panic("one is unreadable")
-    fail InferError.unreadable(at)
-  }
-
-  evidence = Evidence { good: readable, bad: readable_bad, confirmed: readable_confirmed, spare }
-  prove every scheme: Scheme {
-    evidence.admits(scheme)
-      == (scheme.fits(good, bad, options.max_mistyped) and scheme.accepts_all(confirmed))
-  } by {
-    rejected_texts(scheme, good)
-    rejected_texts(scheme, bad)
-  }
+  evidence = Evidence.read(good, bad, options.max_mistyped, confirmed)
+    else fail InferError.unreadable(first_unreadable(good) else panic("one is unreadable"))
 
   var effort = Effort(options.max_steps)
   families = survivors.find(evidence, options, edit effort)
   if families.is_empty() { fail InferError.nothing_fits }
 
-  var candidates =
-    families.map(each => candidate_for(each, good, bad, options.max_mistyped, confirmed))
-  prove every scheme: Scheme {
-    if survives(scheme, families) { is_listed(scheme, candidates) }
-  } by {
-    prove every at, each in families {
-      if each.has(scheme) {
-        scheme.agrees_with(candidates[at].scheme, candidates[at].undetermined)
-      }
-    }
-  }
-
-  candidates.sort_by(each => each.rank(good))
-  prove every scheme: Scheme {
-    if survives(scheme, families) { is_listed(scheme, candidates) }
-  }
-
+  candidates = ranked_candidates(families, good, bad, options.max_mistyped, confirmed)
   Findings {
     candidates,
     undetermined: undetermined_positions(candidates),
@@ -248,10 +205,11 @@ pub fn infer(
   }
 }
 
-fn unreadable_indexes(texts: [Text]) -> List<Int> {
-  claim lists_unreadable(result, texts)
+fn first_unreadable(texts: [Text]) -> Int? {
+  claim every at: Int { (result == at) == is_first_unreadable(at, texts) }
+  claim (result is none) == every text in texts { identifier.is_identifier(text) }
 
-  List.filled_by(texts.size, at => at).filter(at => identifier.parse(texts[at]) is none)
+  texts.find_where(text => identifier.parse(text) is none)
 }
 
 spec fn is_first_unreadable(at: Int, texts: [Text]) -> Bool {
@@ -260,10 +218,51 @@ spec fn is_first_unreadable(at: Int, texts: [Text]) -> Bool {
     and every text in texts[..at] { identifier.is_identifier(text) }
 }
 
+fn unreadable_indexes(texts: [Text]) -> List<Int> {
+  claim lists_unreadable(result, texts)
+
+  List.filled_by(texts.size, at => at).filter(at => identifier.parse(texts[at]) is none)
+}
+
 spec fn lists_unreadable(indexes: [Int], texts: [Text]) -> Bool {
   (every at, text in texts { indexes.has(at) != identifier.is_identifier(text) })
     and (every at in indexes { 0 <= at < texts.size })
     and every i in 1..indexes.size { indexes[i - 1] < indexes[i] }
+}
+
+// One for each family, likeliest first.
+fn ranked_candidates(
+  families: [Family],
+  good: [Text],
+  bad: [Text],
+  max_mistyped: Size,
+  confirmed: [Text],
+) -> List<Candidate> {
+  claim result.size == families.size
+  claim every found in result {
+    survives(found.scheme, families)
+      and found.fits(good, bad, max_mistyped)
+      and found.scheme.accepts_all(confirmed)
+      and found.doubts_constant_positions(good + confirmed)
+  }
+
+  claim every scheme: Scheme {
+    if survives(scheme, families) { is_listed(scheme, result) }
+  }
+
+  var candidates = families.map(each => candidate_for(each, good, bad, max_mistyped, confirmed))
+  prove every scheme: Scheme {
+    if survives(scheme, families) { is_listed(scheme, candidates) }
+  } by {
+    prove every at, each in families {
+      if each.has(scheme) {
+        scheme.agrees_with(candidates[at].scheme, candidates[at].undetermined)
+      }
+    }
+  }
+
+  candidates.sort_by(each => each.rank(good))
+  candidates
 }
 
 fn candidate_for(
@@ -281,17 +280,6 @@ fn candidate_for(
   }
 
   Candidate.checked(schemes.best(), schemes.disputed(), good, bad, max_mistyped, confirmed)
-}
-
-proof fn rejected_texts(scheme: Scheme, texts: [Text]) {
-  decreases texts.size
-
-  spec numbers = texts.filter_map(text => identifier.parse(text))
-
-  claim texts.count(text => not scheme.accepts_spec(text))
-    == texts.size - numbers.size + scheme.misses(numbers)
-
-  if texts.size > 0 { rejected_texts(scheme, texts[..texts.size - 1]) }
 }
 
 // Sets the best candidate against the others, and then against other guesses for the weights.

@@ -32,6 +32,50 @@ pub spec fn all_match(numbers: [Identifier], formats: Formats?) -> Bool {
   every number in numbers { matches_any_spec(number.digits, formats) }
 }
 
+// No scheme accepts text that isn't an identifier, so a good example like that is mistyped. Returns
+// none if there are more of those than may be.
+pub fn Evidence.read(
+  good: [Text],
+  bad: [Text],
+  max_mistyped: Size,
+  confirmed: [Text],
+) -> Evidence? {
+  proved require every text in confirmed { identifier.is_identifier(text) }
+  claim every scheme: Scheme {
+    (result is some(evidence) and evidence.admits(scheme))
+      == (scheme.fits(good, bad, max_mistyped) and scheme.accepts_all(confirmed))
+  }
+
+  claim if result is some(evidence) {
+    evidence.good + evidence.confirmed
+      == (good + confirmed).filter_map(text => identifier.parse(text))
+  }
+
+  readable = good.filter_map(text => identifier.parse(text))
+  readable_bad = bad.filter_map(text => identifier.parse(text))
+  readable_confirmed = confirmed.filter_map(text => identifier.parse(text))
+  prove readable_confirmed.size == confirmed.size
+  prove every scheme: Scheme {
+    scheme.accepts_all(confirmed) == (scheme.misses(readable_confirmed) == 0)
+  } by {
+    rejected_texts(scheme, confirmed)
+    prove scheme.accepts_all(confirmed)
+      == (confirmed.count(text => not scheme.accepts_spec(text)) == 0)
+  }
+
+  prove every scheme: Scheme {
+    scheme.fits(good, bad, max_mistyped)
+      == (good.size - readable.size + scheme.misses(readable) <= max_mistyped
+        and scheme.misses(readable_bad) == readable_bad.size)
+  } by {
+    rejected_texts(scheme, good)
+    rejected_texts(scheme, bad)
+  }
+
+  spare = try Size.of(max_mistyped - (good.size - readable.size))
+  Evidence { good: readable, bad: readable_bad, confirmed: readable_confirmed, spare }
+}
+
 // Every scheme rejects an example of a length or a format that wasn't stated, so this leaves it out
 // before it costs any steps. Returns none if that already shows that nothing fits.
 pub fn Evidence.only_stated(self, counts: DigitCounts?, formats: Formats?) -> Evidence? {

@@ -1,6 +1,18 @@
-// Why reordering the examples, or leaving out those that weren't stated, changes no fit.
+// Why reading the examples, leaving out those that weren't stated and reordering them changes no
+// fit.
 
 part of evidence
+
+proof fn rejected_texts(scheme: Scheme, texts: [Text]) {
+  decreases texts.size
+
+  spec numbers = texts.filter_map(text => identifier.parse(text))
+
+  claim texts.count(text => not scheme.accepts_spec(text))
+    == texts.size - numbers.size + scheme.misses(numbers)
+
+  if texts.size > 0 { rejected_texts(scheme, texts[..texts.size - 1]) }
+}
 
 proof fn permutation_keeps_misses(scheme: Scheme, a: [Identifier], b: [Identifier]) {
   require is_permutation(a, b)

@@ -119,6 +119,10 @@ fn Solutions.fewest_broken(self, edit effort: Effort) -> List<u8> {
   proved require every sample in @samples { @has(sample) }
   claim if succeeds { @has(result) }
 
+  // Planning a sweep takes a pass over the conditions for each generator. The search takes at most
+  // one round for each condition that the sample breaks, and a round with few to spare is quick. So
+  // unless those outnumber the generators, the plan would probably cost more than it could save.
+  // That's a rule of thumb, which never affects how few are broken, but may affect which are.
   are_many_broken = @narrowed.broken_count(@samples[0]) > @narrowed.space.generators.size
   if are_many_broken and Sweep.plan(@narrowed, effort.left() / 2, edit effort) is some(sweep) {
     var trial = Effort(min(max(sweep.steps, min_trial_steps), effort.left() / 2))

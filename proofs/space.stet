@@ -30,10 +30,10 @@ proof fn cancels(a: Int, b: Int, added: Int, m: Modulus) {
   claim a == b
 }
 
-// With m = period × step, multiplying by the period keeps just the remainder modulo the step.
-pub proof fn scaled_remainder(n: Int, period: Int, step: Int, m: Modulus) {
-  require n >= 0, period > 0, step > 0, period * step == m
-  claim period * n % m == period * (n % step)
+// If m is the product of two factors, multiplying by one keeps just the remainder modulo the other.
+pub proof fn scaled_remainder(n: Int, factor: Int, cofactor: Int, m: Modulus) {
+  require n >= 0, factor > 0, cofactor > 0, factor * cofactor == m
+  claim factor * n % m == factor * (n % cofactor)
 }
 
 spec data Bezout { gcd: Int, x: Int, y: Int }

@@ -1,5 +1,6 @@
-// Times searches of several shapes that run into the default max_steps, which README.md says is at
-// most 30 seconds of work. It takes about a minute: `stet build slow/limit.stet && tmp/limit`.
+// Times searches of several shapes that run into the default max_steps. README.md only says that
+// most end within 30 seconds, but each of these must. It takes about a minute:
+// `stet build slow/limit.stet && tmp/limit`.
 import checkdigit { Modulus, Options }
 import random
 import /fixtures/digits { random_digits }
@@ -34,6 +35,6 @@ fn main() {
 
     time = Clock.monotonic() - start
     Console.print("{shape.name} gave up after {time}")
-    if time > 30s { panic("that's longer than README.md says") }
+    if time > 30s { panic("these shapes should give up within 30 seconds") }
   }
 }

@@ -1,6 +1,6 @@
 // Times searches of random shapes, to find work that max_steps doesn't count. Each gets a fiftieth
 // of the default limit, so it should end in a fiftieth of README.md's time for its kind. It takes
-// about eight minutes: `stet build slow/step_time.stet && tmp/step_time`.
+// up to a quarter of an hour: `stet build slow/step_time.stet && tmp/step_time`.
 import checkdigit { Format, Modulus, Options, all_folds }
 import random
 import /fixtures/issuers { with_routing_check }

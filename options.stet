@@ -94,6 +94,17 @@ internal spec fn Options.are_kept_by(self, scheme: Scheme) -> Bool {
     })
 }
 
+// A scheme keeps the options if it has their counts and formats, and a range that spans the counts.
+internal proof fn takes_what_is_stated(scheme: Scheme, options: Options) {
+  require not options.lengths_differ_spec()
+  require scheme.digit_counts == options.digit_counts(), scheme.formats == options.stated_formats()
+  require if scheme.digit_counts is some(counts) {
+    scheme.min_digits == counts[0] and scheme.terms.size == counts[counts.size - 1]
+  }
+
+  claim options.are_kept_by(scheme)
+}
+
 // Whether the number has a stated length and a stated format, as far as any are stated.
 internal fn is_stated(number: Identifier, counts: DigitCounts?, formats: Formats?) -> Bool {
   claim never panics

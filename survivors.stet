@@ -7,7 +7,7 @@ import ./evidence { Evidence }
 import ./family { Family }
 import ./formats { Formats }
 import ./identifier { Digit, Identifier }
-import ./options { Options }
+import ./options { Options, takes_what_is_stated }
 import ./scheme { CheckTable, DigitCounts, Scheme, Term }
 import ./search { Effort }
 import ./tried {
@@ -132,7 +132,14 @@ fn families_with_tables(
         }
       }
 
-      families.append(families_with_layout(layout, formats, promising, evidence, edit effort))
+      found = families_with_layout(layout, formats, promising, evidence, edit effort)
+      prove every scheme: Scheme {
+        if layout_of(scheme) == layout and scheme.formats == formats { options.are_kept_by(scheme) }
+      } by {
+        takes_what_is_stated(scheme, options)
+      }
+
+      families.append(found)
     }
   }
 

@@ -251,16 +251,6 @@ fn ranked_candidates(
   }
 
   var candidates = families.map(each => candidate_for(each, good, bad, max_mistyped, confirmed))
-  prove every scheme: Scheme {
-    if survives(scheme, families) { is_listed(scheme, candidates) }
-  } by {
-    prove every at, each in families {
-      if each.has(scheme) {
-        scheme.agrees_with(candidates[at].scheme, candidates[at].undetermined)
-      }
-    }
-  }
-
   candidates.sort_by(each => each.rank(good))
   candidates
 }

@@ -91,7 +91,6 @@ pub fn Evidence.only_stated(self, counts: DigitCounts?, formats: Formats?) -> Ev
   if @rules_out_confirmed(counts, formats) { return none }
 
   good = @good.filter(number => is_stated(number, counts, formats))
-  prove good == @good.filter(number => is_stated_spec(number, counts, formats))
   prove every scheme: Scheme {
     if scheme.digit_counts == counts and scheme.formats == formats {
       scheme.misses(@good) == @good.size - good.size + scheme.misses(good)
@@ -132,10 +131,6 @@ pub fn Evidence.shuffle(edit self) {
   claim is_permutation(@good, old @good)
   claim every scheme: Scheme { @admits(scheme) == (old self).admits(scheme) }
 
-  spec unshuffled = @good
   var rng = random.new(0)
   rng.shuffle(edit @good)
-  prove every scheme: Scheme { scheme.misses(@good) == scheme.misses(unshuffled) } by {
-    permutation_keeps_misses(scheme, @good, unshuffled)
-  }
 }

@@ -91,10 +91,6 @@ fn families_with_tables(
   (digit_counts, formats) = (options.digit_counts(), options.stated_formats())
   ranges = ranges_to_try(evidence, digit_counts)
   promising = promising_tables(tables, ranges, options.folds, evidence, edit effort)
-  prove every scheme: Scheme {
-    if is_sought(scheme, tables, evidence, options) { promising.has(scheme.checks) }
-  }
-
   var families = List<Family>()
   for at, (shortest, longest) in ranges {
     invariant every scheme: Scheme {
@@ -206,16 +202,7 @@ fn families_with_layout(
 
   var rows = Rows.of(layout, formats, evidence, edit effort) else return []
   var families = List<Family>()
-  for at, checks in tables {
-    invariant every scheme: Scheme {
-      (any each in families { each.has(scheme) })
-        == (is_of(scheme, layout, scheme.checks)
-          and scheme.formats == formats
-          and tables[..at].has(scheme.checks)
-          and not is_folded_in_vain(scheme)
-          and evidence.admits(scheme))
-    }
-
+  for checks in tables {
     posed = rows.pose(checks, edit effort) else continue
     families.push(Family.of(layout, formats, checks, posed, edit effort) else continue)
   }

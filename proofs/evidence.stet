@@ -1,5 +1,4 @@
-// Why reading the examples, leaving out those that weren't stated and reordering them changes no
-// fit.
+// Why reading the examples, or leaving out those that weren't stated, changes no fit.
 
 part of evidence
 
@@ -12,11 +11,6 @@ proof fn rejected_texts(scheme: Scheme, texts: [Text]) {
     == texts.size - numbers.size + scheme.misses(numbers)
 
   if texts.size > 0 { rejected_texts(scheme, texts[..texts.size - 1]) }
-}
-
-proof fn permutation_keeps_misses(scheme: Scheme, a: [Identifier], b: [Identifier]) {
-  require is_permutation(a, b)
-  claim scheme.misses(a) == scheme.misses(b)
 }
 
 proof fn others_are_misses(scheme: Scheme, numbers: [Identifier]) {

@@ -1,54 +1,116 @@
 # checkdigit
-Works out which weighted-sum check digit schemes fit a set of known good identifiers, and says what
-further example would separate them. Use it when you have the account numbers but the formula is lost.
+This Stet package is for when you have a list of account numbers that end in a check digit, but the formula
+for that digit is lost. It works out which weighted-sum formulas fit your numbers, even if a few of them are
+mistyped. It then tells you which numbers to look up to settle the rest, and which of your records are wrong.
 
-Add it to a Stet project with `stet add DIR local/checkdigit`, where DIR is this folder.
-
+## From a list of numbers to clean records
+Create a project and add the package, where DIR is the path of this folder:
+```
+stet new accounts tool empty
+cd accounts
+stet add DIR local/checkdigit
+```
+Put this in src/main.stet:
 ```stet
 import local/checkdigit { Options }
 
-fn main() {
-  good: List<Text> = [
-    "46531597", "42678531", "47778209", "43759512", "48338208", "47239858", "49882302", "48823883",
-    "47758399", "46830746", "49671276", "45557879", "40304148", "48811688", "44882406", "48136516",
-  ]
-  bad: List<Text> = ["46531590"]
-  confirmed = List<Text>()  // The numbers that you've looked up, and found to be good.
+const accounts: List<Text> = [
+  "4653-1597", "4267-8531", "4777-8209", "4375-9512", "4833-8208", "4723-9858",
+  "4988-2302", "4882-3883", "4775-8399", "4683-0746", "4967-1276", "4555-7879",
+  "4030-4148", "4881-1688", "4488-2406", "4813-6516", "4989-1816", "4261-1505",
+  "4680-4992", "4054-3729", "4944-6625", "4164-4706", "4118-7056", "4389-8532",
+]
 
-  findings = checkdigit.infer(good, bad, Options { max_mistyped: 1 }, confirmed)
-  Console.print("{findings.best()}")
-  Console.print("{findings.verdict("41234567")} {findings.verdict("51234560")}")
-  if findings.question is some(question) { Console.print("Is {question.identifier} good?") }
-  for at in findings.unreadable_bad { Console.print("Bad example {at} wasn't read") }
+// This stands in for your way to find out if a check is right, such as trying the old system.
+fn has_right_check(number: Str) -> Bool {
+  weights = [7, 3, 1, 7, 3, 1, 7, 1]
+  List.filled_by(8, at => weights[at] * Int(number[at] - '0')).sum() % 10 == 0
+}
+
+fn main() {
+  // 1. Infer the formula. Allow for more mistyped accounts than you expect.
+  options = Options { max_mistyped: 3, lengths: [8] }
+  var bad = List<Text>(), confirmed = List<Text>()
+  var findings = checkdigit.infer(accounts, bad, options, confirmed)
+  Console.print("Best guess: {findings.best()}")
+  Console.print("5123-4560 is {findings.verdict("5123-4560")}")
+
+  // 2. Answer the questions, until every number is decided.
+  while findings.question is some(question) {
+    is_right = has_right_check(question.identifier)
+    Console.print("Is {question.identifier} right? {if is_right { "Yes" } else { "No" }}")
+    if is_right { confirmed.push(question.identifier) } else { bad.push(question.identifier) }
+    findings = checkdigit.infer(accounts, bad, options, confirmed)
+  }
+
+  Console.print("Formula: {findings.best().scheme}")
+  Console.print("5123-4560 is {findings.verdict("5123-4560")}")
+
+  // 3. Clean the records.
+  for at in findings.doubtful() {
+    Console.print("{accounts[at]} is mistyped, and may be one of these:")
+    Console.print(findings.corrections(accounts[at]).join(" "))
+  }
 }
 ```
-It prints:
+Then `stet run src/main.stet` prints:
 ```
-(2 - 3×d1 - d2 - 7×d3 - 3×d4 - d5 - 7×d6) mod 10, for 7 digits; weights guessed: d0; exceptions: [9]
-valid undecided
-Is 06531597 good?
+Best guess: (2 - 3×d1 - d2 - 7×d3 - 3×d4 - d5 - 7×d6) mod 10, for 7 digits; weights guessed: d0; exceptions: [9]
+5123-4560 is undecided
+Is 06531597 right? No
+Is 06531591 right? No
+Is 56531598 right? No
+Is 06531593 right? No
+Is 06531595 right? Yes
+Is 76531591 right? No
+Formula: (-7×d0 - 3×d1 - d2 - 7×d3 - 3×d4 - d5 - 7×d6) mod 10, for 7 digits
+5123-4560 is valid
+4683-0746 is mistyped, and may be one of these:
+44830746 46230746 46830146 46830740 46830766 46837046 46838746 46850746 48630746 66830746
 ```
-Every example begins with 4, so that digit's weight is unknown, and so is the verdict on a number that
-begins with 5. Look the question's number up, add it to `confirmed` for a yes or to `bad` for a no, and
-call `infer` again. demo/main.stet does that until no question is left.
+1. **Infer the formula.** The digits are d0, d1 and so on, from the left. Every account begins with 4, so the
+   weight of d0 is only a guess, and a number that begins with 5 is undecided. The guess rejects the account
+   at index 9, and lists it as an exception.
+2. **Answer the questions.** Each is a number on which the remaining formulas disagree. Add it to
+   `confirmed` for a yes or to `bad` for a no, and call `infer` again. When none is left, the best
+   candidate's scheme is a validator that you can keep.
+3. **Clean the records.** `doubtful()` lists the accounts that aren't valid, and `corrections` lists the valid
+   numbers that are one slip away. There are usually several, so compare them with your other records.
 
-**A number that was merely never issued isn't a bad example.** A bad one has a wrong check. If you list
-an unused number whose check is right, you rule out the real formula, and may get a wrong one or none. So
-only answer no if the formula rejects the number, and not because there's no such account.
+**An unused account isn't a bad example.** Only answer no if the formula rejects the number, and not because
+there's no such account. If you list an unused number whose check is right, you rule out the real formula,
+and may get a wrong one or none.
 
-If you know that every number begins with 4, say so. Import `Format` too, and write:
-```stet
-  options = Options { max_mistyped: 1, formats: [Format("4###-###?")] }
-  findings = checkdigit.infer(good, bad, options, confirmed)
-```
-Now it prints no question:
-```
-(2 - 3×d1 - d2 - 7×d3 - 3×d4 - d5 - 7×d6) mod 10, for 7 digits, matching 4######?; weights guessed: d0; exceptions: [9]
-valid invalid
-```
+If you know that every account begins with 4, say so. Import `Format` too, and write
+`formats: [Format("4###-###?")]` in place of the lengths. There's then no question to answer, and 5123-4560
+is invalid. demo/main.stet does the same job with two formats.
 
-## What you get
-`infer(good, bad = [], options = Options {}, confirmed = [])` returns `Findings`.
+## What's proved and what's only tested
+A *scheme* is one formula with all of its weights, and it *survives* while the package holds it possible.
+These are proved for every call that returns:
+- Every scheme that you're given rejects your bad examples and accepts your confirmed ones. It accepts your
+  good ones too, apart from at most `max_mistyped`, which each candidate lists.
+- A number is only called valid or invalid if all the surviving schemes agree about it. When no question is
+  left, no number is undecided.
+- A position that never varies is never given a certain weight.
+- The doubtful examples are exactly those that aren't valid. The corrections of an identifier that isn't valid
+  are exactly the valid numbers one slip away.
+- If the real formula is among those tried, and fits what you said, then it survives. So no verdict, certain
+  weight or correction contradicts it.
+
+The last of those depends on you. If the real formula isn't tried, a few examples may fit another by
+chance, and its verdicts can be wrong even with no question left. The same can happen if more examples are
+mistyped than you allowed.
+
+Each question is checked, on every call, to separate two surviving schemes. It's only tested that a call ends
+without a panic, that ordinary lists aren't too hard to solve, that the likeliest candidate comes first, and
+that formats, printed formulas and JSON come out right. [The guarantees in full](#the-guarantees-in-full)
+come after the reference and the limits.
+
+## Reference
+### What `infer` returns
+`infer(good, bad = [], options = Options {}, confirmed = [])` returns `Findings`. A good example is a
+number that you believe is right, and a bad one is a number that the formula rejects.
 
 | | What it is |
 |-|-|
@@ -80,18 +142,9 @@ question.
 - `:unreadable(index)`, if more good examples aren't identifiers than may be mistyped
 - `:nothing_fits`, as when a confirmed example is also bad, or isn't of a stated length or format
 
-It, `verdict`, `doubtful` and `corrections` fail with `TooHard` if they need more than `max_steps`.
+`infer`, `verdict`, `doubtful` and `corrections` fail with `TooHard` if they need more than `max_steps`.
 
-## Cleaning your records
-```stet
-  for at in findings.doubtful() {
-    Console.print("{good[at]}: {findings.corrections(good[at]).join(" ")}")
-  }
-```
-With either of the findings above, that prints:
-```
-46830746: 44830746 46230746 46830146 46830740 46830766 46837046 46838746 46850746 48630746
-```
+### Doubtful examples and corrections
 **Go by `doubtful()`, and not by a candidate's `exceptions`.** Guessed weights often let a scheme accept a
 slip in a shared prefix. The doubtful examples include those that are `:undecided` or unreadable, so
 some may be right, and there may be more of them than `max_mistyped`. Answering the questions settles them,
@@ -114,7 +167,7 @@ two slips. So compare them with your records.
 
 The time grows with the square of the number's length, and is some 10 ms for 3,000 digits.
 
-## What it tries
+### What it tries
 An identifier is digits and then one check, which is a digit or a letter of either case. These
 characters are ignored, and no others:
 - whitespace of any kind, `-`, `.` and `/`
@@ -131,6 +184,21 @@ are returned as 9 and 7, and printed as `-d0 - 3×d1`. If lengths differ, the we
 both ends. Verdicts are only about the variations that were tried, which leave out schemes such as
 Verhoeff's, Damm's and those with two check digits.
 
+Text that isn't an identifier is `:invalid`. **A bad example like that is no error, and rules nothing
+out,** so the number that was meant may still be valid. Look at `unreadable_bad`, and mend those that it
+lists.
+
+Some formulas skip every number whose sum leaves a certain remainder, and that remainder is *never issued*.
+Such a number has no right check, so it's a bad example whatever it ends in. Each modulus is tried with these
+ways to write its remainders:
+
+| Modulus | Special remainders |
+|-|-|
+| below 10 | 0 may be written as the modulus. |
+| 11 | 10 may be never issued, any digit, X, or a letter that ends a good or confirmed example. If it's written as 0, then 0 may be any digit. |
+| above 11 | Those from 10 up may be never issued, their last digit, all 0, or letters from A. |
+
+### Lengths and formats
 **State `lengths` if you know them.** Every scheme then takes exactly those, even one that no example
 has. A number of another length is `:invalid`, and is never the question. A good example of another
 length is an exception, and counts toward `max_mistyped`. The printed formula and a scheme's
@@ -159,32 +227,32 @@ their order and repeats change no verdict.
 - A position that never varies stays undetermined, even if a format fixes it.
 - A scheme's printed formula and its JSON keep its formats.
 
-Text that isn't an identifier is `:invalid`. **A bad example like that is no error, and rules nothing
-out,** so the number that was meant may still be valid. Look at `unreadable_bad`, and mend those that it
-lists.
-
+### Options
 | Option | Default | |
 |-|-|-|
 | `max_mistyped` | 0 | How many good examples may be wrong, in any way. |
 | `lengths` | none | The only lengths that exist, counting the check and no ignored characters. Order and repeats don't matter. Each is a `Length`, which refuses a number below 2. |
 | `formats` | none | Every number that exists matches one of these. |
-| `moduli` | 2 to 13 | Up to 36. Each is tried with the special remainders below. |
-| `check_tables` | none | More ways to write remainders, such as `"TRWAGMYFPDXBNJZSQVHLCKE"` for modulus 23. A `-` marks one that's never issued. |
+| `moduli` | 2 to 13 | Up to 36. Each is tried with the special remainders above. |
+| `check_tables` | none | More ways to write remainders, such as `"TRWAGMYFPDXBNJZSQVHLCKE"` for modulus 23. A `-` marks a remainder that's never issued. |
 | `folds` | `[[2, 1], [1, 2]]` | Cycles of multipliers, tried as well as no folding. These are Luhn's. `all_folds(3)` is every cycle of three. |
-| `max_steps` | 10 billion | Ends a search within the times below, and most within 30 seconds. Reading the examples and matching them to formats, checking the candidates against them, comparing schemes for the question and trying each slip for corrections are extra. |
+| `max_steps` | 10 billion | Ends a search within the times under Limits, and most within 30 seconds. Reading the examples and matching them to formats, checking the candidates against them, comparing schemes for the question and trying each slip for corrections are extra. |
 
-| A search that uses all of the default `max_steps` | Ends within |
-|-|-|
-| if the numbers share 10 digits or more that no format fixes | 120 seconds |
-| otherwise, with formats or without | 90 seconds |
+## Limits
+### Answers that can mislead
+- **Set `max_mistyped` well above the least at which something fits.** If you only raise it until something
+  fits, a slip can be `:valid`, and weights can be certain but wrong. With 50 slips among 5,000 cards that share
+  a prefix, nothing fits at 20. At 21 a slip in the first digit is valid, and at 25 all 50 are doubtful.
+- **A check letter other than X is never guessed for modulus 11.** It's only tried if a good or confirmed
+  example ends in it, or if `check_tables` has it. So if none of your Chilean numbers ends in K, every one
+  that does is `:invalid`, until you confirm one or add the table `"0123456789K"`.
+- **One slip among a few numbers of a rare length can make them all exceptions,** unless you state `lengths`.
+  The best candidate then leaves that length out.
+- **If modulus 20 is tried too, a formula modulo 10 survives twice,** once under each modulus. The findings
+  then call no weight certain, even with no question left. The best candidate's own `weights()` still has them.
 
-| Modulus | Special remainders |
-|-|-|
-| below 10 | 0 may be written as the modulus. |
-| 11 | 10 may be never issued, any digit, X, or a letter that ends a good example. If it's written as 0, then 0 may be any digit. |
-| above 11 | Those from 10 up may be never issued, their last digit, all 0, or letters from A. |
-
-**How many examples?** Some 15 more than there are digits usually settle the weights, and it's quick
+### Time and size
+Some 15 more examples than there are digits usually settle the weights, and it's quick
 if you have that many for each mistyped one. 5,000 card numbers with 50 slips take under half a second.
 A prefix that a format fixes needs no examples of its own, however long it is. 3,000 numbers under 300
 formats with a prefix of 16 digits take well under two seconds. With no lengths stated, 5,000 cards with
@@ -207,7 +275,15 @@ Expect `TooHard` if:
 - no lengths are stated, and there are a million examples with any of a wrong length, or 100,000 with 20
   wrong lengths. A sample of them will do.
 
-## What's proved, checked and tested
+You may also get `TooHard` for 100,000 numbers modulo 11 that share a prefix of 12 digits, with 1,000 slips of
+mixed kinds. Two of four such lists gave it, and each took about a second with `lengths` stated.
+
+| A search that uses all of the default `max_steps` | Ends within |
+|-|-|
+| if the numbers share 10 digits or more that no format fixes | 120 seconds |
+| otherwise, with formats or without | 90 seconds |
+
+## The guarantees in full
 These words are used below:
 - A scheme *fits* if it accepts every confirmed example, and rejects every bad one and at most
   `max_mistyped` good ones.
@@ -218,11 +294,7 @@ These words are used below:
 - It *survives* if the findings still hold it possible. Each value of an undetermined weight makes another
   survivor, so there are often far more survivors than candidates.
 
-The proofs don't say that a search finishes within `max_steps`. Nor do they say that your real formula is
-among those tried. If it isn't, a few examples may fit another by chance, and its verdicts can be wrong
-even with no question left.
-
-Proved, for every call that returns:
+These are proved, for every call that returns:
 - A scheme accepts a text exactly when it's an identifier as described above, of a length and a
   format that the scheme takes, and its check is the formula's. `check_for` returns that same check.
 - Every survivor fits, and every tried scheme that fits survives. If a tried scheme fits, `infer` can
@@ -255,17 +327,17 @@ Proved, for every call that returns:
 - `unreadable_bad` lists exactly the bad examples that aren't identifiers, in order.
 - `infer` fails with `:unreadable_confirmed`, `:lengths_differ` or `:too_few_examples` exactly as described above.
 
-Checked on every call, so that a fault would panic and not give a wrong answer:
+These are checked on every call, so that a fault would panic and not give a wrong answer:
 - A question's identifier is accepted by one of its schemes and rejected by the other. Since both
   survive, it's never a bad or a confirmed example, or of a length or a format that wasn't stated.
 - Where many examples are mistyped, a method that isn't proved may guess a candidate's weights. Its guess
   is checked to be a survivor.
 - Each candidate is also run on all the examples, and lists at most `max_mistyped` exceptions.
 
-Only tested, mostly against 14 formulas written out separately and a model that tries every scheme. The
-model covers two digits with the default options, and three with moduli 10 and 11 or small tables. With
-small tables it also draws stated lengths, formats and confirmed examples, and it draws formats of two
-digits for moduli 10 to 13.
+The rest are only tested, mostly against 14 formulas written out separately and a model that tries every
+scheme. The model covers two digits with the default options, and three with moduli 10 and 11 or small
+tables. With small tables it also draws stated lengths, formats and confirmed examples, and it draws formats
+of two digits for moduli 10 to 13.
 - A position is only undetermined if survivors disagree about it, or it doesn't vary in the examples
   that some candidate accepts.
 - Only tried variations survive. Each has one candidate, which has the fewest exceptions that it allows.
@@ -276,7 +348,8 @@ digits for moduli 10 to 13.
   bad one that matches no format, apart from the table that a new check letter adds.
 - A confirmed example that's also bad, or isn't of a stated length or format, gives `:nothing_fits` and
   never `TooHard`.
-- The order of the candidates, the printed formula and JSON, and how a format is read and written.
+- The candidates come in the order that NOTES.md gives. Formulas, JSON and formats are written correctly,
+  and JSON and formats are read back correctly.
 - `infer`, `verdict`, `doubtful` and `corrections` end without a panic, and ordinary examples don't need
   more than `max_steps`, even with long fixed prefixes, hundreds of formats, lines of wrong lengths or
   moduli up to 30. The programs in slow/ time that limit, and are run by hand.

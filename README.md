@@ -353,3 +353,29 @@ of two digits for moduli 10 to 13.
 - `infer`, `verdict`, `doubtful` and `corrections` end without a panic, and ordinary examples don't need
   more than `max_steps`, even with long fixed prefixes, hundreds of formats, lines of wrong lengths or
   moduli up to 30. The programs in slow/ time that limit, and are run by hand.
+
+## Working on the package
+A change has to pass `stet prove --thorough` and `stet test --thorough --scripts`, and keep the rules in NOTES.md.
+
+A call of `infer` goes through these files, in order:
+
+| File | What it does |
+|-|-|
+| checkdigit.stet | It refuses unusable input, ranks the candidates, and answers the caller's questions. |
+| evidence.stet | It reads the examples, and leaves out those of a length or a format that wasn't stated. |
+| survivors.stet | It walks through the variations that variations.stet lists. |
+| conditions.stet | It turns the examples into conditions on one variation's weights. |
+| search.stet, solutions.stet | They solve those conditions, and know nothing of identifiers. |
+| family.stet | It answers questions about the schemes that survive under one variation. |
+
+proved.stet states the laws that a user relies on, tried.stet says which schemes they cover, and proofs/ has
+the lemmas. A function whose name ends in `_spec` says what the one without that ending must return. The two
+are written separately on purpose, so don't make one call the other.
+
+| Tests | What goes there | How they're run |
+|-|-|-|
+| NAME.tests | These test NAME.stet from the inside. vectors.tests has the solver's brute-force helpers. | `stet test` |
+| tests/ | These call the package as a user does, with a file for each subject. model.tests compares it with the model in tests/model/. | `stet test` |
+| test/ | These scripts run full-size lists through an optimized build, and run the example above. | `stet test --scripts` |
+| slow/ | These programs time `max_steps`, which takes minutes. Run them after a change to the search. | By hand, as each says at its top |
+| fixtures/ | These make the numbers and mistakes that the three folders above share. They import nothing of the package's. | They're only imported. |

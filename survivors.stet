@@ -159,7 +159,9 @@ fn ranges_to_try(evidence: Evidence, stated: DigitCounts?) -> List<(Size, Size)>
 
   claim if stated is some(counts) { result == [(counts[0], counts[counts.size - 1])] }
   claim every scheme: Scheme {
-    if scheme.digit_counts == stated and is_range_tried(scheme, seen) and evidence.admits(scheme) {
+    if scheme.digit_counts == stated
+        and is_range_tried(scheme, seen)
+        and scheme.misses(seen) <= evidence.spare {
       result.has((scheme.min_digits, scheme.terms.size))
     }
   }
@@ -170,7 +172,9 @@ fn ranges_to_try(evidence: Evidence, stated: DigitCounts?) -> List<(Size, Size)>
     evidence.good.map(each => each.digits.size) + evidence.confirmed.map(each => each.digits.size)
   ranges = variations.length_ranges(lengths, evidence.spare)
   prove every scheme: Scheme {
-    if scheme.digit_counts is none and is_range_tried(scheme, seen) and evidence.admits(scheme) {
+    if scheme.digit_counts is none
+        and is_range_tried(scheme, seen)
+        and scheme.misses(seen) <= evidence.spare {
       ranges.has((scheme.min_digits, scheme.terms.size))
     }
   } by {
@@ -226,7 +230,8 @@ fn promising_tables(
       if tables.has(scheme.checks)
           and ranges.has((scheme.min_digits, scheme.terms.size))
           and is_open_ended(scheme, folds)
-          and evidence.admits(scheme) {
+          and scheme.misses(evidence.good) <= evidence.spare
+          and scheme.misses(evidence.confirmed) == 0 {
         result.has(scheme.checks)
       }
     }

@@ -3,8 +3,8 @@
 // `stet build slow/limit.stet && tmp/limit`.
 import checkdigit { Modulus, Options }
 import random
-import /fixtures/digits { random_digits }
-import /fixtures/issuers { with_routing_check }
+import ../fixtures/digits { random_digits }
+import ../fixtures/issuers { with_routing_check }
 
 // `digits` doesn't count the check.
 table Shape       | digits: Int | count: Int | max_mistyped: Size | only_modulus: Modulus? {

@@ -3,7 +3,7 @@
 // up to a quarter of an hour: `stet build slow/step_time.stet && tmp/step_time`.
 import checkdigit { Format, Modulus, Options, all_folds }
 import random
-import /fixtures/issuers { with_routing_check }
+import ../fixtures/issuers { with_routing_check }
 
 const share = 50
 

@@ -2,9 +2,9 @@
 // each must be solved within the default max_steps.
 import checkdigit { Options }
 import random
-import /fixtures/digits { random_digits }
-import /fixtures/issuers { with_eleven_check, with_luhn, with_routing_check }
-import /fixtures/mistakes { Slip }
+import ../fixtures/digits { random_digits }
+import ../fixtures/issuers { with_eleven_check, with_luhn, with_routing_check }
+import ../fixtures/mistakes { Slip }
 
 type Formula = luhn | routing | eleven
 

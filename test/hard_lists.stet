@@ -1,8 +1,8 @@
 // Infers schemes from lists that users have had trouble with, at their full size.
 import checkdigit { Findings, Format, Modulus, Options }
-import /fixtures/digits { leading_digits }
-import /fixtures/issuers { with_luhn }
-import /fixtures/samples { cards_of_one_bank, long_cards }
+import ../fixtures/digits { leading_digits }
+import ../fixtures/issuers { with_luhn }
+import ../fixtures/samples { cards_of_one_bank, long_cards }
 
 fn timed_infer(name: Str, good: [Text], options: Options) -> Findings {
   start = Clock.monotonic()

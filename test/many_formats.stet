@@ -1,8 +1,8 @@
 // Infers schemes under long fixed prefixes and hundreds of formats, which must all be quick.
 import checkdigit { Findings, Format, Options }
 import random
-import /fixtures/digits { random_digits }
-import /fixtures/issuers { with_luhn }
+import ../fixtures/digits { random_digits }
+import ../fixtures/issuers { with_luhn }
 
 // Each format is a prefix, a branch code and some free digits. The formats take turns at the
 // prefixes, and at the numbers of free digits.

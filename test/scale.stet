@@ -1,8 +1,8 @@
 // Infers a scheme from as many numbers as a company might inherit, with every kind of slip.
 import checkdigit { Findings, Options }
 import random
-import /fixtures/issuers { with_eleven_check }
-import /fixtures/mistakes { Slip, with_wrong_check }
+import ../fixtures/issuers { with_eleven_check }
+import ../fixtures/mistakes { Slip, with_wrong_check }
 
 const prefix = "412345"
 const width = 15

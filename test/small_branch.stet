@@ -2,8 +2,8 @@
 // accounts. Finding that there's no new number to ask about mustn't add much to the time.
 import checkdigit { Findings, Format, Options }
 import random
-import /fixtures/digits { random_digits }
-import /fixtures/issuers { with_routing_check }
+import ../fixtures/digits { random_digits }
+import ../fixtures/issuers { with_routing_check }
 
 // Compares the time with that of allowing one fewer to be mistyped, which leaves no question.
 fn infer_quickly(good: [Text], options: Options) -> Findings {

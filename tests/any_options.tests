@@ -6,7 +6,7 @@ import checkdigit {
 }
 import random
 import tasks
-import /fixtures/digits { random_digits }
+import ../fixtures/digits { random_digits }
 
 fn random_fold(edit rng: random.Rng) -> Fold {
   Fold(List.filled_by(rng.between(1, 4), _ => checkdigit.Multiplier(rng.between(1, 9))))

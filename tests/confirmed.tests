@@ -1,5 +1,5 @@
 import checkdigit { InferError, Options, infer }
-import /fixtures/samples { accounts, long_cards }
+import ../fixtures/samples { accounts, long_cards }
 
 const options = Options { max_mistyped: 2 }
 

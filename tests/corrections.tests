@@ -1,9 +1,9 @@
 import checkdigit { Findings, Format, Options, infer }
 import random
-import /fixtures/digits { leading_digits }
-import /fixtures/issuers { Issuer }
-import /fixtures/mistakes { Slip }
-import /fixtures/samples { accounts, cards_of_one_bank, prefixed_cards, slipped_cards }
+import ../fixtures/digits { leading_digits }
+import ../fixtures/issuers { Issuer }
+import ../fixtures/mistakes { Slip }
+import ../fixtures/samples { accounts, cards_of_one_bank, prefixed_cards, slipped_cards }
 
 fn account_findings() -> Findings {
   infer(accounts, [], Options { max_mistyped: 2, formats: [Format("4###-###?")] })

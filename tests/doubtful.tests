@@ -1,5 +1,5 @@
 import checkdigit { Format, Options, infer }
-import /fixtures/samples { accounts, slipped_cards }
+import ../fixtures/samples { accounts, slipped_cards }
 
 test "every slip is doubtful, though the best candidate accepts those in the prefix" {
   findings = infer(slipped_cards(), [], Options { max_mistyped: 50 })

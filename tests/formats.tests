@@ -2,9 +2,9 @@ import checkdigit { Findings, Format, FormatError, InferError, Options, Scheme, 
 import json
 import random
 import ./steps { steps_needed }
-import /fixtures/digits { leading_digits, random_digits }
-import /fixtures/issuers { with_luhn }
-import /fixtures/samples { accounts, prefixed_cards }
+import ../fixtures/digits { leading_digits, random_digits }
+import ../fixtures/issuers { with_luhn }
+import ../fixtures/samples { accounts, prefixed_cards }
 
 const card = "4532 01## #### ###?"
 

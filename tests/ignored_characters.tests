@@ -1,7 +1,7 @@
 import checkdigit { Options, infer }
 import random
-import /fixtures/issuers { Issuer }
-import /fixtures/samples { accounts }
+import ../fixtures/issuers { Issuer }
+import ../fixtures/samples { accounts }
 
 const options = Options { max_mistyped: 2 }
 

@@ -1,9 +1,9 @@
 import checkdigit { Options, all_folds, infer }
 import random
 import tasks
-import /fixtures/digits { random_digits }
-import /fixtures/issuers { Issuer }
-import /fixtures/mistakes { with_wrong_check }
+import ../fixtures/digits { random_digits }
+import ../fixtures/issuers { Issuer }
+import ../fixtures/mistakes { with_wrong_check }
 
 test "the best candidate works out real issuers' checks for new numbers" {
   issuer = each(Issuer.all)

@@ -3,8 +3,8 @@ import json
 import random
 import tasks
 import ./steps { steps_needed }
-import /fixtures/digits { random_digits }
-import /fixtures/samples { long_cards, short_cards }
+import ../fixtures/digits { random_digits }
+import ../fixtures/samples { long_cards, short_cards }
 
 const fifteen_digits = "378282246310005"
 

@@ -1,9 +1,9 @@
 // The answers that README.md warns of, and the ways round them that it gives.
 
 import checkdigit { Options, infer }
-import /fixtures/digits { leading_digits }
-import /fixtures/issuers { Issuer }
-import /fixtures/samples { long_cards, slipped_cards }
+import ../fixtures/digits { leading_digits }
+import ../fixtures/issuers { Issuer }
+import ../fixtures/samples { long_cards, slipped_cards }
 
 test "raising max_mistyped only until something fits can make a slip valid" {
   good = slipped_cards()

@@ -1,8 +1,8 @@
 import checkdigit { CheckTable, Options, Remainder, Scheme, Term, infer }
 import random
-import /fixtures/digits { random_digits }
-import /fixtures/issuers { Issuer }
-import /fixtures/mistakes { with_wrong_check }
+import ../fixtures/digits { random_digits }
+import ../fixtures/issuers { Issuer }
+import ../fixtures/mistakes { with_wrong_check }
 
 test "there's no question once the scheme is pinned down" {
   var rng = random.new(1)

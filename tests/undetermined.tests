@@ -1,7 +1,7 @@
 import checkdigit { Options, infer }
 import random
-import /fixtures/issuers { Issuer }
-import /fixtures/mistakes { with_wrong_check }
+import ../fixtures/issuers { Issuer }
+import ../fixtures/mistakes { with_wrong_check }
 
 test "a constant prefix has no certain weights, and the rest do" {
   var rng = random.new(1)

@@ -1,7 +1,7 @@
 import checkdigit { Options, Verdict, infer }
 import random
-import /fixtures/issuers { Issuer }
-import /fixtures/mistakes { with_wrong_check }
+import ../fixtures/issuers { Issuer }
+import ../fixtures/mistakes { with_wrong_check }
 
 test "enough examples decide every number" {
   var rng = random.new(1)

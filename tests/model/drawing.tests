@@ -3,7 +3,7 @@
 import checkdigit { CheckTable, Format, Length, Options }
 import random
 import ./model { Doubling, Model, Pattern, World, allows, usual_tables }
-import /fixtures/digits { random_digits }
+import ../../fixtures/digits { random_digits }
 
 pub const own_tables: List<CheckTable> = [
   "01", "0123", "4123", "01234", "012345", "0120", "012-", "01X00", "0123456", "0101", "01-01-",

@@ -1,7 +1,7 @@
 // A model that tries every scheme, one at a time. It shares no logic with the package.
 
 import checkdigit { Length, Options, Verdict }
-import /fixtures/issuers { weighted }
+import ../../fixtures/issuers { weighted }
 
 // Weights and doubling are listed from the end that the scheme starts at.
 pub data Model {

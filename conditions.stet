@@ -152,6 +152,33 @@ fn Rows.problem_for(self, checks: CheckTable, unknowns: Unknowns, edit effort: E
 
 data Example { row: Frozen<List<u8>>, check: Check }
 
+spec fn Example.is_met(self, vector: [u8], checks: CheckTable) -> Bool {
+  checks[value_of(@row.value, vector, checks.size)] == @check
+}
+
+spec fn unmet(vector: [u8], examples: [Example], checks: CheckTable) -> Int {
+  examples.count(example => not example.is_met(vector, checks))
+}
+
+// Each is the row of some digits that match.
+spec fn are_rows(examples: [Example], layout: Layout, formats: Formats?) -> Bool {
+  every example in examples {
+    any digits: List<Digit> {
+      matches_any_spec(digits, formats) and layout.is_row(example.row.value, digits)
+    }
+  }
+}
+
+spec fn are_rows_of(examples: [Example], layout: Layout, numbers: [Identifier]) -> Bool {
+  every example in examples {
+    any number in numbers { layout.is_row(example.row.value, number.digits) }
+  }
+}
+
+spec fn are_covered(examples: [Example], unknowns: Unknowns) -> Bool {
+  every example in examples { unknowns.covers(example.row.value) }
+}
+
 // Leaves out the identifiers whose length doesn't fit, which every scheme with this layout rejects.
 fn examples(layout: Layout, identifiers: [Identifier]) -> List<Example> {
   claim are_rows_of(result, layout, identifiers)

@@ -2,33 +2,6 @@
 
 part of conditions
 
-spec fn are_rows_of(examples: [Example], layout: Layout, numbers: [Identifier]) -> Bool {
-  every example in examples {
-    any number in numbers { layout.is_row(example.row.value, number.digits) }
-  }
-}
-
-// Each is the row of some digits that match.
-spec fn are_rows(examples: [Example], layout: Layout, formats: Formats?) -> Bool {
-  every example in examples {
-    any digits: List<Digit> {
-      matches_any_spec(digits, formats) and layout.is_row(example.row.value, digits)
-    }
-  }
-}
-
-spec fn are_covered(examples: [Example], unknowns: Unknowns) -> Bool {
-  every example in examples { unknowns.covers(example.row.value) }
-}
-
-spec fn Example.is_met(self, vector: [u8], checks: CheckTable) -> Bool {
-  checks[value_of(@row.value, vector, checks.size)] == @check
-}
-
-spec fn unmet(vector: [u8], examples: [Example], checks: CheckTable) -> Int {
-  examples.count(example => not example.is_met(vector, checks))
-}
-
 // The solver's product is the validator's sum.
 pub proof fn row_gives_check(
   scheme: Scheme,
